@@ -1,0 +1,17 @@
+# Notes
+
+## Open questions about the spec
+
+- **Who goes on the late page when the pages before a sent page are full?** The spec doesn't say whether it's the newcomer or the student who is pushed off the end. Here it's whoever comes last alphabetically. The layout then depends only on the roster, the grids and the sent pages, so a run that was killed ends in the same book as one that wasn't.
+- **What if a student is already on two sent pages?** "Exactly once" and "sent pages never change" can't both hold. The sent pages win: the rest of the book is arranged, the student is named, and the exit code is 1.
+- **What if the late page is full, or has been sent?** The spec has one late page. The run is refused before any page changes, and says how many places are needed.
+- **When does a page stop needing a fresh proof?** The spec doesn't say. Here it stays on the list until the committee marks it as proofed.
+
+## Rules that must always hold
+
+1. **Nobody falls off.** A student who is on the roster and on a page is on at least one page at every moment, even if the program is killed, the disk fails or the power goes.
+2. **Everybody is in the book once.** When a run finishes, each student on the roster is on exactly one page, and the overflow page is gone.
+3. **A page that was sent to the printer never changes.**
+4. **The book is alphabetical, and no page holds more than its grid.** Only students who can't fit alphabetically go on the late page.
+5. **Running it again finishes the job.** After a kill, the pages themselves are all that's needed to reach the same book.
+6. **No changed page misses its fresh proof,** even if the run that changed it was killed.
