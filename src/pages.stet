@@ -1,0 +1,77 @@
+// What a page is, and how it's kept in a file.
+import json { Json }
+
+pub type Positive = Int where it >= 1
+
+// The student's id says who a portrait is of. The rest may be corrected later.
+pub data Portrait { id: Text, last_name: Text, first_name: Text, photo: Text }
+
+pub fn Portrait.caption(self) -> Text {
+  if @first_name.is_empty() { @last_name } else { "{@last_name}, {@first_name}" }
+}
+
+pub data Grid { rows: Positive, columns: Positive }
+  where rows.checked_mul(columns) is not none, "the grid is too large"
+
+pub fn Grid.capacity(self) -> Int { @rows * @columns }
+
+// The portraits fill the grid row by row.
+pub data Page { grid: Grid, portraits: List<Portrait> }
+  where portraits.size <= grid.capacity(), "there are more portraits than the grid has places"
+
+pub Page is Json { is_saved = true }
+
+pub fn Page.encode(self) -> Text { json.pretty(json.encode(self)) + "\n" }
+
+pub fn Page.decode(contents: [u8]) -> Page { json.decode_saved<Page>(contents) }
+
+pub type PageName = numbered(Positive) | late | overflow
+
+// Reads a page's name as the committee writes it. The overflow page isn't theirs to name.
+pub fn PageName.parse(text: Str) -> PageName? {
+  if text.equals_no_case_ascii("late") { return :late }
+  :numbered(try Positive.of(try text.parse_digits(10)))
+}
+
+pub fn PageName.title(self) -> Text {
+  match self {
+    :numbered(number) => "page {number}"
+    :late => "the late page"
+    :overflow => "the overflow page"
+  }
+}
+
+// Sorting by this puts pages in the order of the book.
+pub fn PageName.position(self) -> (Int, Int) {
+  match self {
+    :numbered(number) => (0, number)
+    :late => (1, 0)
+    :overflow => (2, 0)
+  }
+}
+
+pub fn PageName.file_name(self) -> Text {
+  match self {
+    :numbered(number) => "page-{number.zero_pad(3)}.json"
+    :late => "late.json"
+    :overflow => "overflow.json"
+  }
+}
+
+// Accepts only the exact spelling, so that two files can never be the same page.
+pub fn PageName.of_file(file_name: Str) -> PageName? {
+  stem = try file_name.strip_suffix(".json")
+  name: PageName = if stem == "overflow" {
+    :overflow
+  } else {
+    try PageName.parse(stem.trim_prefix("page-"))
+  }
+
+  if name.file_name() == file_name { name } else { none }
+}
+
+pub type Book = Map<PageName, Page>
+
+pub fn in_book_order(names: [PageName]) -> List<PageName> {
+  names.sorted_by(name => name.position())
+}
