@@ -75,3 +75,13 @@ pub type Book = Map<PageName, Page>
 pub fn in_book_order(names: [PageName]) -> List<PageName> {
   names.sorted_by(name => name.position())
 }
+
+// The ids of all the students in the book.
+pub fn ids_in(book: Book) -> Set<Text> {
+  var ids = Set<Text>()
+  for _, page in book {
+    for portrait in page.portraits { ids.add(portrait.id) }
+  }
+
+  ids
+}
