@@ -1,5 +1,6 @@
 // The text that the committee reads.
 import unicode
+import ./arrangement { Arrangement }
 import ./pages { Book, in_book_order }
 
 // Draws each page as a grid of captions.
@@ -13,4 +14,11 @@ pub fn draw(book: Book) -> Text {
       "== {heading}\n" + unicode.format_table(rows, [])
     })
     .join("\n")
+}
+
+pub fn describe(arrangement: Arrangement) -> Text {
+  if arrangement.steps.is_empty() { return "No page had to change.\n" }
+  arrangement.steps
+    .map(step => "{if step.page is none { "Removed" } else { "Wrote" }} {step.name.title()}\n")
+    .join("")
 }

@@ -1,14 +1,38 @@
 // The book's folder. This is the only module that touches files.
+import file_changes
 import io
+import ./inputs { Grids, Roster }
 import ./pages { Book, Page, PageName }
 import ./problem { Problem }
+import ./ripple { Step }
 
 // A book's folder, locked until this is dropped.
 pub type Storage { path: Path, lock: io.Lock }
 
 // Other readers may hold the book at the same time, but nothing that changes it.
-pub fn Storage.open_to_read(path: Path) -> Storage {
-  Storage { path, lock: io.lock("{path}/", shared: true) }
+pub fn Storage.open_to_read(path: Path) -> Storage { open(path, shared: true) }
+
+pub fn Storage.open_to_edit(path: Path) -> Storage { open(path, shared: false) }
+
+// The lock is an flock on the folder itself, so a kill releases it and leaves nothing behind.
+fn open(path: Path, shared: Bool) -> Storage {
+  lock = io.lock("{path}/", wait: 1s, shared: shared) catch io.Error { reason: :busy, .. } {
+    Log.line("yearbook: waiting for another program to finish with the book")
+    io.lock("{path}/", shared: shared)
+  }
+
+  Storage { path, lock }
+}
+
+pub fn Storage.read_roster(self) -> Roster {
+  inputs.parse_roster(io.read_text("{@path}/roster.csv"))
+}
+
+pub fn Storage.read_grids(self) -> Grids { inputs.parse_grids(io.read_text("{@path}/grids.csv")) }
+
+// A missing list is an error, since taking it for an empty one would unfreeze every page.
+pub fn Storage.read_sent(self) -> Set<PageName> {
+  inputs.parse_sent(io.read_text("{@path}/sent.txt"))
 }
 
 // Reads every page. A damaged one is an error, since there's no telling who is on it.
@@ -25,4 +49,36 @@ pub fn Storage.read_book(self) -> Book {
   }
 
   book
+}
+
+// Takes the steps in order, and stops at the first that fails.
+pub fn Storage.carry_out(self, steps: [Step]) {
+  @recover()
+  for step in steps { @take_step(step) }
+}
+
+// A killed run may have left a half-written hidden file, or a page that can be read but isn't yet
+// safe from a power cut. The steps rely on the pages as they were read, so those are synced first.
+fn Storage.recover(self) {
+  folder: Path = "{@path}/pages"
+  io.make_folders(folder)
+  _ = file_changes.remove_temps(folder)
+
+  var paths: List<Path> = [@path, folder]
+  for file_name in io.list_names(folder) {
+    if PageName.of_file(file_name) is not none { paths.push("{folder}/{file_name}") }
+  }
+
+  io.sync_all(paths)
+}
+
+// The change is atomic, and is on the disk when this returns.
+fn Storage.take_step(self, step: Step) {
+  // The list is read again each time, since whoever edits it doesn't take the lock.
+  if @read_sent().has(step.name) {
+    fail Problem { message: "{step.name.title()} has been sent to the printer" }
+  }
+
+  file: Path = "{@path}/pages/{step.name.file_name()}"
+  if step.page is some(page) { io.save(file, page.encode()) } else { io.remove(file) }
 }
