@@ -1,8 +1,10 @@
 // These tests run the real main on a simulated machine.
+import sim
 import server/scenarios {
-  CommandResult, main_host, read_file, remove_file, run_command, write_file,
+  CommandResult, check_concurrent, kill, power_loss, main_host, read_file, remove_file, run_command,
+  write_file,
 }
-import ./pages { Book, Page, PageName }
+import ./pages { Book, Page, PageName, ids_in }
 import ./samples { grids_csv, roster_csv, sketch }
 
 // Runs a test on a book that has been arranged once, with nothing sent to the printer.
@@ -127,4 +129,111 @@ test "a run that can't finish is refused before any page changes" with scenarios
     remove_file("book/sent.txt")
     expect_refusal("arrange book", "book/sent.txt: no such file or folder")
   })
+}
+
+// The book starts as 1:bc 2:de 3:fg 4:hi 5:mn 6:op, with page 5 sent. Then o leaves, k and q join,
+// and b's name is corrected to Jones, which makes a cycle of moves through the first four pages.
+const first_book = "1:bc 2:de 3:fg 4:hi 5:mn 6:op late:"
+const corrected_book = "1:cd 2:ef 3:gh 4:ib 5:mn 6:pq late:k"
+const continuing = "bcdefghimnp"
+
+fn with_corrections(scene: fn()) {
+  with_book("bcdefghimnop", "1:2 2:2 3:2 4:2 5:2 6:2 late:1", () => {
+    write_file("book/sent.txt", "5\n")
+    write_file("book/roster.csv", roster_csv("cdefghikmnpq") + "b,Jones,,\n")
+    printed = read_file("book/pages/page-005.json")
+    scene()
+    expect read_file("book/pages/page-005.json") == printed
+  })
+}
+
+fn expect_nobody_fell_off() {
+  present = ids_in(book_on_disk())
+  for letter in continuing.chars { expect present.has("{letter}") }
+}
+
+fn expect_a_rerun_finishes(book: Str) {
+  expect run_command("arrange book").exit_code == 0
+  expect page_files().all((file_name, _) => PageName.of_file(file_name) is not none)
+  power_loss()
+  expect sketch(book_on_disk()) == book
+}
+
+test "whatever fails, nobody falls off, and running it again finishes the job" with scenarios {
+  with_corrections(() => {
+    result = simulate(() => run_command("arrange book"))
+    expect_nobody_fell_off()
+    if result.exit_code == 0 { expect sketch(book_on_disk()) == corrected_book }
+    expect_a_rerun_finishes(corrected_book)
+  })
+}
+
+// Runs arrange, and calls `meanwhile` just before one of its file operations, with the process.
+fn interrupt_arrange(operation: Int, meanwhile: concurrent fn(Int)) -> CommandResult {
+  (result, interruption) = sim.pause_at_file_operation(
+    operation,
+    1m,
+    () => run_command("arrange book"),
+    process => meanwhile(process),
+  )
+  if operation == operation_limit { expect interruption is none }  // So none is left untried.
+  result
+}
+
+// More file operations than any run here makes.
+const operation_limit = 150
+
+test "the corrections need the overflow page" with scenarios {
+  with_corrections(
+    () => expect run_command("arrange book").stdout.contains("Wrote the overflow page")
+  )
+}
+
+test "after a kill at any moment, nobody has fallen off, even if the roster then changes again"
+    with scenarios {
+  with_corrections(() => {
+    _ = interrupt_arrange(each(1..=operation_limit), process => sim.kill(process))
+    expect_nobody_fell_off()
+    if each(false, true) {
+      set_roster("bcdefghimnop")
+      expect_a_rerun_finishes(first_book)
+    } else {
+      expect_a_rerun_finishes(corrected_book)
+    }
+  })
+}
+
+type Operation = Int where 1 <= it < operation_limit
+
+test "a kill, and then a power cut during the recovery, leave nobody out" (
+  first: Operation,
+  second: Operation,
+) with scenarios {
+  with_corrections(() => {
+    _ = interrupt_arrange(first, process => sim.kill(process))
+    _ = interrupt_arrange(second, _ => power_loss())
+    expect_nobody_fell_off()
+    expect_a_rerun_finishes(corrected_book)
+  })
+}
+
+test "a page that's sent in the middle of a run is left alone from then on" with scenarios {
+  with_corrections(() => {
+    result = interrupt_arrange(60, _ => write_file("book/sent.txt", "5\n6\n"))
+    expect result == CommandResult {
+      exit_code: 3,
+      stderr: "yearbook: stopped partway, so run it again: page 6 has been sent to the printer\n",
+    }
+
+    expect_nobody_fell_off()
+    expect run_command("arrange book").exit_code == 2  // Now k and q both need the late page.
+    write_file("book/grids.csv", grids_csv("1:2 2:2 3:2 4:2 late:2"))
+    expect_a_rerun_finishes("1:cd 2:ef 3:gh 4:ib 5:mn 6:op late:kq")
+  })
+}
+
+test "two commands at once act as if one ran after the other" with scenarios {
+  with_corrections(
+    () => check_concurrent(each("arrange book", "show book"), each("arrange book", "show book"))
+  )
 }
