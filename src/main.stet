@@ -2,6 +2,7 @@ import cli
 import io
 import system
 import ./arrangement
+import ./pages { PageName }
 import ./problem { Problem }
 import ./report
 import ./ripple { Step }
@@ -10,7 +11,11 @@ import ./storage { Storage }
 // Arranges a yearbook's portraits on its pages, without ever leaving a student out.
 type Command =
   | arrange(book: cli.File)  // bring the pages into line with the roster
-  | show(book: cli.File)     // draw the pages as they are now
+  // record that these pages have been proofed as they are now
+  | proofed(book: cli.File, pages: Labels)
+  | show(book: cli.File)  // draw the pages as they are now
+
+type Labels = List<Text> where it.size > 0
 
 Command is cli.Cli
 
@@ -19,14 +24,11 @@ data Unfinished { reason: Text }
 
 fn arrange(path: Path) -> Text {
   storage = Storage.open_to_edit(path)
-  planned = arrangement.arrange(
-    storage.read_roster(),
-    storage.read_grids(),
-    storage.read_sent(),
-    storage.read_book(),
-  )
+  (sent, record) = (storage.read_sent(), storage.read_proof_record())
+  planned =
+    arrangement.arrange(storage.read_roster(), storage.read_grids(), sent, storage.read_book())
   change_pages(storage, planned.steps)
-  report.describe(planned)
+  report.describe(planned) + report.list_proofs(record.stale_pages(planned.book, sent))
 }
 
 fn change_pages(storage: Storage, steps: [Step]) {
@@ -40,6 +42,21 @@ fn change_pages(storage: Storage, steps: [Step]) {
   }
 }
 
+fn mark_proofed(path: Path, labels: [Text]) -> Text {
+  storage = Storage.open_to_edit(path)
+  (book, sent) = (storage.read_book(), storage.read_sent())
+  var record = storage.read_proof_record()
+  for label in labels {
+    name = PageName.parse(label)
+      else fail Problem { message: "{label} isn't a page number or the word late" }
+    page = book.get(name) else fail Problem { message: "{name.title()} isn't in the book" }
+    record.mark(name, page)
+  }
+
+  storage.save_proof_record(record)
+  report.list_proofs(record.stale_pages(book, sent))
+}
+
 fn show(path: Path) -> Text { report.draw(Storage.open_to_read(path).read_book()) }
 
 fn complain(exit_code: u8, message: Str) -> u8 {
@@ -50,6 +67,7 @@ fn main() -> u8 {
   command = cli.read<Command>("yearbook") catch e { return cli.report(e) }
   output = match command {
     :arrange(book) => arrange(book.path())
+    :proofed(book, labels) => mark_proofed(book.path(), labels)
     :show(book) => show(book.path())
   } catch e {
     return match e {

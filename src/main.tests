@@ -1,8 +1,8 @@
 // These tests run the real main on a simulated machine.
 import sim
 import server/scenarios {
-  CommandResult, check_concurrent, kill, power_loss, main_host, read_file, remove_file, run_command,
-  write_file,
+  CommandResult, check_all_or_nothing, check_concurrent, kill, power_loss, main_host, read_file,
+  remove_file, run_command, write_file,
 }
 import ./pages { Book, Page, PageName, ids_in }
 import ./samples { grids_csv, roster_csv, sketch }
@@ -68,10 +68,12 @@ test "a late portrait ripples through the pages, last page first" with scenarios
   with_book("bcdef", "1:2 2:2 3:2", () => {
     expect sketch(book_on_disk()) == "1:bc 2:de 3:f"
     set_roster("abcdef")
+    proofs = "Pages that need fresh proofs: 1 2 3\n"
     expect run_command("arrange book")
-      == CommandResult { stdout: "Wrote page 3\nWrote page 2\nWrote page 1\n" }
+      == CommandResult { stdout: "Wrote page 3\nWrote page 2\nWrote page 1\n{proofs}" }
     expect sketch(book_on_disk()) == "1:ab 2:cd 3:ef"
-    expect run_command("arrange book") == CommandResult { stdout: "No page had to change.\n" }
+    expect run_command("arrange book")
+      == CommandResult { stdout: "No page had to change.\n{proofs}" }
   })
 }
 
@@ -139,6 +141,7 @@ const continuing = "bcdefghimnp"
 
 fn with_corrections(scene: fn()) {
   with_book("bcdefghimnop", "1:2 2:2 3:2 4:2 5:2 6:2 late:1", () => {
+    expect run_command("proofed book 1 2 3 4 5 6 late").exit_code == 0
     write_file("book/sent.txt", "5\n")
     write_file("book/roster.csv", roster_csv("cdefghikmnpq") + "b,Jones,,\n")
     printed = read_file("book/pages/page-005.json")
@@ -152,8 +155,12 @@ fn expect_nobody_fell_off() {
   for letter in continuing.chars { expect present.has("{letter}") }
 }
 
-fn expect_a_rerun_finishes(book: Str) {
-  expect run_command("arrange book").exit_code == 0
+fn expect_a_rerun_finishes(
+  book: Str,
+  proofs: Str = "Pages that need fresh proofs: 1 2 3 4 6 late",
+) {
+  result = run_command("arrange book")
+  expect result.exit_code == 0 and result.stdout.lines().last() == proofs
   expect page_files().all((file_name, _) => PageName.of_file(file_name) is not none)
   power_loss()
   expect sketch(book_on_disk()) == book
@@ -196,7 +203,7 @@ test "after a kill at any moment, nobody has fallen off, even if the roster then
     expect_nobody_fell_off()
     if each(false, true) {
       set_roster("bcdefghimnop")
-      expect_a_rerun_finishes(first_book)
+      expect_a_rerun_finishes(first_book, "No page needs a fresh proof.")
     } else {
       expect_a_rerun_finishes(corrected_book)
     }
@@ -228,12 +235,44 @@ test "a page that's sent in the middle of a run is left alone from then on" with
     expect_nobody_fell_off()
     expect run_command("arrange book").exit_code == 2  // Now k and q both need the late page.
     write_file("book/grids.csv", grids_csv("1:2 2:2 3:2 4:2 late:2"))
-    expect_a_rerun_finishes("1:cd 2:ef 3:gh 4:ib 5:mn 6:op late:kq")
+    expect_a_rerun_finishes(
+      "1:cd 2:ef 3:gh 4:ib 5:mn 6:op late:kq",
+      "Pages that need fresh proofs: 1 2 3 4 late",
+    )
   })
 }
 
+table Concurrent | arguments: Str {
+  arrange        | "arrange book"
+  proofed        | "proofed book 2 late"
+  show           | "show book"
+}
+
 test "two commands at once act as if one ran after the other" with scenarios {
+  set_time_limit(120s)
   with_corrections(
-    () => check_concurrent(each("arrange book", "show book"), each("arrange book", "show book"))
+    () => check_concurrent(each(Concurrent.all).arguments, each(Concurrent.all).arguments)
   )
+}
+
+test "a page needs a fresh proof from when it changes until it's marked" with scenarios {
+  with_book("abcdef", "1:2 2:2 3:2", () => {
+    pages = page_files()
+    expect run_command("proofed book 1 3")
+      == CommandResult { stdout: "Pages that need fresh proofs: 2\n" }
+    expect run_command("proofed book 2")
+      == CommandResult { stdout: "No page needs a fresh proof.\n" }
+    expect page_files() == pages
+
+    write_file("book/roster.csv", roster_csv("abcde") + "f,f,,retake.jpg\n")
+    expect run_command("arrange book").stdout == "Wrote page 3\nPages that need fresh proofs: 3\n"
+    expect_refusal("proofed book 3 9", "page 9 isn't in the book")
+    expect_refusal("proofed book 3 overflow", "overflow isn't a page number or the word late")
+    expect run_command("arrange book").stdout
+      == "No page had to change.\nPages that need fresh proofs: 3\n"
+  })
+}
+
+test "whatever fails, all of the pages are marked as proofed or none is" with scenarios {
+  with_book("abc", "1:2 2:2", () => check_all_or_nothing("proofed book 1 2"))
 }

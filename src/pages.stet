@@ -33,6 +33,14 @@ pub fn PageName.parse(text: Str) -> PageName? {
   :numbered(try Positive.of(try text.parse_digits(10)))
 }
 
+pub fn PageName.label(self) -> Text {
+  match self {
+    :numbered(number) => "{number}"
+    :late => "late"
+    :overflow => "overflow"
+  }
+}
+
 pub fn PageName.title(self) -> Text {
   match self {
     :numbered(number) => "page {number}"

@@ -1,7 +1,7 @@
 // The text that the committee reads.
 import unicode
 import ./arrangement { Arrangement }
-import ./pages { Book, in_book_order }
+import ./pages { Book, PageName, in_book_order }
 
 // Draws each page as a grid of captions.
 pub fn draw(book: Book) -> Text {
@@ -21,4 +21,10 @@ pub fn describe(arrangement: Arrangement) -> Text {
   arrangement.steps
     .map(step => "{if step.page is none { "Removed" } else { "Wrote" }} {step.name.title()}\n")
     .join("")
+}
+
+// The pages are written as the proofed command takes them.
+pub fn list_proofs(stale: [PageName]) -> Text {
+  if stale.is_empty() { return "No page needs a fresh proof.\n" }
+  "Pages that need fresh proofs: {stale.map(name => name.label()).join(" ")}\n"
 }

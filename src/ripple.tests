@@ -1,10 +1,10 @@
-import ./samples { book_of, label_of, sketch_page }
+import ./samples { book_of, sketch_page }
 
 // "-2" is the removal of page 2.
 fn planned(current: Str, target: Str) -> Text {
   plan(book_of(current), book_of(target))
     .map(step => {
-      if step.page is some(page) { sketch_page(step.name, page) } else { "-{label_of(step.name)}" }
+      if step.page is some(page) { sketch_page(step.name, page) } else { "-{step.name.label()}" }
     })
     .join(" ")
 }

@@ -29,16 +29,8 @@ pub fn book_of(sketch: Str) -> Book {
   })
 }
 
-pub fn label_of(name: PageName) -> Text {
-  match name {
-    :numbered(number) => "{number}"
-    :late => "late"
-    :overflow => "overflow"
-  }
-}
-
 pub fn sketch_page(name: PageName, page: Page) -> Text {
-  "{label_of(name)}:" + page.portraits.map(portrait => portrait.id).join("")
+  "{name.label()}:" + page.portraits.map(portrait => portrait.id).join("")
 }
 
 pub fn sketch(book: Book) -> Text {

@@ -1,9 +1,11 @@
 // The book's folder. This is the only module that touches files.
 import file_changes
 import io
+import json
 import ./inputs { Grids, Roster }
 import ./pages { Book, Page, PageName }
 import ./problem { Problem }
+import ./proofing { ProofRecord }
 import ./ripple { Step }
 
 // A book's folder, locked until this is dropped.
@@ -49,6 +51,20 @@ pub fn Storage.read_book(self) -> Book {
   }
 
   book
+}
+
+pub fn Storage.read_proof_record(self) -> ProofRecord {
+  contents = io.read("{@path}/proofed.json") catch io.Error { reason: :missing, .. } {
+    return ProofRecord.new()
+  }
+
+  json.decode_saved<ProofRecord>(contents) catch e {
+    fail Problem { message: "proofed.json is damaged: {e}" }
+  }
+}
+
+pub fn Storage.save_proof_record(self, record: ProofRecord) {
+  io.save("{@path}/proofed.json", json.pretty(json.encode(record)) + "\n")
 }
 
 // Takes the steps in order, and stops at the first that fails.
