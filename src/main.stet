@@ -2,6 +2,7 @@ import cli
 import io
 import system
 import ./arrangement
+import ./notices
 import ./pages { PageName }
 import ./problem { Problem }
 import ./report
@@ -22,13 +23,22 @@ Command is cli.Cli
 // A run that stopped after it had begun to change pages.
 data Unfinished { reason: Text }
 
-fn arrange(path: Path) -> Text {
+data Outcome { output: Text, exit_code: u8 = 0 }
+
+fn arrange(path: Path) -> Outcome {
   storage = Storage.open_to_edit(path)
-  (sent, record) = (storage.read_sent(), storage.read_proof_record())
-  planned =
-    arrangement.arrange(storage.read_roster(), storage.read_grids(), sent, storage.read_book())
+  (roster, grids, sent) = (storage.read_roster(), storage.read_grids(), storage.read_sent())
+  (current, record) = (storage.read_book(), storage.read_proof_record())
+  planned = arrangement.arrange(roster, grids, sent, current)
   change_pages(storage, planned.steps)
-  report.describe(planned) + report.list_proofs(record.stale_pages(planned.book, sent))
+
+  news = notices.gather(roster, sent, current, planned.book)
+  Outcome {
+    output: report.list_steps(planned.steps)
+      + report.list_notices(news)
+      + report.list_proofs(record.stale_pages(planned.book, sent)),
+    exit_code: if news.any(notice => notice.is_fault()) { 1 } else { 0 },
+  }
 }
 
 fn change_pages(storage: Storage, steps: [Step]) {
@@ -65,10 +75,10 @@ fn complain(exit_code: u8, message: Str) -> u8 {
 
 fn main() -> u8 {
   command = cli.read<Command>("yearbook") catch e { return cli.report(e) }
-  output = match command {
+  outcome = match command {
     :arrange(book) => arrange(book.path())
-    :proofed(book, labels) => mark_proofed(book.path(), labels)
-    :show(book) => show(book.path())
+    :proofed(book, labels) => Outcome { output: mark_proofed(book.path(), labels) }
+    :show(book) => Outcome { output: show(book.path()) }
   } catch e {
     return match e {
       Problem(problem) => complain(2, problem.message)
@@ -77,6 +87,6 @@ fn main() -> u8 {
     }
   }
 
-  io.write_stdout(output) catch e { return complain(3, "the report was lost: {e}") }
-  0
+  io.write_stdout(outcome.output) catch e { return complain(3, "the report was lost: {e}") }
+  outcome.exit_code
 }

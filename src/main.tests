@@ -5,7 +5,7 @@ import server/scenarios {
   remove_file, run_command, write_file,
 }
 import ./pages { Book, Page, PageName, ids_in }
-import ./samples { grids_csv, roster_csv, sketch }
+import ./samples { book_of, grids_csv, roster_csv, sketch }
 
 // Runs a test on a book that has been arranged once, with nothing sent to the printer.
 fn with_book(letters: Str, grids: Str, scene: fn()) {
@@ -275,4 +275,58 @@ test "a page needs a fresh proof from when it changes until it's marked" with sc
 
 test "whatever fails, all of the pages are marked as proofed or none is" with scenarios {
   with_book("abc", "1:2 2:2", () => check_all_or_nothing("proofed book 1 2"))
+}
+
+fn put_pages(pages: Str) {
+  for name, page in book_of(pages) { write_file("book/pages/{name.file_name()}", page.encode()) }
+}
+
+test "the report names who left, who is late, and what's out of date on a sent page"
+    with scenarios {
+  with_book("abdfg", "1:2 2:2 3:2 late:1", () => {
+    write_file("book/sent.txt", "2\n")
+    write_file("book/roster.csv", roster_csv("beg") + "f,Fox,Al,\n")
+    expect run_command("arrange book").stdout == """
+      Wrote page 1
+      Wrote the late page
+      No longer in the book: a (a)
+      Off the roster, but already sent on page 2: d (d)
+      Corrected, but already sent on page 2: f (f)
+      On the late page: e (e)
+      Pages that need fresh proofs: 1 3 late
+
+      """
+  })
+}
+
+test "duplicates are removed from the open pages, and never from a sent one" with scenarios {
+  with_book("abcd", "1:2 2:2 3:2", () => {
+    put_pages("1:aab 2:bc 3:d overflow:d")
+    write_file("book/sent.txt", "2\n")
+    result = run_command("arrange book")
+    expect result.exit_code == 0 and result.stdout.count("Duplicate removed") == 3
+    expect sketch(book_on_disk()) == "1:a 2:bc 3:d"
+  })
+}
+
+test "a student on two sent pages is a fault, but doesn't hold up the rest" with scenarios {
+  with_book("abcd", "1:2 2:2 3:2", () => {
+    put_pages("2:bc")
+    write_file("book/sent.txt", "1\n2\n")
+    expect run_command("arrange book") == CommandResult {
+      exit_code: 1,
+      stdout: "Wrote page 3\nSent twice, on page 1 and page 2: b (b)\nPages that need fresh proofs: 3\n",
+    }
+
+    expect sketch(book_on_disk()) == "1:ab 2:bc 3:d"
+  })
+}
+
+test "a name can't send commands to the terminal" with scenarios {
+  with_book("", "late:1", () => {
+    write_file("book/roster.csv", roster_csv("") + "1,Ito\u{1b}[2J,,\n")
+    for command in ["arrange book", "show book"] {
+      expect run_command(command).stdout.contains("Ito\u{fffd}[2J")
+    }
+  })
 }

@@ -1,7 +1,9 @@
 // The text that the committee reads.
+import printf
 import unicode
-import ./arrangement { Arrangement }
+import ./notices { Notice }
 import ./pages { Book, PageName, in_book_order }
+import ./ripple { Step }
 
 // Draws each page as a grid of captions.
 pub fn draw(book: Book) -> Text {
@@ -16,11 +18,27 @@ pub fn draw(book: Book) -> Text {
     .join("\n")
 }
 
-pub fn describe(arrangement: Arrangement) -> Text {
-  if arrangement.steps.is_empty() { return "No page had to change.\n" }
-  arrangement.steps
+pub fn list_steps(steps: [Step]) -> Text {
+  if steps.is_empty() { return "No page had to change.\n" }
+  steps
     .map(step => "{if step.page is none { "Removed" } else { "Wrote" }} {step.name.title()}\n")
     .join("")
+}
+
+pub fn list_notices(all: [Notice]) -> Text {
+  all.map(notice => printf.replace_control_chars(sentence(notice)) + "\n").join("")
+}
+
+fn sentence(notice: Notice) -> Text {
+  student = "{notice.portrait.caption()} ({notice.portrait.id})"
+  match notice.event {
+    :removed => "No longer in the book: {student}"
+    :duplicate_removed => "Duplicate removed: {student}"
+    :late => "On the late page: {student}"
+    :printed_but_left(name) => "Off the roster, but already sent on {name.title()}: {student}"
+    :printed_but_corrected(name) => "Corrected, but already sent on {name.title()}: {student}"
+    :printed_again(first, again) => "Sent twice, on {first.title()} and {again.title()}: {student}"
+  }
 }
 
 // The pages are written as the proofed command takes them.

@@ -1,0 +1,69 @@
+// What the committee should know about particular students after a run.
+import ./inputs { Roster }
+import ./pages { Book, PageName, Portrait, in_book_order }
+
+pub data Notice { portrait: Portrait, event: Event }
+
+pub type Event =
+  | removed
+  | duplicate_removed
+  | late
+  | printed_but_left(PageName)
+  | printed_but_corrected(PageName)
+  | printed_again(first: PageName, again: PageName)
+
+// A student who was printed twice is the one case in which a run can't leave everyone in once.
+pub fn Notice.is_fault(self) -> Bool { @event is :printed_again(_, _) }
+
+pub fn gather(roster: Roster, sent: Set<PageName>, before: Book, after: Book) -> List<Notice> {
+  removals(before, after) + misfits(roster, sent, after)
+}
+
+fn removals(before: Book, after: Book) -> List<Notice> {
+  remaining = appearances(after)
+  appearances(before).filter_map((id, places) => {
+    kept = remaining.get(id) else return Notice { portrait: places[0].portrait, event: :removed }
+    if kept.size < places.size {
+      Notice { portrait: kept[0].portrait, event: :duplicate_removed }
+    } else {
+      none
+    }
+  })
+}
+
+// The portraits that aren't where or how the roster alone would have them.
+fn misfits(roster: Roster, sent: Set<PageName>, book: Book) -> List<Notice> {
+  entries = Map.of(roster.portraits, portrait => (portrait.id, portrait))
+  var notices = List<Notice>()
+  for id, places in appearances(book) {
+    for index, place in places {
+      (name, portrait) = (place.name, place.portrait)
+      entry = entries.get(id)
+      if entry is none {
+        notices.push(Notice { portrait, event: :printed_but_left(name) })
+      } else if index > 0 {
+        notices.push(Notice { portrait, event: :printed_again(places[0].name, name) })
+      } else if entry != portrait {
+        notices.push(Notice { portrait, event: :printed_but_corrected(name) })
+      } else if name == :late and not sent.has(name) {
+        notices.push(Notice { portrait, event: :late })
+      }
+    }
+  }
+
+  notices
+}
+
+data Appearance { name: PageName, portrait: Portrait }
+
+// Where each student is, by id, in the order of the book.
+fn appearances(book: Book) -> Map<Text, List<Appearance>> {
+  var found = Map<Text, List<Appearance>>()
+  for name in in_book_order(book.keys()) {
+    for portrait in book[name].portraits {
+      found.get_or_insert(portrait.id, []).push(Appearance { name, portrait })
+    }
+  }
+
+  found
+}
