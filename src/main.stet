@@ -11,30 +11,42 @@ import ./storage { Storage }
 
 // Arranges a yearbook's portraits on its pages, without ever leaving a student out.
 type Command =
-  | arrange(book: cli.File)  // bring the pages into line with the roster
+  | arrange(book: cli.File, ArrangeOptions)  // bring the pages into line with the roster
   // record that these pages have been proofed as they are now
   | proofed(book: cli.File, pages: Labels)
   | show(book: cli.File)  // draw the pages as they are now
 
+data ArrangeOptions {
+  dry_run: Bool,  // say what would be done, and change nothing
+}
+
 type Labels = List<Text> where it.size > 0
 
 Command is cli.Cli
+ArrangeOptions is cli.Cli { dry_run as "-n --dry-run" }
 
 // A run that stopped after it had begun to change pages.
 data Unfinished { reason: Text }
 
 data Outcome { output: Text, exit_code: u8 = 0 }
 
-fn arrange(path: Path) -> Outcome {
-  storage = Storage.open_to_edit(path)
+fn arrange(path: Path, is_dry_run: Bool) -> Outcome {
+  storage = if is_dry_run { Storage.open_to_read(path) } else { Storage.open_to_edit(path) }
   (roster, grids, sent) = (storage.read_roster(), storage.read_grids(), storage.read_sent())
   (current, record) = (storage.read_book(), storage.read_proof_record())
   planned = arrangement.arrange(roster, grids, sent, current)
-  change_pages(storage, planned.steps)
+  if not is_dry_run { change_pages(storage, planned.steps) }
+
+  heading = if is_dry_run {
+    "This is a dry run, and changed nothing. A real run would report:\n"
+  } else {
+    ""
+  }
 
   news = notices.gather(roster, sent, current, planned.book)
   Outcome {
-    output: report.list_steps(planned.steps)
+    output: heading
+      + report.list_steps(planned.steps)
       + report.list_notices(news)
       + report.list_proofs(record.stale_pages(planned.book, sent)),
     exit_code: if news.any(notice => notice.is_fault()) { 1 } else { 0 },
@@ -76,7 +88,7 @@ fn complain(exit_code: u8, message: Str) -> u8 {
 fn main() -> u8 {
   command = cli.read<Command>("yearbook") catch e { return cli.report(e) }
   outcome = match command {
-    :arrange(book) => arrange(book.path())
+    :arrange(book, options) => arrange(book.path(), options.dry_run)
     :proofed(book, labels) => Outcome { output: mark_proofed(book.path(), labels) }
     :show(book) => Outcome { output: show(book.path()) }
   } catch e {

@@ -330,3 +330,12 @@ test "a name can't send commands to the terminal" with scenarios {
     }
   })
 }
+
+test "a dry run gives the real run's report, and changes nothing" with scenarios {
+  with_corrections(() => {
+    before = page_files()
+    dry_run = run_command("arrange book --dry-run")
+    expect dry_run.exit_code == 0 and page_files() == before
+    expect dry_run.stdout.cut('\n').1 == run_command("arrange book").stdout
+  })
+}
