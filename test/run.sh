@@ -1,7 +1,26 @@
 #!/bin/sh
-# Tries the built program, $PROGRAM, in an empty folder.
+# Takes the sample book through the steps in README.md, with the built program, $PROGRAM.
 set -e
 
-"$PROGRAM" --help | grep -q usage
-mkdir book
-"$PROGRAM" show book
+cp -R "$(dirname "$0")/../sample" book
+"$PROGRAM" arrange book > /dev/null
+"$PROGRAM" proofed book 1 2 3 late > /dev/null
+
+echo '111,Bell,Jo,photos/111.jpg' >> book/roster.csv
+"$PROGRAM" arrange book > out
+diff - out <<'END'
+Wrote page 3
+Wrote page 2
+Wrote page 1
+Pages that need fresh proofs: 1 2 3
+END
+
+"$PROGRAM" proofed book 1 2 3 > /dev/null
+echo 2 >> book/sent.txt
+echo '112,Fox,Sam,photos/112.jpg' >> book/roster.csv
+"$PROGRAM" arrange book > out
+diff - out <<'END'
+Wrote the late page
+On the late page: Fox, Sam (112)
+Pages that need fresh proofs: late
+END
