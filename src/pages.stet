@@ -80,16 +80,45 @@ pub fn PageName.of_file(file_name: Str) -> PageName? {
 
 pub type Book = Map<PageName, Page>
 
+pub spec fn has_id(portraits: [Portrait], id: Text) -> Bool {
+  any portrait in portraits { portrait.id == id }
+}
+
+pub spec fn shows(page: Page?, id: Text) -> Bool {
+  page is some(shown) and has_id(shown.portraits, id)
+}
+
+pub spec fn is_in(book: Book, id: Text) -> Bool {
+  any name: PageName { shows(book.get(name), id) }
+}
+
 pub fn in_book_order(names: [PageName]) -> List<PageName> {
+  claim is_permutation(result, names)
+
   names.sorted_by(name => name.position())
 }
 
 // The ids of all the students in the book.
 pub fn ids_in(book: Book) -> Set<Text> {
+  claim every id: Text { result.has(id) == is_in(book, id) }
+
   var ids = Set<Text>()
   for _, page in book {
-    for portrait in page.portraits { ids.add(portrait.id) }
+    invariant every id in ids { is_in(book, id) }
+    invariant every name: PageName {
+      every id: Text {
+        if shows(book.get(name), id) and not _rest.has(name) { ids.has(id) }
+      }
+    }
+
+    ids.add_all(ids_of(page.portraits))
   }
 
   ids
+}
+
+pub fn ids_of(portraits: [Portrait]) -> Set<Text> {
+  claim every id: Text { result.has(id) == has_id(portraits, id) }
+
+  Set.of(portraits.map(portrait => portrait.id))
 }
