@@ -1,30 +1,96 @@
 // Works out a whole run, before any file changes.
 import ./flow
 import ./inputs { Grids, Roster }
-import ./pages { Book, PageName }
+import ./pages { Book, PageName, has_id, is_in, shows, times_in }
 import ./problem { Problem }
-import ./ripple { Step }
+import ./ripple { Step, is_in_after, page_after }
 
 // Taking the steps in order leaves the pages as `book`.
 pub data Arrangement { book: Book, steps: List<Step> }
 
+// How many portraits of this student have gone to the printer.
+pub spec fn times_sent(book: Book, sent: Set<PageName>, id: Text) -> Int {
+  book.entry_list()
+    .sum(entry => if sent.has(entry.key) { pages.count_id(entry.value.portraits, id) } else { 0 })
+}
+
 pub fn arrange(roster: Roster, grids: Grids, sent: Set<PageName>, current: Book) -> Arrangement {
+  require not sent.has(:overflow)
+
+  // Nobody falls off: a continuing student is on some page however many of the steps are taken.
+  claim if succeeds {
+    every id: Text {
+      if has_id(roster.portraits, id) and is_in(current, id) {
+        every taken in 0..=result.steps.size { is_in_after(current, result.steps[..taken], id) }
+      }
+    }
+  }
+
+  // No step touches a page that was sent.
+  claim if succeeds {
+    every step in result.steps { not sent.has(step.name) }
+  }
+
+  claim if succeeds {
+    every name: PageName {
+      page_after(current, result.steps, name) == result.book.get(name)
+    }
+  }
+
+  claim if succeeds { not result.book.has(:overflow) }
+
+  // Everybody is in the book once, apart from what the sent pages had already got wrong.
+  claim if succeeds {
+    every id: Text {
+      times_in(result.book, id)
+        == if times_sent(current, sent, id) > 0 {
+          times_sent(current, sent, id)
+        } else if has_id(roster.portraits, id) {
+          1
+        } else {
+          0
+        }
+    }
+  }
+
   printed = printed_pages(sent, current)
   book = flow.lay_out(roster, grids, printed) catch e {
     fail no_room(e.places_needed, is_late_page_sent: sent.has(:late))
+  }
+
+  prove every id: Text { is_in(printed, id) == (times_in(printed, id) > 0) } by {
+    pages.is_in_if_counted(printed, id)
+  }
+
+  prove every id: Text { is_in(book, id) == (times_in(book, id) > 0) } by {
+    pages.is_in_if_counted(book, id)
   }
 
   Arrangement { book, steps: ripple.plan(current, book) }
 }
 
 fn printed_pages(sent: Set<PageName>, current: Book) -> Book {
-  var printed: Book = Map()
-  for name in sent {
-    printed[name] = current.get(name) else fail Problem {
-      message: "sent.txt lists {name.title()}, but pages/{name.file_name()} is missing",
+  claim if succeeds {
+    every name: PageName {
+      result.has(name) == sent.has(name)
+        and if sent.has(name) { result.get(name) == current.get(name) }
     }
   }
 
+  claim if succeeds {
+    every id: Text { times_in(result, id) == times_sent(current, sent, id) }
+  }
+
+  for name in sent {
+    if not current.has(name) {
+      fail Problem {
+        message: "sent.txt lists {name.title()}, but pages/{name.file_name()} is missing",
+      }
+    }
+  }
+
+  var printed = copy current
+  printed.retain((name, _) => sent.has(name))
   printed
 }
 

@@ -1,11 +1,12 @@
 // Reads the three files that the committee writes.
 import csv
 import unicode
-import ./pages { Grid, PageName, Portrait, Positive }
+import ./pages { Grid, PageName, Portrait, Positive, count_id }
 import ./problem { Problem }
 
 // Everyone who belongs in the book, in any order.
 pub type Roster { pub readonly portraits: List<Portrait> }
+  claim every id: Text { count_id(@portraits, id) <= 1 }
 
 pub type Grids = Map<PageName, Grid>
 
@@ -19,6 +20,10 @@ pub fn parse_roster(text: Str) -> Roster {
   file = "roster.csv"
   var portraits = List<Portrait>(), ids = Set<Text>()
   for (line, row) in read_rows<RosterRow>(file, text) {
+    invariant every id: Text {
+      count_id(portraits, id) == if ids.has(id) { 1 } else { 0 }
+    }
+
     portrait = Portrait {
       id: unicode.trim(row.id),
       last_name: unicode.trim(row.last_name),

@@ -92,6 +92,19 @@ pub spec fn is_in(book: Book, id: Text) -> Bool {
   any name: PageName { shows(book.get(name), id) }
 }
 
+pub spec fn count_id(portraits: [Portrait], id: Text) -> Int {
+  portraits.count(portrait => portrait.id == id)
+}
+
+pub spec fn times_in(book: Book, id: Text) -> Int {
+  book.values().sum(page => count_id(page.portraits, id))
+}
+
+pub proof fn is_in_if_counted(book: Book, id: Text) {
+  claim times_in(book, id) >= 0
+  claim is_in(book, id) == (times_in(book, id) > 0)
+}
+
 pub fn in_book_order(names: [PageName]) -> List<PageName> {
   claim is_permutation(result, names)
 
