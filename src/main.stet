@@ -25,12 +25,26 @@ type Labels = List<Text> where it.size > 0
 Command is cli.Cli
 ArrangeOptions is cli.Cli { dry_run as "-n --dry-run" }
 
+// These are the only ways in which the program can change a file.
+claim never uses files except [files.read, io.lock, Storage.carry_out, Storage.save_proof_record]
+claim never uses Storage.carry_out except [arrange]
+
 // A run that stopped after it had begun to change pages.
 data Unfinished { reason: Text }
 
 data Outcome { output: Text, exit_code: u8 = 0 }
 
 fn arrange(path: Path, is_dry_run: Bool) -> Outcome {
+  claim if is_dry_run { Storage.carry_out never called }
+  claim before Storage.carry_out(_, steps) {
+    Storage.open_to_edit returned _
+      and last arrangement.arrange returned plan
+      and steps == plan.steps
+  }
+
+  claim if succeeds and not is_dry_run { Storage.carry_out returned _ }
+  claim never uses Storage.save_proof_record
+
   storage = if is_dry_run { Storage.open_to_read(path) } else { Storage.open_to_edit(path) }
   (roster, grids, sent) = (storage.read_roster(), storage.read_grids(), storage.read_sent())
   (current, record) = (storage.read_book(), storage.read_proof_record())

@@ -69,8 +69,22 @@ pub fn Storage.save_proof_record(self, record: ProofRecord) {
 
 // Takes the steps in order, and stops at the first that fails.
 pub fn Storage.carry_out(self, steps: [Step]) {
+  claim before Storage.take_step(_, step) {
+    Storage.recover returned _
+      and Storage.take_step never failed
+      and steps.get(Storage.take_step.calls.size) == step
+  }
+
+  claim if succeeds {
+    Storage.take_step.calls.size == steps.size and Storage.take_step never failed
+  }
+
   @recover()
-  for step in steps { @take_step(step) }
+  for at, step in steps {
+    invariant Storage.take_step.calls.size == at
+
+    @take_step(step)
+  }
 }
 
 // A killed run may have left a half-written hidden file, or a page that can be read but isn't yet
@@ -90,6 +104,20 @@ fn Storage.recover(self) {
 
 // The change is atomic, and is on the disk when this returns.
 fn Storage.take_step(self, step: Step) {
+  claim before io.save(_, _, durable) {
+    durable and last Storage.read_sent returned sent and not sent.has(step.name)
+  }
+
+  claim before io.remove(_, durable) {
+    durable and last Storage.read_sent returned sent and not sent.has(step.name)
+  }
+
+  claim if succeeds {
+    if step.page is none { io.remove returned _ } else { io.save returned _ }
+  }
+
+  claim never uses files except [files.read, io.save, io.remove]
+
   // The list is read again each time, since whoever edits it doesn't take the lock.
   if @read_sent().has(step.name) {
     fail Problem { message: "{step.name.title()} has been sent to the printer" }
