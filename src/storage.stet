@@ -80,11 +80,7 @@ pub fn Storage.carry_out(self, steps: [Step]) {
   }
 
   @recover()
-  for at, step in steps {
-    invariant Storage.take_step.calls.size == at
-
-    @take_step(step)
-  }
+  for step in steps { @take_step(step) }
 }
 
 // A killed run may have left a half-written hidden file, or a page that can be read but isn't yet

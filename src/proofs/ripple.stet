@@ -75,9 +75,10 @@ proof fn is_somewhere(steps: [Step], current: Book, target: Book, id: Text, take
 
   done = steps[..taken]
   if taken == steps.size {
+    // The book is finished, and the target has the student.
     reaches_target(steps, current, target)
-    prove done == steps
   } else {
+    // The overflow page hasn't been removed yet, so whatever a step has written is still there.
     prove every name: PageName {
       if name != :overflow {
         page_after(current, done, name)
@@ -91,19 +92,8 @@ proof fn is_somewhere(steps: [Step], current: Book, target: Book, id: Text, take
       origin_of_page(current, done, name)
     }
 
-    origin_of_page(current, done, :overflow)
-    prove page_after(current, done, :overflow)
-      == if taken > 0 and steps[0].name == :overflow {
-        steps[0].page
-      } else {
-        current.get(:overflow)
-      }
-
     prove every at in 0..taken { page_after(current, done, steps[at].name) == steps[at].page }
     prove if is_safe(current, target, id) { is_in_after(current, done, id) }
-    prove every name: PageName {
-      if shows(current.get(name), id) { is_in_after(current, done, id) }
-    }
   }
 }
 
