@@ -1,4 +1,5 @@
 // These tests run the real main on a simulated machine.
+import file_details
 import sim
 import server/scenarios {
   CommandResult, check_all_or_nothing, check_concurrent, kill, power_loss, main_host, read_file,
@@ -337,5 +338,15 @@ test "a dry run gives the real run's report, and changes nothing" with scenarios
     dry_run = run_command("arrange book --dry-run")
     expect dry_run.exit_code == 0 and page_files() == before
     expect dry_run.stdout.cut('\n').1 == run_command("arrange book").stdout
+  })
+}
+
+test "a page whose file is a link to another page is refused" with scenarios {
+  with_book("abcd", "1:2 2:2", () => {
+    write_file("book/sent.txt", each("1\n", "2\n"))
+    remove_file("book/pages/page-002.json")
+    main_host()
+      .run_function(() => file_details.make_symlink("page-001.json", "book/pages/page-002.json"))
+    expect_refusal("arrange book", "pages/page-002.json isn't an ordinary file")
   })
 }

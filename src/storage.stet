@@ -44,7 +44,14 @@ pub fn Storage.read_book(self) -> Book {
 
   for file_name in io.list_names("{@path}/pages") {
     name = PageName.of_file(file_name) else continue
-    contents = io.read("{@path}/pages/{file_name}")
+    file: Path = "{@path}/pages/{file_name}"
+
+    // A sent page that was a link would change along with the file that it leads to.
+    if io.stat_no_follow(file)?.kind != :file {
+      fail Problem { message: "pages/{file_name} isn't an ordinary file" }
+    }
+
+    contents = io.read(file)
     book[name] = Page.decode(contents) catch e {
       fail Problem { message: "pages/{file_name} is damaged: {e}" }
     }
