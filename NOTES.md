@@ -15,3 +15,19 @@
 4. **The book is alphabetical, and no page holds more than its grid.** Only students who can't fit alphabetically go on the late page.
 5. **Running it again finishes the job.** After a kill, the pages themselves are all that's needed to reach the same book.
 6. **No changed page misses its fresh proof,** even if the run that changed it was killed.
+
+## Other rules
+
+- A student is known by id. A changed name or photo is a correction, and a changed id is one student leaving and another joining.
+- The order is by last name and then first name, ignoring case, accents, spaces and punctuation. Students with the same name go by id, compared as text.
+- Open pages fill in the order of their numbers, which needn't be consecutive. A page in grids.csv with nobody on it is written blank.
+- Students who don't fit before the end of the book go on the late page too. It's alphabetical, and they leave it when a place opens for them.
+- A sent page bounds its neighbors by the names printed on it. A student with the same name as its first or last may go beside it.
+- A student on a sent page stays there even if they leave or are corrected, and every run says so. Its line in grids.csv is ignored.
+- Only sent.txt says what has been sent. A page that's taken off it is open again.
+- An open page that's taken out of grids.csv is removed, once its students have moved.
+- Edits made by hand to an open page are overwritten. Files in pages/ that aren't named exactly as pages are ignored.
+- A run is refused if a sent page's file is missing, or if any page's file is damaged or is a link. Deleting a damaged open page lets the next run rebuild it.
+- A page that changes, and then changes back to what was proofed, needs no fresh proof.
+- `photo` is only text. The picture isn't opened, so a retake needs a new file name to get a fresh proof.
+- The report names the removals that this run made, and not those of an earlier run that was killed.
