@@ -25,6 +25,7 @@
 - A sent page bounds its neighbors by the names printed on it. A student with the same name as its first or last may go beside it.
 - A student on a sent page stays there even if they leave or are corrected, and every run says so. Its line in grids.csv is ignored.
 - Only sent.txt says what has been sent. A page that's taken off it is open again.
+- A run is refused if a line of sent.txt isn't a page, or if a comment there holds a line break other than LF or CR LF, which could hide the pages after it.
 - An open page that's taken out of grids.csv is removed, once its students have moved.
 - Edits made by hand to an open page are overwritten. Files in pages/ that aren't named exactly as pages are ignored.
 - A run is refused if a sent page's file is missing, or if any page's file is damaged or is a link. Deleting a damaged open page lets the next run rebuild it.

@@ -60,12 +60,21 @@ pub fn parse_grids(text: Str) -> Grids {
 pub fn parse_sent(text: Str) -> Set<PageName> {
   var sent = Set<PageName>()
   for index, line in text.trim_prefix(byte_order_mark).lines() {
-    (entry, _comment) = line.cut('#')
+    (entry, comment) = line.cut('#')
+    if comment is some(remark) and has_line_break(remark.trim_end()) {
+      fail on_line("sent.txt", index + 1, "save the file with Unix or Windows line endings")
+    }
+
     if entry.is_blank() { continue }
     sent.add(PageName.parse(entry.trim()) else fail on_line("sent.txt", index + 1, not_a_page))
   }
 
   sent
+}
+
+// An editor shows these as the end of a line, so what follows one doesn't look like a comment.
+fn has_line_break(text: Str) -> Bool {
+  text.chars.any(char => char is '\r' | '\u{b}' | '\u{c}' | '\u{85}' | '\u{2028}' | '\u{2029}')
 }
 
 const byte_order_mark = "\u{feff}"

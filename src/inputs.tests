@@ -60,3 +60,69 @@ test "a line of the sent list that isn't a page is refused" {
     () => parse_sent("1\n" + each("3-5", "3,4", "0", "overflow", "99999999999999999999"))
   ) == "sent.txt: line 2: expected a page number or the word late"
 }
+
+test "a comment can't hide the pages after it in a list with other line endings" {
+  ending = each("\r", "\u{b}", "\u{c}", "\u{85}", "\u{2028}", "\u{2029}")
+  expect refusal(() => parse_sent("1\n{each("", "2 ")}# January{ending}3{ending}"))
+    == "sent.txt: line 2: save the file with Unix or Windows line endings"
+}
+
+table Spacing | text: Str {
+  tight       | ""
+  spaces      | "  "
+  tab         | "\t"
+}
+
+// Some comments look like pages.
+table Comment | text: Str {
+  absent      | ""
+  empty       | "#"
+  words       | "# by courier, on 3/1 # signed for by Zoë"
+  number      | "#7"
+  late        | "# late"
+}
+
+type Capitals = Int where 0 <= it <= 4
+type Entry = blank | number(Positive, zeros: Bool) | late(Capitals)
+data SentLine { entry: Entry, before: Spacing, after: Spacing, comment: Comment, has_cr: Bool }
+
+fn SentLine.page(self) -> PageName? {
+  match @entry {
+    :blank => none
+    :number(number, _) => :numbered(number)
+    :late(_) => :late
+  }
+}
+
+fn SentLine.text(self) -> Text {
+  entry = match @entry {
+    :blank => ""
+    :number(number, zeros) => "{if zeros { "00" } else { "" }}{number}"
+    :late(capitals) => "late"[..capitals].upper_ascii() + "late"[capitals..]
+  }
+
+  "{@before.text}{entry}{@after.text}{@comment.text}{if @has_cr { "\r" } else { "" }}"
+}
+
+fn sent_text(lines: [SentLine]) -> Text { lines.map(line => line.text()).join("\n") }
+
+test "the sent list gives just the pages on it, however they're typed" (
+  lines: List<SentLine>,
+  has_mark: Bool,
+  has_last_ending: Bool,
+) {
+  mark = if has_mark { "\u{feff}" } else { "" }
+  text = mark + sent_text(lines) + if has_last_ending { "\n" } else { "" }
+  expect parse_sent(text) == Set.of(lines.filter_map(line => line.page()))
+}
+
+test "a line that isn't a page is refused wherever it is, and never skipped" (
+  above: List<SentLine>,
+  below: List<SentLine>,
+) {
+  mistake =
+    each("3 4", "3.", "+3", "-3", "page 3", "page #3", "3a", "lat", "later", "３", "3\r4", "3\0")
+  text = (above.map(line => line.text()) + [Text(mistake), sent_text(below)]).join("\n")
+  expect refusal(() => parse_sent(text))
+    == "sent.txt: line {above.size + 1}: expected a page number or the word late"
+}
