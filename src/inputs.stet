@@ -1,7 +1,7 @@
 // Reads the three files that the committee writes.
 import csv
 import unicode
-import ./pages { Grid, PageName, Portrait, Positive, count_id }
+import ./pages { Grid, PageName, Portrait, Positive, count_id, is_label }
 import ./problem { Problem }
 
 // Everyone who belongs in the book, in any order.
@@ -56,20 +56,55 @@ pub fn parse_grids(text: Str) -> Grids {
   grids
 }
 
+// What a line of the sent list has before any comment.
+pub spec fn entry_on(line: [u8]) -> [u8] { line.cut('#').0 }
+
+pub spec fn lists(line: [u8], name: PageName) -> Bool { is_label(entry_on(line).trim(), name) }
+
 // A line that isn't understood is an error, since it may have been meant to protect a page.
 pub fn parse_sent(text: Str) -> Set<PageName> {
+  // The answer has just the pages that are listed.
+  claim if succeeds {
+    every name: PageName {
+      result.has(name) == any line in text.lines() { lists(line, name) }
+    }
+  }
+
+  // No line is passed over, unless it's blank or a comment.
+  claim if succeeds {
+    every line in text.lines() {
+      is_blank(entry_on(line)) or any name: PageName { lists(line, name) }
+    }
+  }
+
+  lines = text.lines()
   var sent = Set<PageName>()
-  for index, line in text.trim_prefix(byte_order_mark).lines() {
+  for index, line in lines {
+    invariant every name: PageName {
+      sent.has(name) == any done in lines[..index] { lists(done, name) }
+    }
+
+    invariant every done in lines[..index] {
+      is_blank(entry_on(done)) or any name: PageName { lists(done, name) }
+    }
+
     (entry, comment) = line.cut('#')
     if comment is some(remark) and has_line_break(remark.trim_end()) {
       fail on_line("sent.txt", index + 1, "save the file with Unix or Windows line endings")
     }
 
-    if entry.is_blank() { continue }
-    sent.add(PageName.parse(entry.trim()) else fail on_line("sent.txt", index + 1, not_a_page))
+    if PageName.parse(entry.trim()) is some(name) {
+      sent.add(name)
+    } else if not entry.is_blank() {
+      fail on_line("sent.txt", index + 1, not_a_page)
+    }
   }
 
   sent
+}
+
+spec fn is_blank(text: [u8]) -> Bool {
+  every char in utf8_chars(text) { is_blank_char(char) }
 }
 
 // An editor shows these as the end of a line, so what follows one doesn't look like a comment.
@@ -77,7 +112,6 @@ fn has_line_break(text: Str) -> Bool {
   text.chars.any(char => char is '\r' | '\u{b}' | '\u{c}' | '\u{85}' | '\u{2028}' | '\u{2029}')
 }
 
-const byte_order_mark = "\u{feff}"
 const not_a_page = "expected a page number or the word late"
 
 fn on_line(file: Str, line: Int, message: Str) -> Problem {

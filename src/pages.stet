@@ -25,10 +25,23 @@ pub fn Page.encode(self) -> Text { json.pretty(json.encode(self)) + "\n" }
 
 pub fn Page.decode(contents: [u8]) -> Page { json.decode_saved<Page>(contents) }
 
+// A page reads back as it was saved.
+pub proof fn page_reads_back(page: Page) { claim Page.decode(page.encode()) == page }
+
 pub type PageName = numbered(Positive) | late | overflow
 
-// Reads a page's name as the committee writes it. The overflow page isn't theirs to name.
+// How the committee writes a page's name. The overflow page isn't theirs to name.
+pub spec fn is_label(text: [u8], name: PageName) -> Bool {
+  match name {
+    :numbered(number) => text.parse_digits(10) == number
+    :late => text.equals_no_case_ascii("late")
+    :overflow => false
+  }
+}
+
 pub fn PageName.parse(text: Str) -> PageName? {
+  claim every name: PageName { (result == name) == is_label(text, name) }
+
   if text.equals_no_case_ascii("late") { return :late }
   :numbered(try Positive.of(try text.parse_digits(10)))
 }
@@ -68,6 +81,8 @@ pub fn PageName.file_name(self) -> Text {
 
 // Accepts only the exact spelling, so that two files can never be the same page.
 pub fn PageName.of_file(file_name: Str) -> PageName? {
+  claim every name: PageName { (result == name) == (name.file_name() == file_name) }
+
   stem = try file_name.strip_suffix(".json")
   name: PageName = if stem == "overflow" {
     :overflow
