@@ -14,3 +14,34 @@ test "names are ordered as a reader would look for them" {
 expect key("Li", "Zoe") < key("Lin", "Amy")
 expect key("Ito", "Ann") < key("Ito", "Ben")
 expect key("Mu\u{f1}oz") == key("MUN\u{303}OZ")
+
+// Four letters in order, each written in several ways, and marks that don't count.
+const spellings: List<List<Text>> = [
+  ["a", "A", "Á", "a\u{300}"],
+  ["l", "L", "Ł", "ł"],
+  ["o", "O", "ø", "Ö"],
+  ["z", "Z", "ż", "Z\u{30c}"],
+]
+
+const marks: List<Text> = ["", " ", "-", "’"]
+
+type Choice = Int where 0 <= it < 4
+data Typed { letter: Choice, spelling: Choice, mark: Choice }
+type Word = List<Typed> where it.size <= 3
+
+fn typed(word: Word) -> Text {
+  word.map(each => spellings[each.letter][each.spelling] + marks[each.mark]).join("")
+}
+
+fn letters(word: Word) -> List<Int> { word.map(each => Int(each.letter)) }
+
+test "two names compare by their last names' letters, and then their first names'" (
+  one: (Word, Word),
+  other: (Word, Word),
+) {
+  (one_key, other_key) = (key(typed(one.0), typed(one.1)), key(typed(other.0), typed(other.1)))
+  (one_letters, other_letters) =
+    ([letters(one.0), letters(one.1)], [letters(other.0), letters(other.1)])
+  expect (one_key < other_key) == (one_letters < other_letters)
+  expect (one_key == other_key) == (one_letters == other_letters)
+}

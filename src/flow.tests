@@ -1,4 +1,6 @@
-import ./samples { book_of, grids_of, roster_of, sketch }
+import random
+import ./pages { Grid, Positive }
+import ./samples { book_of, grids_of, roster_csv, roster_of, sketch }
 
 fn flowed(letters: Str, grids: Str, printed: Str = "") -> Text {
   sketch(lay_out(roster_of(letters), grids_of(grids), book_of(printed)))
@@ -82,4 +84,122 @@ test "matches a model that seats one student at a time" (sheets: [Sheet; 5], abs
   }
 
   expect flowed(text_of(everyone.reversed()), grids, printed) == "{expected}late:{text_of(late)}"
+}
+
+// Four surnames among eight students, so that most books have ties. Each is spelled in two ways.
+table Surname | plain: Str | fancy: Str {
+  abel        | "Abel"     | "ÁBEL"
+  deleon      | "Deleon"   | "de León"
+  obrien      | "Obrien"   | "O’Brien"
+  zane        | "Zane"     | "zane"
+}
+
+data Name { surname: Surname, is_fancy: Bool, is_zoe: Bool }
+
+// The model's own order of names, which doesn't use the alphabet module.
+fn Name.rank(self) -> Int { 2 * Int(@surname) + Int(@is_zoe) }
+
+// As text, these are in order.
+const ids: List<Text> = ["1", "10", "2", "9", "A", "B", "a", "b"]
+
+type StudentIndex = Int where 0 <= it < 8
+data Student { index: StudentIndex, name: Name }
+
+fn Student.portrait(self, photo: Str) -> Portrait {
+  Portrait {
+    id: ids[@index],
+    last_name: if @name.is_fancy { @name.surname.fancy } else { @name.surname.plain },
+    first_name: if @name.is_zoe { "Zoe" } else { "Al" },
+    photo,
+  }
+}
+
+// A printed student's name needn't be the one that the roster has for them now.
+type Leaf = unused | open(Places) | printed([Student?; 2])
+
+fn Leaf.students(self) -> List<Student> {
+  if self is :printed(students) { students.filter_map(student => student) } else { [] }
+}
+
+fn page_of(places: Positive, students: [Student], photo: Str) -> Page {
+  Page {
+    grid: Grid { rows: 1, columns: places },
+    portraits: students.map(student => student.portrait(photo)),
+  }
+}
+
+// Returns the students on each numbered page, and then those on the late page.
+fn model_seats(leaves: [Leaf], waiting: [Student]) -> (List<List<Student>>, List<Student>) {
+  var seated = leaves.map(leaf => leaf.students()), late = List<Student>()
+  for student in waiting.sorted_by(student => (student.name.rank(), student.index)) {
+    rank = student.name.rank()
+    seat = List.filled_by(leaves.size, at => at).find_where(at => {
+      leaves[at] is :open(places)
+        and seated[at].size < places
+        and seated[..at].all(page => page.all(other => other.name.rank() <= rank))
+        and seated[at + 1..].all(page => page.all(other => other.name.rank() >= rank))
+    })
+
+    if seat is some(at) { seated[at].push(student) } else { late.push(student) }
+  }
+
+  (seated, late)
+}
+
+test "matches a model when names tie, or were corrected after their page was sent" (
+  leaves: [Leaf; 5],
+  late_leaf: Leaf,
+  names: [Name?; 8],
+  seed: Int,
+) {
+  var students =
+    List.filled_by(8, index => index).filter_map(index => Student { index, name: try names[index] })
+  var rng = random.new(seed)
+  rng.shuffle(edit students)
+  rows = students
+    .map(student => student.portrait("new.jpg"))
+    .map(portrait => "{portrait.id},{portrait.last_name},{portrait.first_name},{portrait.photo}\n")
+  roster = inputs.parse_roster(roster_csv("") + rows.join(""))
+
+  sent_students = leaves.flat_map(leaf => leaf.students()) + late_leaf.students()
+  waiting = students.filter(student => not sent_students.any(sent => sent.index == student.index))
+  (seated, late) = model_seats(leaves, waiting)
+
+  // Pages 8 to 12 would be in another order as text.
+  var parts = List.filled_by(5, at => (PageName.numbered(at + 8), leaves[at], seated[at]))
+  parts.push((:late, late_leaf, late))
+  rng.shuffle(edit parts)
+  var grids: Grids = Map(), printed: Book = Map(), expected: Book = Map()
+  for (name, leaf, on_page) in parts {
+    match leaf {
+      :unused => {}
+      :open(places) => {
+        grids[name] = Grid { rows: 1, columns: places }
+        if on_page.size <= places { expected[name] = page_of(places, on_page, "new.jpg") }
+      }
+      :printed(_) => {
+        if rng.below(2) == 0 { grids[name] = Grid { rows: 3, columns: 3 } }
+        printed[name] = page_of(2, leaf.students(), "old.jpg")
+        expected[name] = printed[name]
+      }
+    }
+  }
+
+  late_places = if late_leaf is :open(places) { places } else { 0 }
+  if late.size > late_places {
+    expect lay_out(roster, grids, printed) fails NoRoom { places_needed: late.size }
+    if printed.has(:late) { return }
+
+    // Doing as the refusal says is enough.
+    expected[:late] = page_of(late.size, late, "new.jpg")
+    grids[:late] = expected[:late].grid
+  }
+
+  expect lay_out(roster, grids, printed) == expected
+}
+
+test "a student who was corrected after their page was sent stays, and bounds it as printed" {
+  roster = inputs.parse_roster(roster_csv("abdef") + "c,Young,,\n")
+  expect sketch(lay_out(roster, grids_of("1:3 3:3 late:1"), book_of("2:c")))
+    == "1:ab 2:c 3:def late:"
 }
