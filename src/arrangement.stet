@@ -39,6 +39,11 @@ pub fn arrange(roster: Roster, grids: Grids, sent: Set<PageName>, current: Book)
 
   claim if succeeds { not result.book.has(:overflow) }
 
+  // The book is the layout around the sent pages, so all that lay_out claims is true of it.
+  claim if succeeds {
+    result.book == flow.lay_out(roster, grids, printed_pages(sent, current))
+  }
+
   // Everybody is in the book once, apart from what the sent pages had already got wrong.
   claim if succeeds {
     every id: Text {

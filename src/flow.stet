@@ -3,10 +3,16 @@
 // It never looks at what the open pages hold now, so it gives the same answer after a kill.
 import ./alphabet { sort_key }
 import ./inputs { Grids, Roster }
-import ./pages { Book, Page, PageName, Portrait, count_id, has_id, in_book_order, is_in, times_in }
+import ./pages { Book, Page, PageName, Portrait, Positive, count_id, is_in, times_in }
+
+part proofs/flow
 
 // The late page has fewer places than this, or has been sent, or has no grid.
 pub data NoRoom { places_needed: Size }
+
+pub spec fn is_open(grids: Grids, printed: Book, number: Positive) -> Bool {
+  grids.has(:numbered(number)) and not printed.has(:numbered(number))
+}
 
 // Returns the finished book. `printed` has the pages that were sent to the printer.
 pub fn lay_out(roster: Roster, grids: Grids, printed: Book) -> Book {
@@ -33,57 +39,25 @@ pub fn lay_out(roster: Roster, grids: Grids, printed: Book) -> Book {
     }
   }
 
-  queue = waiting_students(roster, printed)
-  landmarks = landmarks_of(printed)
-  var book = copy printed, late = List<Portrait>(), next = 0
-  for name in in_book_order(grids.keys()) {
-    invariant 0 <= next <= queue.size and book.has(:late) == printed.has(:late)
-    invariant every other: PageName {
-      if printed.has(other) { book.get(other) == printed.get(other) }
+  // Every open page in the grids is in the book, even if nobody is on it.
+  claim if succeeds {
+    every name: PageName {
+      if grids.has(name) and name != :overflow { result.has(name) }
     }
-
-    invariant every other: PageName {
-      if book.get(other) is some(page) and not printed.has(other) {
-        other != :overflow and grids.get(other) == page.grid
-      }
-    }
-
-    invariant every id: Text {
-      times_in(book, id) + count_id(late, id) == times_in(printed, id) + count_id(queue[..next], id)
-    }
-
-    :numbered(number) = name else continue
-    if book.has(name) { continue }
-
-    grid = grids[name]
-    gap = gap_around(number, landmarks)
-    while next < queue.size and gap.starts_after(sort_key(queue[next])) {
-      invariant every id: Text {
-        times_in(book, id) + count_id(late, id)
-          == times_in(printed, id) + count_id(queue[..next], id)
-      }
-
-      late.push(queue[next])
-      next += 1
-    }
-
-    var portraits = List<Portrait>()
-    while next < queue.size
-        and portraits.size < grid.capacity()
-        and not gap.ends_before(sort_key(queue[next])) {
-      invariant every id: Text {
-        times_in(book, id) + count_id(late, id) + count_id(portraits, id)
-          == times_in(printed, id) + count_id(queue[..next], id)
-      }
-
-      portraits.push(queue[next])
-      next += 1
-    }
-
-    book[name] = Page { grid, portraits }
   }
 
-  late.extend(queue[next..])
+  // A portrait on an open page is just as the roster has it, with its name and photo.
+  claim if succeeds {
+    every name: PageName {
+      if result.get(name) is some(page) and not printed.has(name) {
+        every portrait in page.portraits { roster.portraits.has(portrait) }
+      }
+    }
+  }
+
+  queue = waiting_students(roster, printed)
+  spans = share_out(queue, open_numbers(grids, printed), grids, printed)
+  var (book, late) = seat(queue, spans, grids, printed)
   if not printed.has(:late) and grids.get(:late) is some(grid) and late.size <= grid.capacity() {
     book[:late] = Page { grid, portraits: late }
   } else if not late.is_empty() {
@@ -99,10 +73,95 @@ fn waiting_students(roster: Roster, printed: Book) -> List<Portrait> {
     count_id(result, id) == if is_in(printed, id) { 0 } else { count_id(roster.portraits, id) }
   }
 
+  claim every portrait in result { roster.portraits.has(portrait) }
+
   placed = pages.ids_in(printed)
   roster.portraits
     .filter(portrait => not placed.has(portrait.id))
     .sorted_by(portrait => (sort_key(portrait), portrait.id[..]))
+}
+
+fn open_numbers(grids: Grids, printed: Book) -> List<Positive> {
+  claim every number: Positive { result.has(number) == is_open(grids, printed, number) }
+  claim every j in 0..result.size {
+    every i in 0..j { result[i] < result[j] }
+  }
+
+  var numbers = List<Positive>()
+  for name, _ in grids {
+    invariant every number: Positive {
+      numbers.has(number) == (is_open(grids, printed, number) and not _rest.has(:numbered(number)))
+    }
+
+    invariant every j in 0..numbers.size {
+      every i in 0..j { numbers[i] != numbers[j] }
+    }
+
+    if name is :numbered(number) and not printed.has(name) { numbers.push(number) }
+  }
+
+  numbers.sorted()
+}
+
+// The part of the queue that goes on one open page. Whoever is in no span is late.
+data Span { number: Positive, start: Size, end: Size }
+
+// Each page in turn passes over those who come too early for it, and then takes all that it can.
+fn share_out(queue: [Portrait], numbers: [Positive], grids: Grids, printed: Book) -> List<Span> {
+  proved require every number in numbers { grids.has(:numbered(number)) }
+  claim result.size == numbers.size and every at, span in result { span.number == numbers[at] }
+  claim are_apart(result, queue.size)
+
+  landmarks = landmarks_of(printed)
+  var spans = List<Span>(), next = 0
+  for done, number in numbers {
+    invariant spans.size == done and every at, span in spans { span.number == numbers[at] }
+    invariant 0 <= next <= queue.size and are_apart(spans, next)
+
+    gap = gap_around(number, landmarks)
+    rest = queue[next..]
+    start =
+      next + (rest.find_where(portrait => not gap.starts_after(sort_key(portrait))) else rest.size)
+    room = queue[start..].first_items(grids[:numbered(number)].capacity())
+    next = start + (room.find_where(portrait => gap.ends_before(sort_key(portrait))) else room.size)
+    spans.push(Span { number, start, end: next })
+  }
+
+  spans
+}
+
+// Adds the open numbered pages to the printed ones, and also returns the students who are left.
+fn seat(queue: [Portrait], spans: [Span], grids: Grids, printed: Book) -> (Book, List<Portrait>) {
+  proved require are_apart(spans, queue.size), are_open_pages(spans, grids, printed)
+  claim are_seated(result.0, queue, spans, grids, printed)
+  claim every portrait in result.1 {
+    any at in 0..queue.size { queue[at] == portrait and is_left_over(spans, at) }
+  }
+
+  claim every id: Text {
+    times_in(result.0, id) + count_id(result.1, id) == times_in(printed, id) + count_id(queue, id)
+  }
+
+  var book = copy printed, late = List<Portrait>(), next = 0
+  for done, span in spans {
+    invariant next == end_of(spans[..done])
+    invariant are_seated(book, queue, spans[..done], grids, printed)
+    invariant every portrait in late {
+      any at in 0..queue.size { queue[at] == portrait and is_left_over(spans, at) }
+    }
+
+    invariant every id: Text {
+      times_in(book, id) + count_id(late, id) == times_in(printed, id) + count_id(queue[..next], id)
+    }
+
+    name = PageName.numbered(span.number)
+    late.extend(queue[next..span.start])
+    book[name] = Page { grid: grids[name], portraits: queue[span.start..span.end] }
+    next = span.end
+  }
+
+  late.extend(queue[next..])
+  (book, late)
 }
 
 // The first and last names on a printed page. They're the names as printed, and not as corrected

@@ -1,5 +1,5 @@
 import random
-import ./pages { Grid, Positive }
+import ./pages { Grid }
 import ./samples { book_of, grids_of, roster_csv, roster_of, sketch }
 
 fn flowed(letters: Str, grids: Str, printed: Str = "") -> Text {
