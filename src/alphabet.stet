@@ -9,6 +9,18 @@ pub fn sort_key(portrait: Portrait) -> Text {
   "{letters_of(portrait.last_name)} {letters_of(portrait.first_name)}"
 }
 
+// The order of the book. Students with the same name go by id.
+pub spec fn are_in_order(earlier: Portrait, later: Portrait) -> Bool {
+  sort_key(earlier) < sort_key(later)
+    or (sort_key(earlier) == sort_key(later) and earlier.id <= later.id)
+}
+
+pub spec fn is_alphabetical(portraits: [Portrait]) -> Bool {
+  every j in 0..portraits.size {
+    every i in 0..j { are_in_order(portraits[i], portraits[j]) }
+  }
+}
+
 // Leaves out case, accents, spaces and punctuation.
 fn letters_of(name: Str) -> Text {
   var letters = ""

@@ -95,6 +95,10 @@ pub fn PageName.of_file(file_name: Str) -> PageName? {
 
 pub type Book = Map<PageName, Page>
 
+pub fn portraits_on(book: Book, name: PageName) -> [Portrait] {
+  if book.get(name) is some(page) { page.portraits } else { [] }
+}
+
 pub spec fn has_id(portraits: [Portrait], id: Text) -> Bool {
   any portrait in portraits { portrait.id == id }
 }

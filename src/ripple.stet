@@ -1,7 +1,8 @@
 // Decides the order in which pages are written, so that nobody is ever on no page.
 import graph { Graph }
 import ./pages {
-  Book, Grid, Page, PageName, Portrait, has_id, ids_in, ids_of, in_book_order, is_in, shows,
+  Book, Grid, Page, PageName, Portrait, has_id, ids_in, ids_of, in_book_order, is_in, portraits_on,
+  shows,
 }
 
 part proofs/ripple
@@ -65,10 +66,6 @@ pub fn plan(current: Book, target: Book) -> List<Step> {
   proof reaches_target(steps, current, target)
   proof nobody_falls_off(steps, current, target)
   steps
-}
-
-fn portraits_on(book: Book, name: PageName) -> [Portrait] {
-  if book.get(name) is some(page) { page.portraits } else { [] }
 }
 
 fn changed_pages(current: Book, target: Book) -> List<PageName> {
