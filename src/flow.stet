@@ -1,43 +1,15 @@
 // Decides which page each student belongs on.
 //
 // It never looks at what the open pages hold now, so it gives the same answer after a kill.
-import ./alphabet { are_in_order, is_alphabetical, sort_key }
+import ./alphabet { is_alphabetical, sort_key }
 import ./inputs { Grids, Roster }
+import ./order { are_all_before, is_open, is_too_early, is_too_late, may_go_on, places_on }
 import ./pages { Book, Page, PageName, Portrait, Positive, count_id, is_in, portraits_on, times_in }
 
 part proofs/flow
 
 // The late page has fewer places than this, or has been sent, or has no grid.
 pub data NoRoom { places_needed: Size }
-
-pub spec fn is_open(grids: Grids, printed: Book, number: Positive) -> Bool {
-  grids.has(:numbered(number)) and not printed.has(:numbered(number))
-}
-
-// A printed page before this one has a later name.
-pub spec fn is_too_early(portrait: Portrait, number: Positive, printed: Book) -> Bool {
-  any other: Positive {
-    other < number and any shown in portraits_on(printed, :numbered(other)) {
-      sort_key(portrait) < sort_key(shown)
-    }
-  }
-}
-
-// A printed page after this one has an earlier name.
-pub spec fn is_too_late(portrait: Portrait, number: Positive, printed: Book) -> Bool {
-  any other: Positive {
-    number < other and any shown in portraits_on(printed, :numbered(other)) {
-      sort_key(shown) < sort_key(portrait)
-    }
-  }
-}
-
-// This is an open page, on which the portrait would be in order with all that has been printed.
-pub spec fn may_go_on(portrait: Portrait, number: Positive, grids: Grids, printed: Book) -> Bool {
-  is_open(grids, printed, number)
-    and not is_too_early(portrait, number, printed)
-    and not is_too_late(portrait, number, printed)
-}
 
 // Returns the finished book. `printed` has the pages that were sent to the printer.
 pub fn lay_out(roster: Roster, grids: Grids, printed: Book) -> Book {
@@ -80,39 +52,13 @@ pub fn lay_out(roster: Roster, grids: Grids, printed: Book) -> Book {
     }
   }
 
-  // Each open page is alphabetical, including the late page.
-  claim if succeeds {
-    every name: PageName {
-      if not printed.has(name) { is_alphabetical(portraits_on(result, name)) }
-    }
-  }
-
-  // So are the open numbered pages, from one to the next.
-  claim if succeeds {
-    every first: Positive {
-      every second: Positive {
-        if first < second and is_open(grids, printed, first) and is_open(grids, printed, second) {
-          every earlier in portraits_on(result, :numbered(first)) {
-            every later in portraits_on(result, :numbered(second)) { are_in_order(earlier, later) }
-          }
-        }
-      }
-    }
-  }
-
-  // And nobody on one of them is out of order with a printed page.
-  claim if succeeds {
-    every number: Positive {
-      if not printed.has(:numbered(number)) {
-        every portrait in portraits_on(result, :numbered(number)) {
-          may_go_on(portrait, number, grids, printed)
-        }
-      }
-    }
-  }
+  // The book is alphabetical, and a student is only late if no page that they may go on has room.
+  claim if succeeds { order.has_sorted_pages(result, printed) }
+  claim if succeeds { order.reads_in_order(result, grids, printed) }
+  claim if succeeds { order.fills_in_order(result, grids, printed) }
 
   queue = waiting_students(roster, printed)
-  spans = share_out(queue, open_numbers(grids, printed), grids, printed)
+  spans = share_out(queue, grids, printed)
   var (book, late) = seat(queue, spans, grids, printed)
   if not printed.has(:late) and grids.get(:late) is some(grid) and late.size <= grid.capacity() {
     book[:late] = Page { grid, portraits: late }
@@ -120,6 +66,7 @@ pub fn lay_out(roster: Roster, grids: Grids, printed: Book) -> Book {
     fail NoRoom { places_needed: late.size }
   }
 
+  proof is_in_order(book, Flow { queue, spans, grids, printed })
   book
 }
 
@@ -163,28 +110,30 @@ fn open_numbers(grids: Grids, printed: Book) -> List<Positive> {
 // The part of the queue that goes on one open page. Whoever is in no span is late.
 data Span { number: Positive, start: Size, end: Size }
 
-// Each page in turn passes over those who come too early for it, and then takes all that it can.
-fn share_out(queue: [Portrait], numbers: [Positive], grids: Grids, printed: Book) -> List<Span> {
-  proved require is_alphabetical(queue), every number in numbers { is_open(grids, printed, number) }
-  claim result.size == numbers.size and every at, span in result { span.number == numbers[at] }
-  claim are_apart(result, queue.size)
-  claim every span in result { keeps_order(span, queue, printed) }
+// Gives each open page in turn its span.
+fn share_out(queue: [Portrait], grids: Grids, printed: Book) -> List<Span> {
+  proved require is_alphabetical(queue)
+  claim Flow { queue, spans: result, grids, printed }.is_valid()
 
-  landmarks = landmarks_of(printed)
+  (numbers, landmarks) = (open_numbers(grids, printed), landmarks_of(printed))
   var spans = List<Span>(), next = 0
   for done, number in numbers {
     invariant spans.size == done and every at, span in spans { span.number == numbers[at] }
-    invariant 0 <= next <= queue.size and are_apart(spans, next)
-    invariant every span in spans { keeps_order(span, queue, printed) }
+    invariant 0 <= next <= queue.size and are_apart(spans, next) and next == end_before(spans, done)
+    invariant every at, span in spans {
+      is_greedy(span, end_before(spans, at), queue, grids, printed)
+    }
 
     gap = gap_around(number, landmarks)
-    proof gap_is_bounded_by_printed(gap, number, landmarks, printed)
-    rest = queue[next..]
-    start =
-      next + (rest.find_where(portrait => not gap.starts_after(sort_key(portrait))) else rest.size)
-    room = queue[start..].first_items(grids[:numbered(number)].capacity())
-    next = start + (room.find_where(portrait => gap.ends_before(sort_key(portrait))) else room.size)
-    spans.push(Span { number, start, end: next })
+    (start, end) = gap.span_of(queue, next, grids[:numbered(number)].capacity())
+    span = Span { number, start, end }
+    prove is_greedy(span, next, queue, grids, printed) by {
+      gap_is_bounded_by_printed(gap, number, queue, landmarks, printed)
+      unfold is_greedy(span, next, queue, grids, printed)
+    }
+
+    spans.push(span)
+    next = end
   }
 
   spans
@@ -205,7 +154,7 @@ fn seat(queue: [Portrait], spans: [Span], grids: Grids, printed: Book) -> (Book,
 
   var book = copy printed, late = List<Portrait>(), next = 0
   for done, span in spans {
-    invariant next == end_of(spans[..done])
+    invariant next == end_before(spans, done)
     invariant are_seated(book, queue, spans[..done], grids, printed)
     invariant if is_alphabetical(queue) { is_alphabetical(late + queue[next..]) }
     invariant every portrait in late {
@@ -246,6 +195,24 @@ data Gap { low: Text?, high: Text? }
 fn Gap.starts_after(self, key: Str) -> Bool { @low is some(low) and key < low }
 
 fn Gap.ends_before(self, key: Str) -> Bool { @high is some(high) and high < key }
+
+// Passes over those who come too early for the gap, and then takes as many as it can.
+fn Gap.span_of(self, queue: [Portrait], from: Size, places: Int) -> (Size, Size) {
+  proved require is_alphabetical(queue), from <= queue.size, places >= 0
+  claim from <= result.0 <= result.1 <= queue.size and result.1 - result.0 <= places
+  claim every at in from..result.0 { @starts_after(sort_key(queue[at])) }
+  claim every at in result.0..result.1 {
+    not @starts_after(sort_key(queue[at])) and not @ends_before(sort_key(queue[at]))
+  }
+
+  claim result.1 - result.0 == places
+    or every at in result.1..queue.size { @ends_before(sort_key(queue[at])) }
+
+  rest = queue[from..]
+  start = from + (rest.find_where(portrait => not @starts_after(sort_key(portrait))) else rest.size)
+  room = queue[start..].first_items(places)
+  (start, start + (room.find_where(portrait => @ends_before(sort_key(portrait))) else room.size))
+}
 
 // This heeds every printed page, and not just the nearest two, since they may be out of order.
 fn gap_around(number: Int, landmarks: [Landmark]) -> Gap {

@@ -1,8 +1,20 @@
 // Why the layout keeps its rules: what's true of the spans, and what follows from that.
 part of flow
 
-spec fn end_of(spans: [Span]) -> Int {
-  if spans.last() is some(last) { last.end } else { 0 }
+spec data Flow { queue: List<Portrait>, spans: List<Span>, grids: Grids, printed: Book }
+
+spec fn Flow.is_valid(self) -> Bool {
+  is_alphabetical(@queue)
+    and are_apart(@spans, @queue.size)
+    and are_open_pages(@spans, @grids, @printed)
+    and every at, span in @spans {
+      is_greedy(span, end_before(@spans, at), @queue, @grids, @printed)
+    }
+}
+
+// Where the queue stood when the page with this index had its turn.
+spec fn end_before(spans: [Span], index: Int) -> Int {
+  if 0 < index <= spans.size { spans[index - 1].end } else { 0 }
 }
 
 // The spans follow one another through a queue of this size.
@@ -48,11 +60,18 @@ spec fn are_seated(
     }
 }
 
-spec fn keeps_order(span: Span, queue: [Portrait], printed: Book) -> Bool {
+// A page only passes over those who are too early, and only stops short of those who are too late.
+spec fn is_greedy(span: Span, from: Int, queue: [Portrait], grids: Grids, printed: Book) -> Bool {
+  opaque
+  is_full = span.end - span.start == places_on(grids, :numbered(span.number))
   every at in 0..queue.size {
-    if span.start <= at < span.end {
+    if at < span.start {
+      at < from or is_too_early(queue[at], span.number, printed)
+    } else if at < span.end {
       not is_too_early(queue[at], span.number, printed)
         and not is_too_late(queue[at], span.number, printed)
+    } else {
+      is_full or is_too_late(queue[at], span.number, printed)
     }
   }
 }
@@ -96,17 +115,137 @@ spec fn is_gap(gap: Gap, number: Int, landmarks: [Landmark]) -> Bool {
 proof fn gap_is_bounded_by_printed(
   gap: Gap,
   number: Positive,
+  queue: [Portrait],
   landmarks: [Landmark],
   printed: Book,
 ) {
   require are_landmarks(landmarks, printed),
     is_gap(gap, number, landmarks),
     not printed.has(:numbered(number))
-  claim every portrait: Portrait {
+  claim every portrait in queue {
     is_too_early(portrait, number, printed) == gap.starts_after(sort_key(portrait))
+  } by {
+    unfold is_too_early(portrait, number, printed)
   }
 
-  claim every portrait: Portrait {
+  claim every portrait in queue {
     is_too_late(portrait, number, printed) == gap.ends_before(sort_key(portrait))
+  } by {
+    unfold is_too_late(portrait, number, printed)
+  }
+}
+
+// Whoever has been passed over is too early for every page from then on.
+proof fn stays_too_early(flow: Flow, at: Int, index: Int) {
+  require flow.is_valid(), 0 <= index < flow.spans.size
+  require 0 <= at < flow.spans[index].start, is_left_over(flow.spans, at)
+  claim is_too_early(flow.queue[at], flow.spans[index].number, flow.printed)
+
+  if at < end_before(flow.spans, index) { stays_too_early(flow, at, index - 1) }
+}
+
+// The numbered pages are the spans, and whoever is on an open late page is in none of them.
+spec fn Flow.gives(self, book: Book) -> Bool {
+  (every span in @spans {
+    span.start <= span.end <= @queue.size
+      and portraits_on(book, :numbered(span.number)) == @queue[span.start..span.end]
+  })
+    and (every number: Positive {
+      if book.has(:numbered(number)) and not @printed.has(:numbered(number)) {
+        is_open(@grids, @printed, number)
+      }
+    })
+    and (@printed.has(:overflow) or not book.has(:overflow))
+    and (@printed.has(:late)
+      or is_alphabetical(portraits_on(book, :late))
+        and every portrait in portraits_on(book, :late) {
+          any at in 0..@queue.size { @queue[at] == portrait and is_left_over(@spans, at) }
+        })
+}
+
+// The student at this place in the queue is on this page.
+spec fn Flow.puts(self, at: Int, name: PageName) -> Bool {
+  if name is :numbered(number) {
+    any span in @spans { span.number == number and span.start <= at < span.end }
+  } else {
+    is_left_over(@spans, at)
+  }
+}
+
+proof fn passes_only_full_pages(flow: Flow, book: Book, name: PageName, at: Int, index: Int) {
+  require flow.is_valid(), flow.gives(book), 0 <= at < flow.queue.size, 0 <= index < flow.spans.size
+  require flow.puts(at, name), order.comes_after(name, flow.spans[index].number)
+  require may_go_on(flow.queue[at], flow.spans[index].number, flow.grids, flow.printed)
+
+  spec passed = PageName.numbered(flow.spans[index].number)
+  claim portraits_on(book, passed).size == places_on(flow.grids, passed)
+  claim are_all_before(portraits_on(book, passed), flow.queue[at])
+
+  span = flow.spans[index]
+  if at < span.start and is_left_over(flow.spans, at) { stays_too_early(flow, at, index) }
+  prove span.end <= at
+  unfold is_greedy(span, end_before(flow.spans, index), flow.queue, flow.grids, flow.printed)
+}
+
+proof fn takes_only_who_may_go(flow: Flow, book: Book, index: Int, at: Int) {
+  require flow.is_valid(), flow.gives(book), 0 <= index < flow.spans.size
+  require flow.spans[index].start <= at < flow.spans[index].end
+  claim may_go_on(flow.queue[at], flow.spans[index].number, flow.grids, flow.printed)
+  claim every other: Positive {
+    if other < flow.spans[index].number and is_open(flow.grids, flow.printed, other) {
+      are_all_before(portraits_on(book, :numbered(other)), flow.queue[at])
+    }
+  }
+
+  unfold is_greedy(
+    flow.spans[index],
+    end_before(flow.spans, index),
+    flow.queue,
+    flow.grids,
+    flow.printed,
+  )
+}
+
+proof fn is_in_order(book: Book, flow: Flow) {
+  require flow.is_valid(), flow.gives(book)
+  claim order.has_sorted_pages(book, flow.printed)
+  claim order.reads_in_order(book, flow.grids, flow.printed) by {
+    prove every index, span in flow.spans {
+      every at in span.start..span.end {
+        may_go_on(flow.queue[at], span.number, flow.grids, flow.printed) and every other: Positive {
+          if other < span.number and is_open(flow.grids, flow.printed, other) {
+            are_all_before(portraits_on(book, :numbered(other)), flow.queue[at])
+          }
+        }
+      }
+    } by {
+      takes_only_who_may_go(flow, book, index, at)
+    }
+  }
+
+  claim order.fills_in_order(book, flow.grids, flow.printed) by {
+    prove every name: PageName {
+      if not flow.printed.has(name) {
+        every portrait in portraits_on(book, name) {
+          any at in 0..flow.queue.size { flow.queue[at] == portrait and flow.puts(at, name) }
+        }
+      }
+    }
+
+    prove every name: PageName {
+      every at in 0..flow.queue.size {
+        every index, span in flow.spans {
+          if flow.puts(at, name)
+              and order.comes_after(name, span.number)
+              and may_go_on(flow.queue[at], span.number, flow.grids, flow.printed) {
+            portraits_on(book, :numbered(span.number)).size
+                == places_on(flow.grids, :numbered(span.number))
+              and are_all_before(portraits_on(book, :numbered(span.number)), flow.queue[at])
+          }
+        }
+      }
+    } by {
+      passes_only_full_pages(flow, book, name, at, index)
+    }
   }
 }

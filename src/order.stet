@@ -1,0 +1,87 @@
+// What it means for a book to be alphabetical around its printed pages. These are terms for
+// claims, and the code doesn't use them.
+import ./alphabet { are_in_order, is_alphabetical, sort_key }
+import ./inputs { Grids }
+import ./pages { Book, PageName, Portrait, Positive, portraits_on }
+
+pub spec fn is_open(grids: Grids, printed: Book, number: Positive) -> Bool {
+  grids.has(:numbered(number)) and not printed.has(:numbered(number))
+}
+
+pub spec fn places_on(grids: Grids, name: PageName) -> Int {
+  if grids.get(name) is some(grid) { grid.rows * grid.columns } else { 0 }
+}
+
+// A printed page before this one has a later name.
+pub spec fn is_too_early(portrait: Portrait, number: Positive, printed: Book) -> Bool {
+  opaque
+  any other: Positive {
+    other < number and any shown in portraits_on(printed, :numbered(other)) {
+      sort_key(portrait) < sort_key(shown)
+    }
+  }
+}
+
+// A printed page after this one has an earlier name.
+pub spec fn is_too_late(portrait: Portrait, number: Positive, printed: Book) -> Bool {
+  opaque
+  any other: Positive {
+    number < other and any shown in portraits_on(printed, :numbered(other)) {
+      sort_key(shown) < sort_key(portrait)
+    }
+  }
+}
+
+// This is an open page, on which the portrait would be in order with all that has been printed.
+pub spec fn may_go_on(portrait: Portrait, number: Positive, grids: Grids, printed: Book) -> Bool {
+  is_open(grids, printed, number)
+    and not is_too_early(portrait, number, printed)
+    and not is_too_late(portrait, number, printed)
+}
+
+// Each open page is alphabetical, including the late page.
+pub spec fn has_sorted_pages(book: Book, printed: Book) -> Bool {
+  every name: PageName {
+    if not printed.has(name) { is_alphabetical(portraits_on(book, name)) }
+  }
+}
+
+// Whoever is on an open numbered page is in order with every other numbered page, open or printed.
+pub spec fn reads_in_order(book: Book, grids: Grids, printed: Book) -> Bool {
+  every number: Positive {
+    if not printed.has(:numbered(number)) {
+      every portrait in portraits_on(book, :numbered(number)) {
+        may_go_on(portrait, number, grids, printed) and every other: Positive {
+          if other < number and is_open(grids, printed, other) {
+            are_all_before(portraits_on(book, :numbered(other)), portrait)
+          }
+        }
+      }
+    }
+  }
+}
+
+pub spec fn are_all_before(portraits: [Portrait], later: Portrait) -> Bool {
+  every portrait in portraits { are_in_order(portrait, later) }
+}
+
+// A student only goes past a page that they may go on, to a later page or the late one, if it's
+// full of students who come before them.
+pub spec fn fills_in_order(book: Book, grids: Grids, printed: Book) -> Bool {
+  every name: PageName {
+    if not printed.has(name) {
+      every portrait in portraits_on(book, name) {
+        every number: Positive {
+          if may_go_on(portrait, number, grids, printed) and comes_after(name, number) {
+            portraits_on(book, :numbered(number)).size == places_on(grids, :numbered(number))
+              and are_all_before(portraits_on(book, :numbered(number)), portrait)
+          }
+        }
+      }
+    }
+  }
+}
+
+pub spec fn comes_after(name: PageName, number: Positive) -> Bool {
+  if name is :numbered(own) { own > number } else { true }
+}
