@@ -1,6 +1,7 @@
 // Works out a whole run, before any file changes.
 import ./flow
 import ./inputs { Grids, Roster }
+import ./order
 import ./pages { Book, PageName, has_id, is_in, shows, times_in }
 import ./problem { Problem }
 import ./ripple { Step, is_in_after, page_after }
@@ -58,6 +59,17 @@ pub fn arrange(roster: Roster, grids: Grids, sent: Set<PageName>, current: Book)
     }
   }
 
+  // A run is accepted if the sent pages are there, and any seating leaves room on the late page.
+  claim if printed_pages(sent, current) returns printed {
+    every seats: order.Seats {
+      if order.is_seating(seats, roster.portraits, grids, printed)
+          and order.late_count(seats, roster.portraits, printed)
+            <= order.late_places(grids, printed) {
+        succeeds
+      }
+    }
+  }
+
   printed = printed_pages(sent, current)
   book = flow.lay_out(roster, grids, printed) catch e {
     fail no_room(e.places_needed, is_late_page_sent: sent.has(:late))
@@ -75,6 +87,7 @@ pub fn arrange(roster: Roster, grids: Grids, sent: Set<PageName>, current: Book)
 }
 
 fn printed_pages(sent: Set<PageName>, current: Book) -> Book {
+  claim succeeds == every name in sent { current.has(name) }
   claim if succeeds {
     every name: PageName {
       result.has(name) == sent.has(name)

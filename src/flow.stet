@@ -3,10 +3,12 @@
 // It never looks at what the open pages hold now, so it gives the same answer after a kill.
 import ./alphabet { is_alphabetical, sort_key }
 import ./inputs { Grids, Roster }
-import ./order { are_all_before, is_open, is_too_early, is_too_late, may_go_on, places_on }
+import ./order {
+  Seats, are_all_before, is_open, is_seating, is_too_early, is_too_late, may_go_on, places_on,
+}
 import ./pages { Book, Page, PageName, Portrait, Positive, count_id, is_in, portraits_on, times_in }
 
-part proofs/flow
+part proofs/flow, proofs/fewest_late
 
 // The late page has fewer places than this, or has been sent, or has no grid.
 pub data NoRoom { places_needed: Size }
@@ -57,9 +59,30 @@ pub fn lay_out(roster: Roster, grids: Grids, printed: Book) -> Book {
   claim if succeeds { order.reads_in_order(result, grids, printed) }
   claim if succeeds { order.fills_in_order(result, grids, printed) }
 
+  // No other seating would leave fewer students late, and the run is only refused if every one
+  // would leave too many for the late page.
+  claim every seats: Seats {
+    if is_seating(seats, roster.portraits, grids, printed) {
+      late = order.late_count(seats, roster.portraits, printed)
+      if succeeds {
+        printed.has(:late) or portraits_on(result, :late).size <= late
+      } else {
+        late > order.late_places(grids, printed)
+      }
+    }
+  }
+
   queue = waiting_students(roster, printed)
   spans = share_out(queue, grids, printed)
   var (book, late) = seat(queue, spans, grids, printed)
+  prove every seats: Seats {
+    if is_seating(seats, roster.portraits, grids, printed) {
+      late.size <= order.late_count(seats, roster.portraits, printed)
+    }
+  } by {
+    leaves_fewest_late(Flow { queue, spans, grids, printed }, roster.portraits, seats)
+  }
+
   if not printed.has(:late) and grids.get(:late) is some(grid) and late.size <= grid.capacity() {
     book[:late] = Page { grid, portraits: late }
   } else if not late.is_empty() {
@@ -78,6 +101,7 @@ fn waiting_students(roster: Roster, printed: Book) -> List<Portrait> {
 
   claim every portrait in result { roster.portraits.has(portrait) }
   claim is_alphabetical(result)
+  claim is_permutation(result, roster.portraits.filter(portrait => not is_in(printed, portrait.id)))
 
   placed = pages.ids_in(printed)
   roster.portraits
@@ -143,6 +167,7 @@ fn share_out(queue: [Portrait], grids: Grids, printed: Book) -> List<Span> {
 fn seat(queue: [Portrait], spans: [Span], grids: Grids, printed: Book) -> (Book, List<Portrait>) {
   proved require are_apart(spans, queue.size), are_open_pages(spans, grids, printed)
   claim are_seated(result.0, queue, spans, grids, printed)
+  claim result.1.size == queue.size - seated_by(spans)
   claim if is_alphabetical(queue) { is_alphabetical(result.1) }
   claim every portrait in result.1 {
     any at in 0..queue.size { queue[at] == portrait and is_left_over(spans, at) }
@@ -154,7 +179,7 @@ fn seat(queue: [Portrait], spans: [Span], grids: Grids, printed: Book) -> (Book,
 
   var book = copy printed, late = List<Portrait>(), next = 0
   for done, span in spans {
-    invariant next == end_before(spans, done)
+    invariant next == end_before(spans, done) and late.size == next - seated_by(spans[..done])
     invariant are_seated(book, queue, spans[..done], grids, printed)
     invariant if is_alphabetical(queue) { is_alphabetical(late + queue[next..]) }
     invariant every portrait in late {

@@ -2,7 +2,7 @@
 // claims, and the code doesn't use them.
 import ./alphabet { are_in_order, is_alphabetical, sort_key }
 import ./inputs { Grids }
-import ./pages { Book, PageName, Portrait, Positive, portraits_on }
+import ./pages { Book, PageName, Portrait, Positive, is_in, portraits_on }
 
 pub spec fn is_open(grids: Grids, printed: Book, number: Positive) -> Bool {
   grids.has(:numbered(number)) and not printed.has(:numbered(number))
@@ -84,4 +84,27 @@ pub spec fn fills_in_order(book: Book, grids: Grids, printed: Book) -> Bool {
 
 pub spec fn comes_after(name: PageName, number: Positive) -> Bool {
   if name is :numbered(own) { own > number } else { true }
+}
+
+// A way to put students on the open numbered pages, by id, however it was found.
+pub type Seats = Map<Text, Positive>
+
+// Nobody is out of order with a printed page, and no page holds more than its grid.
+pub spec fn is_seating(seats: Seats, students: [Portrait], grids: Grids, printed: Book) -> Bool {
+  (every student in students {
+    if seats.get(student.id) is some(number) { may_go_on(student, number, grids, printed) }
+  })
+    and every number: Positive {
+      students.count(student => seats.get(student.id) == number)
+        <= places_on(grids, :numbered(number))
+    }
+}
+
+// How many students this seating leaves for the late page.
+pub spec fn late_count(seats: Seats, students: [Portrait], printed: Book) -> Int {
+  students.count(student => not is_in(printed, student.id) and not seats.has(student.id))
+}
+
+pub spec fn late_places(grids: Grids, printed: Book) -> Int {
+  if printed.has(:late) { 0 } else { places_on(grids, :late) }
 }

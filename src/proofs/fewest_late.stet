@@ -1,0 +1,107 @@
+// Why no other seating leaves fewer students late: page by page, the spans keep up with it.
+part of flow
+
+spec fn seated_by(spans: [Span]) -> Int { spans.sum(span => span.end - span.start) }
+
+spec fn unseated(seats: Seats, students: [Portrait]) -> Int {
+  students.count(student => not seats.has(student.id))
+}
+
+// How many of these students the other seating puts on pages up to this one.
+spec fn seated_up_to(last: Int, seats: Seats, students: [Portrait]) -> Int {
+  students.count(student => seats.get(student.id) is some(number) and number <= last)
+}
+
+spec fn number_before(spans: [Span], index: Int) -> Int {
+  if 0 < index <= spans.size { spans[index - 1].number } else { 0 }
+}
+
+proof fn keeps_up(flow: Flow, seats: Seats, count: Int) {
+  require flow.is_valid(), is_seating(seats, flow.queue, flow.grids, flow.printed)
+  require 0 <= count <= flow.spans.size
+
+  spec (seated, end) = (seated_by(flow.spans[..count]), end_before(flow.spans, count))
+  claim seated_up_to(number_before(flow.spans, count), seats, flow.queue) <= seated
+  claim end - seated <= unseated(seats, flow.queue[..end])
+
+  if count == 0 { return }
+  keeps_up(flow, seats, count - 1)
+  (queue, span) = (flow.queue, flow.spans[count - 1])
+  (previous, from) = (number_before(flow.spans, count - 1), end_before(flow.spans, count - 1))
+  prove seated == seated_by(flow.spans[..count - 1]) + span.end - span.start
+  prove every student in queue {
+    if seats.get(student.id) is some(number) { number <= previous or number >= span.number }
+  }
+
+  // The other seating can only put those whom this page passed over on an earlier page.
+  if from < span.start {
+    passed_over_sit_earlier(flow, seats, count - 1)
+    prove span.start
+      <= unseated(seats, queue[..span.start]) + seated_up_to(previous, seats, queue[..span.start])
+    prove seated_up_to(previous, seats, queue[..span.start]) <= seated_up_to(previous, seats, queue)
+  }
+
+  prove unseated(seats, queue[..span.start]) <= unseated(seats, queue[..end])
+  prove end - seated <= unseated(seats, queue[..end])
+
+  // The page is full, or else has taken the last student who may go on it or before it.
+  if span.end - span.start == places_on(flow.grids, :numbered(span.number)) {
+    prove seated_up_to(span.number, seats, queue)
+      <= seated_up_to(previous, seats, queue)
+        + queue.count(student => seats.get(student.id) == span.number)
+  } else {
+    those_left_sit_later(flow, seats, count - 1)
+    prove seated_up_to(span.number, seats, queue[end..]) == 0
+    prove seated_up_to(span.number, seats, queue) == seated_up_to(span.number, seats, queue[..end])
+    prove seated_up_to(span.number, seats, queue[..end]) + unseated(seats, queue[..end]) <= end
+  }
+}
+
+proof fn passed_over_sit_earlier(flow: Flow, seats: Seats, index: Int) {
+  require flow.is_valid(), is_seating(seats, flow.queue, flow.grids, flow.printed)
+  require 0 <= index < flow.spans.size, end_before(flow.spans, index) < flow.spans[index].start
+
+  spec span = flow.spans[index]
+  claim every student in flow.queue[..span.start] {
+    if seats.get(student.id) is some(number) { number < span.number }
+  }
+
+  unfold is_greedy(span, end_before(flow.spans, index), flow.queue, flow.grids, flow.printed)
+  prove is_too_early(flow.queue[span.start - 1], span.number, flow.printed)
+}
+
+proof fn those_left_sit_later(flow: Flow, seats: Seats, index: Int) {
+  require flow.is_valid(), is_seating(seats, flow.queue, flow.grids, flow.printed)
+  require 0 <= index < flow.spans.size
+
+  spec span = flow.spans[index]
+
+  require span.end - span.start != places_on(flow.grids, :numbered(span.number))
+
+  claim every student in flow.queue[span.end..] {
+    if seats.get(student.id) is some(number) { number > span.number }
+  }
+
+  unfold is_greedy(span, end_before(flow.spans, index), flow.queue, flow.grids, flow.printed)
+  prove every student in flow.queue[span.end..] { is_too_late(student, span.number, flow.printed) }
+}
+
+proof fn leaves_fewest_late(flow: Flow, students: [Portrait], seats: Seats) {
+  require flow.is_valid(), is_seating(seats, students, flow.grids, flow.printed)
+  require is_permutation(
+    flow.queue,
+    students.filter(student => not is_in(flow.printed, student.id)),
+  )
+  claim flow.queue.size - seated_by(flow.spans) <= order.late_count(seats, students, flow.printed)
+
+  prove unseated(seats, flow.queue) == order.late_count(seats, students, flow.printed)
+  prove is_seating(seats, flow.queue, flow.grids, flow.printed)
+
+  keeps_up(flow, seats, flow.spans.size)
+  last = number_before(flow.spans, flow.spans.size)
+  prove every student in flow.queue {
+    if seats.get(student.id) is some(number) { number <= last }
+  }
+
+  prove flow.queue.size <= unseated(seats, flow.queue) + seated_up_to(last, seats, flow.queue)
+}
