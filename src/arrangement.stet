@@ -2,7 +2,7 @@
 import ./flow
 import ./inputs { Grids, Roster }
 import ./order
-import ./pages { Book, PageName, has_id, is_in, shows, times_in }
+import ./pages { Book, PageName, count_id, has_id, is_in, portraits_on, times_in }
 import ./problem { Problem }
 import ./ripple { Step, is_in_after, page_after }
 
@@ -11,8 +11,7 @@ pub data Arrangement { book: Book, steps: List<Step> }
 
 // How many portraits of this student have gone to the printer.
 pub spec fn times_sent(book: Book, sent: Set<PageName>, id: Text) -> Int {
-  book.entry_list()
-    .sum(entry => if sent.has(entry.key) { pages.count_id(entry.value.portraits, id) } else { 0 })
+  sent.keys().sum(name => count_id(portraits_on(book, name), id))
 }
 
 pub fn arrange(roster: Roster, grids: Grids, sent: Set<PageName>, current: Book) -> Arrangement {
@@ -43,6 +42,11 @@ pub fn arrange(roster: Roster, grids: Grids, sent: Set<PageName>, current: Book)
   // The book is the layout around the sent pages, so all that lay_out claims is true of it.
   claim if succeeds {
     result.book == flow.lay_out(roster, grids, printed_pages(sent, current))
+  }
+
+  claim if fails {
+    printed_pages(sent, current) fails
+      or flow.lay_out(roster, grids, printed_pages(sent, current)) fails
   }
 
   // Everybody is in the book once, apart from what the sent pages had already got wrong.
@@ -86,8 +90,40 @@ pub fn arrange(roster: Roster, grids: Grids, sent: Set<PageName>, current: Book)
   Arrangement { book, steps: ripple.plan(current, book) }
 }
 
+// Running it again finishes the job: whichever step a run was killed after, the next is accepted,
+// and ends in the same book.
+pub proof fn rerun_reaches_the_same_book(
+  roster: Roster,
+  grids: Grids,
+  sent: Set<PageName>,
+  current: Book,
+  first: Arrangement,
+  taken: Size,
+  left: Book,
+) {
+  require not sent.has(:overflow),
+    arrange(roster, grids, sent, current) returns plan and identical(plan, first)
+  require taken <= first.steps.size
+  require every name: PageName {
+    left.get(name) == page_after(current, first.steps[..taken], name)
+  }
+
+  claim not arrange(roster, grids, sent, left) fails
+  claim if arrange(roster, grids, sent, left) returns second { second.book == first.book }
+
+  prove every name in sent { left.get(name) == current.get(name) } by {
+    ripple.origin_of_page(current, first.steps[..taken], name)
+  }
+
+  maps_go_by_entries()
+  prove identical(printed_pages(sent, left).entry_list(), printed_pages(sent, current).entry_list())
+  prove identical(printed_pages(sent, left), printed_pages(sent, current))
+}
+
+// Their order comes from `sent`, so that nothing about the open pages reaches the layout.
 fn printed_pages(sent: Set<PageName>, current: Book) -> Book {
   claim succeeds == every name in sent { current.has(name) }
+  claim if succeeds { result.keys() == sent.keys() }
   claim if succeeds {
     every name: PageName {
       result.has(name) == sent.has(name)
@@ -99,16 +135,24 @@ fn printed_pages(sent: Set<PageName>, current: Book) -> Book {
     every id: Text { times_in(result, id) == times_sent(current, sent, id) }
   }
 
-  for name in sent {
-    if not current.has(name) {
-      fail Problem {
-        message: "sent.txt lists {name.title()}, but pages/{name.file_name()} is missing",
-      }
+  var printed: Book = Map()
+  names = sent.keys()
+  for done, name in names {
+    invariant printed.keys() == names[..done]
+    invariant every other in names[..done] {
+      current.has(other) and printed.get(other) == current.get(other)
+    }
+
+    invariant every id: Text {
+      times_in(printed, id)
+        == names[..done].sum(other => count_id(portraits_on(current, other), id))
+    }
+
+    printed[name] = current.get(name) else fail Problem {
+      message: "sent.txt lists {name.title()}, but pages/{name.file_name()} is missing",
     }
   }
 
-  var printed = copy current
-  printed.retain((name, _) => sent.has(name))
   printed
 }
 

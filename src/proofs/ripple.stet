@@ -44,7 +44,7 @@ spec fn is_received_in_time(steps: [Step], current: Book, target: Book, id: Text
 }
 
 // A page is untouched, or else holds what one of the steps wrote.
-proof fn origin_of_page(book: Book, steps: [Step], name: PageName) {
+pub proof fn origin_of_page(book: Book, steps: [Step], name: PageName) {
   claim if every step in steps { step.name != name } {
     page_after(book, steps, name) == book.get(name)
   } else {
