@@ -3,8 +3,9 @@ import io
 import system
 import ./arrangement
 import ./notices
-import ./pages { PageName }
+import ./pages { Book, PageName, is_label }
 import ./problem { Problem }
+import ./proofing { ProofRecord }
 import ./report
 import ./ripple { Step }
 import ./storage { Storage }
@@ -45,6 +46,13 @@ fn arrange(path: Path, is_dry_run: Bool) -> Outcome {
   claim if succeeds and not is_dry_run { Storage.carry_out returned _ }
   claim never uses Storage.save_proof_record
 
+  // The report ends with the pages that differ from their last proofs, whichever run wrote them.
+  claim if succeeds {
+    last arrangement.arrange(_, _, sent, _) returned plan
+      and last Storage.read_proof_record returned record
+      and result.output.ends_with(report.list_proofs(record.stale_pages(plan.book, sent)))
+  }
+
   storage = if is_dry_run { Storage.open_to_read(path) } else { Storage.open_to_edit(path) }
   (roster, grids, sent) = (storage.read_roster(), storage.read_grids(), storage.read_sent())
   (current, record) = (storage.read_book(), storage.read_proof_record())
@@ -78,11 +86,33 @@ fn change_pages(storage: Storage, steps: [Step]) {
   }
 }
 
+spec fn marks_only(labels: [Text], book: Book, was: ProofRecord, now: ProofRecord) -> Bool {
+  every name: PageName {
+    if any label in labels { is_label(label, name) } {
+      book.get(name) is some(page) and now.covers(name, page)
+    } else {
+      now.fingerprint_for(name) == was.fingerprint_for(name)
+    }
+  }
+}
+
 fn mark_proofed(path: Path, labels: [Text]) -> Text {
+  // Just the pages that were named are marked, as they were read under the lock.
+  claim before Storage.save_proof_record(_, saved) {
+    last Storage.read_book returned book
+      and last Storage.read_proof_record returned was
+      and marks_only(labels, book, was, saved)
+  }
+
+  claim if succeeds { Storage.save_proof_record returned _ }
+
   storage = Storage.open_to_edit(path)
   (book, sent) = (storage.read_book(), storage.read_sent())
   var record = storage.read_proof_record()
-  for label in labels {
+  spec was = record
+  for done, label in labels {
+    invariant marks_only(labels[..done], book, was, record)
+
     name = PageName.parse(label)
       else fail Problem { message: "{label} isn't a page number or the word late" }
     page = book.get(name) else fail Problem { message: "{name.title()} isn't in the book" }

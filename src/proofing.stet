@@ -12,14 +12,40 @@ pub type ProofRecord { fingerprints: Map<Text, Text> = Map() }
 
 pub ProofRecord is Json { is_saved = true }
 
-pub fn ProofRecord.new() -> ProofRecord { ProofRecord {} }
+pub spec fn ProofRecord.fingerprint_for(self, name: PageName) -> Text? {
+  @fingerprints.get(name.file_name())
+}
+
+// The page is as it was at its last proof, as far as its fingerprint can tell.
+pub spec fn ProofRecord.covers(self, name: PageName, page: Page) -> Bool {
+  @fingerprint_for(name) == fingerprint(page)
+}
+
+pub fn ProofRecord.new() -> ProofRecord {
+  claim every name: PageName { result.fingerprint_for(name) is none }
+
+  ProofRecord {}
+}
 
 pub fn ProofRecord.mark(edit self, name: PageName, page: Page) {
+  claim @covers(name, page)
+  claim every other: PageName {
+    other == name or @fingerprint_for(other) == (old self).fingerprint_for(other)
+  }
+
   @fingerprints[name.file_name()] = fingerprint(page)
 }
 
 // A page that has been sent is past proofing, and the overflow page is never printed.
 pub fn ProofRecord.stale_pages(self, book: Book, sent: Set<PageName>) -> List<PageName> {
+  claim every name: PageName {
+    result.has(name)
+      == (book.get(name) is some(page)
+        and name != :overflow
+        and not sent.has(name)
+        and not @covers(name, page))
+  }
+
   in_book_order(book.keys()).filter(
     name => name != :overflow
       and not sent.has(name)
@@ -27,4 +53,22 @@ pub fn ProofRecord.stale_pages(self, book: Book, sent: Set<PageName>) -> List<Pa
   )
 }
 
-fn fingerprint(page: Page) -> Text { codec.hex(sha256.sha256(json.encode(page))) }
+// So no changed page misses its fresh proof, whatever changed it, unless SHA-256 has a collision.
+pub proof fn any_change_shows(proofed: Page, now: Page) {
+  spec (old_text, new_text) = (json.encode(proofed), json.encode(now))
+  claim if fingerprint(now) == fingerprint(proofed) {
+    json.decode_saved<Page>(new_text) == now
+      and json.decode_saved<Page>(old_text) == proofed
+      and (now == proofed or is_collision(new_text, old_text))
+  }
+}
+
+spec fn is_collision(one: [u8], other: [u8]) -> Bool {
+  one != other and sha256.sha256_of(one) == sha256.sha256_of(other)
+}
+
+fn fingerprint(page: Page) -> Text {
+  claim codec.hex_decoded(result) == some(sha256.sha256_of(json.encode(page)))
+
+  codec.hex(sha256.sha256(json.encode(page)))
+}
