@@ -29,6 +29,8 @@ ArrangeOptions is cli.Cli { dry_run as "-n --dry-run" }
 // These are the only ways in which the program can change a file.
 claim never uses files except [files.read, io.lock, Storage.carry_out, Storage.save_proof_record]
 claim never uses Storage.carry_out except [arrange]
+claim never uses Storage.save_proof_record except [mark_proofed]
+claim never uses io.lock except [Storage.open_to_edit, Storage.open_to_read]
 
 // A run that stopped after it had begun to change pages.
 data Unfinished { reason: Text }
@@ -37,14 +39,42 @@ data Outcome { output: Text, exit_code: u8 = 0 }
 
 fn arrange(path: Path, is_dry_run: Bool) -> Outcome {
   claim if is_dry_run { Storage.carry_out never called }
-  claim before Storage.carry_out(_, steps) {
+
+  // The book is locked once, before anything is read, and the plan is made from what was read.
+  claim Storage.open_to_edit.calls.size + Storage.open_to_read.calls.size <= 1
+  claim before arrangement.arrange(_, _, _, _) {
+    is_dry_run or Storage.open_to_edit(path) returned _
+  }
+
+  claim before arrangement.arrange(roster, _, _, _) {
+    last Storage.read_roster(from) returned found and from.path == path and identical(found, roster)
+  }
+
+  claim before arrangement.arrange(_, grids, _, _) {
+    last Storage.read_grids(from) returned found and from.path == path and identical(found, grids)
+  }
+
+  claim before arrangement.arrange(_, _, sent, _) {
+    last Storage.read_sent(from) returned found and from.path == path and identical(found, sent)
+  }
+
+  claim before arrangement.arrange(_, _, _, current) {
+    last Storage.read_book(from) returned found and from.path == path and identical(found, current)
+  }
+
+  claim before Storage.carry_out(to, steps) {
     Storage.open_to_edit returned _
+      and to.path == path
       and last arrangement.arrange returned plan
       and steps == plan.steps
   }
 
+  claim Storage.carry_out.calls.size <= 1
   claim if succeeds and not is_dry_run { Storage.carry_out returned _ }
   claim never uses Storage.save_proof_record
+
+  // A run that's refused has taken no step.
+  claim if fails Problem or fails io.Error { Storage.carry_out never called }
 
   // The report ends with the pages that differ from their last proofs, whichever run wrote them.
   claim if succeeds {
@@ -54,6 +84,7 @@ fn arrange(path: Path, is_dry_run: Bool) -> Outcome {
   }
 
   storage = if is_dry_run { Storage.open_to_read(path) } else { Storage.open_to_edit(path) }
+  prove storage.path == path
   (roster, grids, sent) = (storage.read_roster(), storage.read_grids(), storage.read_sent())
   (current, record) = (storage.read_book(), storage.read_proof_record())
   planned = arrangement.arrange(roster, grids, sent, current)
@@ -98,8 +129,11 @@ spec fn marks_only(labels: [Text], book: Book, was: ProofRecord, now: ProofRecor
 
 fn mark_proofed(path: Path, labels: [Text]) -> Text {
   // Just the pages that were named are marked, as they were read under the lock.
-  claim before Storage.save_proof_record(_, saved) {
-    last Storage.read_book returned book
+  claim Storage.open_to_edit.calls.size <= 1 and Storage.open_to_read never called
+  claim before Storage.save_proof_record(to, saved) {
+    Storage.open_to_edit(path) returned _
+      and to.path == path
+      and last Storage.read_book returned book
       and last Storage.read_proof_record returned was
       and marks_only(labels, book, was, saved)
   }

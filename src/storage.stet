@@ -9,59 +9,148 @@ import ./proofing { ProofRecord }
 import ./ripple { Step }
 
 // A book's folder, locked until this is dropped.
-pub type Storage { path: Path, lock: io.Lock }
+pub type Storage { pub readonly path: Path, lock: io.Lock }
+
+// With the slash, a book that's missing is an error, and a lock doesn't create a file for it.
+fn folder_of(book: Path) -> Path { "{book}/" }
+
+fn roster_file(book: Path) -> Path { "{book}/roster.csv" }
+fn grids_file(book: Path) -> Path { "{book}/grids.csv" }
+fn sent_file(book: Path) -> Path { "{book}/sent.txt" }
+fn proofs_file(book: Path) -> Path { "{book}/proofed.json" }
+fn pages_folder(book: Path) -> Path { "{book}/pages" }
+
+fn page_file(book: Path, name: PageName) -> Path { "{book}/pages/{name.file_name()}" }
 
 // Other readers may hold the book at the same time, but nothing that changes it.
-pub fn Storage.open_to_read(path: Path) -> Storage { open(path, shared: true) }
+pub fn Storage.open_to_read(path: Path) -> Storage {
+  claim if succeeds { result.path == path and has_locked(path, shared: true) }
 
-pub fn Storage.open_to_edit(path: Path) -> Storage { open(path, shared: false) }
+  open(path, shared: true)
+}
+
+pub fn Storage.open_to_edit(path: Path) -> Storage {
+  claim if succeeds { result.path == path and has_locked(path, shared: false) }
+
+  open(path, shared: false)
+}
+
+spec fn has_locked(path: Path, shared: Bool) -> Bool {
+  last io.lock(folder, _, is_shared) returned _
+    and folder == folder_of(path)
+    and is_shared == shared
+}
 
 // The lock is an flock on the folder itself, so a kill releases it and leaves nothing behind.
 fn open(path: Path, shared: Bool) -> Storage {
-  lock = io.lock("{path}/", wait: 1s, shared: shared) catch io.Error { reason: :busy, .. } {
+  lock = io.lock(folder_of(path), wait: 1s, shared: shared) catch io.Error { reason: :busy, .. } {
     Log.line("yearbook: waiting for another program to finish with the book")
-    io.lock("{path}/", shared: shared)
+    io.lock(folder_of(path), shared: shared)
   }
 
   Storage { path, lock }
 }
 
 pub fn Storage.read_roster(self) -> Roster {
-  inputs.parse_roster(io.read_text("{@path}/roster.csv"))
+  claim if succeeds {
+    last io.read_text(file, _) returned text
+      and file == roster_file(@path)
+      and result == inputs.parse_roster(text)
+  }
+
+  inputs.parse_roster(io.read_text(roster_file(@path)))
 }
 
-pub fn Storage.read_grids(self) -> Grids { inputs.parse_grids(io.read_text("{@path}/grids.csv")) }
+pub fn Storage.read_grids(self) -> Grids {
+  claim if succeeds {
+    last io.read_text(file, _) returned text
+      and file == grids_file(@path)
+      and result == inputs.parse_grids(text)
+  }
+
+  inputs.parse_grids(io.read_text(grids_file(@path)))
+}
 
 // A missing list is an error, since taking it for an empty one would unfreeze every page.
 pub fn Storage.read_sent(self) -> Set<PageName> {
-  inputs.parse_sent(io.read_text("{@path}/sent.txt"))
+  claim if succeeds {
+    last io.read_text(file, _) returned text
+      and file == sent_file(@path)
+      and result == inputs.parse_sent(text)
+  }
+
+  inputs.parse_sent(io.read_text(sent_file(@path)))
 }
 
-// Reads every page. A damaged one is an error, since there's no telling who is on it.
+// Reads every page.
 pub fn Storage.read_book(self) -> Book {
+  // The book has a page for each page's file in the folder, and no others.
+  claim if succeeds {
+    (last io.exists(folder) returned false and folder == pages_folder(@path) and result.is_empty())
+      or (last io.list_names(folder) returned file_names
+        and folder == pages_folder(@path)
+        and every name: PageName { result.has(name) == file_names.has(name.file_name()) })
+  }
+
+  claim if succeeds {
+    every name, page in result {
+      any Storage.read_page(from, asked) returned found {
+        from.path == @path and asked == name and found == page
+      }
+    }
+  }
+
   var book: Book = Map()
-  if not io.exists("{@path}/pages") { return book }
+  if not io.exists(pages_folder(@path)) { return book }
 
-  for file_name in io.list_names("{@path}/pages") {
+  file_names = io.list_names(pages_folder(@path))
+  for done, file_name in file_names {
+    invariant every name: PageName { book.has(name) == file_names[..done].has(name.file_name()) }
+    invariant every name, page in book {
+      any Storage.read_page(from, asked) returned found {
+        from.path == @path and asked == name and found == page
+      }
+    }
+
     name = PageName.of_file(file_name) else continue
-    file: Path = "{@path}/pages/{file_name}"
-
-    // A sent page that was a link would change along with the file that it leads to.
-    if io.stat_no_follow(file)?.kind != :file {
-      fail Problem { message: "pages/{file_name} isn't an ordinary file" }
-    }
-
-    contents = io.read(file)
-    book[name] = Page.decode(contents) catch e {
-      fail Problem { message: "pages/{file_name} is damaged: {e}" }
-    }
+    book[name] = @read_page(name)
   }
 
   book
 }
 
+// A damaged page is an error, since there's no telling who is on it.
+fn Storage.read_page(self, name: PageName) -> Page {
+  claim if succeeds {
+    last io.read(file, _) returned contents
+      and file == page_file(@path, name)
+      and result == Page.decode(contents)
+  }
+
+  file_name = name.file_name()
+  file = page_file(@path, name)
+
+  // A sent page that was a link would change along with the file that it leads to.
+  if io.stat_no_follow(file)?.kind != :file {
+    fail Problem { message: "pages/{file_name} isn't an ordinary file" }
+  }
+
+  contents = io.read(file)
+  Page.decode(contents) catch e {
+    fail Problem { message: "pages/{file_name} is damaged: {e}" }
+  }
+}
+
 pub fn Storage.read_proof_record(self) -> ProofRecord {
-  contents = io.read("{@path}/proofed.json") catch io.Error { reason: :missing, .. } {
+  // Only a missing file means that nothing has been proofed.
+  claim if succeeds {
+    (last io.read(file, _) returned contents
+        and file == proofs_file(@path)
+        and result == json.decode_saved<ProofRecord>(contents))
+      or (io.read failed io.Error { reason: :missing, .. } and result == ProofRecord.new())
+  }
+
+  contents = io.read(proofs_file(@path)) catch io.Error { reason: :missing, .. } {
     return ProofRecord.new()
   }
 
@@ -71,13 +160,21 @@ pub fn Storage.read_proof_record(self) -> ProofRecord {
 }
 
 pub fn Storage.save_proof_record(self, record: ProofRecord) {
-  io.save("{@path}/proofed.json", json.pretty(json.encode(record)) + "\n")
+  claim before io.save(file, contents, durable) {
+    durable and file == proofs_file(@path) and json.decode_saved<ProofRecord>(contents) == record
+  }
+
+  claim if succeeds { io.save returned _ }
+  claim never uses files except [io.save]
+
+  io.save(proofs_file(@path), json.pretty(json.encode(record)) + "\n")
 }
 
 // Takes the steps in order, and stops at the first that fails.
 pub fn Storage.carry_out(self, steps: [Step]) {
-  claim before Storage.take_step(_, step) {
-    Storage.recover returned _
+  claim before Storage.take_step(to, step) {
+    to.path == @path
+      and Storage.recover returned _
       and Storage.take_step never failed
       and steps.get(Storage.take_step.calls.size) == step
   }
@@ -93,13 +190,37 @@ pub fn Storage.carry_out(self, steps: [Step]) {
 // A killed run may have left a half-written hidden file, or a page that can be read but isn't yet
 // safe from a power cut. The steps rely on the pages as they were read, so those are synced first.
 fn Storage.recover(self) {
-  folder: Path = "{@path}/pages"
+  claim if succeeds {
+    last io.list_names(listed) returned file_names
+      and listed == pages_folder(@path)
+      and last io.sync_all(synced) returned _
+      and synced.has(@path)
+      and synced.has(listed)
+      and every name: PageName {
+        if file_names.has(name.file_name()) { synced.has(page_file(@path, name)) }
+      }
+  }
+
+  claim never uses files except [
+    files.read,
+    io.make_folders,
+    file_changes.remove_temps,
+    io.sync_all,
+  ]
+
+  folder = pages_folder(@path)
   io.make_folders(folder)
   _ = file_changes.remove_temps(folder)
 
   var paths: List<Path> = [@path, folder]
-  for file_name in io.list_names(folder) {
-    if PageName.of_file(file_name) is not none { paths.push("{folder}/{file_name}") }
+  file_names = io.list_names(folder)
+  for done, file_name in file_names {
+    invariant paths.has(@path) and paths.has(folder)
+    invariant every name: PageName {
+      if file_names[..done].has(name.file_name()) { paths.has(page_file(@path, name)) }
+    }
+
+    if PageName.of_file(file_name) is some(name) { paths.push(page_file(@path, name)) }
   }
 
   io.sync_all(paths)
@@ -108,12 +229,27 @@ fn Storage.recover(self) {
 // The change is atomic, and is on the disk when this returns.
 fn Storage.take_step(self, step: Step) {
   claim before io.save(_, _, durable) {
-    durable and last Storage.read_sent returned sent and not sent.has(step.name)
+    durable
+      and last Storage.read_sent(from) returned sent
+      and from.path == @path
+      and not sent.has(step.name)
   }
 
   claim before io.remove(_, durable) {
-    durable and last Storage.read_sent returned sent and not sent.has(step.name)
+    durable
+      and last Storage.read_sent(from) returned sent
+      and from.path == @path
+      and not sent.has(step.name)
   }
+
+  // It writes or removes just its own page's file, and what it writes is that page.
+  claim before io.save(file, contents, _) {
+    file == page_file(@path, step.name)
+      and step.page is some(page)
+      and contents == page.encode().bytes
+  }
+
+  claim before io.remove(file, _) { file == page_file(@path, step.name) and step.page is none }
 
   claim if succeeds {
     if step.page is none { io.remove returned _ } else { io.save returned _ }
@@ -126,6 +262,6 @@ fn Storage.take_step(self, step: Step) {
     fail Problem { message: "{step.name.title()} has been sent to the printer" }
   }
 
-  file: Path = "{@path}/pages/{step.name.file_name()}"
+  file = page_file(@path, step.name)
   if step.page is some(page) { io.save(file, page.encode()) } else { io.remove(file) }
 }
