@@ -5,7 +5,7 @@ import server/scenarios {
   CommandResult, check_all_or_nothing, check_concurrent, kill, power_loss, main_host, read_file,
   remove_file, run_command, write_file,
 }
-import ./pages { Book, Page, PageName, ids_in }
+import ./pages { Book, Page, PageName, ids_in, in_book_order }
 import ./samples { book_of, grids_csv, roster_csv, sketch }
 
 // Runs a test on a book that has been arranged once, with nothing sent to the printer.
@@ -22,9 +22,9 @@ fn with_book(letters: Str, grids: Str, scene: fn()) {
 fn set_roster(letters: Str) { write_file("book/roster.csv", roster_csv(letters)) }
 
 // Every file in the pages folder, including hidden ones.
-fn page_files() -> Map<Text, List<u8>> {
+fn page_files(of: Str = "book") -> Map<Text, List<u8>> {
   main_host().edit_disk(disk => Map.of_pairs(disk.files.filter_map((path, contents) => {
-    (_, file_name) = path.cut_text("book/pages/")
+    (_, file_name) = path.cut_text("{of}/pages/")
     (Text(try file_name), contents)
   })))
 }
@@ -223,6 +223,115 @@ test "a kill, and then a power cut during the recovery, leave nobody out" (
     expect_nobody_fell_off()
     expect_a_rerun_finishes(corrected_book)
   })
+}
+
+// What the committee's files say at one time. With so few names, there are ties and cycles.
+type Initial = u8 where 'a' <= it <= 'e'
+type Places = Int where 1 <= it <= 3
+type Id = Int where 0 <= it < 7
+type Number = Int where 1 <= it <= 4
+data Entry { initial: Initial, is_retaken: Bool }
+data Edition { students: [Entry; 7], absent: Id?, places: [Places; 4], dropped: Number? }
+
+fn Edition.ids(self) -> List<Int> { List.filled_by(7, id => id).filter(id => @absent != id) }
+
+fn Edition.write(self) {
+  rows = @ids().map(id => "{id},{Char(@students[id].initial)},,{@students[id].is_retaken}.jpg\n")
+  grids = [1, 2, 3, 4].filter(page => @dropped != page).map(page => "{page}:{@places[page - 1]} ")
+  write_file("book/roster.csv", roster_csv("") + rows.join(""))
+  write_file("book/grids.csv", grids_csv(grids.join("") + "late:7"))
+}
+
+// What a scene may not change: the sent pages' bytes, and that these students are on a page.
+data Promises { sent_files: Map<Text, List<u8>>, continuing: Set<Text> }
+
+fn Promises.expect_kept(self) {
+  files = page_files()
+  expect @sent_files.all((file_name, contents) => files.get(file_name) == contents)
+  expect ids_in(book_on_disk()).has_all(@continuing)
+}
+
+type Sending = [Number?; 2]
+
+// Arranges and proofs the first edition, sends some pages, and lets `mishap` try to arrange the
+// second. One more run then has to leave just what an undisturbed run would have.
+fn expect_recovery(first: Edition, second: Edition, sending: Sending, mishap: fn(Promises)) {
+  scenarios.run(main, autostart: false, () => {
+    first.write()
+    write_file("book/sent.txt", "")
+    expect run_command("arrange book").exit_code == 0
+    (proofed, names) = (page_files(), book_on_disk().keys())
+    expect run_command("proofed book " + names.map(name => name.label()).join(" ")).exit_code == 0
+
+    sent = names.filter(name => name is :numbered(number) and sending.any(page => page == number))
+    write_file("book/sent.txt", sent.map(name => "{name.label()}\n").join(""))
+    second.write()
+    expected = pages_of_an_undisturbed_run()
+
+    promises = Promises {
+      sent_files: Map.of(sent, name => (name.file_name(), proofed[name.file_name()])),
+      continuing: Set.of(second.ids().filter(id => first.ids().has(id)).map(id => "{id}")),
+    }
+
+    mishap(promises)
+    promises.expect_kept()
+
+    result = run_command("arrange book")
+    power_loss()
+    promises.expect_kept()
+    expect result.exit_code == 0 and page_files() == expected
+
+    book = book_on_disk()
+    for id in second.ids() {
+      expect book.values().sum(page => page.portraits.count(portrait => portrait.id == "{id}")) == 1
+    }
+
+    changed = in_book_order(book.keys())
+      .filter(name => proofed.get(name.file_name()) != expected[name.file_name()])
+    expect result.stdout.ends_with(report.list_proofs(changed))
+  })
+}
+
+// Arranges a copy of the book.
+fn pages_of_an_undisturbed_run() -> Map<Text, List<u8>> {
+  for file_name, contents in page_files() { write_file("copy/pages/{file_name}", contents) }
+  for file_name in ["roster.csv", "grids.csv", "sent.txt"] {
+    write_file("copy/{file_name}", read_file("book/{file_name}") else panic("it was written"))
+  }
+
+  expect run_command("arrange copy").exit_code == 0
+  page_files(of: "copy")
+}
+
+type Stride = Int where 7 <= it <= 20
+
+// Each run gets a few file operations further than the last, and starts from what that one left.
+test "any book survives kills and power cuts, one after another" (
+  first: Edition,
+  second: Edition,
+  sending: Sending,
+  stride: Stride,
+) with scenarios {
+  set_time_limit(120s)
+  expect_recovery(first, second, sending, promises => {
+    for operation in 1..operation_limit by stride {
+      is_power_cut = Sim.below(2) == 0
+      result = interrupt_arrange(operation, process => if is_power_cut {
+        power_loss()
+      } else {
+        sim.kill(process)
+      })
+
+      promises.expect_kept()
+      if result.exit_code == 0 { break }
+    }
+  })
+}
+
+test "any book survives whatever fails" (first: Edition, second: Edition, sending: Sending)
+    with scenarios {
+  set_time_limit(120s)
+  expect_recovery(first, second, sending, _ => { _ = simulate(() => run_command("arrange book")) })
 }
 
 test "a page that's sent in the middle of a run is left alone from then on" with scenarios {
