@@ -126,3 +126,45 @@ test "a line that isn't a page is refused wherever it is, and never skipped" (
   expect refusal(() => parse_sent(text))
     == "sent.txt: line {above.size + 1}: expected a page number or the word late"
 }
+
+type Turn = Int where 0 <= it < 5
+
+// Writes the rows as a spreadsheet would, with the columns turned round by this many places.
+fn exported(rows: [List<Text>], turn: Turn, has_cr: Bool) -> Text {
+  var writer = csv.Writer.for_programs(',', line_ending: if has_cr { :crlf } else { :lf })
+  for row in rows {
+    writer.write_row(row[turn % row.size..] + row[..turn % row.size])
+  }
+
+  writer.take_text()
+}
+
+// The brackets keep a cell from being blank, or having spaces at its ends.
+test "every row of a roster is read, with its own name and photo" (
+  cells: List<[Text; 4]>,
+  turn: Turn,
+  has_cr: Bool,
+) {
+  var portraits = List<Portrait>()
+  var rows: List<List<Text>> = [["id", "last_name", "first_name", "photo", "notes"]]
+  for index, row in cells {
+    portrait = Portrait {
+      id: "{index}",
+      last_name: "[{row[0]}]",
+      first_name: "[{row[1]}]",
+      photo: "[{row[2]}]",
+    }
+
+    rows.push([portrait.id, portrait.last_name, portrait.first_name, portrait.photo, row[3]])
+    portraits.push(portrait)
+  }
+
+  expect parse_roster(exported(rows, turn, has_cr)).portraits == portraits
+}
+
+test "every row of the grids is read" (drawn: List<(PageName, Grid)>, turn: Turn, has_cr: Bool) {
+  grids = Map.of_pairs(drawn.filter(((name, _)) => name != :overflow))
+  var rows: List<List<Text>> = [["page", "rows", "columns"]]
+  for name, grid in grids { rows.push([name.label(), "{grid.rows}", "{grid.columns}"]) }
+  expect parse_grids(exported(rows, turn, has_cr)) == grids
+}
