@@ -181,10 +181,6 @@ fn seat(queue: [Portrait], spans: [Span], grids: Grids, printed: Book) -> (Book,
   for done, span in spans {
     invariant next == end_before(spans, done) and late.size == next - seated_by(spans[..done])
     invariant are_seated(book, queue, spans[..done], grids, printed)
-    invariant if is_alphabetical(queue) { is_alphabetical(late + queue[next..]) }
-    invariant every portrait in late {
-      any at in 0..queue.size { queue[at] == portrait and is_left_over(spans, at) }
-    }
 
     invariant every id: Text {
       times_in(book, id) + count_id(late, id) == times_in(printed, id) + count_id(queue[..next], id)
@@ -244,9 +240,7 @@ fn gap_around(number: Int, landmarks: [Landmark]) -> Gap {
   claim is_gap(result, number, landmarks)
 
   var gap = Gap { low: none, high: none }
-  for done, landmark in landmarks {
-    invariant is_gap(gap, number, landmarks[..done])
-
+  for landmark in landmarks {
     if landmark.number < number {
       if not gap.starts_after(landmark.last) { gap.low = landmark.last }
     } else if not gap.ends_before(landmark.first) {

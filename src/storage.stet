@@ -106,11 +106,6 @@ pub fn Storage.read_book(self) -> Book {
   file_names = io.list_names(pages_folder(@path))
   for done, file_name in file_names {
     invariant every name: PageName { book.has(name) == file_names[..done].has(name.file_name()) }
-    invariant every name, page in book {
-      any Storage.read_page(from, asked) returned found {
-        from.path == @path and asked == name and found == page
-      }
-    }
 
     name = PageName.of_file(file_name) else continue
     book[name] = @read_page(name)
@@ -215,7 +210,6 @@ fn Storage.recover(self) {
   var paths: List<Path> = [@path, folder]
   file_names = io.list_names(folder)
   for done, file_name in file_names {
-    invariant paths.has(@path) and paths.has(folder)
     invariant every name: PageName {
       if file_names[..done].has(name.file_name()) { paths.has(page_file(@path, name)) }
     }

@@ -16,6 +16,8 @@ spec fn number_before(spans: [Span], index: Int) -> Int {
   if 0 < index <= spans.size { spans[index - 1].number } else { 0 }
 }
 
+// The first `count` pages seat at least as many as in the other seating, and pass over no more
+// students than it leaves unseated.
 proof fn keeps_up(flow: Flow, seats: Seats, count: Int) {
   require flow.is_valid(), is_seating(seats, flow.queue, flow.grids, flow.printed)
   require 0 <= count <= flow.spans.size
@@ -28,7 +30,6 @@ proof fn keeps_up(flow: Flow, seats: Seats, count: Int) {
   keeps_up(flow, seats, count - 1)
   (queue, span) = (flow.queue, flow.spans[count - 1])
   (previous, from) = (number_before(flow.spans, count - 1), end_before(flow.spans, count - 1))
-  prove seated == seated_by(flow.spans[..count - 1]) + span.end - span.start
   prove every student in queue {
     if seats.get(student.id) is some(number) { number <= previous or number >= span.number }
   }
@@ -41,7 +42,6 @@ proof fn keeps_up(flow: Flow, seats: Seats, count: Int) {
     prove seated_up_to(previous, seats, queue[..span.start]) <= seated_up_to(previous, seats, queue)
   }
 
-  prove unseated(seats, queue[..span.start]) <= unseated(seats, queue[..end])
   prove end - seated <= unseated(seats, queue[..end])
 
   // The page is full, or else has taken the last student who may go on it or before it.
@@ -83,7 +83,6 @@ proof fn those_left_sit_later(flow: Flow, seats: Seats, index: Int) {
   }
 
   unfold is_greedy(span, end_before(flow.spans, index), flow.queue, flow.grids, flow.printed)
-  prove every student in flow.queue[span.end..] { is_too_late(student, span.number, flow.printed) }
 }
 
 proof fn leaves_fewest_late(flow: Flow, students: [Portrait], seats: Seats) {
@@ -95,13 +94,10 @@ proof fn leaves_fewest_late(flow: Flow, students: [Portrait], seats: Seats) {
   claim flow.queue.size - seated_by(flow.spans) <= order.late_count(seats, students, flow.printed)
 
   prove unseated(seats, flow.queue) == order.late_count(seats, students, flow.printed)
-  prove is_seating(seats, flow.queue, flow.grids, flow.printed)
 
   keeps_up(flow, seats, flow.spans.size)
   last = number_before(flow.spans, flow.spans.size)
   prove every student in flow.queue {
     if seats.get(student.id) is some(number) { number <= last }
   }
-
-  prove flow.queue.size <= unseated(seats, flow.queue) + seated_up_to(last, seats, flow.queue)
 }

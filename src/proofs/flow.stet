@@ -1,6 +1,7 @@
 // Why the layout keeps its rules: what's true of the spans, and what follows from that.
 part of flow
 
+// What the layout is made from, and the spans that it gives the open pages.
 spec data Flow { queue: List<Portrait>, spans: List<Span>, grids: Grids, printed: Book }
 
 spec fn Flow.is_valid(self) -> Bool {
@@ -124,13 +125,12 @@ proof fn gap_is_bounded_by_printed(
     not printed.has(:numbered(number))
   claim every portrait in queue {
     is_too_early(portrait, number, printed) == gap.starts_after(sort_key(portrait))
-  } by {
-    unfold is_too_early(portrait, number, printed)
   }
 
   claim every portrait in queue {
     is_too_late(portrait, number, printed) == gap.ends_before(sort_key(portrait))
   } by {
+    // Without this hint, the proof needs a long search.
     unfold is_too_late(portrait, number, printed)
   }
 }
@@ -184,44 +184,12 @@ proof fn passes_only_full_pages(flow: Flow, book: Book, name: PageName, at: Int,
   span = flow.spans[index]
   if at < span.start and is_left_over(flow.spans, at) { stays_too_early(flow, at, index) }
   prove span.end <= at
-  unfold is_greedy(span, end_before(flow.spans, index), flow.queue, flow.grids, flow.printed)
-}
-
-proof fn takes_only_who_may_go(flow: Flow, book: Book, index: Int, at: Int) {
-  require flow.is_valid(), flow.gives(book), 0 <= index < flow.spans.size
-  require flow.spans[index].start <= at < flow.spans[index].end
-  claim may_go_on(flow.queue[at], flow.spans[index].number, flow.grids, flow.printed)
-  claim every other: Positive {
-    if other < flow.spans[index].number and is_open(flow.grids, flow.printed, other) {
-      are_all_before(portraits_on(book, :numbered(other)), flow.queue[at])
-    }
-  }
-
-  unfold is_greedy(
-    flow.spans[index],
-    end_before(flow.spans, index),
-    flow.queue,
-    flow.grids,
-    flow.printed,
-  )
 }
 
 proof fn is_in_order(book: Book, flow: Flow) {
   require flow.is_valid(), flow.gives(book)
   claim order.has_sorted_pages(book, flow.printed)
-  claim order.reads_in_order(book, flow.grids, flow.printed) by {
-    prove every index, span in flow.spans {
-      every at in span.start..span.end {
-        may_go_on(flow.queue[at], span.number, flow.grids, flow.printed) and every other: Positive {
-          if other < span.number and is_open(flow.grids, flow.printed, other) {
-            are_all_before(portraits_on(book, :numbered(other)), flow.queue[at])
-          }
-        }
-      }
-    } by {
-      takes_only_who_may_go(flow, book, index, at)
-    }
-  }
+  claim order.reads_in_order(book, flow.grids, flow.printed)
 
   claim order.fills_in_order(book, flow.grids, flow.printed) by {
     prove every name: PageName {
