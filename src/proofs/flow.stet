@@ -130,7 +130,15 @@ proof fn gap_is_bounded_by_printed(
   claim every portrait in queue {
     is_too_late(portrait, number, printed) == gap.ends_before(sort_key(portrait))
   } by {
-    // Without this hint, the proof needs a long search.
+    // Without these hints, the proof needs a long search.
+    prove every landmark in landmarks { landmark.number != number }
+    prove if gap.high is some(high) {
+      any other: Positive {
+        number < other
+          and any shown in portraits_on(printed, :numbered(other)) { sort_key(shown) == high }
+      }
+    }
+
     unfold is_too_late(portrait, number, printed)
   }
 }
