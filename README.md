@@ -62,17 +62,43 @@ List a page in sent.txt before you send it, and send pages only after a run has 
 
 ## What's proved
 
-For any roster, grids and pages, including those that a kill left, a plan that isn't refused has these properties (src/arrangement.stet, src/flow.stet):
-- After each of its steps, every student who is on the roster and was on a page is still on a page.
-- After its last step, there's no overflow page. A student who is on a sent page is on no open one. Every other student on the roster is on exactly one page, and nobody else is on an open page.
-- No step writes or removes a sent page, and each open page ends with the grid that was asked for.
+These hold for any roster, grids and pages, including those that a kill left. They're about runs that don't crash or run out of memory, and that isn't itself proved.
 
-It's also proved that `arrange` takes just those steps, in order, asks for each to be on the disk before the next, and stops at the first failure. It rereads sent.txt before each step, and doesn't take one whose page is listed there. A dry run takes none (src/main.stet, src/storage.stet).
+**The steps** of a plan that isn't refused (src/arrangement.stet, src/ripple.stet):
+- After each step, every student who is on the roster and was on a page is still on a page.
+- No step writes or removes a sent page.
+- After the last step, there's no overflow page. A student who is on a sent page is on no open one. Every other student on the roster is on exactly one page, and nobody else is on an open page.
+- If the run stops after any step, and the committee's files stay as they are, the next plan is accepted and ends in the same book.
+
+**The finished book** (src/flow.stet, in the terms of src/order.stet):
+- It has every open page in grids.csv, with that grid, and no other open page. Each portrait on an open page has the roster's name and photo.
+- Each open page is alphabetical, with ties by id. Whoever is on an open numbered page is in order with all the other numbered pages, going by the names as printed on those that were sent.
+- A student only goes past an open page where they'd be in order with the sent pages if it's full of students who come before them.
+- No other way of filling the open pages that keeps to the grids, and is in order with the sent pages, would leave fewer students late.
+- The plan is accepted if the sent pages' files are there, and any such way leaves no more students than the late page has room for.
+
+These compare names by a sort key. That the key puts two names in the right order is only tested.
+
+**Fresh proofs** (src/proofing.stet, src/main.stet):
+- `arrange` ends its report with just those open pages of the finished book whose fingerprints differ from their last proofs', or that have had none, whichever run wrote them. It never changes the record of proofs. The wording of the list is only tested.
+- Any change to a page changes its fingerprint, unless SHA-256 has a collision.
+- `proofed` marks just the pages that it's given, as it read them under the lock.
+
+**The files** (src/main.stet, src/storage.stet, src/inputs.stet, src/pages.stet):
+- `arrange` locks the book's folder once, and makes its plan from the roster, the grids, the sent list and the pages that it then reads there. It reads every page's file that the folder lists, and fails if it can't.
+- If sent.txt is accepted, the sent pages are just those that its lines name, and each other line is blank or a comment.
+- It asks for the pages to be synced, and then takes just the plan's steps, in order. It asks for each to be on the disk before the next, and stops at the first failure. A dry run or a refused run takes none.
+- A step saves its own page under that page's file name, or removes that file. Two pages never have the same file name, and a saved page reads back the same.
+- It rereads sent.txt before each step, and doesn't take one whose page is listed there.
+
+The proofs stop at Stet's library. They don't show that a save is atomic, that a sync survives a power cut, or that the lock keeps others out. They also can't cover a program that edits the folder without the lock, as when a page is added to sent.txt between that last read and the write.
 
 ## What's only tested or checked
 
 - That no page holds more than its grid is checked whenever a page is made or read.
-- Alphabetical order, who goes on the late page, and when a run is refused are tested. The layout is compared with a slow model.
+- The order of two names is tested on examples, and on generated names with accents, capitals and punctuation. The layout is also compared with a slow model that has its own order, on books with ties and with students who were corrected after their page was sent.
 - That the overflow page is used only when no order of writes would do is tested against every order of three pages.
-- Reading the committee's files, turning a step into the right file, the list of proofs and the report are tested.
-- Kills, power cuts, a failing disk and two commands at once are tested on a simulated machine. test/kills.py also stops and kills the real program in mid-run, and test/large.py ripples through 50,000 students.
+- Reading roster.csv and grids.csv is tested on generated files, and so is that a well-formed sent.txt is accepted. Refusing a comment that hides a line break is tested on examples.
+- The paths that are made from the book's folder and a file's name, the clearing of half-written files, the rest of the report and the exit codes are tested.
+- Kills, power cuts and a failing disk are tested on a simulated machine: on one book with a kill at every file operation, and on generated books at a sample of them. For those, the next run has to leave the same bytes as an undisturbed one, and list each changed page for a proof. Two commands at once are tested there too.
+- test/kills.py stops and kills the real program in mid-run, and test/large.py ripples through 50,000 students.
