@@ -73,6 +73,9 @@ fn arrange(path: Path, is_dry_run: Bool) -> Outcome {
   claim if succeeds and not is_dry_run { Storage.carry_out returned _ }
   claim never uses Storage.save_proof_record
 
+  // Once a plan has been accepted, nothing else refuses it.
+  claim after arrangement.arrange returned _ { is_dry_run or Storage.carry_out called }
+
   // A run that's refused has taken no step.
   claim if fails Problem or fails io.Error { Storage.carry_out never called }
 
