@@ -352,6 +352,30 @@ test "a page that's sent in the middle of a run is left alone from then on" with
   })
 }
 
+test "a page that's sent while it's being written doesn't change without a word" with scenarios {
+  with_corrections(() => {
+    result = interrupt_arrange(each(1..=operation_limit), _ => send_to_printer(:numbered(6), "5\n"))
+    printed = read_file("printer.json") else return
+    expect read_file("book/pages/page-006.json") == printed or result == too_late_for(:numbered(6))
+  })
+}
+
+// Lists the page after the others, and takes the printer's copy, without waiting for the lock.
+fn send_to_printer(name: PageName, others: Str) {
+  contents = read_file("book/pages/{name.file_name()}") else return
+  write_file("book/sent.txt", "{others}{name.label()}\n")
+  write_file("printer.json", contents)
+}
+
+fn too_late_for(name: PageName) -> CommandResult {
+  CommandResult {
+    exit_code: 3,
+    stderr: "yearbook: stopped partway, so run it again: {name.title()} was listed in sent.txt "
+      + "while it was being changed. If the printer has a copy, first put that back as "
+      + "pages/{name.file_name()}\n",
+  }
+}
+
 table Concurrent | arguments: Str {
   arrange        | "arrange book"
   proofed        | "proofed book 2 late"
