@@ -281,15 +281,18 @@ fn expect_recovery(first: Edition, second: Edition, sending: Sending, mishap: fn
     promises.expect_kept()
     expect result.exit_code == 0 and page_files() == expected
 
-    book = book_on_disk()
-    for id in second.ids() {
-      expect book.values().sum(page => page.portraits.count(portrait => portrait.id == "{id}")) == 1
-    }
-
-    changed = in_book_order(book.keys())
+    expect_each_once(second.ids())
+    changed = in_book_order(book_on_disk().keys())
       .filter(name => proofed.get(name.file_name()) != expected[name.file_name()])
     expect result.stdout.ends_with(report.list_proofs(changed))
   })
+}
+
+fn expect_each_once(ids: [Int]) {
+  book = book_on_disk()
+  for id in ids {
+    expect book.values().sum(page => page.portraits.count(portrait => portrait.id == "{id}")) == 1
+  }
 }
 
 // Arranges a copy of the book.
@@ -357,6 +360,31 @@ test "a page that's sent while it's being written doesn't change without a word"
     result = interrupt_arrange(each(1..=operation_limit), _ => send_to_printer(:numbered(6), "5\n"))
     printed = read_file("printer.json") else return
     expect read_file("book/pages/page-006.json") == printed or result == too_late_for(:numbered(6))
+  })
+}
+
+test "whenever a page is sent, doing as the run says leaves the book as the printer has it" (
+  first: Edition,
+  second: Edition,
+  number: Number,
+) with scenarios {
+  set_time_limit(120s)
+  scenarios.run(main, autostart: false, () => {
+    first.write()
+    write_file("book/sent.txt", "")
+    expect run_command("arrange book").exit_code == 0
+    second.write()
+
+    name = PageName.numbered(number)
+    file = "book/pages/{name.file_name()}"
+    result = interrupt_arrange(1 + Sim.below(operation_limit), _ => send_to_printer(name, ""))
+    printed = read_file("printer.json") else return
+    if result == too_late_for(name) { write_file(file, printed) }
+
+    continuing_ids = second.ids().filter(id => first.ids().has(id)).map(id => "{id}")
+    expect ids_in(book_on_disk()).has_all(Set.of(continuing_ids))
+    expect run_command("arrange book").exit_code == 0 and read_file(file) == printed
+    expect_each_once(second.ids())
   })
 }
 

@@ -220,20 +220,19 @@ fn Storage.recover(self) {
   io.sync_all(paths)
 }
 
+spec fn was_found_open(book: Path, name: PageName) -> Bool {
+  last Storage.read_sent(from) returned sent and from.path == book and not sent.has(name)
+}
+
 // The change is atomic, and is on the disk when this returns.
 fn Storage.take_step(self, step: Step) {
-  claim before io.save(_, _, durable) {
-    durable
-      and last Storage.read_sent(from) returned sent
-      and from.path == @path
-      and not sent.has(step.name)
-  }
+  claim before io.save(_, _, durable) { durable and was_found_open(@path, step.name) }
+  claim before io.remove(_, durable) { durable and was_found_open(@path, step.name) }
 
-  claim before io.remove(_, durable) {
-    durable
-      and last Storage.read_sent(from) returned sent
-      and from.path == @path
-      and not sent.has(step.name)
+  // A step only succeeds if its page still wasn't listed once the change had been made.
+  claim if succeeds {
+    (after io.save returned _ { was_found_open(@path, step.name) })
+      and after io.remove returned _ { was_found_open(@path, step.name) }
   }
 
   // It writes or removes just its own page's file, and what it writes is that page.
