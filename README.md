@@ -51,14 +51,16 @@ Page 2 goes to the printer, and then a portrait turns up that belongs on it:
 | pages/ | `arrange` | page-001.json and so on, late.json, and overflow.json while it's needed. Each has its grid and its portraits, row by row. |
 | proofed.json | `proofed` | A fingerprint of each page at its last proof. |
 
-List a page in sent.txt before you send it, and send pages only after a run has finished. Commands take turns by an `flock` on the book's folder, so another program can read all the pages at one moment with `flock -s BOOK COMMAND`.
+Commands take turns by an `flock` on the book's folder, so another program can read all the pages at one moment with `flock -s BOOK COMMAND`.
+
+List a page in sent.txt before you send it, and send pages only after a run has finished. If someone else may be running `arrange`, list it with `flock BOOK sh -c 'echo 2 >> BOOK/sent.txt'`, which waits for them. Without the lock, a page that's listed just as it's being written may still change. The run then stops, and tells you to put the printer's copy back.
 
 | Exit code | Means |
 |-|-|
 | 0 | Done. |
 | 1 | Done, but the sent pages show a student twice, which can't be mended. |
 | 2 | Refused, and no page has changed. The message says what to put right. |
-| 3 | Stopped partway, or the report couldn't be printed. Run it again. |
+| 3 | Stopped partway, or the report couldn't be printed. Do what the message says, and run it again. |
 
 ## What's proved
 
@@ -89,9 +91,9 @@ These compare names by a sort key. That the key puts two names in the right orde
 - If sent.txt is accepted, the sent pages are just those that its lines name, and each other line is blank or a comment.
 - Once a plan is accepted, it asks for the pages to be synced, and then takes just the plan's steps, in order. It asks for each to be on the disk before the next, and stops at the first failure. A dry run or a refused run takes none.
 - A step saves its own page under that page's file name, or removes that file. Two pages never have the same file name, and a saved page reads back the same.
-- It rereads sent.txt before each step, and doesn't take one whose page is listed there.
+- It rereads sent.txt before each step, and doesn't take one whose page is listed there. It reads it again after the step, and stops if the page is listed by then.
 
-The proofs stop at Stet's library. They don't show that a save is atomic, that a sync survives a power cut, or that the lock keeps others out. They also can't cover a program that edits the folder without the lock, as when a page is added to sent.txt between that last read and the write.
+The proofs stop at Stet's library. They don't show that a save is atomic, that a sync survives a power cut, or that the lock keeps others out. They also can't cover a program that edits the folder without the lock: if a page is listed while it's being written, and the run is killed or fails before it reads sent.txt again, nothing says that the page changed.
 
 ## What's only tested or checked
 
@@ -100,5 +102,5 @@ The proofs stop at Stet's library. They don't show that a save is atomic, that a
 - That the overflow page is used only when no order of writes would do is tested against every order of three pages.
 - Reading roster.csv and grids.csv is tested on generated files, and so is that a well-formed sent.txt is accepted. Refusing a comment that hides a line break is tested on examples.
 - The paths that are made from the book's folder and a file's name, the clearing of half-written files, the rest of the report and the exit codes are tested.
-- Kills, power cuts and a failing disk are tested on a simulated machine: on one book with a kill at every file operation, and on generated books at a sample of them. For those, the next run has to leave the same bytes as an undisturbed one, and list each changed page for a proof. Two commands at once are tested there too.
+- Kills, power cuts and a failing disk are tested on a simulated machine: on one book with a kill at every file operation, and on generated books at a sample of them. For those, the next run has to leave the same bytes as an undisturbed one, and list each changed page for a proof. Two commands at once are tested there too, and so is sending a page at any moment of a run.
 - test/kills.py stops and kills the real program in mid-run, and test/large.py ripples through 50,000 students.

@@ -257,4 +257,13 @@ fn Storage.take_step(self, step: Step) {
 
   file = page_file(@path, step.name)
   if step.page is some(page) { io.save(file, page.encode()) } else { io.remove(file) }
+
+  // A page that was listed meanwhile may have been sent as it was or as it is, and only the
+  // committee knows which. No later step has relied on the change, so they can still undo it.
+  if @read_sent().has(step.name) {
+    fail Problem {
+      message: "{step.name.title()} was listed in sent.txt while it was being changed. If the "
+        + "printer has a copy, first put that back as pages/{step.name.file_name()}",
+    }
+  }
 }
