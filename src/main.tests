@@ -484,6 +484,29 @@ test "a student on two sent pages is a fault, but doesn't hold up the rest" with
   })
 }
 
+test "being sent twice doesn't hide that a student left or was corrected, or the other way round"
+    with scenarios {
+  with_book("abc", "1:2 2:2", () => {
+    put_pages("2:bc")
+    write_file("book/sent.txt", "1\n2\n")
+    set_roster("ac")
+    expect run_command("arrange book") == CommandResult {
+      exit_code: 1,
+      stdout: """
+        No page had to change.
+        Off the roster, but already sent on page 1: b (b)
+        Off the roster, but already sent on page 2: b (b)
+        Sent twice, on page 1 and page 2: b (b)
+        No page needs a fresh proof.
+
+        """,
+    }
+
+    write_file("book/roster.csv", roster_csv("ac") + "b,b,,retake.jpg\n")
+    expect run_command("arrange book").stdout.contains("Corrected, but already sent on page 2: b")
+  })
+}
+
 test "a name can't send commands to the terminal" with scenarios {
   with_book("", "late:1", () => {
     write_file("book/roster.csv", roster_csv("") + "1,Ito\u{1b}[2J,,\n")
