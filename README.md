@@ -101,6 +101,7 @@ The proofs stop at Stet's library. They don't show that a save is atomic, that a
 - The order of two names is tested on examples, and on generated names with accents, capitals and punctuation. The layout is also compared with a slow model that has its own order, on books with ties and with students who were corrected after their page was sent.
 - That the overflow page is used only when no order of writes would do is tested against every order of three pages.
 - Reading roster.csv and grids.csv is tested on generated files, and so is that a well-formed sent.txt is accepted. Refusing a comment that hides a line break is tested on examples.
+- What the report says of each student is tested on generated books.
 - The paths that are made from the book's folder and a file's name, the clearing of half-written files, the rest of the report and the exit codes are tested.
 - Kills, power cuts and a failing disk are tested on a simulated machine: on one book with a kill at every file operation, and on generated books at a sample of them. For those, the next run has to leave the same bytes as an undisturbed one, and list each changed page for a proof. Two commands at once are tested there too, and so is sending a page at any moment of a run.
 - test/kills.py stops and kills the real program in mid-run, and test/large.py ripples through 50,000 students.

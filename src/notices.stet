@@ -41,12 +41,14 @@ fn misfits(roster: Roster, sent: Set<PageName>, book: Book) -> List<Notice> {
       entry = entries.get(id)
       if entry is none {
         notices.push(Notice { portrait, event: :printed_but_left(name) })
-      } else if index > 0 {
-        notices.push(Notice { portrait, event: :printed_again(places[0].name, name) })
       } else if entry != portrait {
         notices.push(Notice { portrait, event: :printed_but_corrected(name) })
       } else if name == :late and not sent.has(name) {
         notices.push(Notice { portrait, event: :late })
+      }
+
+      if index > 0 {
+        notices.push(Notice { portrait, event: :printed_again(places[0].name, name) })
       }
     }
   }
