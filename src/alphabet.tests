@@ -15,6 +15,17 @@ expect key("Li", "Zoe") < key("Lin", "Amy")
 expect key("Ito", "Ann") < key("Ito", "Ben")
 expect key("Mu\u{f1}oz") == key("MUN\u{303}OZ")
 
+test "a name has the same place however it was typed" {
+  (typed_one_way, plain) = each(
+    ("ʿAbbas", "Abbas"),
+    ("Saʾid", "Sa'id"),
+    ("Mª José", "Ma José"),
+    ("\u{1100}\u{1175}\u{11b7}", "김"),
+    ("ⱢOW", "ɫow"),
+  )
+  expect key(typed_one_way) == key(plain)
+}
+
 // Four letters in order, each written in several ways, and marks that don't count.
 const spellings: List<List<Text>> = [
   ["a", "A", "Á", "a\u{300}"],
