@@ -26,6 +26,29 @@ test "a name has the same place however it was typed" {
   expect key(typed_one_way) == key(plain)
 }
 
+test "every character has the same place in either case, and in any of Unicode's forms" {
+  for code in 0..0x30000 {
+    char = "{Char.of(u32(code)) else continue}"
+    for form in [unicode.nfd(char), unicode.nfkc(char), unicode.upper(char), unicode.lower(char)] {
+      if form != char { expect key(form) == key(char) }
+    }
+  }
+}
+
+// Unicode has these as letters: primes, apostrophes, half rings and accents, and the saltillo.
+fn looks_like_a_mark(char: Char) -> Bool {
+  char is '\u{2b9}'..='\u{2d1}' | '\u{2ec}' | '\u{2ee}' | '\u{a78b}' | '\u{a78c}'
+}
+
+test "no punctuation counts, and nor does a letter that looks like it" {
+  for code in 0..0x30000 {
+    char = Char.of(u32(code)) else continue
+    if unicode.category(char).label.starts_with("P") or looks_like_a_mark(char) {
+      expect key("{char}a{char}b") == key("ab")
+    }
+  }
+}
+
 // Four letters in order, each written in several ways, and marks that don't count.
 const spellings: List<List<Text>> = [
   ["a", "A", "Á", "a\u{300}"],
