@@ -20,6 +20,7 @@
 
 - A student is known by id. A changed name or photo is a correction, and a changed id is one student leaving and another joining.
 - The order is by last name and then first name, ignoring case, accents, spaces and punctuation. Students with the same name go by id, compared as text.
+- Marks such as the ʿ in ʿAbbas count as punctuation. Names in other scripts come after Z, in Unicode's order of their letters, and vowel signs count as accents.
 - Open pages fill in the order of their numbers, which needn't be consecutive. A page in grids.csv with nobody on it is written blank.
 - Students who don't fit before the end of the book go on the late page too. It's alphabetical, and they leave it when a place opens for them.
 - A sent page bounds its neighbors by the names printed on it. A student with the same name as its first or last may go beside it.

@@ -98,7 +98,7 @@ The proofs stop at Stet's library. They don't show that a save is atomic, that a
 ## What's only tested or checked
 
 - That no page holds more than its grid is checked whenever a page is made or read.
-- The order of two names is tested on examples, and on generated names with accents, capitals and punctuation. The layout is also compared with a slow model that has its own order, on books with ties and with students who were corrected after their page was sent.
+- The order of two names is tested on examples, and on generated names with accents, capitals and punctuation. That case, punctuation and Unicode's forms make no difference is tested one character at a time. The layout is also compared with a slow model that has its own order, on books with ties and with students who were corrected after their page was sent.
 - That the overflow page is used only when no order of writes would do is tested against every order of three pages.
 - Reading roster.csv and grids.csv is tested on generated files, and so is that a well-formed sent.txt is accepted. Refusing a comment that hides a line break is tested on examples.
 - What the report says of each student is tested on generated books.

@@ -23,10 +23,16 @@ pub spec fn is_alphabetical(portraits: [Portrait]) -> Bool {
 
 // Leaves out case, accents, spaces and punctuation.
 fn letters_of(name: Str) -> Text {
+  // The search's folding leaves out rarer capitals and forms, so Unicode's own comes first.
+  folded = text_search.fold(unicode.fold_full(unicode.nfkd(name)))
   var letters = ""
-  for char in text_search.fold(name).replace("þ", "th").chars {
+  for char in folded.replace("þ", "th").chars {
+    if is_apostrophe_or_accent(char) { continue }
     if unicode.is_letter(char) or unicode.is_digit(char) { letters.push_char(char) }
   }
 
   letters
 }
+
+// These count as letters in Unicode, as the ayn in ʿAbbas does, and would come after Z.
+fn is_apostrophe_or_accent(char: Char) -> Bool { char is '\u{2b0}'..='\u{2ff}' | '\u{a78c}' }
