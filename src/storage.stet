@@ -178,6 +178,8 @@ pub fn Storage.carry_out(self, steps: [Step]) {
     Storage.take_step.calls.size == steps.size and Storage.take_step never failed
   }
 
+  claim never uses files except [Storage.recover, Storage.take_step]
+
   @recover()
   for step in steps { @take_step(step) }
 }
