@@ -104,4 +104,4 @@ The proofs stop at Stet's library. They don't show that a save is atomic, that a
 - What the report says of each student is tested on generated books.
 - The paths that are made from the book's folder and a file's name, the clearing of half-written files, the rest of the report and the exit codes are tested.
 - Kills, power cuts and a failing disk are tested on a simulated machine: on one book with a kill at every file operation, and on generated books at a sample of them. For those, the next run has to leave the same bytes as an undisturbed one, and list each changed page for a proof. Two commands at once are tested there too, and so is sending a page at any moment of a run.
-- test/kills.py stops and kills the real program in mid-run, and test/large.py ripples through 50,000 students.
+- test/kills.py stops and kills the real program in mid-run, and sees that it holds the lock then. test/large.py ripples through 50,000 students.

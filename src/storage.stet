@@ -43,6 +43,11 @@ spec fn has_locked(path: Path, shared: Bool) -> Bool {
 
 // The lock is an flock on the folder itself, so a kill releases it and leaves nothing behind.
 fn open(path: Path, shared: Bool) -> Storage {
+  // It only ever gets one lock, so that's the one that it keeps.
+  claim before io.lock(folder, _, is_shared) {
+    io.lock never returned _ and folder == folder_of(path) and is_shared == shared
+  }
+
   lock = io.lock(folder_of(path), wait: 1s, shared: shared) catch io.Error { reason: :busy, .. } {
     Log.line("yearbook: waiting for another program to finish with the book")
     io.lock(folder_of(path), shared: shared)

@@ -9,10 +9,14 @@ expect page_file("book", :late).display() == "book/pages/late.json"
 expect page_file("book", :overflow).display() == "book/pages/overflow.json"
 
 expect [
+  folder_of("book"),
   roster_file("book"),
   grids_file("book"),
   sent_file("book"),
   proofs_file("book"),
   pages_folder("book"),
 ].map(path => path.display())
-  == ["book/roster.csv", "book/grids.csv", "book/sent.txt", "book/proofed.json", "book/pages"]
+  == [
+    "book/", "book/roster.csv", "book/grids.csv", "book/sent.txt", "book/proofed.json",
+    "book/pages",
+  ]

@@ -26,6 +26,17 @@ def start():
     return subprocess.Popen([PROGRAM, "arrange", book], stdout=subprocess.DEVNULL, stderr=subprocess.PIPE)
 
 
+def is_locked():
+    folder = os.open(book, os.O_RDONLY)
+    try:
+        fcntl.flock(folder, fcntl.LOCK_SH | fcntl.LOCK_NB)
+        return False
+    except BlockingIOError:
+        return True
+    finally:
+        os.close(folder)
+
+
 def sent_file():
     file = book / f"pages/page-{SENT_PAGE:03}.json"
     return file.read_bytes(), file.stat().st_ino, file.stat().st_mtime_ns
@@ -48,7 +59,8 @@ for round in range(40):
     roster[f"new-{round}"] = random_name()
     roster[rng.choice(list(roster))] = random_name()
     write_roster(roster)
-    continuing = roster.keys() & appearances().keys()
+    at_start = appearances()
+    continuing = roster.keys() & at_start.keys()
 
     process = start()
     try:
@@ -61,6 +73,7 @@ for round in range(40):
             seen = appearances()
             assert continuing <= seen.keys(), f"fell off: {continuing - seen.keys()}"
             if max(seen.values()) > 1:
+                assert seen == at_start or is_locked(), "the lock was let go in mid-run"
                 moments_with_duplicates += 1
                 looks_left -= 1
             os.kill(process.pid, signal.SIGCONT)
