@@ -76,8 +76,9 @@ fn arrange(path: Path, is_dry_run: Bool) -> Outcome {
   // Once a plan has been accepted, nothing else refuses it.
   claim after arrangement.arrange returned _ { is_dry_run or Storage.carry_out called }
 
-  // A run that's refused has taken no step.
+  // A run that's refused has taken no step, and one that isn't doesn't get a refusal's exit code.
   claim if fails Problem or fails io.Error { Storage.carry_out never called }
+  claim if succeeds { result.exit_code <= 1 }
 
   // The report ends with the pages that differ from their last proofs, whichever run wrote them.
   claim if succeeds {
@@ -167,6 +168,35 @@ fn complain(exit_code: u8, message: Str) -> u8 {
 }
 
 fn main() -> u8 {
+  // A command is carried out as it was typed, so one that asks for a dry run gets one.
+  claim before arrange(path, is_dry_run) {
+    last cli.read<Command> returned command
+      and command is :arrange(book, options)
+      and path == book.path()
+      and is_dry_run == options.dry_run
+  }
+
+  claim before mark_proofed(path, labels) {
+    last cli.read<Command> returned command
+      and command is :proofed(book, typed)
+      and path == book.path()
+      and labels == typed
+  }
+
+  // It only says that a command is done if it is, and that it was refused if it took no step.
+  claim cli.read<Command> called
+  claim if result <= 1 {
+    after cli.read<Command> returned command {
+      match command {
+        :arrange(_, _) => arrange returned _
+        :proofed(_, _) => mark_proofed returned _
+        :show(_) => show returned _
+      }
+    }
+  }
+
+  claim if result == 2 { Storage.carry_out never called }
+
   command = cli.read<Command>("yearbook") catch e { return cli.report(e) }
   outcome = match command {
     :arrange(book, options) => arrange(book.path(), options.dry_run)
