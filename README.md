@@ -64,7 +64,7 @@ List a page in sent.txt before you send it, and send pages only after a run has 
 
 ## What's proved
 
-These hold for any roster, grids and pages, including those that a kill left. They're about runs that don't crash or run out of memory, and that isn't itself proved.
+These hold for any roster, grids and pages, including those that a kill left. They're about runs that don't crash. The program's own code is proved never to index out of range or break a rule of its types, but that doesn't cover the inside of Stet's libraries, or running out of memory.
 
 **The steps** of a plan that isn't refused (src/arrangement.stet, src/ripple.stet):
 - After each step, every student who is on the roster and was on a page is still on a page.
@@ -73,7 +73,7 @@ These hold for any roster, grids and pages, including those that a kill left. Th
 - If the run stops after any step, and the committee's files stay as they are, the next plan is accepted and ends in the same book.
 
 **The finished book** (src/flow.stet, in the terms of src/order.stet):
-- It has every open page in grids.csv, with that grid, and no other open page. Each portrait on an open page has the roster's name and photo.
+- It has every open page in grids.csv, with that grid, and no other open page. No open page holds more than its grid, and each portrait on one has the roster's name and photo.
 - Each open page is alphabetical, with ties by id. Whoever is on an open numbered page is in order with all the other numbered pages, going by the names as printed on those that were sent.
 - A student only goes past an open page where they'd be in order with the sent pages if it's full of students who come before them.
 - No other way of filling the open pages that keeps to the grids, and is in order with the sent pages, would leave fewer students late.
@@ -98,7 +98,7 @@ The proofs stop at Stet's library. They don't show that a save is atomic, that a
 
 ## What's only tested or checked
 
-- That no page holds more than its grid is checked whenever a page is made or read.
+- That a page's file holds no more than its grid is checked whenever it's read.
 - The order of two names is tested on examples, and on generated names with accents, capitals and punctuation. That case, punctuation and Unicode's forms make no difference is tested one character at a time. The layout is also compared with a slow model that has its own order, on books with ties and with students who were corrected after their page was sent.
 - That the overflow page is used only when no order of writes would do is tested against every order of three pages.
 - Reading roster.csv and grids.csv is tested on generated files, and so is that a well-formed sent.txt is accepted. Refusing a comment that hides a line break is tested on examples.

@@ -138,6 +138,7 @@ data Span { number: Positive, start: Size, end: Size }
 fn share_out(queue: [Portrait], grids: Grids, printed: Book) -> List<Span> {
   proved require is_alphabetical(queue)
   claim Flow { queue, spans: result, grids, printed }.is_valid()
+  claim fit_their_grids(result, grids)
 
   (numbers, landmarks) = (open_numbers(grids, printed), landmarks_of(printed))
   var spans = List<Span>(), next = 0
@@ -166,6 +167,7 @@ fn share_out(queue: [Portrait], grids: Grids, printed: Book) -> List<Span> {
 // Adds the open numbered pages to the printed ones, and also returns the students who are left.
 fn seat(queue: [Portrait], spans: [Span], grids: Grids, printed: Book) -> (Book, List<Portrait>) {
   proved require are_apart(spans, queue.size), are_open_pages(spans, grids, printed)
+  proved require fit_their_grids(spans, grids)
   claim are_seated(result.0, queue, spans, grids, printed)
   claim result.1.size == queue.size - seated_by(spans)
   claim if is_alphabetical(queue) { is_alphabetical(result.1) }

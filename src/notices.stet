@@ -60,6 +60,8 @@ data Appearance { name: PageName, portrait: Portrait }
 
 // Where each student is, by id, in the order of the book.
 fn appearances(book: Book) -> Map<Text, List<Appearance>> {
+  claim every _, places in result { places.size > 0 }
+
   var found = Map<Text, List<Appearance>>()
   for name in in_book_order(book.keys()) {
     for portrait in book[name].portraits {

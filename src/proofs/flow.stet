@@ -38,6 +38,12 @@ spec fn are_open_pages(spans: [Span], grids: Grids, printed: Book) -> Bool {
     }
 }
 
+spec fn fit_their_grids(spans: [Span], grids: Grids) -> Bool {
+  every span in spans {
+    span.end - span.start <= places_on(grids, :numbered(span.number))
+  }
+}
+
 spec fn is_left_over(spans: [Span], at: Int) -> Bool {
   every span in spans { at < span.start or span.end <= at }
 }
