@@ -183,17 +183,22 @@ fn seat(queue: [Portrait], spans: [Span], grids: Grids, printed: Book) -> (Book,
   for done, span in spans {
     invariant next == end_before(spans, done) and late.size == next - seated_by(spans[..done])
     invariant are_seated(book, queue, spans[..done], grids, printed)
+    invariant every portrait in late {
+      any at in 0..next { queue[at] == portrait and is_left_over(spans, at) }
+    }
 
     invariant every id: Text {
       times_in(book, id) + count_id(late, id) == times_in(printed, id) + count_id(queue[..next], id)
     }
 
     name = PageName.numbered(span.number)
+    prove every at in next..span.start { is_left_over(spans, at) }
     late.extend(queue[next..span.start])
     book[name] = Page { grid: grids[name], portraits: queue[span.start..span.end] }
     next = span.end
   }
 
+  prove every at in next..queue.size { is_left_over(spans, at) }
   late.extend(queue[next..])
   (book, late)
 }
