@@ -145,6 +145,7 @@ proof fn gap_is_bounded_by_printed(
       }
     }
 
+    // The term is opaque, and the hint above has the shape of its body.
     unfold is_too_late(portrait, number, printed)
   }
 }
