@@ -5,7 +5,9 @@
 - **Who goes on the late page when the pages before a sent page are full?** The spec doesn't say whether it's the newcomer or the student who is pushed off the end. Here it's whoever comes last alphabetically. The layout then depends only on the roster, the grids and the sent pages, so a run that was killed ends in the same book as one that wasn't.
 - **What if a student is already on two sent pages?** "Exactly once" and "sent pages never change" can't both hold. The sent pages win: the rest of the book is arranged, the student is named, and the exit code is 1.
 - **What if the late page is full, or has been sent?** The spec has one late page. The run is refused before any page changes, and says how many places are needed.
-- **When does a page stop needing a fresh proof?** The spec doesn't say. Here it stays on the list until the committee marks it as proofed.
+- **When does a page stop needing a fresh proof?** The spec doesn't say. Here it stays on the list until the committee marks it as proofed. That marks the page as it is then, so if someone ran `arrange` while the proof was being read, their change is marked too. `proofed` could instead ask for a code that's printed on the proof.
+- **Should a command send pages, in place of editing sent.txt?** The spec only speaks of a list, so it's trusted as it stands. A line that's deleted, typed as `#2` or joined to the one above unfreezes its page without a word. Nothing stops a page being listed while a killed run is unfinished, or while it's being written. A `send` command could take the lock, refuse an unfinished book and remember what was sent.
+- **Should a run ask before it drops students?** The roster is trusted if it's valid CSV. One that was cut off at the end of a line drops the rest, and two stray `"` marks in one column swallow the rows between them. The report names those who were in the book, but not a newcomer. The alternative is to refuse a removal without an option, and any cell with a line break.
 
 ## Rules that must always hold
 
@@ -30,6 +32,7 @@
 - An open page that's taken out of grids.csv is removed, once its students have moved.
 - Edits made by hand to an open page are overwritten. Files in pages/ that aren't named exactly as pages are ignored.
 - A run is refused if a sent page's file is missing, or if any page's file is damaged or is a link. Deleting a damaged open page lets the next run rebuild it.
+- `arrange` and `proofed` are refused if proofed.json is damaged. Deleting it makes every open page need a fresh proof.
 - A page that changes, and then changes back to what was proofed, needs no fresh proof.
 - `photo` is only text. The picture isn't opened, so a retake needs a new file name to get a fresh proof.
 - The report names the removals that this run made, and not those of an earlier run that was killed.

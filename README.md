@@ -100,7 +100,7 @@ The proofs stop at Stet's library. They don't show that a save is atomic, that a
 
 - That a page's file holds no more than its grid is checked whenever it's read.
 - The order of two names is tested on examples, and on generated names with accents, capitals and punctuation. That case, punctuation and Unicode's forms make no difference is tested one character at a time. The layout is also compared with a slow model that has its own order, on books with ties and with students who were corrected after their page was sent.
-- That the overflow page is used only when no order of writes would do is tested against every order of three pages.
+- That receiving pages are written first is tested on examples. That the overflow page is used only when no order of writes would do is tested against every order of three pages, for books without duplicates. After a kill, a duplicate may cause it to be used when it needn't be.
 - Reading roster.csv and grids.csv is tested on generated files, and so is that a well-formed sent.txt is accepted. Refusing a comment that hides a line break is tested on examples.
 - What the report says of each student is tested on generated books.
 - The paths that are made from the book's folder and a file's name, the clearing of half-written files, the refusal of links, and the rest of the report are tested.
