@@ -51,6 +51,10 @@ Page 2 goes to the printer, and then a portrait turns up that belongs on it:
 | pages/ | `arrange` | page-001.json and so on, late.json, and overflow.json while it's needed. Each has its grid and its portraits, row by row. |
 | proofed.json | `proofed` | A fingerprint of each page at its last proof. |
 
+Take care over two things:
+- **A roster that's cut short is taken at its word.** Whoever is missing from it is taken off the open pages, and nothing asks first. The report names those who were in the book, and restoring the roster restores the book.
+- **`proofed` marks a page as it is now,** and not as it was when its proof was printed. If `arrange` has changed the page since then, read a new proof first.
+
 Commands take turns by an `flock` on the book's folder, so another program can read all the pages at one moment with `flock -s BOOK COMMAND`.
 
 List a page in sent.txt before you send it, and send pages only after a run has finished. If someone else may be running `arrange`, list it with `flock BOOK sh -c 'echo 2 >> BOOK/sent.txt'`, which waits for them. Without the lock, a page that's listed just as it's being written may still change. The run then stops, and tells you to put the printer's copy back.
