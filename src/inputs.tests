@@ -28,6 +28,22 @@ test "an empty file isn't taken for an empty roster" {
     == "roster.csv: the first line has no column called id"
 }
 
+const line_break_in_cell = "a cell holds a line break, so look for a stray quote"
+
+test "two stray quotes don't swallow the rows between them" {
+  rows = "103,Cho,\"Min,103.jpg\n104,de la Cruz,Leo,104.jpg\n106,Haddad,Omar\",106.jpg\n"
+  expect refusal(() => parse_roster(header + "101,Abara,Chidi,101.jpg\n" + rows))
+    == "roster.csv: line 3: {line_break_in_cell}"
+}
+
+test "ditto marks in an ignored column don't swallow a row" {
+  roster = "id,last_name,first_name,photo,notes\n1,Abara,Chidi,1.jpg,retake\n"
+    + "2,Bell,Jo,2.jpg,\"\n3,Cho,Min,3.jpg,\"\n4,Dean,Al,4.jpg,\n"
+  expect refusal(() => parse_roster(roster)) == "roster.csv: line 3: {line_break_in_cell}"
+  expect refusal(() => parse_grids("page,rows,columns,notes\n1,1,2,\"\n2,1,2,\"\n"))
+    == "grids.csv: line 2: {line_break_in_cell}"
+}
+
 test "each page has a grid of its own" {
   expect parse_grids("page,rows,columns\n12, 5, 4\nLate,1,3\n") == Map.of_pairs([
     (PageName.numbered(12), Grid { rows: 5, columns: 4 }),
