@@ -16,7 +16,16 @@ RosterRow is csv.Csv
 data GridRow { page: Text, rows: Positive, columns: Positive }
 GridRow is csv.Csv
 
+// No row runs on into the next line, where it could take in another.
+spec fn has_one_line_rows(text: [u8]) -> Bool {
+  every row in csv.table_of(text, ',') {
+    every cell in row { not cell.has('\n') and not cell.has('\r') }
+  }
+}
+
 pub fn parse_roster(text: Str) -> Roster {
+  claim if succeeds { has_one_line_rows(csv.without_bom(text, true)) }
+
   file = "roster.csv"
   var portraits = List<Portrait>(), ids = Set<Text>()
   for (line, row) in read_rows<RosterRow>(file, text) {
@@ -41,6 +50,8 @@ pub fn parse_roster(text: Str) -> Roster {
 }
 
 pub fn parse_grids(text: Str) -> Grids {
+  claim if succeeds { has_one_line_rows(csv.without_bom(text, true)) }
+
   file = "grids.csv"
   var grids: Grids = Map()
   for (line, row) in read_rows<GridRow>(file, text) {

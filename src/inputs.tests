@@ -184,3 +184,37 @@ test "every row of the grids is read" (drawn: List<(PageName, Grid)>, turn: Turn
   for name, grid in grids { rows.push([name.label(), "{grid.rows}", "{grid.columns}"]) }
   expect parse_grids(exported(rows, turn, has_cr)) == grids
 }
+
+// The ways in which someone may leave quotes in a cell.
+table Quoting | before: Str | after: Str {
+  plain       | ""          | ""
+  quoted      | "\""        | "\""
+  opened      | "\""        | ""
+  closed      | ""          | "\""
+}
+
+// Tries each quoting on each pair of cells in a column, including its heading. One quote in an
+// empty cell is a ditto mark.
+fn with_quotes(take lines: List<List<Text>>) -> Text {
+  (column, upper) = (each(0..lines[0].size), each(0..lines.size - 1))
+  for line in [upper, each(upper + 1..lines.size)] {
+    quoting = each(Quoting.all)
+    lines[line][column] = "{quoting.before}{lines[line][column]}{quoting.after}"
+  }
+
+  lines.map(cells => cells.join(",") + "\n").join("")
+}
+
+test "wherever quotes stray, an accepted roster has a student for each line" {
+  var lines: List<List<Text>> = [["id", "last_name", "first_name", "photo", "notes"]]
+  for id in 1..=3 { lines.push(["{id}", "Ito", "Ann", "", ""]) }
+  roster = parse_roster(with_quotes(lines)) catch _ { return }
+  expect roster.portraits.map(portrait => portrait.id) == ["1", "2", "3"]
+}
+
+test "wherever quotes stray, accepted grids have a page for each line" {
+  var lines: List<List<Text>> = [["page", "rows", "columns", "notes"]]
+  for page in 1..=3 { lines.push(["{page}", "1", "1", ""]) }
+  grids = parse_grids(with_quotes(lines)) catch _ { return }
+  expect grids.keys().map(name => name.label()) == ["1", "2", "3"]
+}
