@@ -51,6 +51,8 @@ Page 2 goes to the printer, and then a portrait turns up that belongs on it:
 | pages/ | `arrange` | page-001.json and so on, late.json, and overflow.json while it's needed. Each has its grid and its portraits, row by row. |
 | proofed.json | `proofed` | A fingerprint of each page at its last proof. |
 
+No cell of roster.csv or grids.csv may hold a line break (CR or LF), even in quotes, in the header or in a column that's ignored. Two stray quotes would otherwise swallow the rows between them. Such a file is refused, with the line where that row begins.
+
 Take care over two things:
 - **A roster that's cut short is taken at its word.** Whoever is missing from it is taken off the open pages, and nothing asks first. The report names those who were in the book, and restoring the roster restores the book.
 - **`proofed` marks a page as it is now,** and not as it was when its proof was printed. If `arrange` has changed the page since then, read a new proof first.
@@ -93,6 +95,7 @@ These compare names by a sort key. That the key puts two names in the right orde
 **The files** (src/main.stet, src/storage.stet, src/inputs.stet, src/pages.stet):
 - `arrange` locks the book's folder once, and makes its plan from the roster, the grids, the sent list and the pages that it then reads there. It reads every page's file that the folder lists, and fails if it can't.
 - A command gets the book, the pages and the `--dry-run` that were read from the command line. Exit code 0 or 1 means that it finished, and 2 means that it took no step. The rest of the exit codes' table is only tested.
+- If roster.csv or grids.csv is accepted, none of its cells holds a line break, so no row has swallowed another. That each row then becomes a student or a page is only tested.
 - If sent.txt is accepted, the sent pages are just those that its lines name, and each other line is blank or a comment.
 - Once a plan is accepted, it asks for the pages to be synced, and then takes just the plan's steps, in order. It asks for each to be on the disk before the next, and stops at the first failure. A dry run or a refused run takes none.
 - A step saves its own page under that page's file name, or removes that file. Two pages never have the same file name, and a saved page reads back the same.

@@ -132,8 +132,14 @@ fn on_line(file: Str, line: Int, message: Str) -> Problem {
 // Returns each row with its line number. Spreadsheets export rows of empty cells, which are
 // skipped.
 fn read_rows<Row: csv.Csv + Owned>(file: Str, text: Str) -> List<(Int, Row)> {
+  claim if succeeds { has_one_line_rows(csv.without_bom(text, true)) }
+
   var rows = List<(Int, Row)>()
   {
+    // The header is held to one line like any other row, before it's taken for the columns' names.
+    var heading = csv.reader(text, ',')
+    _ = next_row(edit heading, file)
+
     var reader = csv.named_reader(text, ',')
     reader.rename_columns(name => name.trim().lower_ascii().replace(" ", "_"))
 
@@ -142,7 +148,12 @@ fn read_rows<Row: csv.Csv + Owned>(file: Str, text: Str) -> List<(Int, Row)> {
       fail Problem { message: "{file}: the first line has no column called {missing}" }
     }
 
-    while reader.next() {
+    while next_row(edit reader, file) {
+      invariant not reader.is_exact() and reader.separator_byte() == ','
+      invariant if has_one_line_rows(reader.remaining()) {
+        has_one_line_rows(csv.without_bom(text, true))
+      }
+
       if reader.row.all(cell => cell.is_blank()) { continue }
       rows.push((reader.line, reader.decode<Row>(csv.RecordOptions { trim_cells: true })))
     }
@@ -156,4 +167,23 @@ fn read_rows<Row: csv.Csv + Owned>(file: Str, text: Str) -> List<(Int, Row)> {
   }
 
   rows
+}
+
+// CSV lets a quoted cell hold line breaks, so two stray quotes would make one cell of all the rows
+// between them.
+fn next_row(edit reader: csv.Reader, file: Str) -> Bool {
+  has_row = reader.next() catch e {
+    // The mistake is then where the row began, and not where it stopped making sense.
+    refuse_line_breaks(reader, file)
+    fail e
+  }
+
+  refuse_line_breaks(reader, file)
+  has_row
+}
+
+fn refuse_line_breaks(reader: csv.Reader, file: Str) {
+  if reader.row.any(cell => cell.has('\n') or cell.has('\r')) {
+    fail on_line(file, reader.line, "a cell holds a line break, so look for a stray quote")
+  }
 }

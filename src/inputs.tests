@@ -44,6 +44,17 @@ test "ditto marks in an ignored column don't swallow a row" {
     == "grids.csv: line 2: {line_break_in_cell}"
 }
 
+test "a line break in any cell is refused, with the line where its row begins" {
+  cell = "\"{each("", "x")}{each("\n", "\r", "\r\n")}\""
+  expect refusal(() => parse_roster("\n\nid,last_name,first_name,photo,{cell}{each("", "x")}\n"))
+    == "roster.csv: line 3: {line_break_in_cell}"
+
+  // The row may be otherwise blank, too short, or not even CSV.
+  row = each("2,Ito,{cell},", ",,,{cell}", "2,{cell}", "2,Ito,{cell}x,", "2,{cell},\"Ann,")
+  expect refusal(() => parse_roster(header + "1,Bell,Jo,\n\n{row}\n3,Cho,Min,\n"))
+    == "roster.csv: line 4: {line_break_in_cell}"
+}
+
 test "each page has a grid of its own" {
   expect parse_grids("page,rows,columns\n12, 5, 4\nLate,1,3\n") == Map.of_pairs([
     (PageName.numbered(12), Grid { rows: 5, columns: 4 }),
@@ -163,7 +174,8 @@ test "every row of a roster is read, with its own name and photo" (
 ) {
   var portraits = List<Portrait>()
   var rows: List<List<Text>> = [["id", "last_name", "first_name", "photo", "notes"]]
-  for index, row in cells {
+  for index, drawn in cells {
+    row = drawn.map(cell => cell.replace("\n", " ").replace("\r", " "))
     portrait = Portrait {
       id: "{index}",
       last_name: "[{row[0]}]",
@@ -176,6 +188,15 @@ test "every row of a roster is read, with its own name and photo" (
   }
 
   expect parse_roster(exported(rows, turn, has_cr)).portraits == portraits
+
+  // With its line breaks put back, the first row that had any is refused.
+  at = cells.find_where(row => row.any(cell => cell.has('\n') or cell.has('\r'))) else return
+  for index, drawn in cells {
+    rows[index + 1] = [Text("{index}")] + drawn.map(cell => "[{cell}]")
+  }
+
+  expect refusal(() => parse_roster(exported(rows, turn, has_cr)))
+    == "roster.csv: line {at + 2}: {line_break_in_cell}"
 }
 
 test "every row of the grids is read" (drawn: List<(PageName, Grid)>, turn: Turn, has_cr: Bool) {
