@@ -529,8 +529,18 @@ test "a page whose file is a link to another page is refused" with scenarios {
   with_book("abcd", "1:2 2:2", () => {
     write_file("book/sent.txt", each("1\n", "2\n"))
     remove_file("book/pages/page-002.json")
-    main_host()
-      .run_function(() => file_details.make_symlink("page-001.json", "book/pages/page-002.json"))
+    make_link("page-001.json", "book/pages/page-002.json")
     expect_refusal("arrange book", "pages/page-002.json isn't an ordinary file")
+  })
+}
+
+fn make_link(target: Path, at: Path) {
+  main_host().run_function(() => file_details.make_symlink(target, at))
+}
+
+test "a dangling link at proofed.json doesn't make a page's file" with scenarios {
+  with_book("abcd", "1:2 2:2", () => {
+    make_link("pages/page-009.json", "book/proofed.json")
+    expect_refusal("proofed book 1", "book/proofed.json isn't an ordinary file or a link to one")
   })
 }
