@@ -28,11 +28,26 @@ type Labels = List<Text> where it.size > 0
 Command is cli.Cli
 ArrangeOptions is cli.Cli { dry_run as "-n --dry-run" }
 
-// These are the only ways in which the program can change a file.
-claim never uses files except [files.read, io.lock, Storage.carry_out, Storage.save_proof_record]
+// These are the only ways in which the program can read or change a file.
+claim never uses files except [
+  io.exists,
+  io.stat,
+  io.stat_no_follow,
+  io.list_names,
+  io.read,
+  io.read_text,
+  io.lock,
+  Storage.carry_out,
+  Storage.save_proof_record,
+]
+
 claim never uses Storage.carry_out except [arrange]
 claim never uses Storage.save_proof_record except [mark_proofed]
 claim never uses io.lock except [Storage.open_to_edit, Storage.open_to_read]
+
+// Only an ordinary file is read, since anything else could keep the book locked for ever.
+claim before io.read(file, _) { storage.was_found_ordinary(file) }
+claim before io.read_text(file, _) { storage.was_found_ordinary(file) }
 
 // A run that stopped after it had begun to change pages.
 data Unfinished { reason: Text }

@@ -544,3 +544,47 @@ test "a dangling link at proofed.json doesn't make a page's file" with scenarios
     expect_refusal("proofed book 1", "book/proofed.json isn't an ordinary file or a link to one")
   })
 }
+
+table BookFile | file_name: Str | commands: List<Text> {
+  roster       | "roster.csv"   | ["arrange book", "arrange book -n"]
+  grids        | "grids.csv"    | ["arrange book", "arrange book -n"]
+  sent         | "sent.txt"     | ["arrange book", "arrange book -n", "proofed book 1"]
+  proofs       | "proofed.json" | ["arrange book", "arrange book -n", "proofed book 1"]
+}
+
+// The simulated disk has no pipes, so test/pipes.py tries those.
+type Oddity = folder | link_to_folder | dangling_link
+
+fn Oddity.make(self, at: Path) {
+  match self {
+    :folder => main_host().run_function(() => io.make_folders(at))
+    :link_to_folder => make_link("pages", at)
+    :dangling_link => make_link("nowhere", at)
+  }
+}
+
+test "a command refuses any odd thing in place of a file that it reads" with scenarios {
+  with_book("abcd", "1:2 2:2", () => {
+    expect run_command("proofed book 2").exit_code == 0
+    file = each(BookFile.all)
+    remove_file("book/{file.file_name}")
+    each(Oddity.all).make("book/{file.file_name}")
+    for command in file.commands {
+      expect_refusal(command, "book/{file.file_name} isn't an ordinary file or a link to one")
+    }
+
+    expect run_command("show book").exit_code == 0
+  })
+}
+
+test "a link to an ordinary file is followed" with scenarios {
+  with_book("abcd", "1:2 2:2", () => {
+    expect run_command("proofed book 2").exit_code == 0
+    file = each(BookFile.all)
+    main_host().run_function(() => io.rename("book/{file.file_name}", "book/other"))
+    make_link("other", "book/{file.file_name}")
+    expect run_command("proofed book 1").exit_code == 0
+    expect run_command("arrange book")
+      == CommandResult { stdout: "No page had to change.\nNo page needs a fresh proof.\n" }
+  })
+}

@@ -56,6 +56,11 @@ fn open(path: Path, shared: Bool) -> Storage {
   Storage { path, lock }
 }
 
+pub spec fn was_found_ordinary(file: Path) -> Bool {
+  (last io.stat(asked) returned found and asked == file and found?.kind == :file)
+    or (last io.stat_no_follow(asked) returned found and asked == file and found?.kind == :file)
+}
+
 pub fn Storage.read_roster(self) -> Roster {
   claim if succeeds {
     last io.read_text(file, _) returned text
@@ -142,12 +147,14 @@ fn Storage.read_page(self, name: PageName) -> Page {
 }
 
 pub fn Storage.read_proof_record(self) -> ProofRecord {
-  // Only a missing file means that nothing has been proofed.
+  // Nothing has been proofed only if there's nothing of that name, not even a link.
   claim if succeeds {
     (last io.read(file, _) returned contents
         and file == proofs_file(@path)
         and result == json.decode_saved<ProofRecord>(contents))
-      or (io.read failed io.Error { reason: :missing, .. } and result == ProofRecord.new())
+      or (last io.exists(file) returned false
+        and file == proofs_file(@path)
+        and result == ProofRecord.new())
   }
 
   contents = io.read(proofs_file(@path)) catch io.Error { reason: :missing, .. } {
