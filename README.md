@@ -95,6 +95,7 @@ These compare names by a sort key. That the key puts two names in the right orde
 **The files** (src/main.stet, src/storage.stet, src/inputs.stet, src/pages.stet):
 - `arrange` locks the book's folder once, and makes its plan from the roster, the grids, the sent list and the pages that it then reads there. It reads every page's file that the folder lists, and fails if it can't.
 - A command gets the book, the pages and the `--dry-run` that were read from the command line. Exit code 0 or 1 means that it finished, and 2 means that it took no step. The rest of the exit codes' table is only tested.
+- A file is only read once it has been found to be an ordinary file, or a link to one. proofed.json only counts as missing if there's nothing of that name.
 - If roster.csv or grids.csv is accepted, none of its cells holds a line break, so no row has swallowed another. That each row then becomes a student or a page is only tested.
 - If sent.txt is accepted, the sent pages are just those that its lines name, and each other line is blank or a comment.
 - Once a plan is accepted, it asks for the pages to be synced, and then takes just the plan's steps, in order. It asks for each to be on the disk before the next, and stops at the first failure. A dry run or a refused run takes none.
@@ -112,4 +113,4 @@ The proofs stop at Stet's library. They don't show that a save is atomic, that a
 - What the report says of each student is tested on generated books.
 - The paths that are made from the book's folder and a file's name, the clearing of half-written files, the refusal of links, and the rest of the report are tested.
 - Kills, power cuts and a failing disk are tested on a simulated machine: on one book with a kill at every file operation, and on generated books at a sample of them. For those, the next run has to leave the same bytes as an undisturbed one, and list each changed page for a proof. Two commands at once are tested there too, and so is sending a page at any moment of a run.
-- test/kills.py stops and kills the real program in mid-run, and sees that it holds the lock then. test/large.py ripples through 50,000 students.
+- test/kills.py stops and kills the real program in mid-run, and sees that it holds the lock then. test/large.py ripples through 50,000 students, and test/pipes.py puts real named pipes in place of the book's files.

@@ -189,7 +189,7 @@ fn interrupt_arrange(operation: Int, meanwhile: concurrent fn(Int)) -> CommandRe
 }
 
 // More file operations than any run here makes.
-const operation_limit = 150
+const operation_limit = 170
 
 test "the corrections need the overflow page" with scenarios {
   with_corrections(

@@ -61,6 +61,21 @@ pub spec fn was_found_ordinary(file: Path) -> Bool {
     or (last io.stat_no_follow(asked) returned found and asked == file and found?.kind == :file)
 }
 
+// Fails unless this is an ordinary file or a link to one. Reading a pipe would wait for ever, and
+// saving through a dangling link would create the file that it names.
+fn check_ordinary(file: Path) {
+  claim if succeeds { was_found_ordinary(file) }
+
+  if io.stat(file)?.kind == :file { return }
+  if not io.exists(file) { fail io.error(file, :missing) }
+  fail Problem { message: "{file.display()} isn't an ordinary file or a link to one" }
+}
+
+fn read_text(file: Path) -> Text {
+  check_ordinary(file)
+  io.read_text(file)
+}
+
 pub fn Storage.read_roster(self) -> Roster {
   claim if succeeds {
     last io.read_text(file, _) returned text
@@ -68,7 +83,7 @@ pub fn Storage.read_roster(self) -> Roster {
       and result == inputs.parse_roster(text)
   }
 
-  inputs.parse_roster(io.read_text(roster_file(@path)))
+  inputs.parse_roster(read_text(roster_file(@path)))
 }
 
 pub fn Storage.read_grids(self) -> Grids {
@@ -78,7 +93,7 @@ pub fn Storage.read_grids(self) -> Grids {
       and result == inputs.parse_grids(text)
   }
 
-  inputs.parse_grids(io.read_text(grids_file(@path)))
+  inputs.parse_grids(read_text(grids_file(@path)))
 }
 
 // A missing list is an error, since taking it for an empty one would unfreeze every page.
@@ -89,7 +104,7 @@ pub fn Storage.read_sent(self) -> Set<PageName> {
       and result == inputs.parse_sent(text)
   }
 
-  inputs.parse_sent(io.read_text(sent_file(@path)))
+  inputs.parse_sent(read_text(sent_file(@path)))
 }
 
 // Reads every page.
@@ -157,10 +172,10 @@ pub fn Storage.read_proof_record(self) -> ProofRecord {
         and result == ProofRecord.new())
   }
 
-  contents = io.read(proofs_file(@path)) catch io.Error { reason: :missing, .. } {
-    return ProofRecord.new()
-  }
-
+  file = proofs_file(@path)
+  if not io.exists(file) { return ProofRecord.new() }
+  check_ordinary(file)
+  contents = io.read(file)
   json.decode_saved<ProofRecord>(contents) catch e {
     fail Problem { message: "proofed.json is damaged: {e}" }
   }
