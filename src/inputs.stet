@@ -1,8 +1,10 @@
-// Reads the three files that the committee writes.
+// Reads the three files that the committee writes, and adds to the sent list.
 import csv
 import unicode
 import ./pages { Grid, PageName, Portrait, Positive, count_id, is_label }
 import ./problem { Problem }
+
+part proofs/sent_list
 
 // Everyone who belongs in the book, in any order.
 pub type Roster { pub readonly portraits: List<Portrait> }
@@ -72,13 +74,15 @@ pub spec fn entry_on(line: [u8]) -> [u8] { line.cut('#').0 }
 
 pub spec fn lists(line: [u8], name: PageName) -> Bool { is_label(entry_on(line).trim(), name) }
 
+pub spec fn is_listed(text: Str, name: PageName) -> Bool {
+  any line in text.lines() { lists(line, name) }
+}
+
 // A line that isn't understood is an error, since it may have been meant to protect a page.
 pub fn parse_sent(text: Str) -> Set<PageName> {
   // The answer has just the pages that are listed.
   claim if succeeds {
-    every name: PageName {
-      result.has(name) == any line in text.lines() { lists(line, name) }
-    }
+    every name: PageName { result.has(name) == is_listed(text, name) }
   }
 
   // No line is passed over, unless it's blank or a comment.
@@ -112,6 +116,38 @@ pub fn parse_sent(text: Str) -> Set<PageName> {
   }
 
   sent
+}
+
+// Returns the sent list with a line for each of these pages at its end.
+pub fn add_to_sent(text: Str, names: [PageName]) -> Text {
+  require not names.has(:overflow)
+
+  // All that was there is kept, and no page is lost in a comment or joined to another.
+  claim result.starts_with(text)
+  claim every name: PageName {
+    is_listed(result, name) == (is_listed(text, name) or names.has(name))
+  }
+
+  var list = Text(text)
+  for done, added in names {
+    invariant list.starts_with(text)
+    invariant every name: PageName {
+      is_listed(list, name) == (is_listed(text, name) or names[..done].has(name))
+    }
+
+    spec unended = list
+    if not list.is_empty() and not list.ends_with("\n") { list.push('\n') }
+    spec ended = list
+    list.add("{added.label()}\n")
+    prove every name: PageName {
+      is_listed(list, name) == (is_listed(unended, name) or name == added)
+    } by {
+      ending_lists_nothing(unended, ended, name)
+      line_lists_its_page(ended, added, list, name)
+    }
+  }
+
+  list
 }
 
 spec fn is_blank(text: [u8]) -> Bool {

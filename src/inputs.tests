@@ -154,6 +154,27 @@ test "a line that isn't a page is refused wherever it is, and never skipped" (
     == "sent.txt: line {above.size + 1}: expected a page number or the word late"
 }
 
+test "a page is added on a line of its own, even after a comment with no line end" {
+  expect add_to_sent("# sent pages", [:numbered(2), :late]) == "# sent pages\n2\nlate\n"
+  expect add_to_sent("1", [:numbered(2)]) == "1\n2\n"
+  expect add_to_sent("1\r\n", [:numbered(2)]) == "1\r\n2\n"
+  expect add_to_sent("", [:numbered(2)]) == "2\n"
+  expect add_to_sent("# sent pages", []) == "# sent pages"
+}
+
+test "a list that's added to is still accepted, with its old pages and the new ones" (
+  lines: List<SentLine>,
+  drawn: List<PageName>,
+  has_mark: Bool,
+  has_last_ending: Bool,
+) {
+  mark = if has_mark { "\u{feff}" } else { "" }
+  text = mark + sent_text(lines) + if has_last_ending { "\n" } else { "" }
+  names = drawn.filter(name => name != :overflow)
+  expect parse_sent(add_to_sent(text, names))
+    == Set.of(lines.filter_map(line => line.page()) + names)
+}
+
 type Turn = Int where 0 <= it < 5
 
 // Writes the rows as a spreadsheet would, with the columns turned round by this many places.
