@@ -35,7 +35,7 @@ None.
 - Edits made by hand to an open page are overwritten. Files in pages/ that aren't named exactly as pages are ignored.
 - A run is refused if a sent page's file is missing, or if any page's file is damaged or is a link. Deleting a damaged open page lets the next run rebuild it.
 - A command that reads roster.csv, grids.csv, sent.txt or proofed.json is refused, naming it, unless it's an ordinary file or a link to one in the book's folder. A dangling link is refused too, but a missing proofed.json means no proofs.
-- `arrange` and `proofed` are refused if proofed.json is damaged. Deleting it makes every open page need a fresh proof.
+- `arrange`, `proofed` and `send` are refused if proofed.json is damaged. Deleting it makes every open page need a fresh proof.
 - A page needs a fresh proof until `proofed` marks it. That marks the page as it is then, even if it changed while its proof was being read.
 - A page that changes, and then changes back to what was proofed, needs no fresh proof.
 - `photo` is only text. The picture isn't opened, so a retake needs a new file name to get a fresh proof.

@@ -32,7 +32,8 @@ Page 2 goes to the printer, and then a portrait turns up that belongs on it:
 
     $ yearbook proofed tmp/book 1 2 3
     No page needs a fresh proof.
-    $ echo 2 >> tmp/book/sent.txt
+    $ yearbook send tmp/book 2
+    Sent page 2
     $ echo '112,Fox,Sam,photos/112.jpg' >> tmp/book/roster.csv
     $ yearbook arrange tmp/book
     Wrote the late page
@@ -47,7 +48,7 @@ Page 2 goes to the printer, and then a portrait turns up that belongs on it:
 |-|-|-|
 | roster.csv | the committee | The columns `id`, `last_name`, `first_name` and `photo`. The last two may be blank. |
 | grids.csv | the committee | The columns `page`, `rows` and `columns`. A page is a number, or `late`. |
-| sent.txt | the committee | A sent page on each line, and comments after `#`. It may be empty, but not missing. |
+| sent.txt | `send`, or the committee | A sent page on each line, and comments after `#`. It may be empty, but not missing. |
 | pages/ | `arrange` | page-001.json and so on, late.json, and overflow.json while it's needed. Each has its grid and its portraits, row by row. |
 | proofed.json | `proofed` | A fingerprint of each page at its last proof. |
 
@@ -59,14 +60,16 @@ Take care over two things:
 
 Commands take turns by an `flock` on the book's folder, so another program can read all the pages at one moment with `flock -s BOOK COMMAND`.
 
-List a page in sent.txt before you send it, and send pages only after a run has finished. If someone else may be running `arrange`, list it with `flock BOOK sh -c 'echo 2 >> BOOK/sent.txt'`, which waits for them. Without the lock, a page that's listed just as it's being written may still change. The run then stops, and tells you to put the printer's copy back.
+Run `send` before you give a page to the printer. It's refused unless the book is finished, so that `arrange` has nothing to do, and each page that you name has been proofed as it is or was sent already. It adds all the new pages to the end of sent.txt, or none of them.
+
+Only sent.txt says what has been sent. You may still edit it by hand, and deleting a line reopens that page. An edit gets none of `send`'s checks, so make it when no command is running, or under `flock BOOK COMMAND`. Otherwise a page that's listed just as it's being written may still change. The run then stops, and tells you to put the printer's copy back.
 
 | Exit code | Means |
 |-|-|
 | 0 | Done. |
-| 1 | Done, but the sent pages show a student twice, which can't be mended. |
-| 2 | Refused, and no page has changed. The message says what to put right. |
-| 3 | Stopped partway, or the report couldn't be printed. Do what the message says, and run it again. |
+| 1 | `arrange` is done, but the sent pages show a student twice, which can't be mended. |
+| 2 | Refused, and no page has changed or been sent. The message says what to put right. |
+| 3 | Stopped partway, or sent.txt may not have been saved, or the report couldn't be printed. Do what the message says, and run it again. |
 
 ## What's proved
 

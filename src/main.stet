@@ -4,12 +4,12 @@ import cli
 import io
 import system
 import ./arrangement
+import ./inputs
 import ./notices
-import ./pages { Book, PageName, is_label }
+import ./pages { Book, PageName, in_book_order, is_label }
 import ./problem { Problem }
 import ./proofing { ProofRecord }
 import ./report
-import ./ripple { Step }
 import ./storage { Storage }
 
 // Arranges a yearbook's portraits on its pages, without ever leaving a student out.
@@ -17,6 +17,8 @@ type Command =
   | arrange(book: cli.File, ArrangeOptions)  // bring the pages into line with the roster
   // record that these pages have been proofed as they are now
   | proofed(book: cli.File, pages: Labels)
+  // list these pages in sent.txt, so that they never change again
+  | send(book: cli.File, pages: Labels)
   | show(book: cli.File)  // draw the pages as they are now
 
 data ArrangeOptions {
@@ -39,17 +41,19 @@ claim never uses files except [
   io.lock,
   Storage.carry_out,
   Storage.save_proof_record,
+  Storage.list_as_sent,
 ]
 
 claim never uses Storage.carry_out except [arrange]
 claim never uses Storage.save_proof_record except [mark_proofed]
+claim never uses Storage.list_as_sent except [send]
 claim never uses io.lock except [Storage.open_to_edit, Storage.open_to_read]
 
 // Only an ordinary file is read, since anything else could keep the book locked for ever.
 claim before io.read(file, _) { storage.was_found_ordinary(file) }
 claim before io.read_text(file, _) { storage.was_found_ordinary(file) }
 
-// A run that stopped after it had begun to change pages.
+// A command that stopped after it had begun to change the pages or the sent list.
 data Unfinished { reason: Text }
 
 data Outcome { output: Text, exit_code: u8 = 0 }
@@ -109,7 +113,7 @@ fn arrange(path: Path, is_dry_run: Bool) -> Outcome {
   (roster, grids, sent) = (storage.read_roster(), storage.read_grids(), storage.read_sent())
   (current, record) = (storage.read_book(), storage.read_proof_record())
   planned = arrangement.arrange(roster, grids, sent, current)
-  if not is_dry_run { change_pages(storage, planned.steps) }
+  if not is_dry_run { make_change(() => storage.carry_out(planned.steps)) }
 
   heading = if is_dry_run {
     "This is a dry run, and changed nothing. A real run would report:\n"
@@ -127,8 +131,9 @@ fn arrange(path: Path, is_dry_run: Bool) -> Outcome {
   }
 }
 
-fn change_pages(storage: Storage, steps: [Step]) {
-  storage.carry_out(steps) catch e {
+// Once a change has begun, a failure is no longer a refusal.
+fn make_change(change: fn() fails Problem | io.Error) {
+  change() catch e {
     reason = match e {
       Problem(problem) => problem.message
       io.Error(failure) => failure.unquoted()
@@ -136,6 +141,13 @@ fn change_pages(storage: Storage, steps: [Step]) {
 
     fail Unfinished { reason }
   }
+}
+
+fn find_page(book: Book, label: Str) -> PageName {
+  name = PageName.parse(label)
+    else fail Problem { message: "{label} isn't a page number or the word late" }
+  if not book.has(name) { fail Problem { message: "{name.title()} isn't in the book" } }
+  name
 }
 
 spec fn marks_only(labels: [Text], book: Book, was: ProofRecord, now: ProofRecord) -> Bool {
@@ -168,14 +180,36 @@ fn mark_proofed(path: Path, labels: [Text]) -> Text {
   for done, label in labels {
     invariant marks_only(labels[..done], book, was, record)
 
-    name = PageName.parse(label)
-      else fail Problem { message: "{label} isn't a page number or the word late" }
-    page = book.get(name) else fail Problem { message: "{name.title()} isn't in the book" }
-    record.mark(name, page)
+    name = find_page(book, label)
+    record.mark(name, book[name])
   }
 
   storage.save_proof_record(record)
   report.list_proofs(record.stale_pages(book, sent))
+}
+
+fn send(path: Path, labels: [Text]) -> Text {
+  storage = Storage.open_to_edit(path)
+  (roster, grids, list) = (storage.read_roster(), storage.read_grids(), storage.read_sent_text())
+  sent = inputs.parse_sent(list)
+  (book, record) = (storage.read_book(), storage.read_proof_record())
+
+  var named = Set<PageName>()
+  for label in labels { named.add(find_page(book, label)) }
+
+  if not arrangement.arrange(roster, grids, sent, book).steps.is_empty() {
+    fail Problem { message: "nothing was sent: the book isn't finished, so run arrange first" }
+  }
+
+  unproofed = record.stale_pages(book, sent).filter(name => named.has(name))
+  if not unproofed.is_empty() {
+    needs = unproofed.map(name => "{name.title()} needs a proof")
+    fail Problem { message: "nothing was sent: {needs.join(", ")}" }
+  }
+
+  names = in_book_order(named.keys())
+  make_change(() => storage.list_as_sent(list, names.filter(name => not sent.has(name))))
+  report.list_sent(names, already_sent: sent)
 }
 
 fn show(path: Path) -> Text { report.draw(Storage.open_to_read(path).read_book()) }
@@ -207,6 +241,7 @@ fn main() -> u8 {
       match command {
         :arrange(_, _) => arrange returned _
         :proofed(_, _) => mark_proofed returned _
+        :send(_, _) => send returned _
         :show(_) => show returned _
       }
     }
@@ -218,6 +253,7 @@ fn main() -> u8 {
   outcome = match command {
     :arrange(book, options) => arrange(book.path(), options.dry_run)
     :proofed(book, labels) => Outcome { output: mark_proofed(book.path(), labels) }
+    :send(book, labels) => Outcome { output: send(book.path(), labels) }
     :show(book) => Outcome { output: show(book.path()) }
   } catch e {
     return match e {

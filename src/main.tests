@@ -29,6 +29,8 @@ fn page_files(of: Str = "book") -> Map<Text, List<u8>> {
   })))
 }
 
+fn all_files() -> Map<Text, List<u8>> { main_host().edit_disk(disk => disk.files) }
+
 fn book_on_disk() -> Book {
   var book: Book = Map()
   for file_name, contents in page_files() {
@@ -110,9 +112,9 @@ test "a page that's taken out of the grids is removed" with scenarios {
 }
 
 fn expect_refusal(command: Str, message: Str) {
-  before = page_files()
+  before = all_files()
   expect run_command(command) == CommandResult { exit_code: 2, stderr: "yearbook: {message}\n" }
-  expect page_files() == before
+  expect all_files() == before
 }
 
 test "a run that can't finish is refused before any page changes" with scenarios {
@@ -545,11 +547,11 @@ test "a dangling link at proofed.json doesn't make a page's file" with scenarios
   })
 }
 
-table BookFile | file_name: Str | commands: List<Text> {
-  roster       | "roster.csv"   | ["arrange book", "arrange book -n"]
-  grids        | "grids.csv"    | ["arrange book", "arrange book -n"]
-  sent         | "sent.txt"     | ["arrange book", "arrange book -n", "proofed book 1"]
-  proofs       | "proofed.json" | ["arrange book", "arrange book -n", "proofed book 1"]
+table BookFile | file_name: Str | is_read_by_proofed: Bool {
+  roster       | "roster.csv"   | false
+  grids        | "grids.csv"    | false
+  sent         | "sent.txt"     | true
+  proofs       | "proofed.json" | true
 }
 
 // The simulated disk has no pipes, so test/pipes.py tries those.
@@ -569,10 +571,12 @@ test "a command refuses any odd thing in place of a file that it reads" with sce
     file = each(BookFile.all)
     remove_file("book/{file.file_name}")
     each(Oddity.all).make("book/{file.file_name}")
-    for command in file.commands {
-      expect_refusal(command, "book/{file.file_name} isn't an ordinary file or a link to one")
+    message = "book/{file.file_name} isn't an ordinary file or a link to one"
+    for command in ["arrange book", "arrange book -n", "send book 2"] {
+      expect_refusal(command, message)
     }
 
+    if file.is_read_by_proofed { expect_refusal("proofed book 1", message) }
     expect run_command("show book").exit_code == 0
   })
 }
@@ -586,5 +590,100 @@ test "a link to an ordinary file is followed" with scenarios {
     expect run_command("proofed book 1").exit_code == 0
     expect run_command("arrange book")
       == CommandResult { stdout: "No page had to change.\nNo page needs a fresh proof.\n" }
+    expect run_command("send book 1") == CommandResult { stdout: "Sent page 1\n" }
+    expect read_file(if file is :sent { "book/other" } else { "book/sent.txt" }) == "1\n"
+  })
+}
+
+test "a page that's sent after a comment with no line end stays as it was" with scenarios {
+  scenarios.run(main, autostart: false, () => {
+    roster = roster_csv("")
+      + "1,Abara,Chidi,1.jpg\n2,Cho,Min,2.jpg\n3,Evans,Ruth,3.jpg\n"
+      + "4,Haddad,Omar,4.jpg\n5,\"Ito, Jr.\",\"Ken \"\"Kit\"\"\",5.jpg\n"
+    write_file("book/roster.csv", roster)
+    write_file("book/grids.csv", grids_csv("1:2 2:2 3:2 late:2"))
+    write_file("book/sent.txt", "# sent pages")
+    expect run_command("arrange book") == CommandResult {
+      stdout: "Wrote page 1\nWrote page 2\nWrote page 3\nWrote the late page\n"
+        + "Pages that need fresh proofs: 1 2 3 late\n",
+    }
+
+    proofs = "Pages that need fresh proofs: 3 late\n"
+    expect run_command("proofed book 1 2") == CommandResult { stdout: proofs }
+    expect_refusal("send book 1 3", "nothing was sent: page 3 needs a proof")
+    expect run_command("send book 2") == CommandResult { stdout: "Sent page 2\n" }
+
+    write_file("book/roster.csv", roster + "6,Fox,Sam,6.jpg\n")
+    expect_refusal("send book 1", unfinished)
+    expect run_command("arrange book")
+      == CommandResult { stdout: "Wrote the late page\nOn the late page: Fox, Sam (6)\n{proofs}" }
+    expect run_command("send book 2 1 1")
+      == CommandResult { stdout: "Sent page 1\nPage 2 was already sent\n" }
+    expect read_file("book/sent.txt") == "# sent pages\n2\n1\n"
+  })
+}
+
+const unfinished = "nothing was sent: the book isn't finished, so run arrange first"
+
+test "send names each page once, in the book's order, and deleting its line reopens it"
+    with scenarios {
+  with_book("abc", "2:1 10:1 late:1", () => {
+    expect run_command("proofed book 2 10 late").exit_code == 0
+    pages = page_files()
+    expect run_command("send book LATE 10 02 late 2")
+      == CommandResult { stdout: "Sent page 2\nSent page 10\nSent the late page\n" }
+    expect read_file("book/sent.txt") == "2\n10\nlate\n" and page_files() == pages
+
+    write_file("book/sent.txt", "late # by courier\r\n02")
+    expect run_command("send book late 2")
+      == CommandResult { stdout: "Page 2 was already sent\nThe late page was already sent\n" }
+    expect read_file("book/sent.txt") == "late # by courier\r\n02"
+    expect run_command("send book 10") == CommandResult { stdout: "Sent page 10\n" }
+  })
+}
+
+test "send is refused for the first thing that's wrong" with scenarios {
+  with_book("bcd", "1:2 2:2 late:1", () => {
+    write_file("book/sent.txt", "2\n")
+    set_roster("abcdef")
+    expect_refusal("send book 1 9", "page 9 isn't in the book")
+    expect_refusal("send book overflow", "overflow isn't a page number or the word late")
+    expect_refusal(
+      "send book 1",
+      "3 students can't fit alphabetically, and the late page needs a grid in grids.csv with that many places",
+    )
+
+    set_roster("abcd")
+    expect_refusal("send book {each("1", "2")}", unfinished)
+    expect run_command("arrange book").exit_code == 0
+    expect_refusal(
+      "send book late 2 1",
+      "nothing was sent: page 1 needs a proof, the late page needs a proof",
+    )
+
+    // Page 2 never had a proof, but it's past needing one.
+    expect run_command("send book 2") == CommandResult { stdout: "Page 2 was already sent\n" }
+  })
+}
+
+test "send is refused for a page that has changed since its proof, or that's still to be removed"
+    with scenarios {
+  with_book("bc", "1:2 2:2", () => {
+    expect run_command("proofed book 1 2").exit_code == 0
+    put_pages(each("overflow:b", "3:"))
+    expect_refusal("send book 1", unfinished)
+    set_roster("ac")
+    expect run_command("arrange book").exit_code == 0
+    expect_refusal("send book 1 2", "nothing was sent: page 1 needs a proof")
+  })
+}
+
+test "a student on two sent pages doesn't stop another page being sent" with scenarios {
+  with_book("abcd", "1:2 2:2 3:2", () => {
+    put_pages("2:bc")
+    write_file("book/sent.txt", "1\n2\n")
+    expect run_command("arrange book").exit_code == 1
+    expect run_command("proofed book 3").exit_code == 0
+    expect run_command("send book 3") == CommandResult { stdout: "Sent page 3\n" }
   })
 }

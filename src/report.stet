@@ -46,3 +46,18 @@ pub fn list_proofs(stale: [PageName]) -> Text {
   if stale.is_empty() { return "No page needs a fresh proof.\n" }
   "Pages that need fresh proofs: {stale.map(name => name.label()).join(" ")}\n"
 }
+
+pub fn list_sent(names: [PageName], already_sent: Set<PageName>) -> Text {
+  names
+    .map(name => if already_sent.has(name) {
+      "{capitalized(name.title())} was already sent\n"
+    } else {
+      "Sent {name.title()}\n"
+    })
+    .join("")
+}
+
+fn capitalized(text: Str) -> Text {
+  first = text.first_bytes(1)
+  first.upper_ascii() + text.trim_prefix(first)
+}

@@ -107,6 +107,19 @@ pub fn Storage.read_sent(self) -> Set<PageName> {
   inputs.parse_sent(read_text(sent_file(@path)))
 }
 
+// The list as it was typed, for adding to.
+pub fn Storage.read_sent_text(self) -> Text { read_text(sent_file(@path)) }
+
+// Adds these pages to the list in one atomic change, and fails if it no longer holds `text`.
+pub fn Storage.list_as_sent(self, text: Str, names: [PageName]) {
+  // A power cut mustn't leave a page listed, and take back the write that finished it.
+  @recover()
+
+  // It's saved even if there's nothing to add, since whoever listed a page may not have synced it.
+  seen = file_changes.Snapshot { bytes: copy text.bytes }
+  seen.replace_if_unchanged(sent_file(@path), inputs.add_to_sent(text, names))
+}
+
 // Reads every page.
 pub fn Storage.read_book(self) -> Book {
   // The book has a page for each page's file in the folder, and no others.
@@ -212,7 +225,7 @@ pub fn Storage.carry_out(self, steps: [Step]) {
 }
 
 // A killed run may have left a half-written hidden file, or a page that can be read but isn't yet
-// safe from a power cut. The steps rely on the pages as they were read, so those are synced first.
+// safe from a power cut. What follows relies on the pages as they were read, so those are synced.
 fn Storage.recover(self) {
   claim if succeeds {
     last io.list_names(listed) returned file_names

@@ -4,7 +4,7 @@ import os, pathlib, shutil, subprocess
 
 SAMPLE = pathlib.Path(__file__).parent.parent / "sample"
 ALL_FILES = ["roster.csv", "grids.csv", "sent.txt", "proofed.json"]
-FILES_READ = {"arrange book": ALL_FILES, "proofed book 1": ["sent.txt", "proofed.json"]}
+FILES_READ = {"arrange book": ALL_FILES, "send book 1": ALL_FILES, "proofed book 1": ["sent.txt", "proofed.json"]}
 
 
 def run(command):

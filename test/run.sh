@@ -16,7 +16,8 @@ Pages that need fresh proofs: 1 2 3
 END
 
 "$PROGRAM" proofed book 1 2 3 > /dev/null
-echo 2 >> book/sent.txt
+"$PROGRAM" send book 2 > out
+echo 'Sent page 2' | diff - out
 echo '112,Fox,Sam,photos/112.jpg' >> book/roster.csv
 "$PROGRAM" arrange book > out
 diff - out <<'END'
