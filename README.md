@@ -62,7 +62,7 @@ Commands take turns by an `flock` on the book's folder, so another program can r
 
 Run `send` before you give a page to the printer. It's refused unless the book is finished, so that `arrange` has nothing to do, and each page that you name has been proofed as it is or was sent already. It adds all the new pages to the end of sent.txt, or none of them.
 
-Only sent.txt says what has been sent. You may still edit it by hand, and deleting a line reopens that page. An edit gets none of `send`'s checks, so make it when no command is running, or under `flock BOOK COMMAND`. Otherwise a page that's listed just as it's being written may still change. The run then stops, and tells you to put the printer's copy back.
+Only sent.txt says what has been sent. You may still edit it by hand, and deleting a line reopens that page. An edit gets none of `send`'s checks, so make it when no command is running, or under `flock BOOK COMMAND`. Otherwise a page that's listed just as it's being written may still change. The run then stops, and tells you to put the printer's copy back. `send` stops too if sent.txt is edited under it, but an edit in the instant before it replaces the file is lost.
 
 | Exit code | Means |
 |-|-|
@@ -116,4 +116,5 @@ The proofs stop at Stet's library. They don't show that a save is atomic, that a
 - What the report says of each student is tested on generated books.
 - The paths that are made from the book's folder and a file's name, the clearing of half-written files, the refusal of links, and the rest of the report are tested.
 - Kills, power cuts and a failing disk are tested on a simulated machine: on one book with a kill at every file operation, and on generated books at a sample of them. For those, the next run has to leave the same bytes as an undisturbed one, and list each changed page for a proof. Two commands at once are tested there too, and so is sending a page at any moment of a run.
+- On that machine, `send` is tested with kills, power cuts and a failing disk, after a killed `arrange`, beside the other commands, and with sent.txt edited under it. That a book is still finished once its pages are sent, so that `send` can be run again, is tested on generated books.
 - test/kills.py stops and kills the real program in mid-run, and sees that it holds the lock then. test/large.py ripples through 50,000 students, and test/pipes.py puts real named pipes in place of the book's files.

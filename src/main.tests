@@ -178,15 +178,24 @@ test "whatever fails, nobody falls off, and running it again finishes the job" w
   })
 }
 
-// Runs arrange, and calls `meanwhile` just before one of its file operations, with the process.
 fn interrupt_arrange(operation: Int, meanwhile: concurrent fn(Int)) -> CommandResult {
+  interrupt("arrange book", operation, operation_limit, meanwhile)
+}
+
+// Runs a command, and calls `meanwhile` just before one of its file operations, with the process.
+fn interrupt(
+  command: Str,
+  operation: Int,
+  limit: Int,
+  meanwhile: concurrent fn(Int),
+) -> CommandResult {
   (result, interruption) = sim.pause_at_file_operation(
     operation,
     1m,
-    () => run_command("arrange book"),
+    () => run_command(command),
     process => meanwhile(process),
   )
-  if operation == operation_limit { expect interruption is none }  // So none is left untried.
+  if operation == limit { expect interruption is none }  // So none is left untried.
   result
 }
 
@@ -685,5 +694,166 @@ test "a student on two sent pages doesn't stop another page being sent" with sce
     expect run_command("arrange book").exit_code == 1
     expect run_command("proofed book 3").exit_code == 0
     expect run_command("send book 3") == CommandResult { stdout: "Sent page 3\n" }
+  })
+}
+
+const send_two = "send book 1 3"
+const list_before = "2 # by courier"
+const list_after = "2 # by courier\n1\n3\n"
+
+// More file operations than any run in such a book makes.
+const small_book_limit = 70
+
+// Runs a test on a finished book that's proofed, with page 2 sent. No page may change.
+fn with_proofed_book(scene: fn()) {
+  with_book("abcde", "1:2 2:2 3:2", () => {
+    write_file("book/sent.txt", list_before)
+    expect run_command("proofed book 1 3").exit_code == 0
+    pages = page_files()
+    scene()
+    expect page_files() == pages
+  })
+}
+
+test "whatever fails, all of the pages are sent or none is" with scenarios {
+  with_proofed_book(() => check_all_or_nothing(send_two))
+}
+
+test "whatever fails, send's exit code is true, and running it again finishes the job"
+    with scenarios {
+  with_proofed_book(() => {
+    // The list may be a link into another folder, which has to be synced too.
+    list = each("book/sent.txt", "book/lists/sent.txt")
+    if list != "book/sent.txt" {
+      write_file(list, list_before)
+      remove_file("book/sent.txt")
+      make_link("lists/sent.txt", "book/sent.txt")
+      main_host().run_function(() => io.sync_tree("book"))
+    }
+
+    result = simulate(() => run_command(send_two))
+    if result.exit_code == 2 { expect read_file(list) == list_before }
+    expect read_file(list) == list_before or read_file(list) == list_after
+    if result.stdout.is_empty() { expect run_command(send_two).exit_code == 0 }
+    power_loss()
+    expect read_file(list) == list_after
+  })
+}
+
+test "send exits with 3 if the list can't be saved" with scenarios {
+  with_proofed_book(() => {
+    main_host().edit_disk(disk => { disk.free_bytes = 0 })
+    result = run_command(send_two)
+    expect result.exit_code == 3 and result.stdout == "" and result.stderr.contains("sent.txt")
+    expect read_file("book/sent.txt") == list_before
+  })
+}
+
+test "a page that's said to be sent already stays listed, though it was never synced"
+    with scenarios {
+  with_proofed_book(() => {
+    main_host().run_function(() => io.save("book/sent.txt", list_after, durable: false))
+    expect run_command(send_two).stdout == "Page 1 was already sent\nPage 3 was already sent\n"
+    power_loss()
+    expect read_file("book/sent.txt") == list_after
+  })
+}
+
+test "after a killed run, a page is only sent as it will stay, even if the power then fails"
+    with scenarios {
+  with_book("bcd", "1:2 2:2", () => {
+    // This is proofed in advance, since proofing it later might sync what the kill left.
+    set_roster("abcd")
+    expect run_command("arrange book").exit_code == 0
+    expect run_command("proofed book 1 2").exit_code == 0
+    proofed = page_files()
+    set_roster("bcd")
+    expect run_command("arrange book").exit_code == 0
+
+    set_roster("abcd")
+    operation = each(1..=small_book_limit)
+    _ = interrupt("arrange book", operation, small_book_limit, process => sim.kill(process))
+    if sketch(book_on_disk()) != "1:ab 2:cd" {
+      expect_refusal("send book 2", unfinished)
+      return
+    }
+
+    expect run_command("send book 1 2").exit_code == 0
+    power_loss()
+    expect page_files() == proofed and read_file("book/sent.txt") == "1\n2\n"
+  })
+}
+
+// An editor doesn't take the lock, so nothing can see what it does after the last look at the list.
+test "an edit by hand while send runs is kept, except just before the list is replaced"
+    with scenarios {
+  with_proofed_book(() => {
+    var losses = List<Int>()
+    for operation in 1..=small_book_limit {
+      write_file("book/sent.txt", list_before)
+      write_file("edited", "no")
+      result = interrupt("send book 1", operation, small_book_limit, _ => {
+        write_file("book/sent.txt", "{read_file("book/sent.txt") else ""}\n3\n")
+        write_file("edited", "yes")
+      })
+
+      if result.exit_code != 0 {
+        expect result.exit_code == 3 and run_command("send book 1").exit_code == 0
+      }
+
+      listed = inputs.parse_sent(read_file("book/sent.txt") else "")
+      expect listed.has(:numbered(1)) and listed.has(:numbered(2))
+      if read_file("edited") == "yes" and not listed.has(:numbered(3)) { losses.push(operation) }
+    }
+
+    // These come between that last look, which follows the new list's sync, and the rename.
+    expect losses.size <= 5
+  })
+}
+
+// In each pair, the outcome depends on which goes first.
+table Rivals | sending: Str    | other: Str       | roster: Str {
+  two_sends  | "send book 1 3" | "send book 1"    | "abcde"
+  proofing   | "send book 2"   | "proofed book 2" | "abcde"
+  arranging  | "send book 1"   | "arrange book"   | "abcdef"
+}
+
+test "send takes its turn with the other commands" with scenarios {
+  set_time_limit(120s)
+  with_book("abcde", "1:2 2:2 3:2", () => {
+    expect run_command("proofed book 1 3").exit_code == 0
+    rivals = each(Rivals.all)
+    set_roster(rivals.roster)
+    (first, second) = each((rivals.sending, rivals.other), (rivals.other, rivals.sending))
+    check_concurrent(first, second)
+  })
+}
+
+// Otherwise a send that had stopped with 3 could be refused when it was run again.
+test "sending any pages of a finished book leaves it finished" (
+  first: Edition,
+  second: Edition,
+  sendings: [[Bool; 5]; 2],
+) with scenarios {
+  scenarios.run(main, autostart: false, () => {
+    write_file("book/sent.txt", "")
+    for round, edition in [first, second] {
+      edition.write()
+      expect run_command("arrange book").exit_code == 0
+      names = in_book_order(book_on_disk().keys())
+
+      // The late page is kept open for the second edition.
+      chosen = names.filter(name => match name {
+        :numbered(number) => sendings[round][number]
+        else => round == 1 and sendings[round][0]
+      })
+
+      if chosen.is_empty() { continue }
+
+      labels = chosen.map(name => name.label()).join(" ")
+      expect run_command("proofed book {labels}").exit_code == 0
+      expect run_command("send book {labels}").exit_code == 0
+      expect run_command("send book {labels}").stdout.count("already sent") == chosen.size
+    }
   })
 }

@@ -31,5 +31,10 @@ assert names_in_book() == ["aaron"] + sorted(names)
 
 (book / "sent.txt").write_text("".join(f"{page}\n" for page in range(1, PAGES + 1, 2)))
 assert run("arrange", book).startswith("No page had to change.")
-assert run("proofed", book, *map(str, range(2, PAGES, 2))) == "No page needs a fresh proof.\n"
+open_pages = [str(page) for page in range(2, PAGES, 2)]
+refusal = subprocess.run([os.environ["PROGRAM"], "send", book, *open_pages], capture_output=True, text=True)
+assert refusal.returncode == 2 and all(f"page {page} needs a proof" in refusal.stderr for page in open_pages)
+assert run("proofed", book, *open_pages) == "No page needs a fresh proof.\n"
+assert run("send", book, *open_pages).splitlines() == [f"Sent page {page}" for page in open_pages]
+assert sorted(map(int, (book / "sent.txt").read_text().split())) == list(range(1, PAGES + 1))
 assert run("show", book).count(", Sam") == STUDENTS + 1
