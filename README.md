@@ -95,9 +95,14 @@ These compare names by a sort key. That the key puts two names in the right orde
 - Any change to a page changes its fingerprint, unless SHA-256 has a collision.
 - `proofed` marks just the pages that it's given, as it read them under the lock.
 
+**Sending** (src/main.stet, src/storage.stet, src/inputs.stet):
+- `send` only adds to sent.txt if `arrange` would accept the book, as it was read under the lock, and would leave every page as it is. Each page that it adds has the fingerprint of its last proof.
+- The new sent.txt begins with all of the old one, and lists just the old pages and the named ones. That it's still accepted is only tested.
+- It asks for the pages to be synced and then for one save, of sent.txt, and saves or removes no page. It only reports once that save has succeeded, even if it had nothing to add. The report's wording, and which refusal it gives and when, are only tested.
+
 **The files** (src/main.stet, src/storage.stet, src/inputs.stet, src/pages.stet):
 - `arrange` locks the book's folder once, and makes its plan from the roster, the grids, the sent list and the pages that it then reads there. It reads every page's file that the folder lists, and fails if it can't.
-- A command gets the book, the pages and the `--dry-run` that were read from the command line. Exit code 0 or 1 means that it finished, and 2 means that it took no step. The rest of the exit codes' table is only tested.
+- A command gets the book, the pages and the `--dry-run` that were read from the command line. Exit code 0 or 1 means that it finished, and 2 means that it took no step and didn't save sent.txt. The rest of the exit codes' table is only tested.
 - A file is only read once it has been found to be an ordinary file, or a link to one. proofed.json only counts as missing if there's nothing of that name.
 - If roster.csv or grids.csv is accepted, none of its cells holds a line break, so no row has swallowed another. That each row then becomes a student or a page is only tested.
 - If sent.txt is accepted, the sent pages are just those that its lines name, and each other line is blank or a comment.

@@ -120,7 +120,7 @@ pub fn parse_sent(text: Str) -> Set<PageName> {
 
 // Returns the sent list with a line for each of these pages at its end.
 pub fn add_to_sent(text: Str, names: [PageName]) -> Text {
-  require not names.has(:overflow)
+  proved require not names.has(:overflow)
 
   // All that was there is kept, and no page is lost in a comment or joined to another.
   claim result.starts_with(text)

@@ -4,7 +4,7 @@ import cli
 import io
 import system
 import ./arrangement
-import ./inputs
+import ./inputs { is_listed }
 import ./notices
 import ./pages { Book, PageName, in_book_order, is_label }
 import ./problem { Problem }
@@ -150,9 +150,34 @@ fn find_page(book: Book, label: Str) -> PageName {
   name
 }
 
+spec fn is_named(labels: [Text], name: PageName) -> Bool {
+  any label in labels { is_label(label, name) }
+}
+
+// Returns each page once, in the book's order.
+fn find_pages(book: Book, labels: [Text]) -> List<PageName> {
+  claim if succeeds {
+    every name: PageName { result.has(name) == is_named(labels, name) }
+  }
+
+  claim if succeeds {
+    every name in result { book.has(name) and name != :overflow }
+  }
+
+  var named = Set<PageName>()
+  for done, label in labels {
+    invariant every name: PageName { named.has(name) == is_named(labels[..done], name) }
+    invariant every name in named { book.has(name) }
+
+    named.add(find_page(book, label))
+  }
+
+  in_book_order(named.keys())
+}
+
 spec fn marks_only(labels: [Text], book: Book, was: ProofRecord, now: ProofRecord) -> Bool {
   every name: PageName {
-    if any label in labels { is_label(label, name) } {
+    if is_named(labels, name) {
       book.get(name) is some(page) and now.covers(name, page)
     } else {
       now.fingerprint_for(name) == was.fingerprint_for(name)
@@ -189,26 +214,62 @@ fn mark_proofed(path: Path, labels: [Text]) -> Text {
 }
 
 fn send(path: Path, labels: [Text]) -> Text {
+  // The book is locked once, before anything is read.
+  claim Storage.open_to_edit.calls.size <= 1 and Storage.open_to_read never called
+
+  // Pages are only listed if arrange would accept the book as it was read, and leave it as it is.
+  claim before Storage.list_as_sent(to, list, _) {
+    Storage.open_to_edit(path) returned _
+      and to.path == path
+      and last Storage.read_roster returned roster_read
+      and last Storage.read_grids returned grids_read
+      and last Storage.read_sent_text returned list_read
+      and last Storage.read_book returned book_read
+      and last arrangement.arrange(roster, grids, sent, book) returned plan
+      and identical((roster, grids, book), (roster_read, grids_read, book_read))
+      and list == list_read
+      and (every name: PageName { sent.has(name) == is_listed(list, name) })
+      and every name: PageName { book.get(name) == plan.book.get(name) }
+  }
+
+  // It adds just the named pages that aren't listed yet, and each is as it was at its last proof.
+  claim before Storage.list_as_sent(_, list, added) {
+    every name: PageName {
+      added.has(name) == (is_named(labels, name) and not is_listed(list, name))
+    }
+  }
+
+  claim before Storage.list_as_sent(_, _, added) {
+    last Storage.read_book returned book
+      and last Storage.read_proof_record returned record
+      and every name in added { book.get(name) is some(page) and record.covers(name, page) }
+  }
+
+  // It only reports once the list has been saved, and a refusal has changed nothing.
+  claim Storage.list_as_sent.calls.size <= 1
+  claim if succeeds { Storage.list_as_sent returned _ }
+  claim if fails Problem or fails io.Error { Storage.list_as_sent never called }
+  claim never uses files except [files.read, io.lock, Storage.list_as_sent]
+
   storage = Storage.open_to_edit(path)
+  prove storage.path == path
   (roster, grids, list) = (storage.read_roster(), storage.read_grids(), storage.read_sent_text())
   sent = inputs.parse_sent(list)
   (book, record) = (storage.read_book(), storage.read_proof_record())
 
-  var named = Set<PageName>()
-  for label in labels { named.add(find_page(book, label)) }
-
+  names = find_pages(book, labels)
   if not arrangement.arrange(roster, grids, sent, book).steps.is_empty() {
     fail Problem { message: "nothing was sent: the book isn't finished, so run arrange first" }
   }
 
-  unproofed = record.stale_pages(book, sent).filter(name => named.has(name))
+  unproofed = record.stale_pages(book, sent).filter(name => names.has(name))
   if not unproofed.is_empty() {
     needs = unproofed.map(name => "{name.title()} needs a proof")
     fail Problem { message: "nothing was sent: {needs.join(", ")}" }
   }
 
-  names = in_book_order(named.keys())
-  make_change(() => storage.list_as_sent(list, names.filter(name => not sent.has(name))))
+  unsent = names.filter(name => not sent.has(name))
+  make_change(() => storage.list_as_sent(list, unsent))
   report.list_sent(names, already_sent: sent)
 }
 
@@ -234,6 +295,13 @@ fn main() -> u8 {
       and labels == typed
   }
 
+  claim before send(path, labels) {
+    last cli.read<Command> returned command
+      and command is :send(book, typed)
+      and path == book.path()
+      and labels == typed
+  }
+
   // It only says that a command is done if it is, and that it was refused if it took no step.
   claim cli.read<Command> called
   claim if result <= 1 {
@@ -247,7 +315,9 @@ fn main() -> u8 {
     }
   }
 
-  claim if result == 2 { Storage.carry_out never called }
+  claim if result == 2 {
+    Storage.carry_out never called and Storage.list_as_sent never called
+  }
 
   command = cli.read<Command>("yearbook") catch e { return cli.report(e) }
   outcome = match command {

@@ -108,10 +108,28 @@ pub fn Storage.read_sent(self) -> Set<PageName> {
 }
 
 // The list as it was typed, for adding to.
-pub fn Storage.read_sent_text(self) -> Text { read_text(sent_file(@path)) }
+pub fn Storage.read_sent_text(self) -> Text {
+  claim if succeeds {
+    last io.read_text(file, _) returned text and file == sent_file(@path) and result == text
+  }
+
+  read_text(sent_file(@path))
+}
 
 // Adds these pages to the list in one atomic change, and fails if it no longer holds `text`.
 pub fn Storage.list_as_sent(self, text: Str, names: [PageName]) {
+  proved require not names.has(:overflow)
+  claim before file_changes.Snapshot.replace_if_unchanged(seen, file, contents, _) {
+    Storage.recover returned _
+      and file == sent_file(@path)
+      and seen.bytes == text.bytes
+      and contents == inputs.add_to_sent(text, names).bytes
+  }
+
+  claim file_changes.Snapshot.replace_if_unchanged.calls.size <= 1
+  claim if succeeds { file_changes.Snapshot.replace_if_unchanged returned _ }
+  claim never uses files except [Storage.recover, file_changes.Snapshot.replace_if_unchanged]
+
   // A power cut mustn't leave a page listed, and take back the write that finished it.
   @recover()
 
