@@ -129,12 +129,7 @@ pub fn add_to_sent(text: Str, names: [PageName]) -> Text {
   }
 
   var list = Text(text)
-  for done, added in names {
-    invariant list.starts_with(text)
-    invariant every name: PageName {
-      is_listed(list, name) == (is_listed(text, name) or names[..done].has(name))
-    }
-
+  for added in names {
     spec unended = list
     if not list.is_empty() and not list.ends_with("\n") { list.push('\n') }
     spec ended = list

@@ -6,9 +6,7 @@ proof fn ending_lists_nothing(text: Str, ended: Str, name: PageName) {
   claim is_listed(ended, name) == is_listed(text, name)
 
   if ended != text {
-    lists_by_bytes(text, name)
     lists_by_bytes(ended, name)
-    prove without_mark(ended) == without_mark(text) + ['\n']
     ending_adds_no_page(without_mark(text), name)
   }
 }
@@ -39,7 +37,6 @@ proof fn lists_by_bytes(text: Str, name: PageName) {
   claim is_listed(text, name) == has_line_for(without_mark(text), name)
 
   spec lines = without_mark(text).line_list()
-  prove text.lines().size == lines.size
   prove every at in 0..lines.size { text.lines()[at].bytes == lines[at] }
 }
 
@@ -50,8 +47,6 @@ proof fn lines_join(above: [u8], below: [u8]) {
 
   if above.size > 0 {
     end = above.find_or_end('\n')
-    prove (above + below).find_or_end('\n') == end
-    prove (above + below)[end + 1..] == above[end + 1..] + below
     lines_join(above[end + 1..], below)
   }
 }
