@@ -103,7 +103,7 @@ These compare names by a sort key. That the key puts two names in the right orde
 **The files** (src/main.stet, src/storage.stet, src/inputs.stet, src/pages.stet):
 - `arrange` locks the book's folder once, and makes its plan from the roster, the grids, the sent list and the pages that it then reads there. It reads every page's file that the folder lists, and fails if it can't.
 - A command gets the book, the pages and the `--dry-run` that were read from the command line. Exit code 0 or 1 means that it finished, and 2 means that it took no step and didn't save sent.txt. The rest of the exit codes' table is only tested.
-- A file is only read once it has been found to be an ordinary file, or a link to one. proofed.json only counts as missing if there's nothing of that name.
+- It only reads a file that it has just found to be an ordinary file, or a link to one. proofed.json only counts as missing if there's nothing of that name.
 - If roster.csv or grids.csv is accepted, none of its cells holds a line break, so no row has swallowed another. That each row then becomes a student or a page is only tested.
 - If sent.txt is accepted, the sent pages are just those that its lines name, and each other line is blank or a comment.
 - Once a plan is accepted, it asks for the pages to be synced, and then takes just the plan's steps, in order. It asks for each to be on the disk before the next, and stops at the first failure. A dry run or a refused run takes none.

@@ -98,6 +98,7 @@ pub fn Storage.read_grids(self) -> Grids {
 
 // A missing list is an error, since taking it for an empty one would unfreeze every page.
 pub fn Storage.read_sent(self) -> Set<PageName> {
+  claim never uses files except [io.exists, io.stat, io.read_text]
   claim if succeeds {
     last io.read_text(file, _) returned text
       and file == sent_file(@path)
@@ -257,7 +258,7 @@ fn Storage.recover(self) {
   }
 
   claim never uses files except [
-    files.read,
+    io.list_names,
     io.make_folders,
     file_changes.remove_temps,
     io.sync_all,
@@ -308,7 +309,7 @@ fn Storage.take_step(self, step: Step) {
     if step.page is none { io.remove returned _ } else { io.save returned _ }
   }
 
-  claim never uses files except [files.read, io.save, io.remove]
+  claim never uses files except [Storage.read_sent, io.save, io.remove]
 
   // The list is read again each time, since whoever edits it doesn't take the lock.
   if @read_sent().has(step.name) {
