@@ -2,7 +2,7 @@
 
 ## Open questions about the spec
 
-None.
+- **May one of the book's files be a link to a file outside its folder?** Here it's refused with 2, even if that's an ordinary file, because package.stet keeps the program inside the folder that it's given.
 
 ## Rules that must always hold
 
