@@ -57,6 +57,29 @@ test "show draws the pages, and passes over other files" with scenarios {
   })
 }
 
+test "show gives a numbered page's section, and each late student's" with scenarios {
+  scenarios.run(main, autostart: false, () => {
+    write_file("book/pages/page-004.json", `{"section": "Grade 9",` + saved_page[1..])
+    mixed = saved_page.replace(`"2.jpg"`, `"2.jpg", "section": "Grade 10"`)
+    write_file("book/pages/late.json", mixed)
+    write_file("book/pages/overflow.json", mixed)
+    expect run_command("show book").stdout == """
+      == page 4, Grade 9 (3 of 4 places)
+      Abara, Chidi  Bell, Jo
+      Cho
+
+      == the late page (3 of 4 places)
+      Abara, Chidi  Bell, Jo [Grade 10]
+      Cho
+
+      == the overflow page (3 of 4 places)
+      Abara, Chidi  Bell, Jo
+      Cho
+
+      """
+  })
+}
+
 test "a damaged page or a missing book is named" with scenarios {
   scenarios.run(main, autostart: false, () => {
     write_file("book/pages/page-004.json", saved_page[..50])
@@ -855,5 +878,54 @@ test "sending any pages of a finished book leaves it finished" (
       expect run_command("send book {labels}").exit_code == 0
       expect run_command("send book {labels}").stdout.count("already sent") == chosen.size
     }
+  })
+}
+
+fn page_before_sections(id: Int, last_name: Str, first_name: Str) -> Text {
+  """
+    \{
+      "grid": \{
+        "rows": 1,
+        "columns": 1
+      },
+      "portraits": [
+        \{
+          "id": "{id}",
+          "last_name": "{last_name}",
+          "first_name": "{first_name}",
+          "photo": "{id}.jpg"
+        }
+      ]
+    }
+
+    """
+}
+
+const proofs_before_sections = """
+  \{"fingerprints": \{
+    "page-001.json": "826e1090df3b54bf4dd842fb0f64f0b704b7cd853a8f58a4b523d40c45feae3b",
+    "page-002.json": "d15914262acfab54bf5ca337f3f7ee2697c6d81b6b5f52411ee6645158225863",
+    "late.json": "d8e007111d973cc9b50d0a7503788c8afb0a13623689ea0a65d9a8384c321f3e"
+  }}
+  """
+
+test "a book from before there were sections keeps its pages and its proofs" with scenarios {
+  scenarios.run(main, autostart: false, () => {
+    write_file(
+      "book/roster.csv",
+      "id,last_name,first_name,photo,grade\n1,Abara,Chidi,1.jpg,10\n2,Cho,Min,2.jpg,9\n3,Evans,Ruth,3.jpg,10\n",
+    )
+    write_file("book/grids.csv", grids_csv("1:1 2:1 late:1"))
+    write_file("book/sent.txt", "1\n")
+    write_file("book/pages/page-001.json", page_before_sections(1, "Abara", "Chidi"))
+    write_file("book/pages/page-002.json", page_before_sections(2, "Cho", "Min"))
+    write_file("book/pages/late.json", page_before_sections(3, "Evans", "Ruth"))
+    write_file("book/proofed.json", proofs_before_sections)
+    before = all_files()
+    expect run_command("arrange book") == CommandResult {
+      stdout: "No page had to change.\nOn the late page: Evans, Ruth (3)\nNo page needs a fresh proof.\n",
+    }
+
+    expect all_files() == before
   })
 }

@@ -3,8 +3,17 @@ import json { Json }
 
 pub type Positive = Int where it >= 1
 
+// A part of the book with pages of its own, such as a grade. The unnamed section is empty.
+pub type Section = Text
+
 // The student's id says who a portrait is of. The rest may be corrected later.
-pub data Portrait { id: Text, last_name: Text, first_name: Text, photo: Text }
+pub data Portrait {
+  id: Text,
+  last_name: Text,
+  first_name: Text,
+  photo: Text,
+  section: Section = "",
+}
 
 pub fn Portrait.caption(self) -> Text {
   if @first_name.is_empty() { @last_name } else { "{@last_name}, {@first_name}" }
@@ -15,11 +24,18 @@ pub data Grid { rows: Positive, columns: Positive }
 
 pub fn Grid.capacity(self) -> Int { @rows * @columns }
 
-// The portraits fill the grid row by row.
-pub data Page { grid: Grid, portraits: List<Portrait> }
+// The portraits fill the grid row by row. A numbered page has a section and its portraits don't,
+// and on the late page it's the other way round.
+pub data Page { section: Section = "", grid: Grid, portraits: List<Portrait> }
   where portraits.size <= grid.capacity(), "there are more portraits than the grid has places"
 
-pub Page is Json { is_saved = true }
+// The unnamed section is left out, so that a book without sections keeps its bytes and its proofs.
+pub Page is Json {
+  is_saved = true
+  omits_defaults = true
+}
+
+pub Portrait is Json { omits_defaults = true }
 
 pub fn Page.encode(self) -> Text { json.pretty(json.encode(self)) + "\n" }
 

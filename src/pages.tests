@@ -1,5 +1,20 @@
 test "a page reads back as it was saved" (page: Page) { expect Page.decode(page.encode()) == page }
 
+test "a file records a named section, and says nothing of the unnamed one" {
+  grid = Grid { rows: 1, columns: 1 }
+  portrait = Portrait { id: "1", last_name: "Ito", first_name: "", photo: "" }
+  (start, fields) = (
+    `"grid":{"rows":1,"columns":1},"portraits":`,
+    `"id":"1","last_name":"Ito","first_name":"","photo":""`,
+  )
+  expect json.encode(Page { grid, portraits: [] }) == "\{{start}[]}"
+  expect json.encode(Page { grid, portraits: [portrait] }) == "\{{start}[\{{fields}}]}"
+  expect json.encode(Page { section: "Grade 9", grid, portraits: [] })
+    == "\{\"section\":\"Grade 9\",{start}[]}"
+  expect json.encode(Page { grid, portraits: [Portrait { ..portrait, section: "Grade 9" }] })
+    == "\{{start}[\{{fields},\"section\":\"Grade 9\"}]}"
+}
+
 test "a page file that was cut short is refused" {
   portrait = Portrait { id: "1", last_name: "Ito", first_name: "Ann", photo: "1.jpg" }
   saved =

@@ -2,7 +2,7 @@
 import printf
 import unicode
 import ./notices { Notice }
-import ./pages { Book, PageName, in_book_order }
+import ./pages { Book, Page, PageName, Portrait, in_book_order }
 import ./ripple { Step }
 
 // Draws each page as a grid of captions.
@@ -10,12 +10,29 @@ pub fn draw(book: Book) -> Text {
   in_book_order(book.keys())
     .map(name => {
       page = book[name]
-      rows =
-        page.portraits.chunks(page.grid.columns).map(row => row.map(portrait => portrait.caption()))
-      heading = "{name.title()} ({page.portraits.size} of {page.grid.capacity()} places)"
-      "== {heading}\n" + unicode.format_table(rows, [])
+      rows = page.portraits.chunks(page.grid.columns)
+        .map(row => row.map(portrait => caption_on(name, portrait)))
+      "== {heading(name, page)}\n" + unicode.format_table(rows, [])
     })
     .join("\n")
+}
+
+fn heading(name: PageName, page: Page) -> Text {
+  section = if page.section.is_empty() {
+    ""
+  } else {
+    ", {printf.replace_control_chars(page.section)}"
+  }
+
+  "{name.title()}{section} ({page.portraits.size} of {page.grid.capacity()} places)"
+}
+
+fn caption_on(name: PageName, portrait: Portrait) -> Text {
+  if name == :late and not portrait.section.is_empty() {
+    "{portrait.caption()} [{portrait.section}]"
+  } else {
+    portrait.caption()
+  }
 }
 
 pub fn list_steps(steps: [Step]) -> Text {
