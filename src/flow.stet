@@ -24,7 +24,7 @@ pub fn lay_out(roster: Roster, grids: Grids, printed: Book) -> Book {
   claim if succeeds {
     every name: PageName {
       if result.get(name) is some(page) and not printed.has(name) {
-        name != :overflow and grids.get(name) == page.grid
+        name != :overflow and grids.get(name)?.grid == page.grid
       }
     }
   }
@@ -83,7 +83,9 @@ pub fn lay_out(roster: Roster, grids: Grids, printed: Book) -> Book {
     leaves_fewest_late(Flow { queue, spans, grids, printed }, roster.portraits, seats)
   }
 
-  if not printed.has(:late) and grids.get(:late) is some(grid) and late.size <= grid.capacity() {
+  if not printed.has(:late)
+      and grids.get(:late)?.grid is some(grid)
+      and late.size <= grid.capacity() {
     book[:late] = Page { grid, portraits: late }
   } else if not late.is_empty() {
     fail NoRoom { places_needed: late.size }
@@ -150,7 +152,7 @@ fn share_out(queue: [Portrait], grids: Grids, printed: Book) -> List<Span> {
     }
 
     gap = gap_around(number, landmarks)
-    (start, end) = gap.span_of(queue, next, grids[:numbered(number)].capacity())
+    (start, end) = gap.span_of(queue, next, grids[:numbered(number)].grid.capacity())
     span = Span { number, start, end }
     prove is_greedy(span, next, queue, grids, printed) by {
       gap_is_bounded_by_printed(gap, number, queue, landmarks, printed)
@@ -194,7 +196,7 @@ fn seat(queue: [Portrait], spans: [Span], grids: Grids, printed: Book) -> (Book,
     name = PageName.numbered(span.number)
     prove every at in next..span.start { is_left_over(spans, at) }
     late.extend(queue[next..span.start])
-    book[name] = Page { grid: grids[name], portraits: queue[span.start..span.end] }
+    book[name] = Page { grid: grids[name].grid, portraits: queue[span.start..span.end] }
     next = span.end
   }
 

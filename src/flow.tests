@@ -1,4 +1,5 @@
 import random
+import ./inputs { Setup }
 import ./pages { Grid }
 import ./samples { book_of, grids_of, roster_csv, roster_of, sketch }
 
@@ -174,11 +175,11 @@ test "matches a model when names tie, or were corrected after their page was sen
     match leaf {
       :unused => {}
       :open(places) => {
-        grids[name] = Grid { rows: 1, columns: places }
+        grids[name] = Setup { grid: Grid { rows: 1, columns: places } }
         if on_page.size <= places { expected[name] = page_of(places, on_page, "new.jpg") }
       }
       :printed(_) => {
-        if rng.below(2) == 0 { grids[name] = Grid { rows: 3, columns: 3 } }
+        if rng.below(2) == 0 { grids[name] = Setup { grid: Grid { rows: 3, columns: 3 } } }
         printed[name] = page_of(2, leaf.students(), "old.jpg")
         expected[name] = printed[name]
       }
@@ -192,7 +193,7 @@ test "matches a model when names tie, or were corrected after their page was sen
 
     // Doing as the refusal says is enough.
     expected[:late] = page_of(late.size, late, "new.jpg")
-    grids[:late] = expected[:late].grid
+    grids[:late] = Setup { grid: expected[:late].grid }
   }
 
   expect lay_out(roster, grids, printed) == expected

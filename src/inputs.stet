@@ -1,7 +1,7 @@
 // Reads the three files that the committee writes, and adds to the sent list.
 import csv
 import unicode
-import ./pages { Grid, PageName, Portrait, Positive, count_id, is_label }
+import ./pages { Grid, PageName, Portrait, Positive, Section, count_id, is_label }
 import ./problem { Problem }
 
 part proofs/sent_list
@@ -10,12 +10,15 @@ part proofs/sent_list
 pub type Roster { pub readonly portraits: List<Portrait> }
   claim every id: Text { count_id(@portraits, id) <= 1 }
 
-pub type Grids = Map<PageName, Grid>
+// What a page's line in grids.csv says about it.
+pub data Setup { grid: Grid, section: Section = "" }
 
-data RosterRow { id: Text, last_name: Text, first_name: Text, photo: Text }
+pub type Grids = Map<PageName, Setup>
+
+data RosterRow { id: Text, last_name: Text, first_name: Text, photo: Text, section: Text = "" }
 RosterRow is csv.Csv
 
-data GridRow { page: Text, rows: Positive, columns: Positive }
+data GridRow { page: Text, rows: Positive, columns: Positive, section: Text = "" }
 GridRow is csv.Csv
 
 // No row runs on into the next line, where it could take in another.
@@ -40,6 +43,7 @@ pub fn parse_roster(text: Str) -> Roster {
       last_name: unicode.trim(row.last_name),
       first_name: unicode.trim(row.first_name),
       photo: row.photo,
+      section: unicode.trim(row.section),
     }
 
     if portrait.id.is_empty() { fail on_line(file, line, "the id is blank") }
@@ -53,6 +57,7 @@ pub fn parse_roster(text: Str) -> Roster {
 
 pub fn parse_grids(text: Str) -> Grids {
   claim if succeeds { has_one_line_rows(csv.without_bom(text, true)) }
+  claim if succeeds and result.get(:late) is some(setup) { setup.section.is_empty() }
 
   file = "grids.csv"
   var grids: Grids = Map()
@@ -63,7 +68,12 @@ pub fn parse_grids(text: Str) -> Grids {
       fail on_line(file, line, "the grid is too large")
     }
 
-    grids[name] = Grid { rows: row.rows, columns: row.columns }
+    section = unicode.trim(row.section)
+    if name == :late and not section.is_empty() {
+      fail on_line(file, line, "the late page is for every section, so leave its section blank")
+    }
+
+    grids[name] = Setup { grid: Grid { rows: row.rows, columns: row.columns }, section }
   }
 
   grids
@@ -175,7 +185,8 @@ fn read_rows<Row: csv.Csv + Owned>(file: Str, text: Str) -> List<(Int, Row)> {
     reader.rename_columns(name => name.trim().lower_ascii().replace(" ", "_"))
 
     // Without this, a file that had lost its contents would pass for a list with nobody on it.
-    if csv.column_names<Row>().first_where(name => not reader.names.has(name)) is some(missing) {
+    required = csv.column_names<Row>().filter(name => name != "section")
+    if required.first_where(name => not reader.names.has(name)) is some(missing) {
       fail Problem { message: "{file}: the first line has no column called {missing}" }
     }
 
@@ -186,7 +197,8 @@ fn read_rows<Row: csv.Csv + Owned>(file: Str, text: Str) -> List<(Int, Row)> {
       }
 
       if reader.row.all(cell => cell.is_blank()) { continue }
-      rows.push((reader.line, reader.decode<Row>(csv.RecordOptions { trim_cells: true })))
+      options = csv.RecordOptions { allow_missing: ["section"], trim_cells: true }
+      rows.push((reader.line, reader.decode<Row>(options)))
     }
   } catch e {
     match e {

@@ -57,8 +57,8 @@ test "a line break in any cell is refused, with the line where its row begins" {
 
 test "each page has a grid of its own" {
   expect parse_grids("page,rows,columns\n12, 5, 4\nLate,1,3\n") == Map.of_pairs([
-    (PageName.numbered(12), Grid { rows: 5, columns: 4 }),
-    (PageName.late, Grid { rows: 1, columns: 3 }),
+    (PageName.numbered(12), Setup { grid: Grid { rows: 5, columns: 4 } }),
+    (PageName.late, Setup { grid: Grid { rows: 1, columns: 3 } }),
   ])
 }
 
@@ -74,6 +74,27 @@ test "a mistake in the grids is refused, with its line" {
   )
   expect refusal(() => parse_grids("page,rows,columns\n1,1,1\n{row}\n"))
     .starts_with("grids.csv: line 3")
+}
+
+test "a section is trimmed as a name is, and otherwise kept as it was typed" {
+  (cell, section) = each(
+    ("Grade 9", "Grade 9"),
+    ("\u{a0} grade  9\t", "grade  9"),
+    ("\"Year 9, Élan\"", "Year 9, Élan"),
+    ("", ""),
+    (" \u{a0}", ""),
+  )
+  heading = each("section", " Section ")
+  roster = parse_roster("{heading},{header}{cell},1,Ito,Ann,\n")
+  expect roster.portraits.map(portrait => portrait.section) == [section]
+  expect parse_grids("page,rows,columns,{heading}\n1,1,1,{cell}\n")[:numbered(1)].section == section
+}
+
+test "the late page's line can't name a section" {
+  grids = "page,rows,columns,section\n1,1,1,Grade 9\nLate,1,1,"
+  expect refusal(() => parse_grids(grids + "Grade 9\n"))
+    == "grids.csv: line 3: the late page is for every section, so leave its section blank"
+  expect parse_grids(grids + " \u{a0}\n")[:late].section == ""
 }
 
 test "the sent list has a page on each line" {
@@ -224,7 +245,8 @@ test "every row of the grids is read" (drawn: List<(PageName, Grid)>, turn: Turn
   grids = Map.of_pairs(drawn.filter(((name, _)) => name != :overflow))
   var rows: List<List<Text>> = [["page", "rows", "columns"]]
   for name, grid in grids { rows.push([name.label(), "{grid.rows}", "{grid.columns}"]) }
-  expect parse_grids(exported(rows, turn, has_cr)) == grids
+  expect parse_grids(exported(rows, turn, has_cr))
+    == Map.of_pairs(grids.map((name, grid) => (name, Setup { grid })))
 }
 
 // The ways in which someone may leave quotes in a cell.

@@ -9,7 +9,7 @@ pub spec fn is_open(grids: Grids, printed: Book, number: Positive) -> Bool {
 }
 
 pub spec fn places_on(grids: Grids, name: PageName) -> Int {
-  if grids.get(name) is some(grid) { grid.rows * grid.columns } else { 0 }
+  if grids.get(name) is some(setup) { setup.grid.rows * setup.grid.columns } else { 0 }
 }
 
 // A printed page before this one has a later name.

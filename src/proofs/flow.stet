@@ -59,7 +59,7 @@ spec fn are_seated(
   (every span in spans {
     span.start <= span.end <= queue.size
       and book.get(:numbered(span.number)) is some(page)
-      and grids.get(:numbered(span.number)) == page.grid
+      and grids.get(:numbered(span.number))?.grid == page.grid
       and page.portraits == queue[span.start..span.end]
   })
     and every name: PageName {
