@@ -1,12 +1,18 @@
 // Decides which page each student belongs on.
 //
+// The students queue up by section, and so do the open pages, so one pass fills them all.
+//
 // It never looks at what the open pages hold now, so it gives the same answer after a kill.
 import ./alphabet { is_alphabetical, sort_key }
-import ./inputs { Grids, Roster }
+import ./inputs { Grids, Roster, Setup }
 import ./order {
   Seats, are_all_before, is_open, is_seating, is_too_early, is_too_late, may_go_on, places_on,
+  section_in,
 }
-import ./pages { Book, Page, PageName, Portrait, Positive, count_id, is_in, portraits_on, times_in }
+import ./pages {
+  Book, Page, PageName, Portrait, Positive, Section, count_id, is_in, portraits_on, shows,
+  students_on, times_in,
+}
 
 part proofs/flow, proofs/fewest_late
 
@@ -24,7 +30,9 @@ pub fn lay_out(roster: Roster, grids: Grids, printed: Book) -> Book {
   claim if succeeds {
     every name: PageName {
       if result.get(name) is some(page) and not printed.has(name) {
-        name != :overflow and grids.get(name)?.grid == page.grid
+        name != :overflow
+          and grids.get(name)?.grid == page.grid
+          and page.section == if name is :numbered(number) { section_in(grids, number) } else { "" }
       }
     }
   }
@@ -45,16 +53,17 @@ pub fn lay_out(roster: Roster, grids: Grids, printed: Book) -> Book {
     }
   }
 
-  // A portrait on an open page is just as the roster has it, with its name and photo.
+  // A portrait on an open page is just as the roster has it, with its name, photo and section.
   claim if succeeds {
     every name: PageName {
-      if result.get(name) is some(page) and not printed.has(name) {
-        every portrait in page.portraits { roster.portraits.has(portrait) }
+      if not printed.has(name) {
+        every student in students_on(result, name) { roster.portraits.has(student) }
       }
     }
   }
 
-  // The book is alphabetical, and a student is only late if no page that they may go on has room.
+  // Each section is alphabetical, and a student is only late if no page that they may go on has
+  // room.
   claim if succeeds { order.has_sorted_pages(result, printed) }
   claim if succeeds { order.reads_in_order(result, grids, printed) }
   claim if succeeds { order.fills_in_order(result, grids, printed) }
@@ -86,7 +95,10 @@ pub fn lay_out(roster: Roster, grids: Grids, printed: Book) -> Book {
   if not printed.has(:late)
       and grids.get(:late)?.grid is some(grid)
       and late.size <= grid.capacity() {
-    book[:late] = Page { grid, portraits: late }
+    book[:late] = Page {
+      grid,
+      portraits: late.sorted_by(student => (sort_key(student), student.id[..])),
+    }
   } else if not late.is_empty() {
     fail NoRoom { places_needed: late.size }
   }
@@ -95,26 +107,27 @@ pub fn lay_out(roster: Roster, grids: Grids, printed: Book) -> Book {
   book
 }
 
-// The students who aren't on a printed page, in alphabetical order.
+// The students who aren't on a printed page, by section and then in alphabetical order.
 fn waiting_students(roster: Roster, printed: Book) -> List<Portrait> {
   claim every id: Text {
     count_id(result, id) == if is_in(printed, id) { 0 } else { count_id(roster.portraits, id) }
   }
 
   claim every portrait in result { roster.portraits.has(portrait) }
-  claim is_alphabetical(result)
+  claim is_queue(result)
   claim is_permutation(result, roster.portraits.filter(portrait => not is_in(printed, portrait.id)))
 
   placed = pages.ids_in(printed)
   roster.portraits
     .filter(portrait => not placed.has(portrait.id))
-    .sorted_by(portrait => (sort_key(portrait), portrait.id[..]))
+    .sorted_by(portrait => (portrait.section[..], sort_key(portrait), portrait.id[..]))
 }
 
+// The open numbered pages, by section and then by number.
 fn open_numbers(grids: Grids, printed: Book) -> List<Positive> {
   claim every number: Positive { result.has(number) == is_open(grids, printed, number) }
   claim every j in 0..result.size {
-    every i in 0..j { result[i] < result[j] }
+    every i in 0..j { fills_before(grids, result[i], result[j]) }
   }
 
   var numbers = List<Positive>()
@@ -130,7 +143,7 @@ fn open_numbers(grids: Grids, printed: Book) -> List<Positive> {
     if name is :numbered(number) and not printed.has(name) { numbers.push(number) }
   }
 
-  numbers.sorted()
+  numbers.sorted_by(number => (grids[:numbered(number)].section[..], number))
 }
 
 // The part of the queue that goes on one open page. Whoever is in no span is late.
@@ -138,7 +151,7 @@ data Span { number: Positive, start: Size, end: Size }
 
 // Gives each open page in turn its span.
 fn share_out(queue: [Portrait], grids: Grids, printed: Book) -> List<Span> {
-  proved require is_alphabetical(queue)
+  proved require is_queue(queue)
   claim Flow { queue, spans: result, grids, printed }.is_valid()
   claim fit_their_grids(result, grids)
 
@@ -151,8 +164,9 @@ fn share_out(queue: [Portrait], grids: Grids, printed: Book) -> List<Span> {
       is_greedy(span, end_before(spans, at), queue, grids, printed)
     }
 
-    gap = gap_around(number, landmarks)
-    (start, end) = gap.span_of(queue, next, grids[:numbered(number)].grid.capacity())
+    setup = grids[:numbered(number)]
+    gap = gap_around(number, setup.section, landmarks)
+    (start, end) = gap.span_of(queue, next, setup.grid.capacity())
     span = Span { number, start, end }
     prove is_greedy(span, next, queue, grids, printed) by {
       gap_is_bounded_by_printed(gap, number, queue, landmarks, printed)
@@ -172,7 +186,6 @@ fn seat(queue: [Portrait], spans: [Span], grids: Grids, printed: Book) -> (Book,
   proved require fit_their_grids(spans, grids)
   claim are_seated(result.0, queue, spans, grids, printed)
   claim result.1.size == queue.size - seated_by(spans)
-  claim if is_alphabetical(queue) { is_alphabetical(result.1) }
   claim every portrait in result.1 {
     any at in 0..queue.size { queue[at] == portrait and is_left_over(spans, at) }
   }
@@ -196,7 +209,7 @@ fn seat(queue: [Portrait], spans: [Span], grids: Grids, printed: Book) -> (Book,
     name = PageName.numbered(span.number)
     prove every at in next..span.start { is_left_over(spans, at) }
     late.extend(queue[next..span.start])
-    book[name] = Page { grid: grids[name].grid, portraits: queue[span.start..span.end] }
+    book[name] = numbered_page(grids[name], queue[span.start..span.end])
     next = span.end
   }
 
@@ -205,9 +218,20 @@ fn seat(queue: [Portrait], spans: [Span], grids: Grids, printed: Book) -> (Book,
   (book, late)
 }
 
+// The page records the section, so its portraits don't.
+fn numbered_page(setup: Setup, students: [Portrait]) -> Page {
+  proved require students.size <= setup.grid.capacity()
+
+  Page {
+    section: setup.section,
+    grid: setup.grid,
+    portraits: students.map(student => Portrait { ..student, section: "" }),
+  }
+}
+
 // The first and last names on a printed page. They're the names as printed, and not as corrected
 // since, because those are what a reader goes by.
-data Landmark { number: Positive, first: Text, last: Text }
+data Landmark { number: Positive, section: Section, first: Text, last: Text }
 
 fn landmarks_of(printed: Book) -> List<Landmark> {
   claim are_landmarks(result, printed)
@@ -215,44 +239,52 @@ fn landmarks_of(printed: Book) -> List<Landmark> {
   printed.filter_map((name, page) => {
     :numbered(number) = name else return none
     keys = page.portraits.map(portrait => sort_key(portrait))
-    Landmark { number, first: try keys.min(), last: try keys.max() }
+    Landmark { number, section: page.section, first: try keys.min(), last: try keys.max() }
   })
 }
 
-// The names that an open page may hold, including both ends.
-data Gap { low: Text?, high: Text? }
+// The section and the names that an open page may hold, including both ends.
+data Gap { section: Section, low: Text?, high: Text? }
 
-fn Gap.starts_after(self, key: Str) -> Bool { @low is some(low) and key < low }
+fn Gap.starts_after(self, student: Portrait) -> Bool {
+  if student.section != @section { return student.section < @section }
+  @low is some(low) and sort_key(student) < low
+}
 
-fn Gap.ends_before(self, key: Str) -> Bool { @high is some(high) and high < key }
+fn Gap.ends_before(self, student: Portrait) -> Bool {
+  if student.section != @section { return @section < student.section }
+  @high is some(high) and high < sort_key(student)
+}
 
 // Passes over those who come too early for the gap, and then takes as many as it can.
 fn Gap.span_of(self, queue: [Portrait], from: Size, places: Int) -> (Size, Size) {
-  proved require is_alphabetical(queue), from <= queue.size, places >= 0
+  proved require is_queue(queue), from <= queue.size, places >= 0
   claim from <= result.0 <= result.1 <= queue.size and result.1 - result.0 <= places
-  claim every at in from..result.0 { @starts_after(sort_key(queue[at])) }
+  claim every at in from..result.0 { @starts_after(queue[at]) }
   claim every at in result.0..result.1 {
-    not @starts_after(sort_key(queue[at])) and not @ends_before(sort_key(queue[at]))
+    not @starts_after(queue[at]) and not @ends_before(queue[at])
   }
 
   claim result.1 - result.0 == places
-    or every at in result.1..queue.size { @ends_before(sort_key(queue[at])) }
+    or every at in result.1..queue.size { @ends_before(queue[at]) }
 
   rest = queue[from..]
-  start = from + (rest.find_where(portrait => not @starts_after(sort_key(portrait))) else rest.size)
+  start = from + (rest.find_where(portrait => not @starts_after(portrait)) else rest.size)
   room = queue[start..].first_items(places)
-  (start, start + (room.find_where(portrait => @ends_before(sort_key(portrait))) else room.size))
+  (start, start + (room.find_where(portrait => @ends_before(portrait)) else room.size))
 }
 
-// This heeds every printed page, and not just the nearest two, since they may be out of order.
-fn gap_around(number: Int, landmarks: [Landmark]) -> Gap {
-  claim is_gap(result, number, landmarks)
+// This heeds all of the section's printed pages, and not just the nearest two, since they may be
+// out of order.
+fn gap_around(number: Int, section: Section, landmarks: [Landmark]) -> Gap {
+  claim result.section == section and is_gap(result, number, landmarks)
 
-  var gap = Gap { low: none, high: none }
+  var gap = Gap { section, low: none, high: none }
   for landmark in landmarks {
+    if landmark.section != section { continue }
     if landmark.number < number {
-      if not gap.starts_after(landmark.last) { gap.low = landmark.last }
-    } else if not gap.ends_before(landmark.first) {
+      if not (gap.low is some(low) and landmark.last < low) { gap.low = landmark.last }
+    } else if not (gap.high is some(high) and high < landmark.first) {
       gap.high = landmark.first
     }
   }

@@ -1,10 +1,11 @@
 import random
 import ./inputs { Setup }
 import ./pages { Grid }
-import ./samples { book_of, grids_of, roster_csv, roster_of, sketch }
+import ./samples { book_of, grids_of, roster_csv, sectioned_roster_csv, sketch }
 
 fn flowed(letters: Str, grids: Str, printed: Str = "") -> Text {
-  sketch(lay_out(roster_of(letters), grids_of(grids), book_of(printed)))
+  roster = inputs.parse_roster(sectioned_roster_csv(letters))
+  sketch(lay_out(roster, grids_of(grids), book_of(printed)))
 }
 
 test "students fill the pages in alphabetical order" {
@@ -45,6 +46,25 @@ test "a late page that's full, missing or printed is refused" {
   expect flowed("abc", "1:1 late:1") fails NoRoom { places_needed: 2 }
   expect flowed("abc", "1:2") fails NoRoom { places_needed: 1 }
   expect flowed("abc", "1:1 late:5", "late:c") fails NoRoom { places_needed: 1 }
+}
+
+test "each section fills its own pages, which needn't be together" {
+  expect flowed("ace/Y bdf/X g", "1:2/Y 2:2/X 3:1 4:2/Y 5:2/X 6:1/Z")
+    == "1:ac/Y 2:bd/X 3:g 4:e/Y 5:f/X 6:/Z"
+}
+
+test "whoever can't fit in their section is late, in one order, though another section has room" {
+  expect flowed("ace/Y bdf/X", "1:1/X 2:1/Y 3:9/Z 4:9 late:4") == "1:b/X 2:a/Y 3:/Z 4: late:cdef"
+  expect flowed("ac/Y bd/X", "1:1/X 2:1/Y 3:9/Z late:1") fails NoRoom { places_needed: 2 }
+}
+
+test "a printed page bounds only the section in its file" {
+  expect flowed("amz/X by/Y", "1:2/X 3:2/X 4:2/Y", "2:m/X") == "1:a/X 2:m/X 3:z/X 4:by/Y"
+  expect flowed("amz/X by", "1:2 late:2", "2:m/X") == "1:by 2:m/X late:az"
+}
+
+test "a student who changes section stays on a printed page, and bounds its section" {
+  expect flowed("az/X m/Y", "1:2/X 3:1/Y late:1", "2:m/X") == "1:a/X 2:m/X 3:/Y late:z"
 }
 
 type Letter = u8 where 'a' <= it <= 'l'
@@ -104,7 +124,14 @@ fn Name.rank(self) -> Int { 2 * Int(@surname) + Int(@is_zoe) }
 const ids: List<Text> = ["1", "10", "2", "9", "A", "B", "a", "b"]
 
 type StudentIndex = Int where 0 <= it < 8
-data Student { index: StudentIndex, name: Name }
+
+table Grade | section: Str {
+  unnamed   | ""
+  ninth     | "Grade 9"
+  tenth     | "Grade 10"
+}
+
+data Student { index: StudentIndex, name: Name, grade: Grade }
 
 fn Student.portrait(self, photo: Str) -> Portrait {
   Portrait {
@@ -112,6 +139,7 @@ fn Student.portrait(self, photo: Str) -> Portrait {
     last_name: if @name.is_fancy { @name.surname.fancy } else { @name.surname.plain },
     first_name: if @name.is_zoe { "Zoe" } else { "Al" },
     photo,
+    section: @grade.section,
   }
 }
 
@@ -122,23 +150,34 @@ fn Leaf.students(self) -> List<Student> {
   if self is :printed(students) { students.filter_map(student => student) } else { [] }
 }
 
-fn page_of(places: Positive, students: [Student], photo: Str) -> Page {
+// The late page has no grade, and gives each student's.
+fn page_of(places: Positive, grade: Grade?, students: [Student], photo: Str) -> Page {
   Page {
+    section: grade?.section else "",
     grid: Grid { rows: 1, columns: places },
-    portraits: students.map(student => student.portrait(photo)),
+    portraits: students.map(student => if grade is none {
+      student.portrait(photo)
+    } else {
+      Student { ..student, grade: :unnamed }.portrait(photo)
+    }),
   }
 }
 
 // Returns the students on each numbered page, and then those on the late page.
-fn model_seats(leaves: [Leaf], waiting: [Student]) -> (List<List<Student>>, List<Student>) {
+fn model_seats(
+  leaves: [Leaf],
+  grades: [Grade],
+  waiting: [Student],
+) -> (List<List<Student>>, List<Student>) {
   var seated = leaves.map(leaf => leaf.students()), late = List<Student>()
   for student in waiting.sorted_by(student => (student.name.rank(), student.index)) {
     rank = student.name.rank()
-    seat = List.filled_by(leaves.size, at => at).find_where(at => {
+    own = List.filled_by(leaves.size, at => at).filter(at => grades[at] == student.grade)
+    seat = own.first_where(at => {
       leaves[at] is :open(places)
         and seated[at].size < places
-        and seated[..at].all(page => page.all(other => other.name.rank() <= rank))
-        and seated[at + 1..].all(page => page.all(other => other.name.rank() >= rank))
+        and own.all(page => page >= at or seated[page].all(other => other.name.rank() <= rank))
+        and own.all(page => page <= at or seated[page].all(other => other.name.rank() >= rank))
     })
 
     if seat is some(at) { seated[at].push(student) } else { late.push(student) }
@@ -153,34 +192,64 @@ test "matches a model when names tie, or were corrected after their page was sen
   names: [Name?; 8],
   seed: Int,
 ) {
-  var students =
-    List.filled_by(8, index => index).filter_map(index => Student { index, name: try names[index] })
+  expect_model(leaves, [:unnamed; 5], late_leaf, names, [:unnamed; 8], seed)
+}
+
+test "matches that model in a book with sections" (
+  leaves: [Leaf; 7],
+  page_grades: [Grade; 7],
+  late_leaf: Leaf,
+  names: [Name?; 8],
+  student_grades: [Grade; 8],
+  seed: Int,
+) {
+  expect_model(leaves, page_grades, late_leaf, names, student_grades, seed)
+}
+
+fn expect_model(
+  leaves: [Leaf],
+  page_grades: [Grade],
+  late_leaf: Leaf,
+  names: [Name?; 8],
+  student_grades: [Grade; 8],
+  seed: Int,
+) {
+  var students = List
+    .filled_by(8, index => index)
+    .filter_map(index => Student { index, name: try names[index], grade: student_grades[index] })
   var rng = random.new(seed)
   rng.shuffle(edit students)
   rows = students
     .map(student => student.portrait("new.jpg"))
-    .map(portrait => "{portrait.id},{portrait.last_name},{portrait.first_name},{portrait.photo}\n")
-  roster = inputs.parse_roster(roster_csv("") + rows.join(""))
+    .map(row => "{row.id},{row.last_name},{row.first_name},{row.photo},{row.section}\n")
+  roster = inputs.parse_roster(sectioned_roster_csv("") + rows.join(""))
 
   sent_students = leaves.flat_map(leaf => leaf.students()) + late_leaf.students()
   waiting = students.filter(student => not sent_students.any(sent => sent.index == student.index))
-  (seated, late) = model_seats(leaves, waiting)
+  (seated, late) = model_seats(leaves, page_grades, waiting)
 
-  // Pages 8 to 12 would be in another order as text.
-  var parts = List.filled_by(5, at => (PageName.numbered(at + 8), leaves[at], seated[at]))
-  parts.push((:late, late_leaf, late))
+  // Pages from 8 on would be in another order as text.
+  var parts = List.filled_by(
+    leaves.size,
+    at => (PageName.numbered(at + 8), some(page_grades[at]), leaves[at], seated[at]),
+  )
+  parts.push((:late, none, late_leaf, late))
   rng.shuffle(edit parts)
   var grids: Grids = Map(), printed: Book = Map(), expected: Book = Map()
-  for (name, leaf, on_page) in parts {
+  for (name, grade, leaf, on_page) in parts {
+    section = grade?.section else ""
     match leaf {
       :unused => {}
       :open(places) => {
-        grids[name] = Setup { grid: Grid { rows: 1, columns: places } }
-        if on_page.size <= places { expected[name] = page_of(places, on_page, "new.jpg") }
+        grids[name] = Setup { grid: Grid { rows: 1, columns: places }, section }
+        if on_page.size <= places { expected[name] = page_of(places, grade, on_page, "new.jpg") }
       }
       :printed(_) => {
-        if rng.below(2) == 0 { grids[name] = Setup { grid: Grid { rows: 3, columns: 3 } } }
-        printed[name] = page_of(2, leaf.students(), "old.jpg")
+        if rng.below(2) == 0 {
+          grids[name] = Setup { grid: Grid { rows: 3, columns: 3 }, section }
+        }
+
+        printed[name] = page_of(2, grade, leaf.students(), "old.jpg")
         expected[name] = printed[name]
       }
     }
@@ -192,7 +261,7 @@ test "matches a model when names tie, or were corrected after their page was sen
     if printed.has(:late) { return }
 
     // Doing as the refusal says is enough.
-    expected[:late] = page_of(late.size, late, "new.jpg")
+    expected[:late] = page_of(late.size, none, late, "new.jpg")
     grids[:late] = Setup { grid: expected[:late].grid }
   }
 

@@ -6,7 +6,7 @@ import server/scenarios {
   remove_file, run_command, write_file,
 }
 import ./pages { Book, Page, PageName, ids_in, in_book_order }
-import ./samples { book_of, grids_csv, roster_csv, sketch }
+import ./samples { book_of, grids_csv, roster_csv, sectioned_roster_csv, sketch }
 
 // Runs a test on a book that has been arranged once, with nothing sent to the printer.
 fn with_book(letters: Str, grids: Str, scene: fn()) {
@@ -19,7 +19,10 @@ fn with_book(letters: Str, grids: Str, scene: fn()) {
   })
 }
 
-fn set_roster(letters: Str) { write_file("book/roster.csv", roster_csv(letters)) }
+fn set_roster(letters: Str) {
+  text = if letters.has('/') { sectioned_roster_csv(letters) } else { roster_csv(letters) }
+  write_file("book/roster.csv", text)
+}
 
 // Every file in the pages folder, including hidden ones.
 fn page_files(of: Str = "book") -> Map<Text, List<u8>> {
@@ -550,6 +553,13 @@ test "a name can't send commands to the terminal" with scenarios {
   })
 }
 
+test "nor can a section's" with scenarios {
+  with_book("ab/\u{1b}[2J", "1:1/\u{1b}[2J late:1", () => {
+    expect run_command("arrange book").stdout.contains("from \u{fffd}[2J: b")
+    expect run_command("show book").stdout.count("\u{fffd}[2J") == 2
+  })
+}
+
 test "a dry run gives the real run's report, and changes nothing" with scenarios {
   with_corrections(() => {
     before = page_files()
@@ -927,5 +937,48 @@ test "a book from before there were sections keeps its pages and its proofs" wit
     }
 
     expect all_files() == before
+  })
+}
+
+test "a page whose section changes needs a fresh proof, even if it's blank" with scenarios {
+  with_book("a/X b/Y", "1:1/X 2:1/Y 3:1/X", () => {
+    expect run_command("proofed book 1 2 3").exit_code == 0
+    write_file("book/grids.csv", grids_csv("1:1/X 2:1/Y " + each("3:1/Y", "3:1")))
+    expect run_command("arrange book").stdout == "Wrote page 3\nPages that need fresh proofs: 3\n"
+  })
+}
+
+test "so does the late page if a student on it changes section, until it's sent" with scenarios {
+  with_book("az/X b/Y c", "1:1/X 2:1/Y 3:1 late:1", () => {
+    expect run_command("proofed book 1 2 3 late").exit_code == 0
+    set_roster("a/X b/Y cz")
+    expect run_command("arrange book").stdout
+      == "Wrote the late page\nOn the late page: z (z)\nPages that need fresh proofs: late\n"
+    set_roster("a/X bz/Y c")
+    expect run_command("arrange book").stdout
+      == "Wrote the late page\nOn the late page, from Y: z (z)\nPages that need fresh proofs: late\n"
+
+    write_file("book/sent.txt", "late\n")
+    expect run_command("arrange book").stdout == nothing_to_do("")
+    set_roster("az/X b/Y c")
+    expect run_command("arrange book").stdout
+      == nothing_to_do("Corrected, but already sent on the late page: z (z)\n")
+  })
+}
+
+fn nothing_to_do(notices: Str) -> Text {
+  "No page had to change.\n{notices}No page needs a fresh proof.\n"
+}
+
+test "a sent page keeps its section and its students, even once its line is gone" with scenarios {
+  with_book("am/X b/Y", "1:1/X 2:1/X 3:2/Y", () => {
+    expect run_command("proofed book 1 2 3").exit_code == 0
+    write_file("book/sent.txt", "2\n")
+    write_file("book/grids.csv", grids_csv(each("1:1/X 2:9/X 3:2/Y", "1:1/X 3:2/Y")))
+    expect run_command("arrange book").stdout == nothing_to_do("")
+    set_roster("a/X bm/Y")
+    expect run_command("arrange book").stdout
+      == nothing_to_do("Corrected, but already sent on page 2: m (m)\n")
+    expect sketch(book_on_disk()) == "1:a/X 2:m/X 3:b/Y"
   })
 }

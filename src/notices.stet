@@ -64,7 +64,9 @@ fn appearances(book: Book) -> Map<Text, List<Appearance>> {
 
   var found = Map<Text, List<Appearance>>()
   for name in in_book_order(book.keys()) {
-    for portrait in book[name].portraits {
+    page = book[name]
+    for shown in page.portraits {
+      portrait = page.student(name, shown)
       found.get_or_insert(portrait.id, []).push(Appearance { name, portrait })
     }
   }

@@ -1,40 +1,46 @@
-// What it means for a book to be alphabetical around its printed pages. These are terms for
-// claims, and the code doesn't use them.
+// What it means for a book to be alphabetical around its printed pages, in each section. These are
+// terms for claims, and the code doesn't use them.
 import ./alphabet { are_in_order, is_alphabetical, sort_key }
 import ./inputs { Grids }
-import ./pages { Book, PageName, Portrait, Positive, is_in, portraits_on }
+import ./pages { Book, PageName, Portrait, Positive, Section, is_in, students_on }
 
 pub spec fn is_open(grids: Grids, printed: Book, number: Positive) -> Bool {
   grids.has(:numbered(number)) and not printed.has(:numbered(number))
+}
+
+// The section that the grids give a page.
+pub spec fn section_in(grids: Grids, number: Positive) -> Section {
+  if grids.get(:numbered(number)) is some(setup) { setup.section } else { "" }
 }
 
 pub spec fn places_on(grids: Grids, name: PageName) -> Int {
   if grids.get(name) is some(setup) { setup.grid.rows * setup.grid.columns } else { 0 }
 }
 
-// A printed page before this one has a later name.
+// A printed page of the student's section, before this one, has a later name.
 pub spec fn is_too_early(portrait: Portrait, number: Positive, printed: Book) -> Bool {
   opaque
   any other: Positive {
-    other < number and any shown in portraits_on(printed, :numbered(other)) {
-      sort_key(portrait) < sort_key(shown)
+    other < number and any shown in students_on(printed, :numbered(other)) {
+      shown.section == portrait.section and sort_key(portrait) < sort_key(shown)
     }
   }
 }
 
-// A printed page after this one has an earlier name.
+// A printed page of the student's section, after this one, has an earlier name.
 pub spec fn is_too_late(portrait: Portrait, number: Positive, printed: Book) -> Bool {
   opaque
   any other: Positive {
-    number < other and any shown in portraits_on(printed, :numbered(other)) {
-      sort_key(shown) < sort_key(portrait)
+    number < other and any shown in students_on(printed, :numbered(other)) {
+      shown.section == portrait.section and sort_key(shown) < sort_key(portrait)
     }
   }
 }
 
-// This is an open page, on which the portrait would be in order with all that has been printed.
+// This is an open page of the student's section, where they'd be in order with its printed pages.
 pub spec fn may_go_on(portrait: Portrait, number: Positive, grids: Grids, printed: Book) -> Bool {
   is_open(grids, printed, number)
+    and section_in(grids, number) == portrait.section
     and not is_too_early(portrait, number, printed)
     and not is_too_late(portrait, number, printed)
 }
@@ -42,18 +48,20 @@ pub spec fn may_go_on(portrait: Portrait, number: Positive, grids: Grids, printe
 // Each open page is alphabetical, including the late page.
 pub spec fn has_sorted_pages(book: Book, printed: Book) -> Bool {
   every name: PageName {
-    if not printed.has(name) { is_alphabetical(portraits_on(book, name)) }
+    if not printed.has(name) { is_alphabetical(students_on(book, name)) }
   }
 }
 
-// Whoever is on an open numbered page is in order with every other numbered page, open or printed.
+// Whoever is on an open numbered page is in order with its section's other pages, open or printed.
 pub spec fn reads_in_order(book: Book, grids: Grids, printed: Book) -> Bool {
   every number: Positive {
     if not printed.has(:numbered(number)) {
-      every portrait in portraits_on(book, :numbered(number)) {
+      every portrait in students_on(book, :numbered(number)) {
         may_go_on(portrait, number, grids, printed) and every other: Positive {
-          if other < number and is_open(grids, printed, other) {
-            are_all_before(portraits_on(book, :numbered(other)), portrait)
+          if other < number
+              and is_open(grids, printed, other)
+              and section_in(grids, other) == portrait.section {
+            are_all_before(students_on(book, :numbered(other)), portrait)
           }
         }
       }
@@ -70,11 +78,11 @@ pub spec fn are_all_before(portraits: [Portrait], later: Portrait) -> Bool {
 pub spec fn fills_in_order(book: Book, grids: Grids, printed: Book) -> Bool {
   every name: PageName {
     if not printed.has(name) {
-      every portrait in portraits_on(book, name) {
+      every portrait in students_on(book, name) {
         every number: Positive {
           if may_go_on(portrait, number, grids, printed) and comes_after(name, number) {
-            portraits_on(book, :numbered(number)).size == places_on(grids, :numbered(number))
-              and are_all_before(portraits_on(book, :numbered(number)), portrait)
+            students_on(book, :numbered(number)).size == places_on(grids, :numbered(number))
+              and are_all_before(students_on(book, :numbered(number)), portrait)
           }
         }
       }
@@ -89,7 +97,8 @@ pub spec fn comes_after(name: PageName, number: Positive) -> Bool {
 // A way to put students on the open numbered pages, by id, however it was found.
 pub type Seats = Map<Text, Positive>
 
-// Nobody is out of order with a printed page, and no page holds more than its grid.
+// Nobody is in the wrong section or out of order with a printed page, and no page holds more than
+// its grid.
 pub spec fn is_seating(seats: Seats, students: [Portrait], grids: Grids, printed: Book) -> Bool {
   (every student in students {
     if seats.get(student.id) is some(number) { may_go_on(student, number, grids, printed) }

@@ -115,6 +115,16 @@ pub fn portraits_on(book: Book, name: PageName) -> [Portrait] {
   if book.get(name) is some(page) { page.portraits } else { [] }
 }
 
+// A portrait on this page as the roster would have it, with its section wherever that's recorded.
+pub fn Page.student(self, name: PageName, portrait: Portrait) -> Portrait {
+  if name is :numbered(_) { Portrait { ..portrait, section: @section } } else { portrait }
+}
+
+pub spec fn students_on(book: Book, name: PageName) -> [Portrait] {
+  page = book.get(name) else return []
+  page.portraits.map(portrait => page.student(name, portrait))
+}
+
 pub spec fn has_id(portraits: [Portrait], id: Text) -> Bool {
   any portrait in portraits { portrait.id == id }
 }

@@ -51,7 +51,8 @@ fn sentence(notice: Notice) -> Text {
   match notice.event {
     :removed => "No longer in the book: {student}"
     :duplicate_removed => "Duplicate removed: {student}"
-    :late => "On the late page: {student}"
+    :late if notice.portrait.section.is_empty() => "On the late page: {student}"
+    :late => "On the late page, from {notice.portrait.section}: {student}"
     :printed_but_left(name) => "Off the roster, but already sent on {name.title()}: {student}"
     :printed_but_corrected(name) => "Corrected, but already sent on {name.title()}: {student}"
     :printed_again(first, again) => "Sent twice, on {first.title()} and {again.title()}: {student}"

@@ -12,25 +12,47 @@ pub fn roster_csv(letters: Str) -> Text {
 
 pub fn roster_of(letters: Str) -> Roster { inputs.parse_roster(roster_csv(letters)) }
 
-// "1:3 late:2" is page 1 with three places, and the late page with two.
+// "ab/X c" is a and b in section X, and c in the unnamed section.
+pub fn sectioned_roster_csv(sketch: Str) -> Text {
+  var text = "id,last_name,first_name,photo,section\n"
+  for word in sketch.words() {
+    (letters, section) = word.cut('/')
+    for letter in letters.chars { text.add("{letter},{letter},,,{section else ""}\n") }
+  }
+
+  text
+}
+
+// "1:3/X late:2" is page 1 with three places for section X, and the late page with two places.
 pub fn grids_csv(sketch: Str) -> Text {
-  "page,rows,columns\n" + sketch.words().map(word => word.replace(":", ",1,") + "\n").join("")
+  has_sections = sketch.has('/')
+  var text = if has_sections { "page,rows,columns,section\n" } else { "page,rows,columns\n" }
+  for word in sketch.words() {
+    (page, section) = word.cut('/')
+    text.add(page.replace(":", ",1,") + if has_sections { ",{section else ""}\n" } else { "\n" })
+  }
+
+  text
 }
 
 pub fn grids_of(sketch: Str) -> Grids { inputs.parse_grids(grids_csv(sketch)) }
 
-// "1:ab 2: overflow:c" is page 1 with a and b, an empty page 2, and c on the overflow page.
+// "1:ab/X 2: overflow:c" is page 1 of section X with a and b, an empty page 2, and c on the
+// overflow page.
 pub fn book_of(sketch: Str) -> Book {
   Map.of(sketch.words().list(), word => {
-    (label, some(letters)) = word.cut(':') else panic("a page has a colon")
+    (page, section) = word.cut('/')
+    (label, some(letters)) = page.cut(':') else panic("a page has a colon")
     name: PageName = PageName.parse(label) else :overflow
     portraits = letters.chars.map(letter => portrait_of(letter))
-    (name, Page { grid: Grid { rows: 1, columns: max(portraits.size, 1) }, portraits })
+    grid = Grid { rows: 1, columns: max(portraits.size, 1) }
+    (name, Page { section: section else "", grid, portraits })
   })
 }
 
 pub fn sketch_page(name: PageName, page: Page) -> Text {
-  "{name.label()}:" + page.portraits.map(portrait => portrait.id).join("")
+  section = if page.section.is_empty() { "" } else { "/{page.section}" }
+  "{name.label()}:" + page.portraits.map(portrait => portrait.id).join("") + section
 }
 
 pub fn sketch(book: Book) -> Text {

@@ -5,12 +5,28 @@ part of flow
 spec data Flow { queue: List<Portrait>, spans: List<Span>, grids: Grids, printed: Book }
 
 spec fn Flow.is_valid(self) -> Bool {
-  is_alphabetical(@queue)
+  is_queue(@queue)
     and are_apart(@spans, @queue.size)
     and are_open_pages(@spans, @grids, @printed)
     and every at, span in @spans {
       is_greedy(span, end_before(@spans, at), @queue, @grids, @printed)
     }
+}
+
+// The students are in order of section, and each section is alphabetical.
+spec fn is_queue(queue: [Portrait]) -> Bool {
+  every j in 0..queue.size {
+    every i in 0..j {
+      queue[i].section < queue[j].section
+        or (queue[i].section == queue[j].section and alphabet.are_in_order(queue[i], queue[j]))
+    }
+  }
+}
+
+// The order in which the open pages take their turns.
+spec fn fills_before(grids: Grids, one: Positive, other: Positive) -> Bool {
+  section_in(grids, one) < section_in(grids, other)
+    or (section_in(grids, one) == section_in(grids, other) and one < other)
 }
 
 // Where the queue stood when the page with this index had its turn.
@@ -130,11 +146,11 @@ proof fn gap_is_bounded_by_printed(
     is_gap(gap, number, landmarks),
     not printed.has(:numbered(number))
   claim every portrait in queue {
-    is_too_early(portrait, number, printed) == gap.starts_after(sort_key(portrait))
+    is_too_early(portrait, number, printed) == gap.starts_after(portrait)
   }
 
   claim every portrait in queue {
-    is_too_late(portrait, number, printed) == gap.ends_before(sort_key(portrait))
+    is_too_late(portrait, number, printed) == gap.ends_before(portrait)
   } by {
     // Without these hints, the proof needs a long search.
     prove every landmark in landmarks { landmark.number != number }
