@@ -5,6 +5,7 @@ import ./order
 import ./pages { Book, PageName, count_id, has_id, is_in, portraits_on, times_in }
 import ./problem { Problem }
 import ./ripple { Step, is_in_after, page_after }
+import ./sections
 
 // Taking the steps in order leaves the pages as `book`.
 pub data Arrangement { book: Book, steps: List<Step> }
@@ -44,8 +45,13 @@ pub fn arrange(roster: Roster, grids: Grids, sent: Set<PageName>, current: Book)
     result.book == flow.lay_out(roster, grids, printed_pages(sent, current))
   }
 
+  claim if succeeds {
+    sections.agree(roster.portraits, grids, printed_pages(sent, current))
+  }
+
   claim if fails {
     printed_pages(sent, current) fails
+      or not sections.agree(roster.portraits, grids, printed_pages(sent, current))
       or flow.lay_out(roster, grids, printed_pages(sent, current)) fails
   }
 
@@ -63,10 +69,12 @@ pub fn arrange(roster: Roster, grids: Grids, sent: Set<PageName>, current: Book)
     }
   }
 
-  // A run is accepted if the sent pages are there, and any seating leaves room on the late page.
+  // A run is accepted if the sent pages are there, the files agree about the sections, and any
+  // seating leaves room on the late page.
   claim if printed_pages(sent, current) returns printed {
     every seats: order.Seats {
-      if order.is_seating(seats, roster.portraits, grids, printed)
+      if sections.agree(roster.portraits, grids, printed)
+          and order.is_seating(seats, roster.portraits, grids, printed)
           and order.late_count(seats, roster.portraits, printed)
             <= order.late_places(grids, printed) {
         succeeds
@@ -75,6 +83,7 @@ pub fn arrange(roster: Roster, grids: Grids, sent: Set<PageName>, current: Book)
   }
 
   printed = printed_pages(sent, current)
+  sections.check(roster, grids, printed)
   book = flow.lay_out(roster, grids, printed) catch e {
     fail no_room(e.places_needed, is_late_page_sent: sent.has(:late))
   }

@@ -982,3 +982,32 @@ test "a sent page keeps its section and its students, even once its line is gone
     expect sketch(book_on_disk()) == "1:a/X 2:m/X 3:b/Y"
   })
 }
+
+test "arrange and send are refused if the files disagree about the sections" with scenarios {
+  with_book("a/X b/Y", "1:1/X 2:1/Y late:9", () => {
+    expect run_command("proofed book 1 2").exit_code == 0
+    command = each("arrange book", "arrange book -n", "send book 2")
+    write_file("book/sent.txt", each("1\n", "1\nlate\n"))
+    set_roster("a/X b/Y c/y")
+    write_file("book/grids.csv", grids_csv("1:1/Z 2:1/Y late:9/Y"))
+    expect_refusal(
+      command,
+      "grids.csv: line 4: the late page is for every section, so leave its section blank",
+    )
+    write_file("book/grids.csv", grids_csv("1:1/Z 2:1/Y late:9"))
+    expect_refusal(command, `page 1 was sent in section "X", but grids.csv has it in section "Z"`)
+    write_file("book/grids.csv", grids_csv("2:1/Y late:9"))
+    expect_refusal(command, `c (c) is in section "y", which has no numbered page`)
+  })
+}
+
+// If an open page's old file counted, a kill could change whether the next run is refused.
+test "a page that's still to be removed gives a section no page, and a book no sections"
+    with scenarios {
+  with_book("a/X", "1:1/X late:1", () => {
+    write_file("book/grids.csv", grids_csv("late:1"))
+    expect_refusal("arrange book", `a (a) is in section "X", which has no numbered page`)
+    set_roster("a")
+    expect run_command("arrange book").exit_code == 0 and sketch(book_on_disk()) == "late:a"
+  })
+}

@@ -1,0 +1,90 @@
+// Checks that the roster, the grids and the sent pages agree about the sections.
+import ./inputs { Grids, Roster }
+import ./pages { Book, PageName, Portrait, Positive, Section, in_book_order }
+import ./problem { Problem }
+
+// No sent page's line in the grids has a different section from its file.
+pub spec fn keep_sent_sections(grids: Grids, printed: Book) -> Bool {
+  every number: Positive {
+    if printed.get(:numbered(number)) is some(page)
+        and grids.get(:numbered(number)) is some(setup) {
+      setup.section == page.section
+    }
+  }
+}
+
+pub spec fn has_page(section: Section, grids: Grids, printed: Book) -> Bool {
+  any number: Positive {
+    grids.get(:numbered(number))?.section == section
+      or printed.get(:numbered(number))?.section == section
+  }
+}
+
+pub spec fn are_unnamed(students: [Portrait], grids: Grids, printed: Book) -> Bool {
+  (every student in students { student.section.is_empty() }) and every section: Section {
+    if has_page(section, grids, printed) { section.is_empty() }
+  }
+}
+
+pub spec fn agree(students: [Portrait], grids: Grids, printed: Book) -> Bool {
+  keep_sent_sections(grids, printed)
+    and (are_unnamed(students, grids, printed)
+      or every student in students { has_page(student.section, grids, printed) })
+}
+
+// `printed` has the pages that were sent to the printer.
+pub fn check(roster: Roster, grids: Grids, printed: Book) {
+  claim succeeds == agree(roster.portraits, grids, printed)
+
+  // A book without sections is never refused for them.
+  claim if are_unnamed(roster.portraits, grids, printed) { succeeds }
+
+  check_sent_pages(grids, printed)
+  check_students(roster.portraits, sections_with_pages(grids, printed))
+}
+
+fn check_sent_pages(grids: Grids, printed: Book) {
+  claim succeeds == keep_sent_sections(grids, printed)
+
+  for name in in_book_order(printed.keys()) {
+    setup = grids.get(name) else continue
+    sent_as = printed[name].section
+    if name is :numbered(_) and setup.section != sent_as {
+      fail Problem {
+        message: "{name.title()} was sent in {title(sent_as)}, but grids.csv has it in {title(setup.section)}",
+      }
+    }
+  }
+}
+
+fn sections_with_pages(grids: Grids, printed: Book) -> Set<Section> {
+  claim every section: Section { result.has(section) == has_page(section, grids, printed) }
+
+  var found = Set<Section>()
+  for name, setup in grids {
+    if name is :numbered(_) { found.add(setup.section) }
+  }
+
+  for name, page in printed {
+    if name is :numbered(_) { found.add(page.section) }
+  }
+
+  found
+}
+
+fn check_students(students: [Portrait], with_pages: Set<Section>) {
+  // A book without sections may have everyone on the late page.
+  if students.all(student => student.section.is_empty())
+      and with_pages.all(section => section.is_empty()) {
+    return
+  }
+
+  stray = students.first_where(student => not with_pages.has(student.section)) else return
+  fail Problem {
+    message: "{stray.caption()} ({stray.id}) is in {title(stray.section)}, which has no numbered page",
+  }
+}
+
+fn title(section: Section) -> Text {
+  if section.is_empty() { "the unnamed section" } else { "section \"{section}\"" }
+}
