@@ -3,6 +3,7 @@ must only panic explicitly
 import cli
 import io
 import system
+import unicode
 import ./arrangement
 import ./inputs { is_listed }
 import ./notices
@@ -10,25 +11,32 @@ import ./pages { Book, PageName, in_book_order, is_label }
 import ./problem { Problem }
 import ./proofing { ProofRecord }
 import ./report
+import ./sections
 import ./storage { Storage }
 
 // Arranges a yearbook's portraits on its pages, without ever leaving a student out.
 type Command =
   | arrange(book: cli.File, ArrangeOptions)  // bring the pages into line with the roster
   // record that these pages have been proofed as they are now
-  | proofed(book: cli.File, pages: Labels)
+  | proofed(book: cli.File, Selection)
   // list these pages in sent.txt, so that they never change again
-  | send(book: cli.File, pages: Labels)
+  | send(book: cli.File, Selection)
   | show(book: cli.File)  // draw the pages as they are now
 
 data ArrangeOptions {
   dry_run: Bool,  // say what would be done, and change nothing
 }
 
-type Labels = List<Text> where it.size > 0
+data Selection {
+  labels: List<Text>,     // page numbers, or the word late
+  section: SectionName?,  // all the numbered pages of this section, in place of PAGES
+} where labels.is_empty() != (section is none), "give either pages or --section, and not both"
+
+type SectionName = Text where not unicode.trim(it).is_empty(), "can't be blank"
 
 Command is cli.Cli
 ArrangeOptions is cli.Cli { dry_run as "-n --dry-run" }
+Selection is cli.Cli { labels as "PAGES", section as "--section NAME" }
 
 // These are the only ways in which the program can read or change a file.
 claim never uses files except [
@@ -150,23 +158,46 @@ fn find_page(book: Book, label: Str) -> PageName {
   name
 }
 
-spec fn is_named(labels: [Text], name: PageName) -> Bool {
+fn find_section(book: Book, section: Str) -> List<PageName> {
+  names = book.keys().filter(name => name is :numbered(_) and book[name].section == section)
+  if names.is_empty() {
+    fail Problem { message: "no page is in {sections.title(section)}" }
+  }
+
+  names
+}
+
+spec fn is_labeled(labels: [Text], name: PageName) -> Bool {
   any label in labels { is_label(label, name) }
 }
 
+// A section stands for every numbered page whose file has it, whether or not it has been sent.
+spec fn is_named(selection: Selection, book: Book, name: PageName) -> Bool {
+  if selection.section is some(section) {
+    name is :numbered(_) and book.get(name) is some(page) and page.section == unicode.trim(section)
+  } else {
+    is_labeled(selection.labels, name)
+  }
+}
+
 // Returns each page once, in the book's order.
-fn find_pages(book: Book, labels: [Text]) -> List<PageName> {
+fn find_pages(book: Book, selection: Selection) -> List<PageName> {
   claim if succeeds {
-    every name: PageName { result.has(name) == is_named(labels, name) }
+    every name: PageName { result.has(name) == is_named(selection, book, name) }
   }
 
   claim if succeeds {
-    every name in result { book.has(name) and name != :overflow }
+    not result.is_empty() and every name in result { book.has(name) and name != :overflow }
   }
 
+  if selection.section is some(section) {
+    return in_book_order(find_section(book, unicode.trim(section)))
+  }
+
+  labels = selection.labels
   var named = Set<PageName>()
   for done, label in labels {
-    invariant every name: PageName { named.has(name) == is_named(labels[..done], name) }
+    invariant every name: PageName { named.has(name) == is_labeled(labels[..done], name) }
     invariant every name in named { book.has(name) }
 
     named.add(find_page(book, label))
@@ -175,9 +206,9 @@ fn find_pages(book: Book, labels: [Text]) -> List<PageName> {
   in_book_order(named.keys())
 }
 
-spec fn marks_only(labels: [Text], book: Book, was: ProofRecord, now: ProofRecord) -> Bool {
+spec fn marks_only(selection: Selection, book: Book, was: ProofRecord, now: ProofRecord) -> Bool {
   every name: PageName {
-    if is_named(labels, name) {
+    if is_named(selection, book, name) {
       book.get(name) is some(page) and now.covers(name, page)
     } else {
       now.fingerprint_for(name) == was.fingerprint_for(name)
@@ -185,7 +216,7 @@ spec fn marks_only(labels: [Text], book: Book, was: ProofRecord, now: ProofRecor
   }
 }
 
-fn mark_proofed(path: Path, labels: [Text]) -> Text {
+fn mark_proofed(path: Path, selection: Selection) -> Text {
   // Just the pages that were named are marked, as they were read under the lock.
   claim Storage.open_to_edit.calls.size <= 1 and Storage.open_to_read never called
   claim before Storage.save_proof_record(to, saved) {
@@ -193,7 +224,7 @@ fn mark_proofed(path: Path, labels: [Text]) -> Text {
       and to.path == path
       and last Storage.read_book returned book
       and last Storage.read_proof_record returned was
-      and marks_only(labels, book, was, saved)
+      and marks_only(selection, book, was, saved)
   }
 
   claim if succeeds { Storage.save_proof_record returned _ }
@@ -201,19 +232,13 @@ fn mark_proofed(path: Path, labels: [Text]) -> Text {
   storage = Storage.open_to_edit(path)
   (book, sent) = (storage.read_book(), storage.read_sent())
   var record = storage.read_proof_record()
-  spec was = record
-  for done, label in labels {
-    invariant marks_only(labels[..done], book, was, record)
-
-    name = find_page(book, label)
-    record.mark(name, book[name])
-  }
+  for name in find_pages(book, selection) { record.mark(name, book[name]) }
 
   storage.save_proof_record(record)
   report.list_proofs(record.stale_pages(book, sent))
 }
 
-fn send(path: Path, labels: [Text]) -> Text {
+fn send(path: Path, selection: Selection) -> Text {
   // The book is locked once, before anything is read.
   claim Storage.open_to_edit.calls.size <= 1 and Storage.open_to_read never called
 
@@ -234,8 +259,8 @@ fn send(path: Path, labels: [Text]) -> Text {
 
   // It adds just the named pages that aren't listed yet, and each is as it was at its last proof.
   claim before Storage.list_as_sent(_, list, added) {
-    every name: PageName {
-      added.has(name) == (is_named(labels, name) and not is_listed(list, name))
+    last Storage.read_book returned book and every name: PageName {
+      added.has(name) == (is_named(selection, book, name) and not is_listed(list, name))
     }
   }
 
@@ -257,7 +282,7 @@ fn send(path: Path, labels: [Text]) -> Text {
   sent = inputs.parse_sent(list)
   (book, record) = (storage.read_book(), storage.read_proof_record())
 
-  names = find_pages(book, labels)
+  names = find_pages(book, selection)
   if not arrangement.arrange(roster, grids, sent, book).steps.is_empty() {
     fail Problem { message: "nothing was sent: the book isn't finished, so run arrange first" }
   }
@@ -288,18 +313,18 @@ fn main() -> u8 {
       and is_dry_run == options.dry_run
   }
 
-  claim before mark_proofed(path, labels) {
+  claim before mark_proofed(path, selection) {
     last cli.read<Command> returned command
       and command is :proofed(book, typed)
       and path == book.path()
-      and labels == typed
+      and selection == typed
   }
 
-  claim before send(path, labels) {
+  claim before send(path, selection) {
     last cli.read<Command> returned command
       and command is :send(book, typed)
       and path == book.path()
-      and labels == typed
+      and selection == typed
   }
 
   // It only says that a command is done if it is, and that it was refused if it took no step.
@@ -322,8 +347,8 @@ fn main() -> u8 {
   command = cli.read<Command>("yearbook") catch e { return cli.report(e) }
   outcome = match command {
     :arrange(book, options) => arrange(book.path(), options.dry_run)
-    :proofed(book, labels) => Outcome { output: mark_proofed(book.path(), labels) }
-    :send(book, labels) => Outcome { output: send(book.path(), labels) }
+    :proofed(book, selection) => Outcome { output: mark_proofed(book.path(), selection) }
+    :send(book, selection) => Outcome { output: send(book.path(), selection) }
     :show(book) => Outcome { output: show(book.path()) }
   } catch e {
     return match e {

@@ -1011,3 +1011,128 @@ test "a page that's still to be removed gives a section no page, and a book no s
     expect run_command("arrange book").exit_code == 0 and sketch(book_on_disk()) == "late:a"
   })
 }
+
+fn grades_roster(cho: Str, ito: Str, ninth: Str = "Grade 9") -> Text {
+  """
+    id,last_name,first_name,photo,section
+    8,Nguyen,Bao,8.jpg,Grade 10
+    1,Abara,Chidi,1.jpg,{ninth}
+    6,Bell,Jo,6.jpg,Grade 10
+    2,Cho,Min,2.jpg,{cho}
+    3,Evans,Ruth,3.jpg,{ninth}
+    4,Haddad,Omar,4.jpg,{ninth}
+    5,Ito,Ann,5.jpg,{ito}
+    7,Kowalski,Ewa,7.jpg,Grade 10
+
+    """
+}
+
+fn grades_grids(ninth: Str) -> Text {
+  "page,rows,columns,section\n1,1,2,{ninth}\n2,1,2,{ninth}\n3,1,2,Grade 10\n4,2,2,Grade 10\nlate,1,2,\n"
+}
+
+test "a book goes to the printer a grade at a time" with scenarios {
+  scenarios.run(main, autostart: false, () => {
+    write_file("book/roster.csv", grades_roster(cho: " Grade 9 ", ito: "Grade 9"))
+    write_file("book/grids.csv", grades_grids("Grade 9"))
+    write_file("book/sent.txt", "")
+    expect run_command("arrange book") == CommandResult {
+      stdout: "Wrote page 1\nWrote page 2\nWrote page 3\nWrote page 4\nWrote the late page\n"
+        + "On the late page, from Grade 9: Ito, Ann (5)\nPages that need fresh proofs: 1 2 3 4 late\n",
+    }
+
+    expect run_command("show book") == CommandResult {
+      stdout: """
+        == page 1, Grade 9 (2 of 2 places)
+        Abara, Chidi  Cho, Min
+
+        == page 2, Grade 9 (2 of 2 places)
+        Evans, Ruth  Haddad, Omar
+
+        == page 3, Grade 10 (2 of 2 places)
+        Bell, Jo  Kowalski, Ewa
+
+        == page 4, Grade 10 (1 of 4 places)
+        Nguyen, Bao
+
+        == the late page (1 of 2 places)
+        Ito, Ann [Grade 9]
+
+        """,
+    }
+
+    proofs = "Pages that need fresh proofs: 3 4 late\n"
+    expect run_command("proofed book --section 'Grade 9'") == CommandResult { stdout: proofs }
+    expect run_command("send book --section 'Grade 9'")
+      == CommandResult { stdout: "Sent page 1\nSent page 2\n" }
+
+    roster = grades_roster(cho: "Grade 10", ito: "Grade 10") + "9,Dean,Sam,9.jpg,Grade 9\n"
+    write_file("book/roster.csv", roster)
+    expect run_command("arrange book") == CommandResult {
+      stdout: "Wrote page 4\nWrote page 3\nWrote the late page\n"
+        + "Corrected, but already sent on page 1: Cho, Min (2)\n"
+        + "On the late page, from Grade 9: Dean, Sam (9)\n{proofs}",
+    }
+
+    write_file("book/roster.csv", roster + "10,Young,Al,10.jpg,grade 10\n")
+    expect_refusal(
+      "arrange book",
+      `Young, Al (10) is in section "grade 10", which has no numbered page`,
+    )
+
+    write_file(
+      "book/roster.csv",
+      grades_roster(cho: "Grade 10", ito: "Grade 10", ninth: "Freshmen")
+        + "9,Dean,Sam,9.jpg,Freshmen\n",
+    )
+    write_file("book/grids.csv", grades_grids("Freshmen"))
+    expect_refusal(
+      "arrange book",
+      `page 1 was sent in section "Grade 9", but grids.csv has it in section "Freshmen"`,
+    )
+  })
+}
+
+test "a section stands for its numbered pages, sent or not, and never the late page"
+    with scenarios {
+  with_book("acd/X b/Y", "2:1/X 3:1/Y 10:1/X late:1", () => {
+    choice = each("2 10", "--section X", "--section ' X\u{a0}'")
+    write_file("book/sent.txt", "2\n")
+    expect_refusal("send book {choice}", "nothing was sent: page 10 needs a proof")
+    expect run_command("proofed book {choice}").stdout == "Pages that need fresh proofs: 3 late\n"
+    expect run_command("send book {choice}").stdout == "Page 2 was already sent\nSent page 10\n"
+    expect read_file("book/sent.txt") == "2\n10\n"
+
+    // The sent page was marked too.
+    write_file("book/sent.txt", "")
+    expect run_command("arrange book").stdout.ends_with("fresh proofs: 3 late\n")
+  })
+}
+
+test "a section goes by the pages' files, and not by the grids" with scenarios {
+  with_book("a/X b/Y", "1:1/X 2:1/Y", () => {
+    write_file("book/grids.csv", grids_csv("1:1/Y 2:1/X 3:1/Z"))
+    expect run_command("proofed book --section X").stdout == "Pages that need fresh proofs: 2\n"
+    expect_refusal("send book --section X", unfinished)
+    expect_refusal("{each("proofed", "send")} book --section Z", `no page is in section "Z"`)
+  })
+}
+
+test "proofed and send need either pages or a section that the book has" with scenarios {
+  with_book("a/X b", "1:1/X 2:1", () => {
+    expect run_command("proofed book 1").exit_code == 0
+    command = each("proofed", "send")
+    expect_refusal("{command} book --section x", `no page is in section "x"`)
+
+    (choice, message) = each(
+      ("", "either pages or --section"),
+      ("1 --section X", "either pages or --section"),
+      ("--section ''", "can't be blank"),
+      ("--section ' \u{a0}'", "can't be blank"),
+    )
+    before = all_files()
+    result = run_command("{command} book {choice}")
+    expect result.exit_code == 2 and result.stdout == "" and result.stderr.contains(message)
+    expect all_files() == before
+  })
+}

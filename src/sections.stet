@@ -85,6 +85,6 @@ fn check_students(students: [Portrait], with_pages: Set<Section>) {
   }
 }
 
-fn title(section: Section) -> Text {
+pub fn title(section: Section) -> Text {
   if section.is_empty() { "the unnamed section" } else { "section \"{section}\"" }
 }
