@@ -267,16 +267,27 @@ type Initial = u8 where 'a' <= it <= 'e'
 type Places = Int where 1 <= it <= 3
 type Id = Int where 0 <= it < 7
 type Number = Int where 1 <= it <= 4
-data Entry { initial: Initial, is_retaken: Bool }
+data Entry { initial: Initial, is_retaken: Bool, is_senior: Bool }
 data Edition { students: [Entry; 7], absent: Id?, places: [Places; 4], dropped: Number? }
 
 fn Edition.ids(self) -> List<Int> { List.filled_by(7, id => id).filter(id => @absent != id) }
 
-fn Edition.write(self) {
-  rows = @ids().map(id => "{id},{Char(@students[id].initial)},,{@students[id].is_retaken}.jpg\n")
-  grids = [1, 2, 3, 4].filter(page => @dropped != page).map(page => "{page}:{@places[page - 1]} ")
-  write_file("book/roster.csv", roster_csv("") + rows.join(""))
-  write_file("book/grids.csv", grids_csv(grids.join("") + "late:7"))
+// With sections, the seniors have the even pages, and the others are in the unnamed section.
+fn Edition.write(self, has_sections: Bool = false) {
+  var roster = if has_sections { sectioned_roster_csv("") } else { roster_csv("") }, grids = ""
+  for id in @ids() {
+    entry = @students[id]
+    section = if not has_sections { "" } else if entry.is_senior { ",Seniors" } else { "," }
+    roster.add("{id},{Char(entry.initial)},,{entry.is_retaken}.jpg{section}\n")
+  }
+
+  for page in [1, 2, 3, 4].filter(page => @dropped != page) {
+    section = if has_sections and page % 2 == 0 { "/Seniors" } else { "" }
+    grids.add("{page}:{@places[page - 1]}{section} ")
+  }
+
+  write_file("book/roster.csv", roster)
+  write_file("book/grids.csv", grids_csv(grids + "late:7"))
 }
 
 // What a scene may not change: the sent pages' bytes, and that these students are on a page.
@@ -292,9 +303,15 @@ type Sending = [Number?; 2]
 
 // Arranges and proofs the first edition, sends some pages, and lets `mishap` try to arrange the
 // second. One more run then has to leave just what an undisturbed run would have.
-fn expect_recovery(first: Edition, second: Edition, sending: Sending, mishap: fn(Promises)) {
+fn expect_recovery(
+  first: Edition,
+  second: Edition,
+  sending: Sending,
+  mishap: fn(Promises),
+  has_sections: Bool = false,
+) {
   scenarios.run(main, autostart: false, () => {
-    first.write()
+    first.write(has_sections)
     write_file("book/sent.txt", "")
     expect run_command("arrange book").exit_code == 0
     (proofed, names) = (page_files(), book_on_disk().keys())
@@ -302,7 +319,7 @@ fn expect_recovery(first: Edition, second: Edition, sending: Sending, mishap: fn
 
     sent = names.filter(name => name is :numbered(number) and sending.any(page => page == number))
     write_file("book/sent.txt", sent.map(name => "{name.label()}\n").join(""))
-    second.write()
+    second.write(has_sections)
     expected = pages_of_an_undisturbed_run()
 
     promises = Promises {
@@ -346,6 +363,20 @@ fn pages_of_an_undisturbed_run() -> Map<Text, List<u8>> {
 type Stride = Int where 7 <= it <= 20
 
 // Each run gets a few file operations further than the last, and starts from what that one left.
+fn kill_again_and_again(stride: Stride, promises: Promises) {
+  for operation in 1..operation_limit by stride {
+    is_power_cut = Sim.below(2) == 0
+    result = interrupt_arrange(operation, process => if is_power_cut {
+      power_loss()
+    } else {
+      sim.kill(process)
+    })
+
+    promises.expect_kept()
+    if result.exit_code == 0 { break }
+  }
+}
+
 test "any book survives kills and power cuts, one after another" (
   first: Edition,
   second: Edition,
@@ -353,18 +384,46 @@ test "any book survives kills and power cuts, one after another" (
   stride: Stride,
 ) with scenarios {
   set_time_limit(120s)
-  expect_recovery(first, second, sending, promises => {
-    for operation in 1..operation_limit by stride {
-      is_power_cut = Sim.below(2) == 0
-      result = interrupt_arrange(operation, process => if is_power_cut {
-        power_loss()
-      } else {
-        sim.kill(process)
-      })
+  expect_recovery(first, second, sending, promises => kill_again_and_again(stride, promises))
+}
 
-      promises.expect_kept()
-      if result.exit_code == 0 { break }
-    }
+test "so does any book whose students move between sections" (
+  first: Edition,
+  second: Edition,
+  sending: Sending,
+  stride: Stride,
+) with scenarios {
+  set_time_limit(120s)
+  expect_recovery(
+    first,
+    second,
+    sending,
+    promises => kill_again_and_again(stride, promises),
+    has_sections: true,
+  )
+}
+
+// Either two students trade sections, or the sections trade pages.
+test "those who trade places between sections are on a page at every moment, and once at the end"
+    with scenarios {
+  with_book("ac/X bd/Y", "1:2/X 2:2/Y", () => {
+    (roster, grids, traded) = each(
+      ("bc/X ad/Y", "1:2/X 2:2/Y", "1:bc/X 2:ad/Y"),
+      ("ac/X bd/Y", "1:2/Y 2:2/X", "1:bd/Y 2:ac/X"),
+    )
+    set_roster(roster)
+    write_file("book/grids.csv", grids_csv(grids))
+    expect run_command("arrange book -n").stdout.contains("Wrote the overflow page")
+
+    is_power_cut = each(false, true)
+    _ = interrupt_arrange(each(1..=operation_limit), process => if is_power_cut {
+      power_loss()
+    } else {
+      sim.kill(process)
+    })
+
+    expect ids_in(book_on_disk()).size == 4
+    expect_a_rerun_finishes(traded, "Pages that need fresh proofs: 1 2")
   })
 }
 
@@ -868,10 +927,11 @@ test "sending any pages of a finished book leaves it finished" (
   second: Edition,
   sendings: [[Bool; 5]; 2],
 ) with scenarios {
+  has_sections = each(false, true)
   scenarios.run(main, autostart: false, () => {
     write_file("book/sent.txt", "")
     for round, edition in [first, second] {
-      edition.write()
+      edition.write(has_sections)
       expect run_command("arrange book").exit_code == 0
       names = in_book_order(book_on_disk().keys())
 

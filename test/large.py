@@ -38,3 +38,27 @@ assert run("proofed", book, *open_pages) == "No page needs a fresh proof.\n"
 assert run("send", book, *open_pages).splitlines() == [f"Sent page {page}" for page in open_pages]
 assert sorted(map(int, (book / "sent.txt").read_text().split())) == list(range(1, PAGES + 1))
 assert run("show", book).count(", Sam") == STUDENTS + 1
+
+# The same students in 500 sections, each with two pages that are far apart. One section overflows.
+SECTIONS = 500
+book = pathlib.Path("sections")
+book.mkdir()
+grids = "".join(f"{page},10,5,Class {(page - 1) % SECTIONS}\n" for page in range(1, 2 * SECTIONS + 1))
+roster = "id,last_name,first_name,photo,section\n" + "".join(
+    f"{id},{name},Sam,{id}.jpg,Class {id % SECTIONS}\n" for id, name in enumerate(names)
+)
+(book / "roster.csv").write_text(roster)
+(book / "grids.csv").write_text(f"page,rows,columns,section\n{grids}late,1,1,\n")
+(book / "sent.txt").write_text("")
+run("arrange", book)
+for page in range(2 * SECTIONS):
+    saved = json.loads((book / f"pages/page-{page + 1:03}.json").read_text())
+    section, start = page % SECTIONS, page // SECTIONS * 50
+    assert saved["section"] == f"Class {section}"
+    assert [portrait["last_name"] for portrait in saved["portraits"]] == sorted(names[section::SECTIONS])[start:][:50]
+
+(book / "roster.csv").write_text(roster + "late,aaron,Sam,late.jpg,Class 7\n")
+assert run("arrange", book).splitlines()[:3] == ["Wrote the late page", "Wrote page 508", "Wrote page 8"]
+run("proofed", book, "--section", "Class 7")
+assert run("send", book, "--section", "Class 7") == "Sent page 8\nSent page 508\n"
+assert f"{max(names[7::SECTIONS])}, Sam [Class 7]" in run("show", book)
