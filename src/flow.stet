@@ -6,8 +6,8 @@
 import ./alphabet { is_alphabetical, sort_key }
 import ./inputs { Grids, Roster, Setup }
 import ./order {
-  Seats, are_all_before, is_open, is_seating, is_too_early, is_too_late, may_go_on, places_on,
-  section_in,
+  Seats, are_all_before, is_open, is_printed_in, is_seating, is_too_early, is_too_late, may_go_on,
+  places_on, section_in,
 }
 import ./pages {
   Book, Page, PageName, Portrait, Positive, Section, count_id, is_in, portraits_on, shows,
@@ -95,16 +95,20 @@ pub fn lay_out(roster: Roster, grids: Grids, printed: Book) -> Book {
   if not printed.has(:late)
       and grids.get(:late)?.grid is some(grid)
       and late.size <= grid.capacity() {
-    book[:late] = Page {
-      grid,
-      portraits: late.sorted_by(student => (sort_key(student), student.id[..])),
-    }
+    book[:late] = Page { grid, portraits: alphabetized(late) }
   } else if not late.is_empty() {
     fail NoRoom { places_needed: late.size }
   }
 
+  prove students_on(book, :late) == portraits_on(book, :late)
   proof is_in_order(book, Flow { queue, spans, grids, printed })
   book
+}
+
+fn alphabetized(students: [Portrait]) -> List<Portrait> {
+  claim is_alphabetical(result) and is_permutation(result, students)
+
+  students.sorted_by(student => (sort_key(student), student.id[..]))
 }
 
 // The students who aren't on a printed page, by section and then in alphabetical order.
@@ -153,7 +157,7 @@ data Span { number: Positive, start: Size, end: Size }
 fn share_out(queue: [Portrait], grids: Grids, printed: Book) -> List<Span> {
   proved require is_queue(queue)
   claim Flow { queue, spans: result, grids, printed }.is_valid()
-  claim fit_their_grids(result, grids)
+  claim fit_their_grids(result, grids), keep_their_sections(result, queue, grids)
 
   (numbers, landmarks) = (open_numbers(grids, printed), landmarks_of(printed))
   var spans = List<Span>(), next = 0
@@ -169,7 +173,7 @@ fn share_out(queue: [Portrait], grids: Grids, printed: Book) -> List<Span> {
     (start, end) = gap.span_of(queue, next, setup.grid.capacity())
     span = Span { number, start, end }
     prove is_greedy(span, next, queue, grids, printed) by {
-      gap_is_bounded_by_printed(gap, number, queue, landmarks, printed)
+      gap_is_bounded_by_printed(gap, number, queue, landmarks, grids, printed)
       unfold is_greedy(span, next, queue, grids, printed)
     }
 
@@ -183,7 +187,7 @@ fn share_out(queue: [Portrait], grids: Grids, printed: Book) -> List<Span> {
 // Adds the open numbered pages to the printed ones, and also returns the students who are left.
 fn seat(queue: [Portrait], spans: [Span], grids: Grids, printed: Book) -> (Book, List<Portrait>) {
   proved require are_apart(spans, queue.size), are_open_pages(spans, grids, printed)
-  proved require fit_their_grids(spans, grids)
+  proved require fit_their_grids(spans, grids), keep_their_sections(spans, queue, grids)
   claim are_seated(result.0, queue, spans, grids, printed)
   claim result.1.size == queue.size - seated_by(spans)
   claim every portrait in result.1 {
@@ -260,13 +264,13 @@ fn Gap.ends_before(self, student: Portrait) -> Bool {
 fn Gap.span_of(self, queue: [Portrait], from: Size, places: Int) -> (Size, Size) {
   proved require is_queue(queue), from <= queue.size, places >= 0
   claim from <= result.0 <= result.1 <= queue.size and result.1 - result.0 <= places
-  claim every at in from..result.0 { @starts_after(queue[at]) }
+  claim every at in from..result.0 { is_before_gap(queue[at], self) }
   claim every at in result.0..result.1 {
-    not @starts_after(queue[at]) and not @ends_before(queue[at])
+    not is_before_gap(queue[at], self) and not is_after_gap(queue[at], self)
   }
 
   claim result.1 - result.0 == places
-    or every at in result.1..queue.size { @ends_before(queue[at]) }
+    or every at in result.1..queue.size { is_after_gap(queue[at], self) }
 
   rest = queue[from..]
   start = from + (rest.find_where(portrait => not @starts_after(portrait)) else rest.size)

@@ -232,7 +232,16 @@ fn mark_proofed(path: Path, selection: Selection) -> Text {
   storage = Storage.open_to_edit(path)
   (book, sent) = (storage.read_book(), storage.read_sent())
   var record = storage.read_proof_record()
-  for name in find_pages(book, selection) { record.mark(name, book[name]) }
+  spec was = record
+  names = find_pages(book, selection)
+  for done, name in names {
+    invariant every marked in names[..done] { record.covers(marked, book[marked]) }
+    invariant every other: PageName {
+      names.has(other) or record.fingerprint_for(other) == was.fingerprint_for(other)
+    }
+
+    record.mark(name, book[name])
+  }
 
   storage.save_proof_record(record)
   report.list_proofs(record.stale_pages(book, sent))

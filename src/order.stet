@@ -2,7 +2,7 @@
 // terms for claims, and the code doesn't use them.
 import ./alphabet { are_in_order, is_alphabetical, sort_key }
 import ./inputs { Grids }
-import ./pages { Book, PageName, Portrait, Positive, Section, is_in, students_on }
+import ./pages { Book, PageName, Portrait, Positive, Section, is_in, portraits_on, students_on }
 
 pub spec fn is_open(grids: Grids, printed: Book, number: Positive) -> Bool {
   grids.has(:numbered(number)) and not printed.has(:numbered(number))
@@ -17,13 +17,19 @@ pub spec fn places_on(grids: Grids, name: PageName) -> Int {
   if grids.get(name) is some(setup) { setup.grid.rows * setup.grid.columns } else { 0 }
 }
 
+pub spec fn is_printed_in(section: Section, number: Positive, printed: Book) -> Bool {
+  printed.get(:numbered(number)) is some(page) and page.section == section
+}
+
 // A printed page of the student's section, before this one, has a later name.
 pub spec fn is_too_early(portrait: Portrait, number: Positive, printed: Book) -> Bool {
   opaque
   any other: Positive {
-    other < number and any shown in students_on(printed, :numbered(other)) {
-      shown.section == portrait.section and sort_key(portrait) < sort_key(shown)
-    }
+    other < number
+      and is_printed_in(portrait.section, other, printed)
+      and any shown in portraits_on(printed, :numbered(other)) {
+        sort_key(portrait) < sort_key(shown)
+      }
   }
 }
 
@@ -31,9 +37,11 @@ pub spec fn is_too_early(portrait: Portrait, number: Positive, printed: Book) ->
 pub spec fn is_too_late(portrait: Portrait, number: Positive, printed: Book) -> Bool {
   opaque
   any other: Positive {
-    number < other and any shown in students_on(printed, :numbered(other)) {
-      shown.section == portrait.section and sort_key(shown) < sort_key(portrait)
-    }
+    number < other
+      and is_printed_in(portrait.section, other, printed)
+      and any shown in portraits_on(printed, :numbered(other)) {
+        sort_key(shown) < sort_key(portrait)
+      }
   }
 }
 

@@ -21,8 +21,9 @@ pub spec fn has_page(section: Section, grids: Grids, printed: Book) -> Bool {
 }
 
 pub spec fn are_unnamed(students: [Portrait], grids: Grids, printed: Book) -> Bool {
-  (every student in students { student.section.is_empty() }) and every section: Section {
-    if has_page(section, grids, printed) { section.is_empty() }
+  (every student in students { student.section.is_empty() }) and every number: Positive {
+    (if grids.get(:numbered(number)) is some(setup) { setup.section.is_empty() })
+      and if printed.get(:numbered(number)) is some(page) { page.section.is_empty() }
   }
 }
 
@@ -62,10 +63,28 @@ fn sections_with_pages(grids: Grids, printed: Book) -> Set<Section> {
 
   var found = Set<Section>()
   for name, setup in grids {
+    invariant every section in found { has_page(section, grids, printed) }
+    invariant every number: Positive {
+      if grids.get(:numbered(number)) is some(done) and not _rest.has(:numbered(number)) {
+        found.has(done.section)
+      }
+    }
+
     if name is :numbered(_) { found.add(setup.section) }
   }
 
   for name, page in printed {
+    invariant every section in found { has_page(section, grids, printed) }
+    invariant every number: Positive {
+      if grids.get(:numbered(number)) is some(done) { found.has(done.section) }
+    }
+
+    invariant every number: Positive {
+      if printed.get(:numbered(number)) is some(done) and not _rest.has(:numbered(number)) {
+        found.has(done.section)
+      }
+    }
+
     if name is :numbered(_) { found.add(page.section) }
   }
 

@@ -7,13 +7,14 @@ spec fn unseated(seats: Seats, students: [Portrait]) -> Int {
   students.count(student => not seats.has(student.id))
 }
 
-// How many of these students the other seating puts on pages up to this one.
-spec fn seated_up_to(last: Int, seats: Seats, students: [Portrait]) -> Int {
-  students.count(student => seats.get(student.id) is some(number) and number <= last)
+// This page has had its turn once `count` pages have.
+spec fn Flow.has_filled(self, count: Int, number: Positive) -> Bool {
+  0 < count <= @spans.size and not fills_before(@grids, @spans[count - 1].number, number)
 }
 
-spec fn number_before(spans: [Span], index: Int) -> Int {
-  if 0 < index <= spans.size { spans[index - 1].number } else { 0 }
+// How many of these students the other seating puts on the first `count` pages.
+spec fn Flow.seated_up_to(self, count: Int, seats: Seats, students: [Portrait]) -> Int {
+  students.count(student => seats.get(student.id) is some(number) and @has_filled(count, number))
 }
 
 // The first `count` pages seat at least as many as in the other seating, and pass over no more
@@ -23,37 +24,41 @@ proof fn keeps_up(flow: Flow, seats: Seats, count: Int) {
   require 0 <= count <= flow.spans.size
 
   spec (seated, end) = (seated_by(flow.spans[..count]), end_before(flow.spans, count))
-  claim seated_up_to(number_before(flow.spans, count), seats, flow.queue) <= seated
+  claim flow.seated_up_to(count, seats, flow.queue) <= seated
   claim end - seated <= unseated(seats, flow.queue[..end])
 
   if count == 0 { return }
   keeps_up(flow, seats, count - 1)
   (queue, span) = (flow.queue, flow.spans[count - 1])
-  (previous, from) = (number_before(flow.spans, count - 1), end_before(flow.spans, count - 1))
+  (previous, from) = (count - 1, end_before(flow.spans, count - 1))
   prove every student in queue {
-    if seats.get(student.id) is some(number) { number <= previous or number >= span.number }
+    if seats.get(student.id) is some(number) {
+      flow.has_filled(count, number) == (flow.has_filled(previous, number) or number == span.number)
+    }
   }
 
   // The other seating can only put those whom this page passed over on an earlier page.
   if from < span.start {
     passed_over_sit_earlier(flow, seats, count - 1)
     prove span.start
-      <= unseated(seats, queue[..span.start]) + seated_up_to(previous, seats, queue[..span.start])
-    prove seated_up_to(previous, seats, queue[..span.start]) <= seated_up_to(previous, seats, queue)
+      <= unseated(seats, queue[..span.start])
+        + flow.seated_up_to(previous, seats, queue[..span.start])
+    prove flow.seated_up_to(previous, seats, queue[..span.start])
+      <= flow.seated_up_to(previous, seats, queue)
   }
 
   prove end - seated <= unseated(seats, queue[..end])
 
   // The page is full, or else has taken the last student who may go on it or before it.
   if span.end - span.start == places_on(flow.grids, :numbered(span.number)) {
-    prove seated_up_to(span.number, seats, queue)
-      <= seated_up_to(previous, seats, queue)
+    prove flow.seated_up_to(count, seats, queue)
+      <= flow.seated_up_to(previous, seats, queue)
         + queue.count(student => seats.get(student.id) == span.number)
   } else {
     those_left_sit_later(flow, seats, count - 1)
-    prove seated_up_to(span.number, seats, queue[end..]) == 0
-    prove seated_up_to(span.number, seats, queue) == seated_up_to(span.number, seats, queue[..end])
-    prove seated_up_to(span.number, seats, queue[..end]) + unseated(seats, queue[..end]) <= end
+    prove flow.seated_up_to(count, seats, queue[end..]) == 0
+    prove flow.seated_up_to(count, seats, queue) == flow.seated_up_to(count, seats, queue[..end])
+    prove flow.seated_up_to(count, seats, queue[..end]) + unseated(seats, queue[..end]) <= end
   }
 }
 
@@ -63,11 +68,11 @@ proof fn passed_over_sit_earlier(flow: Flow, seats: Seats, index: Int) {
 
   spec span = flow.spans[index]
   claim every student in flow.queue[..span.start] {
-    if seats.get(student.id) is some(number) { number < span.number }
+    if seats.get(student.id) is some(number) { fills_before(flow.grids, number, span.number) }
   }
 
   unfold is_greedy(span, end_before(flow.spans, index), flow.queue, flow.grids, flow.printed)
-  prove is_too_early(flow.queue[span.start - 1], span.number, flow.printed)
+  prove is_ahead(flow.queue[span.start - 1], span.number, flow.grids, flow.printed)
 }
 
 proof fn those_left_sit_later(flow: Flow, seats: Seats, index: Int) {
@@ -79,7 +84,7 @@ proof fn those_left_sit_later(flow: Flow, seats: Seats, index: Int) {
   require span.end - span.start != places_on(flow.grids, :numbered(span.number))
 
   claim every student in flow.queue[span.end..] {
-    if seats.get(student.id) is some(number) { number > span.number }
+    if seats.get(student.id) is some(number) { fills_before(flow.grids, span.number, number) }
   }
 
   unfold is_greedy(span, end_before(flow.spans, index), flow.queue, flow.grids, flow.printed)
@@ -96,8 +101,7 @@ proof fn leaves_fewest_late(flow: Flow, students: [Portrait], seats: Seats) {
   prove unseated(seats, flow.queue) == order.late_count(seats, students, flow.printed)
 
   keeps_up(flow, seats, flow.spans.size)
-  last = number_before(flow.spans, flow.spans.size)
   prove every student in flow.queue {
-    if seats.get(student.id) is some(number) { number <= last }
+    if seats.get(student.id) is some(number) { flow.has_filled(flow.spans.size, number) }
   }
 }

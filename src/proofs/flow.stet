@@ -8,6 +8,7 @@ spec fn Flow.is_valid(self) -> Bool {
   is_queue(@queue)
     and are_apart(@spans, @queue.size)
     and are_open_pages(@spans, @grids, @printed)
+    and keep_their_sections(@spans, @queue, @grids)
     and every at, span in @spans {
       is_greedy(span, end_before(@spans, at), @queue, @grids, @printed)
     }
@@ -41,7 +42,7 @@ spec fn are_apart(spans: [Span], size: Int) -> Bool {
   }
 }
 
-// There's a span for each open page, in the order of the book.
+// There's a span for each open page, in the order of their turns.
 spec fn are_open_pages(spans: [Span], grids: Grids, printed: Book) -> Bool {
   (every span in spans { is_open(grids, printed, span.number) })
     and (every number: Positive {
@@ -50,13 +51,21 @@ spec fn are_open_pages(spans: [Span], grids: Grids, printed: Book) -> Bool {
       }
     })
     and every j in 0..spans.size {
-      every i in 0..j { spans[i].number < spans[j].number }
+      every i in 0..j { fills_before(grids, spans[i].number, spans[j].number) }
     }
 }
 
 spec fn fit_their_grids(spans: [Span], grids: Grids) -> Bool {
   every span in spans {
     span.end - span.start <= places_on(grids, :numbered(span.number))
+  }
+}
+
+spec fn keep_their_sections(spans: [Span], queue: [Portrait], grids: Grids) -> Bool {
+  every span in spans {
+    every at in 0..queue.size {
+      if span.start <= at < span.end { queue[at].section == section_in(grids, span.number) }
+    }
   }
 }
 
@@ -76,25 +85,37 @@ spec fn are_seated(
     span.start <= span.end <= queue.size
       and book.get(:numbered(span.number)) is some(page)
       and grids.get(:numbered(span.number))?.grid == page.grid
-      and page.portraits == queue[span.start..span.end]
+      and page.section == section_in(grids, span.number)
+      and students_on(book, :numbered(span.number)) == queue[span.start..span.end]
   })
     and every name: PageName {
       book.get(name) == printed.get(name) or any span in spans { name == :numbered(span.number) }
     }
 }
 
-// A page only passes over those who are too early, and only stops short of those who are too late.
+// The student's section has its turn before this page's, or they're too early for the page.
+spec fn is_ahead(student: Portrait, number: Positive, grids: Grids, printed: Book) -> Bool {
+  student.section < section_in(grids, number)
+    or (student.section == section_in(grids, number) and is_too_early(student, number, printed))
+}
+
+spec fn is_behind(student: Portrait, number: Positive, grids: Grids, printed: Book) -> Bool {
+  section_in(grids, number) < student.section
+    or (student.section == section_in(grids, number) and is_too_late(student, number, printed))
+}
+
+// A page only passes over those who are ahead of it, and only stops short of those who are behind.
 spec fn is_greedy(span: Span, from: Int, queue: [Portrait], grids: Grids, printed: Book) -> Bool {
   opaque
   is_full = span.end - span.start == places_on(grids, :numbered(span.number))
   every at in 0..queue.size {
     if at < span.start {
-      at < from or is_too_early(queue[at], span.number, printed)
+      at < from or is_ahead(queue[at], span.number, grids, printed)
     } else if at < span.end {
-      not is_too_early(queue[at], span.number, printed)
-        and not is_too_late(queue[at], span.number, printed)
+      not is_ahead(queue[at], span.number, grids, printed)
+        and not is_behind(queue[at], span.number, grids, printed)
     } else {
-      is_full or is_too_late(queue[at], span.number, printed)
+      is_full or is_behind(queue[at], span.number, grids, printed)
     }
   }
 }
@@ -102,9 +123,10 @@ spec fn is_greedy(span: Span, from: Int, queue: [Portrait], grids: Grids, printe
 // Each landmark's names are on its page, and each printed name is within its page's landmark.
 spec fn are_landmarks(landmarks: [Landmark], printed: Book) -> Bool {
   (every landmark in landmarks {
-    (any shown in portraits_on(printed, :numbered(landmark.number)) {
-      sort_key(shown) == landmark.first
-    })
+    is_printed_in(landmark.section, landmark.number, printed)
+      and (any shown in portraits_on(printed, :numbered(landmark.number)) {
+        sort_key(shown) == landmark.first
+      })
       and any shown in portraits_on(printed, :numbered(landmark.number)) {
         sort_key(shown) == landmark.last
       }
@@ -118,21 +140,36 @@ spec fn are_landmarks(landmarks: [Landmark], printed: Book) -> Bool {
     }
 }
 
-// The gap runs from the last name before this page to the first name after it.
+// The gap runs from the last name of its section before this page to the first one after it.
 spec fn is_gap(gap: Gap, number: Int, landmarks: [Landmark]) -> Bool {
   (every landmark in landmarks {
-    if landmark.number < number {
-      gap.low is some(low) and landmark.last <= low
-    } else {
-      gap.high is some(high) and high <= landmark.first
-    }
+    landmark.section != gap.section
+      or if landmark.number < number {
+        gap.low is some(low) and landmark.last <= low
+      } else {
+        gap.high is some(high) and high <= landmark.first
+      }
   })
     and (if gap.low is some(low) {
-      any landmark in landmarks { landmark.number < number and landmark.last == low }
+      any landmark in landmarks {
+        landmark.section == gap.section and landmark.number < number and landmark.last == low
+      }
     })
     and if gap.high is some(high) {
-      any landmark in landmarks { number <= landmark.number and landmark.first == high }
+      any landmark in landmarks {
+        landmark.section == gap.section and number <= landmark.number and landmark.first == high
+      }
     }
+}
+
+spec fn is_before_gap(student: Portrait, gap: Gap) -> Bool {
+  student.section < gap.section
+    or (student.section == gap.section and gap.low is some(low) and sort_key(student) < low)
+}
+
+spec fn is_after_gap(student: Portrait, gap: Gap) -> Bool {
+  gap.section < student.section
+    or (student.section == gap.section and gap.high is some(high) and high < sort_key(student))
 }
 
 proof fn gap_is_bounded_by_printed(
@@ -140,23 +177,26 @@ proof fn gap_is_bounded_by_printed(
   number: Positive,
   queue: [Portrait],
   landmarks: [Landmark],
+  grids: Grids,
   printed: Book,
 ) {
   require are_landmarks(landmarks, printed),
     is_gap(gap, number, landmarks),
+    gap.section == section_in(grids, number),
     not printed.has(:numbered(number))
   claim every portrait in queue {
-    is_too_early(portrait, number, printed) == gap.starts_after(portrait)
+    is_ahead(portrait, number, grids, printed) == is_before_gap(portrait, gap)
   }
 
   claim every portrait in queue {
-    is_too_late(portrait, number, printed) == gap.ends_before(portrait)
+    is_behind(portrait, number, grids, printed) == is_after_gap(portrait, gap)
   } by {
     // Without these hints, the proof needs a long search.
     prove every landmark in landmarks { landmark.number != number }
     prove if gap.high is some(high) {
       any other: Positive {
         number < other
+          and is_printed_in(gap.section, other, printed)
           and any shown in portraits_on(printed, :numbered(other)) { sort_key(shown) == high }
       }
     }
@@ -166,20 +206,20 @@ proof fn gap_is_bounded_by_printed(
   }
 }
 
-// Whoever has been passed over is too early for every page from then on.
-proof fn stays_too_early(flow: Flow, at: Int, index: Int) {
+// Whoever has been passed over is ahead of every page from then on.
+proof fn stays_ahead(flow: Flow, at: Int, index: Int) {
   require flow.is_valid(), 0 <= index < flow.spans.size
   require 0 <= at < flow.spans[index].start, is_left_over(flow.spans, at)
-  claim is_too_early(flow.queue[at], flow.spans[index].number, flow.printed)
+  claim is_ahead(flow.queue[at], flow.spans[index].number, flow.grids, flow.printed)
 
-  if at < end_before(flow.spans, index) { stays_too_early(flow, at, index - 1) }
+  if at < end_before(flow.spans, index) { stays_ahead(flow, at, index - 1) }
 }
 
 // The numbered pages are the spans, and whoever is on an open late page is in none of them.
 spec fn Flow.gives(self, book: Book) -> Bool {
   (every span in @spans {
     span.start <= span.end <= @queue.size
-      and portraits_on(book, :numbered(span.number)) == @queue[span.start..span.end]
+      and students_on(book, :numbered(span.number)) == @queue[span.start..span.end]
   })
     and (every number: Positive {
       if book.has(:numbered(number)) and not @printed.has(:numbered(number)) {
@@ -188,10 +228,9 @@ spec fn Flow.gives(self, book: Book) -> Bool {
     })
     and (@printed.has(:overflow) or not book.has(:overflow))
     and (@printed.has(:late)
-      or is_alphabetical(portraits_on(book, :late))
-        and every portrait in portraits_on(book, :late) {
-          any at in 0..@queue.size { @queue[at] == portrait and is_left_over(@spans, at) }
-        })
+      or is_alphabetical(students_on(book, :late)) and every portrait in students_on(book, :late) {
+        any at in 0..@queue.size { @queue[at] == portrait and is_left_over(@spans, at) }
+      })
 }
 
 // The student at this place in the queue is on this page.
@@ -209,11 +248,11 @@ proof fn passes_only_full_pages(flow: Flow, book: Book, name: PageName, at: Int,
   require may_go_on(flow.queue[at], flow.spans[index].number, flow.grids, flow.printed)
 
   spec passed = PageName.numbered(flow.spans[index].number)
-  claim portraits_on(book, passed).size == places_on(flow.grids, passed)
-  claim are_all_before(portraits_on(book, passed), flow.queue[at])
+  claim students_on(book, passed).size == places_on(flow.grids, passed)
+  claim are_all_before(students_on(book, passed), flow.queue[at])
 
   span = flow.spans[index]
-  if at < span.start and is_left_over(flow.spans, at) { stays_too_early(flow, at, index) }
+  if at < span.start and is_left_over(flow.spans, at) { stays_ahead(flow, at, index) }
   prove span.end <= at
 }
 
@@ -225,7 +264,7 @@ proof fn is_in_order(book: Book, flow: Flow) {
   claim order.fills_in_order(book, flow.grids, flow.printed) by {
     prove every name: PageName {
       if not flow.printed.has(name) {
-        every portrait in portraits_on(book, name) {
+        every portrait in students_on(book, name) {
           any at in 0..flow.queue.size { flow.queue[at] == portrait and flow.puts(at, name) }
         }
       }
@@ -237,9 +276,9 @@ proof fn is_in_order(book: Book, flow: Flow) {
           if flow.puts(at, name)
               and order.comes_after(name, span.number)
               and may_go_on(flow.queue[at], span.number, flow.grids, flow.printed) {
-            portraits_on(book, :numbered(span.number)).size
+            students_on(book, :numbered(span.number)).size
                 == places_on(flow.grids, :numbered(span.number))
-              and are_all_before(portraits_on(book, :numbered(span.number)), flow.queue[at])
+              and are_all_before(students_on(book, :numbered(span.number)), flow.queue[at])
           }
         }
       }
