@@ -14,7 +14,7 @@ import ./pages {
   students_on, times_in,
 }
 
-part proofs/flow, proofs/fewest_late
+part proofs/flow, proofs/fewest_late, proofs/sections_apart
 
 // The late page has fewer places than this, or has been sent, or has no grid.
 pub data NoRoom { places_needed: Size }
@@ -53,11 +53,23 @@ pub fn lay_out(roster: Roster, grids: Grids, printed: Book) -> Book {
     }
   }
 
-  // A portrait on an open page is just as the roster has it, with its name, photo and section.
+  // A portrait on an open page is just as the roster has it, with its name, photo and section,
+  // and is of nobody on a printed page.
   claim if succeeds {
     every name: PageName {
       if not printed.has(name) {
-        every student in students_on(result, name) { roster.portraits.has(student) }
+        every student in students_on(result, name) {
+          roster.portraits.has(student) and not is_in(printed, student.id)
+        }
+      }
+    }
+  }
+
+  // An open numbered page records its section once, and not for each portrait.
+  claim if succeeds {
+    every number: Positive {
+      if not printed.has(:numbered(number)) {
+        every portrait in portraits_on(result, :numbered(number)) { portrait.section.is_empty() }
       }
     }
   }
@@ -103,6 +115,64 @@ pub fn lay_out(roster: Roster, grids: Grids, printed: Book) -> Book {
   prove students_on(book, :late) == portraits_on(book, :late)
   proof is_in_order(book, Flow { queue, spans, grids, printed })
   book
+}
+
+// Sections keep apart: nobody is ever put on a numbered page of a section that isn't theirs.
+pub proof fn nobody_is_in_another_section(
+  roster: Roster,
+  grids: Grids,
+  printed: Book,
+  book: Book,
+  student: Portrait,
+  number: Positive,
+) {
+  spec name = PageName.numbered(number)
+
+  require lay_out(roster, grids, printed) returns finished and identical(finished, book)
+  require roster.portraits.has(student), not printed.has(name), shows(book.get(name), student.id)
+
+  claim book.get(name)?.section == student.section and grids.get(name)?.section == student.section
+
+  prove pages.has_id(students_on(book, name), student.id)
+  prove every shown in students_on(book, name) {
+    if shown.id == student.id { shown == student }
+  } by {
+    id_tells_who(roster.portraits, shown, student)
+  }
+}
+
+pub spec fn have_same_students(section: Section, one: [Portrait], other: [Portrait]) -> Bool {
+  (every student in one { student.section != section or other.has(student) })
+    and every student in other { student.section != section or one.has(student) }
+}
+
+// Whatever else differs between two rosters, a section that has the same students in both
+// gets the same numbered pages.
+pub proof fn other_sections_make_no_difference(
+  section: Section,
+  before: Roster,
+  after: Roster,
+  grids: Grids,
+  printed: Book,
+  was: Book,
+  now: Book,
+) {
+  require have_same_students(section, before.portraits, after.portraits)
+  require lay_out(before, grids, printed) returns book and identical(book, was)
+  require lay_out(after, grids, printed) returns book and identical(book, now)
+  claim every number: Positive {
+    if was.get(:numbered(number)) is some(page) and page.section == section {
+      now.get(:numbered(number)) == page
+    }
+  }
+
+  counting_seats_each_once(was, before.portraits, printed)
+  counting_seats_each_once(now, after.portraits, printed)
+  (one, other) = (
+    Layout { students: before.portraits, book: was },
+    Layout { students: after.portraits, book: now },
+  )
+  pages_match(one, other, grids, printed, section, Int.max_value())
 }
 
 fn alphabetized(students: [Portrait]) -> List<Portrait> {

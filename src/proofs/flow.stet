@@ -86,6 +86,7 @@ spec fn are_seated(
       and book.get(:numbered(span.number)) is some(page)
       and grids.get(:numbered(span.number))?.grid == page.grid
       and page.section == section_in(grids, span.number)
+      and (every portrait in page.portraits { portrait.section.is_empty() })
       and students_on(book, :numbered(span.number)) == queue[span.start..span.end]
   })
     and every name: PageName {

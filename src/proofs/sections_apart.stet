@@ -1,0 +1,308 @@
+// Why one section's students can't change another's pages: the rules that lay_out claims leave only
+// one way to fill a section's first page, and then only one way to fill its next.
+part of flow
+
+spec fn is_on_open_page(student: Portrait, name: PageName, book: Book, printed: Book) -> Bool {
+  not printed.has(name) and students_on(book, name).has(student)
+}
+
+spec fn have_own_ids(students: [Portrait]) -> Bool {
+  every j in 0..students.size {
+    every i in 0..j { students[i].id != students[j].id }
+  }
+}
+
+// The open pages have just the students who aren't on a printed page, once each.
+spec fn seats_each_once(book: Book, students: [Portrait], printed: Book) -> Bool {
+  opaque
+  (every student in students {
+    is_in(printed, student.id)
+      or any name: PageName { is_on_open_page(student, name, book, printed) }
+  })
+    and every name: PageName {
+      if not printed.has(name) {
+        have_own_ids(students_on(book, name)) and every student in students_on(book, name) {
+          students.has(student) and not is_in(printed, student.id) and every other: PageName {
+            if is_on_open_page(student, other, book, printed) { other == name }
+          }
+        }
+      }
+    }
+}
+
+spec fn counts_each_once(book: Book, students: [Portrait], printed: Book) -> Bool {
+  (every id: Text { count_id(students, id) <= 1 })
+    and (every name: PageName {
+      if printed.has(name) {
+        book.get(name) == printed.get(name)
+      } else {
+        every student in students_on(book, name) {
+          students.has(student) and not is_in(printed, student.id)
+        }
+      }
+    })
+    and every id: Text {
+      times_in(book, id)
+        == times_in(printed, id) + if is_in(printed, id) { 0 } else { count_id(students, id) }
+    }
+}
+
+proof fn id_tells_who(students: [Portrait], one: Portrait, other: Portrait) {
+  require count_id(students, one.id) <= 1, students.has(one), students.has(other)
+  claim if one.id == other.id { one == other }
+}
+
+proof fn repeat_counts_twice(students: [Portrait], i: Int, j: Int) {
+  require 0 <= i < j < students.size
+  claim if students[i].id == students[j].id { count_id(students, students[i].id) >= 2 }
+}
+
+proof fn two_pages_count(book: Book, one: PageName, other: PageName, id: Text) {
+  claim times_in(book, id) >= count_id(portraits_on(book, one), id)
+  claim if one != other {
+    times_in(book, id)
+      >= count_id(portraits_on(book, one), id) + count_id(portraits_on(book, other), id)
+  }
+}
+
+proof fn is_seated_once(
+  book: Book,
+  students: [Portrait],
+  printed: Book,
+  name: PageName,
+  student: Portrait,
+) {
+  require counts_each_once(book, students, printed), is_on_open_page(student, name, book, printed)
+  claim not is_in(printed, student.id) and count_id(students_on(book, name), student.id) == 1
+  claim every other: PageName {
+    if is_on_open_page(student, other, book, printed) { other == name }
+  } by {
+    two_pages_count(book, name, other, student.id)
+  }
+
+  two_pages_count(book, name, name, student.id)
+  pages.is_in_if_counted(printed, student.id)
+  prove count_id(portraits_on(book, name), student.id) >= 1
+}
+
+proof fn is_seated(book: Book, students: [Portrait], printed: Book, student: Portrait) {
+  require counts_each_once(book, students, printed),
+    students.has(student),
+    not is_in(printed, student.id)
+  claim any name: PageName { is_on_open_page(student, name, book, printed) }
+
+  pages.is_in_if_counted(printed, student.id)
+  pages.is_in_if_counted(book, student.id)
+  prove is_in(book, student.id)
+  prove every name: PageName {
+    if shows(book.get(name), student.id) { is_on_open_page(student, name, book, printed) }
+  } by {
+    prove not printed.has(name)
+    prove pages.has_id(students_on(book, name), student.id)
+    prove every shown in students_on(book, name) {
+      if shown.id == student.id { shown == student }
+    } by {
+      id_tells_who(students, shown, student)
+    }
+  }
+}
+
+proof fn counting_seats_each_once(book: Book, students: [Portrait], printed: Book) {
+  require counts_each_once(book, students, printed)
+  claim seats_each_once(book, students, printed)
+
+  prove every student in students {
+    if not is_in(printed, student.id) {
+      any name: PageName { is_on_open_page(student, name, book, printed) }
+    }
+  } by {
+    is_seated(book, students, printed, student)
+  }
+
+  prove every name: PageName {
+    if not printed.has(name) {
+      every student in students_on(book, name) {
+        not is_in(printed, student.id)
+          and count_id(students_on(book, name), student.id) == 1
+          and every other: PageName {
+            if is_on_open_page(student, other, book, printed) { other == name }
+          }
+      }
+    }
+  } by {
+    prove every student in students_on(book, name) {
+      not is_in(printed, student.id)
+        and count_id(students_on(book, name), student.id) == 1
+        and every other: PageName {
+          if is_on_open_page(student, other, book, printed) { other == name }
+        }
+    } by {
+      is_seated_once(book, students, printed, name, student)
+    }
+  }
+
+  prove every name: PageName {
+    if not printed.has(name) { have_own_ids(students_on(book, name)) }
+  } by {
+    shown = students_on(book, name)
+    prove every j in 0..shown.size {
+      every i in 0..j { shown[i].id != shown[j].id }
+    } by {
+      repeat_counts_twice(shown, i, j)
+    }
+  }
+
+  unfold seats_each_once(book, students, printed)
+}
+
+// The student is on the page, unless it's full of those who come before them.
+spec fn is_on_or_past(student: Portrait, page: [Portrait], places: Int) -> Bool {
+  opaque
+  page.has(student) or (page.size == places and are_all_before(page, student))
+}
+
+proof fn fill_alike(one: [Portrait], other: [Portrait], places: Int) {
+  require is_alphabetical(one), have_own_ids(one), one.size <= places
+  require is_alphabetical(other), have_own_ids(other), other.size <= places
+  require every student in one { is_on_or_past(student, other, places) }
+  require every student in other { is_on_or_past(student, one, places) }
+  require every ours in one {
+    every theirs in other {
+      if ours.id == theirs.id { ours == theirs }
+    }
+  }
+
+  claim one == other
+
+  prove one.is_empty() == other.is_empty()
+
+  if one.is_empty() { return }
+  prove alphabet.are_in_order(one[0], other[0])
+  prove alphabet.are_in_order(other[0], one[0])
+  prove one[0] == other[0]
+  fill_alike(one[1..], other[1..], places - 1)
+}
+
+spec data Layout { students: List<Portrait>, book: Book }
+
+spec fn Layout.is_valid(self, grids: Grids, printed: Book) -> Bool {
+  (every id: Text { count_id(@students, id) <= 1 })
+    and seats_each_once(@book, @students, printed)
+    and order.has_sorted_pages(@book, printed)
+    and order.reads_in_order(@book, grids, printed)
+    and order.fills_in_order(@book, grids, printed)
+    and every number: Positive {
+      if is_open(grids, printed, number) {
+        students_on(@book, :numbered(number)).size <= places_on(grids, :numbered(number))
+      }
+    }
+}
+
+// The section's open pages up to this one have the same students in both books.
+spec fn match_up_to(
+  last: Int,
+  section: Section,
+  one: Book,
+  other: Book,
+  grids: Grids,
+  printed: Book,
+) -> Bool {
+  every number: Positive {
+    if number <= last and is_open(grids, printed, number) and section_in(grids, number) == section {
+      students_on(one, :numbered(number)) == students_on(other, :numbered(number))
+    }
+  }
+}
+
+proof fn is_on_page_or_later(
+  one: Layout,
+  other: Layout,
+  grids: Grids,
+  printed: Book,
+  number: Positive,
+  student: Portrait,
+) {
+  spec name = PageName.numbered(number)
+
+  require one.is_valid(grids, printed),
+    other.is_valid(grids, printed),
+    is_open(grids, printed, number)
+  require have_same_students(section_in(grids, number), one.students, other.students)
+  require match_up_to(number - 1, section_in(grids, number), one.book, other.book, grids, printed)
+  require students_on(one.book, name).has(student)
+
+  spec page = students_on(other.book, name)
+  claim other.students.has(student)
+  claim is_on_or_past(student, page, places_on(grids, name))
+
+  unfold seats_each_once(one.book, one.students, printed)
+  unfold seats_each_once(other.book, other.students, printed)
+  prove may_go_on(student, number, grids, printed)
+  prove other.students.has(student) and not is_in(printed, student.id)
+  prove any place: PageName { is_on_open_page(student, place, other.book, printed) }
+  prove every earlier: Positive {
+    if earlier < number {
+      not is_on_open_page(student, :numbered(earlier), other.book, printed)
+    }
+  } by {
+    prove not is_on_open_page(student, :numbered(earlier), one.book, printed)
+  }
+}
+
+proof fn page_matches(one: Layout, other: Layout, grids: Grids, printed: Book, number: Positive) {
+  require one.is_valid(grids, printed),
+    other.is_valid(grids, printed),
+    is_open(grids, printed, number)
+  require have_same_students(section_in(grids, number), one.students, other.students)
+  require match_up_to(number - 1, section_in(grids, number), one.book, other.book, grids, printed)
+
+  spec name = PageName.numbered(number)
+  spec (ours, theirs) = (students_on(one.book, name), students_on(other.book, name))
+  claim ours == theirs
+
+  places = places_on(grids, name)
+  prove every student in ours {
+    other.students.has(student) and is_on_or_past(student, theirs, places)
+  } by {
+    is_on_page_or_later(one, other, grids, printed, number, student)
+  }
+
+  prove every student in theirs { is_on_or_past(student, ours, places) } by {
+    is_on_page_or_later(other, one, grids, printed, number, student)
+  }
+
+  prove have_own_ids(ours) by { unfold seats_each_once(one.book, one.students, printed) }
+  prove have_own_ids(theirs) and (every student in theirs { other.students.has(student) }) by {
+    unfold seats_each_once(other.book, other.students, printed)
+  }
+
+  prove every student in ours {
+    every namesake in theirs {
+      if student.id == namesake.id { student == namesake }
+    }
+  } by {
+    id_tells_who(other.students, student, namesake)
+  }
+
+  fill_alike(ours, theirs, places)
+}
+
+proof fn pages_match(
+  one: Layout,
+  other: Layout,
+  grids: Grids,
+  printed: Book,
+  section: Section,
+  last: Int,
+) {
+  require one.is_valid(grids, printed), other.is_valid(grids, printed)
+  require have_same_students(section, one.students, other.students)
+  require 0 <= last <= Int.max_value()
+  claim match_up_to(last, section, one.book, other.book, grids, printed)
+
+  if last == 0 { return }
+  pages_match(one, other, grids, printed, section, last - 1)
+  if is_open(grids, printed, last) and section_in(grids, last) == section {
+    page_matches(one, other, grids, printed, last)
+  }
+}
