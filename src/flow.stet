@@ -133,7 +133,6 @@ pub proof fn nobody_is_in_another_section(
 
   claim book.get(name)?.section == student.section and grids.get(name)?.section == student.section
 
-  prove pages.has_id(students_on(book, name), student.id)
   prove every shown in students_on(book, name) {
     if shown.id == student.id { shown == student }
   } by {

@@ -47,8 +47,6 @@ proof fn keeps_up(flow: Flow, seats: Seats, count: Int) {
       <= flow.seated_up_to(previous, seats, queue)
   }
 
-  prove end - seated <= unseated(seats, queue[..end])
-
   // The page is full, or else has taken the last student who may go on it or before it.
   if span.end - span.start == places_on(flow.grids, :numbered(span.number)) {
     prove flow.seated_up_to(count, seats, queue)

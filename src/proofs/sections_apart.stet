@@ -52,11 +52,6 @@ proof fn id_tells_who(students: [Portrait], one: Portrait, other: Portrait) {
   claim if one.id == other.id { one == other }
 }
 
-proof fn repeat_counts_twice(students: [Portrait], i: Int, j: Int) {
-  require 0 <= i < j < students.size
-  claim if students[i].id == students[j].id { count_id(students, students[i].id) >= 2 }
-}
-
 proof fn two_pages_count(book: Book, one: PageName, other: PageName, id: Text) {
   claim times_in(book, id) >= count_id(portraits_on(book, one), id)
   claim if one != other {
@@ -76,8 +71,6 @@ proof fn is_seated_once(
   claim not is_in(printed, student.id) and count_id(students_on(book, name), student.id) == 1
   claim every other: PageName {
     if is_on_open_page(student, other, book, printed) { other == name }
-  } by {
-    two_pages_count(book, name, other, student.id)
   }
 
   two_pages_count(book, name, name, student.id)
@@ -91,19 +84,11 @@ proof fn is_seated(book: Book, students: [Portrait], printed: Book, student: Por
     not is_in(printed, student.id)
   claim any name: PageName { is_on_open_page(student, name, book, printed) }
 
-  pages.is_in_if_counted(printed, student.id)
   pages.is_in_if_counted(book, student.id)
-  prove is_in(book, student.id)
   prove every name: PageName {
     if shows(book.get(name), student.id) { is_on_open_page(student, name, book, printed) }
   } by {
-    prove not printed.has(name)
     prove pages.has_id(students_on(book, name), student.id)
-    prove every shown in students_on(book, name) {
-      if shown.id == student.id { shown == student }
-    } by {
-      id_tells_who(students, shown, student)
-    }
   }
 }
 
@@ -140,19 +125,6 @@ proof fn counting_seats_each_once(book: Book, students: [Portrait], printed: Boo
       is_seated_once(book, students, printed, name, student)
     }
   }
-
-  prove every name: PageName {
-    if not printed.has(name) { have_own_ids(students_on(book, name)) }
-  } by {
-    shown = students_on(book, name)
-    prove every j in 0..shown.size {
-      every i in 0..j { shown[i].id != shown[j].id }
-    } by {
-      repeat_counts_twice(shown, i, j)
-    }
-  }
-
-  unfold seats_each_once(book, students, printed)
 }
 
 // The student is on the page, unless it's full of those who come before them.
@@ -174,11 +146,7 @@ proof fn fill_alike(one: [Portrait], other: [Portrait], places: Int) {
 
   claim one == other
 
-  prove one.is_empty() == other.is_empty()
-
   if one.is_empty() { return }
-  prove alphabet.are_in_order(one[0], other[0])
-  prove alphabet.are_in_order(other[0], one[0])
   prove one[0] == other[0]
   fill_alike(one[1..], other[1..], places - 1)
 }
@@ -269,11 +237,6 @@ proof fn page_matches(one: Layout, other: Layout, grids: Grids, printed: Book, n
 
   prove every student in theirs { is_on_or_past(student, ours, places) } by {
     is_on_page_or_later(other, one, grids, printed, number, student)
-  }
-
-  prove have_own_ids(ours) by { unfold seats_each_once(one.book, one.students, printed) }
-  prove have_own_ids(theirs) and (every student in theirs { other.students.has(student) }) by {
-    unfold seats_each_once(other.book, other.students, printed)
   }
 
   prove every student in ours {
