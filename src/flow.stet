@@ -216,7 +216,8 @@ fn open_numbers(grids: Grids, printed: Book) -> List<Positive> {
     if name is :numbered(number) and not printed.has(name) { numbers.push(number) }
   }
 
-  numbers.sorted_by(number => (grids[:numbered(number)].section[..], number))
+  turns = numbers.map(number => (grids[:numbered(number)].section, number))
+  turns.sorted().map(((_, number)) => number)
 }
 
 // The part of the queue that goes on one open page. Whoever is in no span is late.
