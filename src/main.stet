@@ -159,7 +159,8 @@ fn find_page(book: Book, label: Str) -> PageName {
 }
 
 fn find_section(book: Book, section: Str) -> List<PageName> {
-  names = book.keys().filter(name => name is :numbered(_) and book[name].section == section)
+  names = in_book_order(book.keys())
+    .filter(name => name is :numbered(_) and book[name].section == section)
   if names.is_empty() {
     fail Problem { message: "no page is in {sections.title(section)}" }
   }
@@ -180,7 +181,7 @@ spec fn is_named(selection: Selection, book: Book, name: PageName) -> Bool {
   }
 }
 
-// Returns each page once, in the book's order.
+// Returns each page once.
 fn find_pages(book: Book, selection: Selection) -> List<PageName> {
   claim if succeeds {
     every name: PageName { result.has(name) == is_named(selection, book, name) }
@@ -190,9 +191,7 @@ fn find_pages(book: Book, selection: Selection) -> List<PageName> {
     not result.is_empty() and every name in result { book.has(name) and name != :overflow }
   }
 
-  if selection.section is some(section) {
-    return in_book_order(find_section(book, unicode.trim(section)))
-  }
+  if selection.section is some(section) { return find_section(book, unicode.trim(section)) }
 
   labels = selection.labels
   var named = Set<PageName>()
@@ -203,7 +202,7 @@ fn find_pages(book: Book, selection: Selection) -> List<PageName> {
     named.add(find_page(book, label))
   }
 
-  in_book_order(named.keys())
+  named.keys()
 }
 
 spec fn marks_only(selection: Selection, book: Book, was: ProofRecord, now: ProofRecord) -> Bool {
@@ -291,7 +290,8 @@ fn send(path: Path, selection: Selection) -> Text {
   sent = inputs.parse_sent(list)
   (book, record) = (storage.read_book(), storage.read_proof_record())
 
-  names = find_pages(book, selection)
+  names = in_book_order(find_pages(book, selection))
+  prove every name: PageName { names.has(name) == is_named(selection, book, name) }
   if not arrangement.arrange(roster, grids, sent, book).steps.is_empty() {
     fail Problem { message: "nothing was sent: the book isn't finished, so run arrange first" }
   }
