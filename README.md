@@ -42,14 +42,64 @@ Page 2 goes to the printer, and then a portrait turns up that belongs on it:
 
 `yearbook show BOOK` draws the pages, and `yearbook arrange BOOK --dry-run` says what a run would do.
 
+## Sections
+
+To give each grade or class its own pages, add a column `section` to roster.csv and grids.csv, as in sample-grades/:
+
+    id,last_name,first_name,photo,section      page,rows,columns,section
+    1,Abara,Chidi,photos/1.jpg,Grade 9         1,1,2,Grade 9
+    2,Cho,Min,photos/2.jpg,Grade 9             2,1,2,Grade 9
+    …                                          3,1,2,Grade 10
+    6,Bell,Jo,photos/6.jpg,Grade 10            4,2,2,Grade 10
+    …                                          late,1,2,
+
+Each section fills its own pages, which needn't be consecutive. Whoever can't fit in their section goes on the one late page, even if another section has room:
+
+    $ cp -R sample-grades tmp/grades
+    $ yearbook arrange tmp/grades
+    Wrote page 1
+    Wrote page 2
+    Wrote page 3
+    Wrote page 4
+    Wrote the late page
+    On the late page, from Grade 9: Ito, Ann (5)
+    Pages that need fresh proofs: 1 2 3 4 late
+    $ yearbook show tmp/grades
+    == page 1, Grade 9 (2 of 2 places)
+    Abara, Chidi  Cho, Min
+
+    == page 2, Grade 9 (2 of 2 places)
+    Evans, Ruth  Haddad, Omar
+
+    == page 3, Grade 10 (2 of 2 places)
+    Bell, Jo  Kowalski, Ewa
+
+    == page 4, Grade 10 (1 of 4 places)
+    Nguyen, Bao
+
+    == the late page (1 of 2 places)
+    Ito, Ann [Grade 9]
+
+`proofed` and `send` take `--section NAME` in place of pages. It stands for every numbered page whose file has that section, and never the late page:
+
+    $ yearbook proofed tmp/grades --section 'Grade 9'
+    Pages that need fresh proofs: 3 4 late
+    $ yearbook send tmp/grades --section 'Grade 9'
+    Sent page 1
+    Sent page 2
+
+A section's name is trimmed and then compared exactly, so `grade 9` isn't `Grade 9`. A blank cell or a missing column means the unnamed section. A student whose section changes moves, unless they're on a sent page.
+
+`arrange` and `send` are refused if the `late` line names a section, if a sent page's line has a different section from the one that it was sent with, or if a student's section has no numbered page. A book without sections needs no numbered page.
+
 ## The book's folder
 
 | File | Written by | Holds |
 |-|-|-|
-| roster.csv | the committee | The columns `id`, `last_name`, `first_name` and `photo`. The last two may be blank. |
-| grids.csv | the committee | The columns `page`, `rows` and `columns`. A page is a number, or `late`. |
+| roster.csv | the committee | The columns `id`, `last_name`, `first_name` and `photo`. The last two may be blank. It may also have `section`. |
+| grids.csv | the committee | The columns `page`, `rows` and `columns`. A page is a number, or `late`. It may also have `section`. |
 | sent.txt | `send`, or the committee | A sent page on each line, and comments after `#`. It may be empty, but not missing. |
-| pages/ | `arrange` | page-001.json and so on, late.json, and overflow.json while it's needed. Each has its grid and its portraits, row by row. |
+| pages/ | `arrange` | page-001.json and so on, late.json, and overflow.json while it's needed. Each has its grid and its portraits, row by row. A named `section` is recorded once on a numbered page, and with each portrait on the late page. |
 | proofed.json | `proofed` | A fingerprint of each page at its last proof. |
 
 No cell of roster.csv or grids.csv may hold a line break (CR or LF), even in quotes, in the header or in a column that's ignored. Two stray quotes would otherwise swallow the rows between them. Such a file is refused, with the line where that row begins.
@@ -82,18 +132,24 @@ These hold for any roster, grids and pages, including those that a kill left. Th
 - If the run stops after any step, and the committee's files stay as they are, the next plan is accepted and ends in the same book.
 
 **The finished book** (src/flow.stet, in the terms of src/order.stet):
-- It has every open page in grids.csv, with that grid, and no other open page. No open page holds more than its grid, and each portrait on one has the roster's name and photo.
-- Each open page is alphabetical, with ties by id. Whoever is on an open numbered page is in order with all the other numbered pages, going by the names as printed on those that were sent.
-- A student only goes past an open page where they'd be in order with the sent pages if it's full of students who come before them.
-- No other way of filling the open pages that keeps to the grids, and is in order with the sent pages, would leave fewer students late.
-- The plan is accepted if the sent pages' files are there, and any such way leaves no more students than the late page has room for.
+- It has every open page in grids.csv, with that grid and section, and no other open page. No open page holds more than its grid, and each portrait on one has the roster's name and photo. On the open late page, it has the roster's section too.
+- Each open page is alphabetical, with ties by id. Whoever is on an open numbered page is in order with all the other numbered pages of their section, going by the names as printed on those that were sent.
+- A student only goes past an open page of their section, where they'd be in order with its sent pages, if it's full of students who come before them.
+- No other way of filling the open pages that keeps to the grids and the sections, and is in order with each section's sent pages, would leave fewer students late.
+- The plan is accepted if the sent pages' files are there, neither of the two refusals for sections applies (see below), and any such way leaves no more students than the late page has room for.
 
 These compare names by a sort key. That the key puts two names in the right order is only tested.
+
+**Sections** (src/flow.stet, src/sections.stet, src/inputs.stet):
+- In the finished book, everyone on an open numbered page belongs to its section.
+- Given the same grids and sent pages, two accepted rosters that have the same students in a section give it the same numbered pages. So adding, removing or renaming a student changes no numbered page of another section.
+- A plan is refused if a sent numbered page's line has a different section from its file, or if a student's section has no numbered page in grids.csv or sent. Neither refusal applies if no student, line or sent numbered page has a named section. Which page or student is named is only tested.
+- If grids.csv is accepted, the late page gets no section from it.
 
 **Fresh proofs** (src/proofing.stet, src/main.stet):
 - `arrange` ends its report with just those open pages of the finished book whose fingerprints differ from their last proofs', or that have had none, whichever run wrote them. It never changes the record of proofs. The wording of the list is only tested.
 - Any change to a page changes its fingerprint, unless SHA-256 has a collision.
-- `proofed` marks just the pages that it's given, as it read them under the lock.
+- `proofed` marks just the pages that it's given, as it read them under the lock. For `proofed` and `send`, `--section` gives just the numbered pages that were read with that section, and neither goes ahead with no pages.
 
 **Sending** (src/main.stet, src/storage.stet, src/inputs.stet):
 - `send` only adds to sent.txt if `arrange` would accept the book, as it was read under the lock, and would leave every page as it is. Each page that it adds has the fingerprint of its last proof.
@@ -102,7 +158,7 @@ These compare names by a sort key. That the key puts two names in the right orde
 
 **The files** (src/main.stet, src/storage.stet, src/inputs.stet, src/pages.stet):
 - `arrange` locks the book's folder once, and makes its plan from the roster, the grids, the sent list and the pages that it then reads there. It reads every page's file that the folder lists, and fails if it can't.
-- A command gets the book, the pages and the `--dry-run` that were read from the command line. Exit code 0 or 1 means that it finished, and 2 means that it took no step and didn't save sent.txt. The rest of the exit codes' table is only tested.
+- A command gets the book, the pages, the `--section` and the `--dry-run` that were read from the command line. Exit code 0 or 1 means that it finished, and 2 means that it took no step and didn't save sent.txt. The rest of the exit codes' table is only tested.
 - It only reads a file that it has just found to be an ordinary file, or a link to one. proofed.json only counts as missing if there's nothing of that name.
 - If roster.csv or grids.csv is accepted, none of its cells holds a line break, so no row has swallowed another. That each row then becomes a student or a page is only tested.
 - If sent.txt is accepted, the sent pages are just those that its lines name, and each other line is blank or a comment.
@@ -115,11 +171,12 @@ The proofs stop at Stet's library. They don't show that a save is atomic, that a
 ## What's only tested or checked
 
 - That a page's file holds no more than its grid is checked whenever it's read.
-- The order of two names is tested on examples, and on generated names with accents, capitals and punctuation. That case, punctuation and Unicode's forms make no difference is tested one character at a time. The layout is also compared with a slow model that has its own order, on books with ties and with students who were corrected after their page was sent.
+- The order of two names is tested on examples, and on generated names with accents, capitals and punctuation. That case, punctuation and Unicode's forms make no difference is tested one character at a time. The layout is also compared with a slow model that has its own order, on books with ties, with sections and with students who were corrected after their page was sent.
 - That receiving pages are written first is tested on examples. That the overflow page is used only when no order of writes would do is tested against every order of three pages, for books without duplicates. After a kill, a duplicate may cause it to be used when it needn't be.
-- Reading roster.csv and grids.csv is tested on generated files, and so is that a well-formed sent.txt is accepted. Refusing a comment that hides a line break is tested on examples.
-- What the report says of each student is tested on generated books.
+- Reading roster.csv and grids.csv is tested on generated files, and so is that a well-formed sent.txt is accepted. Reading their `section` columns is tested on examples. Refusing a comment that hides a line break is tested on examples.
+- What the report says of each student is tested on generated books. What it and `show` say of sections is tested on examples.
+- That a book without sections keeps the bytes of its pages, and its proofs, is tested on files from before there were sections.
 - The paths that are made from the book's folder and a file's name, the clearing of half-written files, the refusal of links, and the rest of the report are tested.
-- Kills, power cuts and a failing disk are tested on a simulated machine: on one book with a kill at every file operation, and on generated books at a sample of them. For those, the next run has to leave the same bytes as an undisturbed one, and list each changed page for a proof. Two commands at once are tested there too, and so is sending a page at any moment of a run.
+- Kills, power cuts and a failing disk are tested on a simulated machine: on one book with a kill at every file operation, and on generated books at a sample of them, with and without sections. For those, the next run has to leave the same bytes as an undisturbed one, and list each changed page for a proof. Trading places between sections is tested with a kill or a power cut at every file operation. Two commands at once are tested there too, and so is sending a page at any moment of a run.
 - On that machine, `send` is tested with kills, power cuts and a failing disk, after a killed `arrange`, beside the other commands, and with sent.txt edited under it. That a book is still finished once its pages are sent, so that `send` can be run again, is tested on generated books.
-- test/kills.py stops and kills the real program in mid-run, and sees that it holds the lock then. test/large.py ripples through 50,000 students, and test/pipes.py puts real named pipes in place of the book's files.
+- test/kills.py stops and kills the real program in mid-run, and sees that it holds the lock then. test/large.py ripples through 50,000 students, and puts them in 500 sections, and test/pipes.py puts real named pipes in place of the book's files.

@@ -1,5 +1,5 @@
 #!/bin/sh
-# Takes the sample book through the steps in README.md, with the built program, $PROGRAM.
+# Takes the sample books through the steps in README.md, with the built program, $PROGRAM.
 set -e
 
 cp -R "$(dirname "$0")/../sample" book
@@ -24,4 +24,23 @@ diff - out <<'END'
 Wrote the late page
 On the late page: Fox, Sam (112)
 Pages that need fresh proofs: late
+END
+
+cp -R "$(dirname "$0")/../sample-grades" grades
+{
+  "$PROGRAM" arrange grades
+  "$PROGRAM" proofed grades --section 'Grade 9'
+  "$PROGRAM" send grades --section 'Grade 9'
+} > out
+diff - out <<'END'
+Wrote page 1
+Wrote page 2
+Wrote page 3
+Wrote page 4
+Wrote the late page
+On the late page, from Grade 9: Ito, Ann (5)
+Pages that need fresh proofs: 1 2 3 4 late
+Pages that need fresh proofs: 3 4 late
+Sent page 1
+Sent page 2
 END

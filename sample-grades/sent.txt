@@ -1,0 +1,1 @@
+# The pages that have gone to the printer, one on each line.
