@@ -87,8 +87,6 @@ proof fn is_seated(book: Book, students: [Portrait], printed: Book, student: Por
   pages.is_in_if_counted(book, student.id)
   prove every name: PageName {
     if shows(book.get(name), student.id) { is_on_open_page(student, name, book, printed) }
-  } by {
-    prove pages.has_id(students_on(book, name), student.id)
   }
 }
 
