@@ -149,7 +149,7 @@ These compare names by a sort key. That the key puts two names in the right orde
 **Fresh proofs** (src/proofing.stet, src/main.stet):
 - `arrange` ends its report with just those open pages of the finished book whose fingerprints differ from their last proofs', or that have had none, whichever run wrote them. It never changes the record of proofs. The wording of the list is only tested.
 - Any change to a page changes its fingerprint, unless SHA-256 has a collision.
-- `proofed` marks just the pages that it's given, as it read them under the lock. For `proofed` and `send`, `--section` gives just the numbered pages that were read with that section, and neither goes ahead with no pages.
+- `proofed` marks just the pages that it's given, as it read them under the lock. For `proofed` and `send`, `--section` gives just the numbered pages that were read with that section. The refusals of `--section` are only tested.
 
 **Sending** (src/main.stet, src/storage.stet, src/inputs.stet):
 - `send` only adds to sent.txt if `arrange` would accept the book, as it was read under the lock, and would leave every page as it is. Each page that it adds has the fingerprint of its last proof.
