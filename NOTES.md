@@ -2,21 +2,22 @@
 
 ## Open questions about the spec
 
-None.
+- **What should `arrange --section` do when a student moves between sections?** Taken at its word, the ticket would put someone who leaves the section on no page, against rule 1, and someone who joins it on two, against rule 2. So those runs are refused, and the move needs a plain `arrange`. If a student may be on two pages between runs, the second refusal could go, and the new section could be arranged first and the old one later.
 
 ## Rules that must always hold
 
 1. **Nobody falls off.** A student who is on the roster and on a page is on at least one page at every moment, even if they move between sections, the program is killed, the disk fails or the power goes.
-2. **Everybody is in the book once.** When a run finishes, each student on the roster is on exactly one page, and the overflow page is gone.
+2. **Everybody is in the book once.** When a run finishes, each student on the roster is on exactly one page, and the overflow page is gone. With `--section`, that covers the section's students, and nobody else gains a place.
 3. **A page that was sent to the printer never changes.**
-4. **Each section is alphabetical, and no page holds more than its grid.** Only students who can't fit alphabetically in their section go on the late page.
+4. **Each section is alphabetical, and no page holds more than its grid.** Only students who can't fit alphabetically in their section go on the late page. With `--section`, other sections' edits wait.
 5. **Running it again finishes the job.** After a kill, the pages themselves are all that's needed to reach the same book.
 6. **No changed page misses its fresh proof,** even if the run that changed it was killed.
 7. **`send` only lists pages of a finished book, as they were proofed,** and changes no page.
 8. **A listed page stays listed.** Even if `send` is killed or the power fails, every page that was listed still is, and either all or none of the new ones are. Once `send` says that a page is sent, it stays listed.
 9. **No row of an accepted roster is swallowed by another.**
-10. **Sections keep apart.** When a run finishes, everyone on an open numbered page belongs to its section. Adding, removing or renaming a student changes no numbered page of another section.
+10. **Sections keep apart.** When a run finishes, everyone on an open numbered page that it arranged belongs to its section. Adding, removing or renaming a student changes no numbered page of another section.
 11. **A book without sections is as it was before there were any.** It gets the same answers, its pages aren't rewritten, and its proofs stay good.
+12. **`arrange --section` never writes, makes or removes a numbered page of another section.** It leaves the section's own as a plain `arrange` would.
 
 ## Other rules
 
@@ -29,12 +30,16 @@ None.
 - Students who don't fit before the end of their section go on the late page too, even if another section has room. It's alphabetical throughout, whatever their sections, and they leave it when a place opens for them.
 - If the late page is needed, and is full or has been sent, the run is refused before any page changes, and says how many places are needed.
 - A sent page bounds the other pages of its section by the names printed on it. A student with the same name as its first or last may go beside it.
-- A student on a sent page stays there even if they leave or are corrected, and every run says so. Its grid in grids.csv is ignored.
+- A student on a sent page stays there even if they leave or are corrected, and every run that covers their section says so. Its grid in grids.csv is ignored.
 - A sent page keeps the section in its file, even if its line is taken out of grids.csv.
 - `arrange` and `send` are refused if the `late` line of grids.csv names a section, or else if a sent page's line has a different section from its file, or else if a student's section has no numbered page, either in grids.csv or sent.
 - That last refusal names the first such student on the roster, even one who is on a sent page. It covers the unnamed section too, unless nobody on the roster, no line of grids.csv and no sent numbered page has a named one.
 - A numbered page's file records its section, and the late page's records each student's. So a change to either needs a fresh proof, even on a blank page. The unnamed section is left out of the files.
-- `--section NAME` stands for every numbered page whose file has that section, sent or not, and never the late page. It's refused if no page has it, or if NAME is blank. `proofed` and `send` need either pages or a section, and not both.
+- For `proofed` and `send`, `--section NAME` stands for every numbered page whose file has that section, sent or not, and never the late page. It's refused if no page has it, or if NAME is blank. `proofed` and `send` need either pages or a section, and not both.
+- For `arrange --section`, a student on the late page is in the section that the roster gives them, or in the one on that page if they're off the roster. Only the section's late students and the others who are there already have to fit, and a refusal counts both.
+- `arrange --section` is refused, naming the student, if someone of the section is on another section's open numbered page, or else if someone on the roster would lose their last page. That can follow from a student or a page changing section, or from a killed run that left someone only on the overflow page.
+- `arrange --section` accepts a NAME that no numbered page has while the open late page still has a student of that section. A run that drops a section can be killed at that point, and rule 5 outranks the refusal. Once nothing of the section is left its name is refused, and any other run sees to the late page's grid and the overflow page.
+- The report of `arrange --section` covers whoever is in the section on the roster or was in it on a page, so someone who changed section after being sent is in both sections' reports. It names everyone whom the run took out of the book, and only the section's own late students.
 - If a student is on two sent pages, rule 3 outranks rule 2. `arrange` arranges the rest of the book, names the student and exits with 1. `send` still exits with 0.
 - Only sent.txt says what has been sent. `send` adds to it, and it may also be edited by hand. A page that's taken off it is open again.
 - `send` is refused, even for pages that were already sent, if a label isn't a page in the book or `arrange` would be refused, or else if `arrange` would write or remove a page, or else if a named page that isn't sent yet needs a fresh proof.
