@@ -174,7 +174,7 @@ pub proof fn other_sections_make_no_difference(
   pages_match(one, other, grids, printed, section, Int.max_value())
 }
 
-fn alphabetized(students: [Portrait]) -> List<Portrait> {
+pub fn alphabetized(students: [Portrait]) -> List<Portrait> {
   claim is_alphabetical(result) and is_permutation(result, students)
 
   students.sorted_by(student => (sort_key(student), student.id[..]))

@@ -10,6 +10,10 @@ part proofs/sent_list
 pub type Roster { pub readonly portraits: List<Portrait> }
   claim every id: Text { count_id(@portraits, id) <= 1 }
 
+pub fn Roster.only(self, section: Section) -> Roster {
+  Roster { portraits: @portraits.filter(student => student.section == section) }
+}
+
 // What a page's line in grids.csv says about it.
 pub data Setup { grid: Grid, section: Section = "" }
 

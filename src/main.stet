@@ -161,10 +161,7 @@ fn find_page(book: Book, label: Str) -> PageName {
 fn find_section(book: Book, section: Str) -> List<PageName> {
   names = in_book_order(book.keys())
     .filter(name => name is :numbered(_) and book[name].section == section)
-  if names.is_empty() {
-    fail Problem { message: "no page is in {sections.title(section)}" }
-  }
-
+  if names.is_empty() { fail sections.unknown(section) }
   names
 }
 

@@ -104,6 +104,10 @@ fn check_students(students: [Portrait], with_pages: Set<Section>) {
   }
 }
 
+pub fn unknown(section: Section) -> Problem {
+  Problem { message: "no page is in {title(section)}" }
+}
+
 pub fn title(section: Section) -> Text {
   if section.is_empty() { "the unnamed section" } else { "section \"{section}\"" }
 }
