@@ -1,7 +1,8 @@
 // Decides what the book holds once just one section has been brought up to date.
 import ./flow { NoRoom }
 import ./inputs { Grids, Roster }
-import ./pages { Book, Page, PageName, Portrait, Section, portraits_on }
+import ./pages { Book, Page, PageName, Portrait, Section, in_book_order, portraits_on }
+import ./problem { Problem }
 import ./sections
 
 // Returns `current` with this section laid out afresh. `printed` has the pages that were sent.
@@ -27,6 +28,8 @@ pub fn lay_out(
 
   var book = numbered_pages(section, grids, current, fresh)
   if late_page(fresh.get(:late), staying) is some(page) { book[:late] = page }
+  check_nobody_is_held(section, roster, grids, printed, current)
+  check_nobody_falls_off(roster, current, book)
   book
 }
 
@@ -67,4 +70,41 @@ fn late_page(own: Page?, staying: [Portrait]) -> Page? {
   portraits = flow.alphabetized(page.portraits + staying)
   if portraits.size > page.grid.capacity() { fail NoRoom { places_needed: portraits.size } }
   Page { grid: page.grid, portraits }
+}
+
+// Another section's page can't give a student up in this run, so they'd be in the book twice.
+fn check_nobody_is_held(
+  section: Section,
+  roster: Roster,
+  grids: Grids,
+  printed: Book,
+  current: Book,
+) {
+  members = pages.ids_of(roster.only(section).portraits)
+  for name in in_book_order(current.keys()) {
+    owned_by = owner(name, grids, current) else continue
+    if owned_by == section or printed.has(name) { continue }
+    if current[name].portraits.first_where(portrait => members.has(portrait.id)) is some(held) {
+      fail needs_whole_book(
+        held,
+        "would be on two pages, since {name.title()} is in {sections.title(owned_by)}",
+      )
+    }
+  }
+}
+
+// Nor can it receive one from this section's pages, or from the overflow page.
+fn check_nobody_falls_off(roster: Roster, current: Book, book: Book) {
+  (before, after) = (pages.ids_in(current), pages.ids_in(book))
+  lost = roster.portraits.first_where(
+    student => before.has(student.id) and not after.has(student.id)
+  ) else return
+  fail needs_whole_book(
+    lost,
+    "would be on no page until {sections.title(lost.section)} is arranged",
+  )
+}
+
+fn needs_whole_book(student: Portrait, why: Str) -> Problem {
+  Problem { message: "{student.caption()} ({student.id}) {why}, so run arrange without --section" }
 }

@@ -1,4 +1,3 @@
-import ./problem { Problem }
 import ./samples { book_of, grids_of, sectioned_roster_csv, sketch }
 
 fn roster_of(letters: Str) -> Roster { inputs.parse_roster(sectioned_roster_csv(letters)) }
@@ -82,4 +81,151 @@ test "a section that no numbered page has is refused" {
 test "a section that's being dropped is accepted until nothing is left of it" {
   current = with_late(each("1:a/X 2:m/Y", "2:m/Y"), "b/X n/Y")
   expect sketch(laid_out("mn/Y", "2:1/Y late:1", current)) == "2:m/Y late:n"
+}
+
+fn refusal(reason: Str) -> Text { "{reason}, so run arrange without --section" }
+
+test "nobody is taken off their only page, whether they or the page changed section" {
+  (grids, current) = each(
+    ("1:2/X 2:2/Y", "1:ab/X 2:/Y"),
+    ("2:2/Y 3:2/X", "1:ab/X 2:/Y"),
+    ("1:2/X 2:2/Y", "1:b/Y 2:/Y"),
+    ("1:2/X 2:2/Y", "1:a/X 2:/Y overflow:b"),
+  )
+  expect laid_out("a/X b/Y", grids, book_of(current)) fails Problem {
+    message: refusal(`b (b) would be on no page until section "Y" is arranged`),
+  }
+}
+
+test "nobody is left on another section's page as well as their own" {
+  expect laid_out(
+    "ab/X",
+    "1:2/X 2:2/Y",
+    book_of(each("1:a/X 2:b/Y", "1:ab/X 2:b/Y", "1:a/X 2:b/X")),
+  ) fails Problem {
+    message: refusal(`b (b) would be on two pages, since page 2 is in section "Y"`),
+  }
+}
+
+test "a move that harms nobody doesn't hold the section up" {
+  grids = "1:2/X 2:2/Y 3:2/Z"
+  expect sketch(laid_out("a/X b/Y", grids, book_of("1:ab/X 2:b/Y overflow:abz"))) == "1:a/X 2:b/Y"
+  expect sketch(laid_out("ab/X", grids, book_of("2:b/Y"), "2")) == "1:a/X 2:b/Y"
+  expect sketch(laid_out("a/X b/Y", grids, book_of("4:b/X"), "4")) == "1:a/X 4:b/X"
+  expect sketch(laid_out("a/X b/Z", grids, book_of("2:b/Y"))) == "1:a/X 2:b/Y"
+}
+
+// Any book at all, such as a kill and further edits might leave. Student n is the nth letter.
+type Student = Int where 0 <= it < 6
+type Places = Int where 1 <= it <= 3
+
+table Grade | section: Str {
+  ours      | "X"
+  theirs    | "Y"
+}
+
+data Line { places: Places, grade: Grade }
+data Sheet { students: [Student?; 2], grade: Grade, is_sent: Bool }
+
+fn Sheet.page(self, name: PageName) -> Page {
+  Page {
+    section: if name is :numbered(_) { @grade.section } else { "" },
+    grid: pages.Grid { rows: 2, columns: 1 },
+    portraits: @students.filter_map(student => Portrait {
+      ..samples.portrait_of(letter_of(try student)),
+      photo: "old.jpg",
+      section: if name == :late { @grade.section } else { "" },
+    }),
+  }
+}
+
+fn letter_of(student: Int) -> Char { "abcdef".char_list()[student] }
+
+fn times_shown(book: Book, id: Text) -> Int {
+  book.values().sum(page => page.portraits.count(portrait => portrait.id == id))
+}
+
+// This follows the ticket word for word, from what a plain run gives if its late page has room.
+fn model(roster: Roster, grids: Grids, printed: Book, current: Book) -> (Book, List<Portrait>) {
+  var roomy = copy grids
+  roomy[:late] = grids_of("late:9")[:late]
+  var sent_pages = copy printed
+  late_ids = pages.ids_of(portraits_on(printed, :late))
+  _ = sent_pages.swap_remove(:late)
+  unsent = roster.portraits.filter(student => not late_ids.has(student.id))
+  plain = flow.lay_out(
+    roster_of(unsent.map(student => "{student.id}/{student.section}").join(" ")),
+    roomy,
+    sent_pages,
+  )
+
+  var book: Book = Map()
+  for number in 1..=4 {
+    name = PageName.numbered(number)
+    section = if grids.has(name) { grids[name].section } else { current.get(name)?.section else "" }
+    if (if section == "X" { plain } else { current }).get(name) is some(page) { book[name] = page }
+  }
+
+  var late = plain[:late].portraits.filter(student => student.section == "X")
+  for shown in portraits_on(current, :late) {
+    student = roster.portraits.first_where(student => student.id == shown.id) else shown
+    if student.section != "X" and not printed.has(:late) { late.push(shown) }
+  }
+
+  (book, late.sorted_by(student => student.id[..]))
+}
+
+test "matches a model, and is refused just when the model's book doesn't fit or harms someone" (
+  grades: [Grade?; 6],
+  lines: [Line?; 3],
+  late_places: Places?,
+  sheets: [Sheet?; 6],
+) {
+  var letters = "", setups = "4:1/X", current: Book = Map(), printed: Book = Map()
+  for student, grade in grades {
+    if grade is some(own) { letters.add(" {letter_of(student)}/{own.section}") }
+  }
+
+  for at, name in [
+    PageName.numbered(1),
+    :numbered(2),
+    :numbered(3),
+    :numbered(4),
+    :late,
+    :overflow,
+  ] {
+    sheet = sheets[at]
+    if sheet is some(file) { current[name] = file.page(name) }
+    if sheet?.is_sent == true and name != :overflow and at != 3 {
+      printed[name] = current[name]
+    } else if at < 3 and lines[at] is some(line) {
+      setups.add(" {at + 1}:{line.places}/{line.grade.section}")
+    }
+  }
+
+  if late_places is some(places) { setups.add(" late:{places}") }
+  (roster, grids) = (roster_of(letters), grids_of(setups))
+  var (expected, late) = model(roster, grids, printed, current)
+  if late.size > if printed.has(:late) { 0 } else { late_places else 0 } {
+    expect lay_out("X", roster, grids, printed, current) fails NoRoom { places_needed: late.size }
+    return
+  }
+
+  if printed.get(:late) is some(page) {
+    expected[:late] = page
+  } else if grids.get(:late) is some(setup) {
+    expected[:late] = Page { grid: setup.grid, portraits: late }
+  }
+
+  is_harmful = roster.portraits.any(student => {
+    times = times_shown(expected, student.id)
+    (times == 0 and times_shown(current, student.id) > 0)
+      or (student.section == "X" and times != max(times_shown(printed, student.id), 1))
+  })
+
+  if is_harmful {
+    expect lay_out("X", roster, grids, printed, current) fails Problem { .. }
+  } else {
+    expect lay_out("X", roster, grids, printed, current) == expected
+  }
 }
