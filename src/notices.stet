@@ -1,6 +1,6 @@
 // What the committee should know about particular students after a run.
 import ./inputs { Roster }
-import ./pages { Book, PageName, Portrait, in_book_order }
+import ./pages { Book, PageName, Portrait, Section, in_book_order }
 
 pub data Notice { portrait: Portrait, event: Event }
 
@@ -17,6 +17,22 @@ pub fn Notice.is_fault(self) -> Bool { @event is :printed_again(_, _) }
 
 pub fn gather(roster: Roster, sent: Set<PageName>, before: Book, after: Book) -> List<Notice> {
   removals(before, after) + misfits(roster, sent, after)
+}
+
+// What a run of one section has to say.
+pub fn for_section(section: Section, all: [Notice], roster: Roster, before: Book) -> List<Notice> {
+  var members = pages.ids_of(roster.only(section).portraits)
+  for name, page in before {
+    for shown in page.portraits {
+      if page.student(name, shown).section == section { members.add(shown.id) }
+    }
+  }
+
+  all.filter(notice => match notice.event {
+    :removed => true  // No later run could name them.
+    :late => notice.portrait.section == section
+    else => members.has(notice.portrait.id)
+  })
 }
 
 fn removals(before: Book, after: Book) -> List<Notice> {
@@ -36,19 +52,25 @@ fn misfits(roster: Roster, sent: Set<PageName>, book: Book) -> List<Notice> {
   entries = Map.of(roster.portraits, portrait => (portrait.id, portrait))
   var notices = List<Notice>()
   for id, places in appearances(book) {
-    for index, place in places {
+    entry = entries.get(id)
+    if not sent.has(:late)
+        and places.first_where(place => place.name == :late and entry == place.portrait)
+          is some(late) {
+      notices.push(Notice { portrait: late.portrait, event: :late })
+    }
+
+    // An open page may be out of date too, if it's waiting for its section's run.
+    printed = places.filter(place => sent.has(place.name))
+    for index, place in printed {
       (name, portrait) = (place.name, place.portrait)
-      entry = entries.get(id)
       if entry is none {
         notices.push(Notice { portrait, event: :printed_but_left(name) })
       } else if entry != portrait {
         notices.push(Notice { portrait, event: :printed_but_corrected(name) })
-      } else if name == :late and not sent.has(name) {
-        notices.push(Notice { portrait, event: :late })
       }
 
       if index > 0 {
-        notices.push(Notice { portrait, event: :printed_again(places[0].name, name) })
+        notices.push(Notice { portrait, event: :printed_again(printed[0].name, name) })
       }
     }
   }

@@ -1,6 +1,6 @@
 import ./arrangement
 import ./pages { Grid, Page }
-import ./samples { grids_of, roster_csv }
+import ./samples { book_of, grids_of, roster_csv, sectioned_roster_csv }
 
 // With so few students, most books have someone about whom there are several things to say.
 type Id = Int where 0 <= it < 4
@@ -58,4 +58,35 @@ test "the report says all that's true of each student, and nothing else" (
     expect own.map(notice => "{notice.event}").sorted() == expected.map(event => "{event}").sorted()
     expect own.any(notice => notice.is_fault()) == (is_on.size > 1)
   }
+}
+
+// What a run of section X says, if it takes the book from `before` to `after`.
+fn said(letters: Str, sent: Str, before: Str, after: Str) -> Text {
+  roster = inputs.parse_roster(sectioned_roster_csv(letters))
+  all = gather(roster, inputs.parse_sent(sent), book_of(before), book_of(after))
+  for_section("X", all, roster, book_of(before))
+    .map(notice => "{notice.portrait.id} {notice.event}")
+    .join(", ")
+}
+
+test "a run of one section says nothing of the others' students" {
+  book = "1:ab/X 2:ab/X 3:mn/Y 4:mn/Y late:z"
+  expect said("ab/X m/Y z", "3\n4", "{book} overflow:m", book) == ""
+}
+
+test "it names those whom it removed, and its own duplicates" {
+  expect said("a/X", "", "1:ab/X 2:c/Y overflow:ad", "1:a/X 2:/X")
+    == "a duplicate_removed, b removed, c removed, d removed"
+}
+
+test "someone who changed section after being sent is in both sections' reports" {
+  book = "1:a/X 2:b/Y"
+  expect said("a/Y b/X", "1\n2", book, book)
+    == "a printed_but_corrected(numbered(1)), b printed_but_corrected(numbered(2))"
+}
+
+test "an open page that's still to be arranged isn't taken for a sent one" {
+  book = "1:ab/X 2:ab/Y late:a"
+  expect said("a/Y", "1", book, book)
+    == "a printed_but_corrected(numbered(1)), b printed_but_left(numbered(1))"
 }
