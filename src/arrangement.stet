@@ -1,8 +1,9 @@
 // Works out a whole run, before any file changes.
 import ./flow
 import ./inputs { Grids, Roster }
+import ./one_section
 import ./order
-import ./pages { Book, PageName, count_id, has_id, is_in, portraits_on, times_in }
+import ./pages { Book, PageName, Section, count_id, has_id, is_in, portraits_on, times_in }
 import ./problem { Problem }
 import ./ripple { Step, is_in_after, page_after }
 import ./sections
@@ -15,7 +16,14 @@ pub spec fn times_sent(book: Book, sent: Set<PageName>, id: Text) -> Int {
   sent.keys().sum(name => count_id(portraits_on(book, name), id))
 }
 
-pub fn arrange(roster: Roster, grids: Grids, sent: Set<PageName>, current: Book) -> Arrangement {
+// Brings the whole book up to date, or only one section of it.
+pub fn arrange(
+  roster: Roster,
+  grids: Grids,
+  sent: Set<PageName>,
+  current: Book,
+  only: Section? = none,
+) -> Arrangement {
   require not sent.has(:overflow)
 
   // Nobody falls off: a continuing student is on some page however many of the steps are taken.
@@ -41,7 +49,7 @@ pub fn arrange(roster: Roster, grids: Grids, sent: Set<PageName>, current: Book)
   claim if succeeds { not result.book.has(:overflow) }
 
   // The book is the layout around the sent pages, so all that lay_out claims is true of it.
-  claim if succeeds {
+  claim if succeeds and only is none {
     result.book == flow.lay_out(roster, grids, printed_pages(sent, current))
   }
 
@@ -49,14 +57,14 @@ pub fn arrange(roster: Roster, grids: Grids, sent: Set<PageName>, current: Book)
     sections.agree(roster.portraits, grids, printed_pages(sent, current))
   }
 
-  claim if fails {
+  claim if fails and only is none {
     printed_pages(sent, current) fails
       or not sections.agree(roster.portraits, grids, printed_pages(sent, current))
       or flow.lay_out(roster, grids, printed_pages(sent, current)) fails
   }
 
   // Everybody is in the book once, apart from what the sent pages had already got wrong.
-  claim if succeeds {
+  claim if succeeds and only is none {
     every id: Text {
       times_in(result.book, id)
         == if times_sent(current, sent, id) > 0 {
@@ -71,7 +79,7 @@ pub fn arrange(roster: Roster, grids: Grids, sent: Set<PageName>, current: Book)
 
   // A run is accepted if the sent pages are there, the files agree about the sections, and any
   // seating leaves room on the late page.
-  claim if printed_pages(sent, current) returns printed {
+  claim if only is none and printed_pages(sent, current) returns printed {
     every seats: order.Seats {
       if sections.agree(roster.portraits, grids, printed)
           and order.is_seating(seats, roster.portraits, grids, printed)
@@ -84,7 +92,11 @@ pub fn arrange(roster: Roster, grids: Grids, sent: Set<PageName>, current: Book)
 
   printed = printed_pages(sent, current)
   sections.check(roster, grids, printed)
-  book = flow.lay_out(roster, grids, printed) catch e {
+  book = (if only is some(section) {
+    one_section.lay_out(section, roster, grids, printed, current)
+  } else {
+    flow.lay_out(roster, grids, printed)
+  }) catch flow.NoRoom(e) {
     fail no_room(e.places_needed, is_late_page_sent: sent.has(:late))
   }
 

@@ -7,7 +7,7 @@ import unicode
 import ./arrangement
 import ./inputs { is_listed }
 import ./notices
-import ./pages { Book, PageName, in_book_order, is_label }
+import ./pages { Book, PageName, Section, in_book_order, is_label }
 import ./problem { Problem }
 import ./proofing { ProofRecord }
 import ./report
@@ -24,7 +24,8 @@ type Command =
   | show(book: cli.File)  // draw the pages as they are now
 
 data ArrangeOptions {
-  dry_run: Bool,  // say what would be done, and change nothing
+  dry_run: Bool,          // say what would be done, and change nothing
+  section: SectionName?,  // arrange only this section, and leave the others as they are
 }
 
 data Selection {
@@ -35,7 +36,7 @@ data Selection {
 type SectionName = Text where not unicode.trim(it).is_empty(), "can't be blank"
 
 Command is cli.Cli
-ArrangeOptions is cli.Cli { dry_run as "-n --dry-run" }
+ArrangeOptions is cli.Cli { dry_run as "-n --dry-run", section as "--section NAME" }
 Selection is cli.Cli { labels as "PAGES", section as "--section NAME" }
 
 // These are the only ways in which the program can read or change a file.
@@ -66,30 +67,32 @@ data Unfinished { reason: Text }
 
 data Outcome { output: Text, exit_code: u8 = 0 }
 
-fn arrange(path: Path, is_dry_run: Bool) -> Outcome {
+fn arrange(path: Path, is_dry_run: Bool, only: Section?) -> Outcome {
   claim if is_dry_run { Storage.carry_out never called }
 
   // The book is locked once, before anything is read, and the plan is made from what was read.
   claim Storage.open_to_edit.calls.size + Storage.open_to_read.calls.size <= 1
-  claim before arrangement.arrange(_, _, _, _) {
+  claim before arrangement.arrange(_, _, _, _, _) {
     is_dry_run or Storage.open_to_edit(path) returned _
   }
 
-  claim before arrangement.arrange(roster, _, _, _) {
+  claim before arrangement.arrange(roster, _, _, _, _) {
     last Storage.read_roster(from) returned found and from.path == path and identical(found, roster)
   }
 
-  claim before arrangement.arrange(_, grids, _, _) {
+  claim before arrangement.arrange(_, grids, _, _, _) {
     last Storage.read_grids(from) returned found and from.path == path and identical(found, grids)
   }
 
-  claim before arrangement.arrange(_, _, sent, _) {
+  claim before arrangement.arrange(_, _, sent, _, _) {
     last Storage.read_sent(from) returned found and from.path == path and identical(found, sent)
   }
 
-  claim before arrangement.arrange(_, _, _, current) {
+  claim before arrangement.arrange(_, _, _, current, _) {
     last Storage.read_book(from) returned found and from.path == path and identical(found, current)
   }
+
+  claim before arrangement.arrange(_, _, _, _, section) { section == only }
 
   claim before Storage.carry_out(to, steps) {
     Storage.open_to_edit returned _
@@ -111,7 +114,7 @@ fn arrange(path: Path, is_dry_run: Bool) -> Outcome {
 
   // The report ends with the pages that differ from their last proofs, whichever run wrote them.
   claim if succeeds {
-    last arrangement.arrange(_, _, sent, _) returned plan
+    last arrangement.arrange(_, _, sent, _, _) returned plan
       and last Storage.read_proof_record returned record
       and result.output.ends_with(report.list_proofs(record.stale_pages(plan.book, sent)))
   }
@@ -120,7 +123,7 @@ fn arrange(path: Path, is_dry_run: Bool) -> Outcome {
   prove storage.path == path
   (roster, grids, sent) = (storage.read_roster(), storage.read_grids(), storage.read_sent())
   (current, record) = (storage.read_book(), storage.read_proof_record())
-  planned = arrangement.arrange(roster, grids, sent, current)
+  planned = arrangement.arrange(roster, grids, sent, current, only)
   if not is_dry_run { make_change(() => storage.carry_out(planned.steps)) }
 
   heading = if is_dry_run {
@@ -129,7 +132,8 @@ fn arrange(path: Path, is_dry_run: Bool) -> Outcome {
     ""
   }
 
-  news = notices.gather(roster, sent, current, planned.book)
+  var news = notices.gather(roster, sent, current, planned.book)
+  if only is some(section) { news = notices.for_section(section, news, roster, current) }
   Outcome {
     output: heading
       + report.list_steps(planned.steps)
@@ -255,7 +259,8 @@ fn send(path: Path, selection: Selection) -> Text {
       and last Storage.read_grids returned grids_read
       and last Storage.read_sent_text returned list_read
       and last Storage.read_book returned book_read
-      and last arrangement.arrange(roster, grids, sent, book) returned plan
+      and last arrangement.arrange(roster, grids, sent, book, only) returned plan
+      and only is none
       and identical((roster, grids, book), (roster_read, grids_read, book_read))
       and list == list_read
       and (every name: PageName { sent.has(name) == is_listed(list, name) })
@@ -312,11 +317,12 @@ fn complain(exit_code: u8, message: Str) -> u8 {
 
 fn main() -> u8 {
   // A command is carried out as it was typed, so one that asks for a dry run gets one.
-  claim before arrange(path, is_dry_run) {
+  claim before arrange(path, is_dry_run, only) {
     last cli.read<Command> returned command
       and command is :arrange(book, options)
       and path == book.path()
       and is_dry_run == options.dry_run
+      and if options.section is some(typed) { only == unicode.trim(typed) } else { only is none }
   }
 
   claim before mark_proofed(path, selection) {
@@ -352,7 +358,8 @@ fn main() -> u8 {
 
   command = cli.read<Command>("yearbook") catch e { return cli.report(e) }
   outcome = match command {
-    :arrange(book, options) => arrange(book.path(), options.dry_run)
+    :arrange(book, options) =>
+      arrange(book.path(), options.dry_run, options.section.map(name => Text(unicode.trim(name))))
     :proofed(book, selection) => Outcome { output: mark_proofed(book.path(), selection) }
     :send(book, selection) => Outcome { output: send(book.path(), selection) }
     :show(book) => Outcome { output: show(book.path()) }

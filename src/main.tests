@@ -1196,3 +1196,156 @@ test "proofed and send need either pages or a section that the book has" with sc
     expect all_files() == before
   })
 }
+
+test "one grade is brought up to date while another's proofs are out" with scenarios {
+  scenarios.run(main, autostart: false, () => {
+    ninth = sectioned_roster_csv("")
+      + "1,Abara,Chidi,1.jpg,Grade 9\n2,Cho,Min,2.jpg,Grade 9\n3,Evans,Ruth,3.jpg,Grade 9\n"
+    write_file(
+      "book/roster.csv",
+      ninth
+        + "6,Bell,Jo,6.jpg,Grade 10\n7,Kowalski,Ewa,7.jpg,Grade 10\n8,Nguyen,Bao,8.jpg,Grade 10\n",
+    )
+    write_file(
+      "book/grids.csv",
+      "page,rows,columns,section\n1,1,2,Grade 9\n2,1,2,Grade 9\n3,1,2,Grade 10\nlate,1,3,\n",
+    )
+    write_file("book/sent.txt", "")
+    nguyen = "On the late page, from Grade 10: Nguyen, Bao (8)\n"
+    expect run_command("arrange book --section 'Grade 10'") == CommandResult {
+      stdout: "Wrote page 3\nWrote the late page\n{nguyen}Pages that need fresh proofs: 3 late\n",
+    }
+
+    proofs = "Pages that need fresh proofs: 1 2 3 late\n"
+    expect run_command("arrange book")
+      == CommandResult { stdout: "Wrote page 1\nWrote page 2\n{nguyen}{proofs}" }
+    expect run_command("proofed book 1 2 late")
+      == CommandResult { stdout: "Pages that need fresh proofs: 3\n" }
+
+    write_file(
+      "book/roster.csv",
+      ninth
+        + "4,Baker,Tom,4.jpg,Grade 9\n5,Ito,Ann,5.jpg,Grade 9\n"
+        + "7,Kowalski,Ewa,7.jpg,Grade 10\n8,Nguyen,Bao Anh,8.jpg,Grade 10\n",
+    )
+    before = all_files()
+    changes = "Wrote page 2\nWrote page 1\nWrote the late page\n"
+      + "On the late page, from Grade 9: Ito, Ann (5)\n{proofs}"
+    expect run_command("arrange book --section ' Grade 9 ' --dry-run") == CommandResult {
+      stdout: "This is a dry run, and changed nothing. A real run would report:\n{changes}",
+    }
+
+    expect all_files() == before
+    expect run_command("arrange book --section 'Grade 9'") == CommandResult { stdout: changes }
+    expect run_command("show book") == CommandResult {
+      stdout: """
+        == page 1, Grade 9 (2 of 2 places)
+        Abara, Chidi  Baker, Tom
+
+        == page 2, Grade 9 (2 of 2 places)
+        Cho, Min  Evans, Ruth
+
+        == page 3, Grade 10 (2 of 2 places)
+        Bell, Jo  Kowalski, Ewa
+
+        == the late page (2 of 3 places)
+        Ito, Ann [Grade 9]  Nguyen, Bao [Grade 10]
+
+        """,
+    }
+
+    expect_refusal("arrange book --section 'grade 10'", `no page is in section "grade 10"`)
+    expect run_command("arrange book --section 'Grade 10'") == CommandResult {
+      stdout: "Wrote page 3\nWrote the late page\nNo longer in the book: Bell, Jo (6)\n{proofs}",
+    }
+  })
+}
+
+test "arrange's help shows --section, and a blank one is refused" with scenarios {
+  with_book("a/X b", "1:1/X 2:1", () => {
+    expect run_command("arrange --help").stdout.contains("--section NAME")
+    set_roster("c/X d")
+    before = all_files()
+    result = run_command("arrange book --section {each("''", "' \u{a0}'")}")
+    expect result.exit_code == 2
+      and result.stdout == ""
+      and result.stderr.contains("can't be blank")
+    expect all_files() == before
+  })
+}
+
+test "a run of one section is refused for a slip in another" with scenarios {
+  with_book("a/X b/Y", "1:2/X 2:1/Y", () => {
+    command = each("arrange book --section X", "arrange book --section X -n")
+    set_roster("ac/X b/Y d/y")
+    expect_refusal(command, `d (d) is in section "y", which has no numbered page`)
+    set_roster("ac/X bb/Y")
+    expect_refusal(command, "roster.csv: line 5: id b is used twice")
+    set_roster("ac/X b/Y")
+    write_file("book/sent.txt", "2\n")
+    write_file("book/grids.csv", grids_csv("1:2/X 2:1/Z"))
+    expect_refusal(command, `page 2 was sent in section "Y", but grids.csv has it in section "Z"`)
+    remove_file("book/pages/page-002.json")
+    expect_refusal(command, "sent.txt lists page 2, but pages/page-002.json is missing")
+  })
+}
+
+test "a run of one section is refused if the late page can't take its students" with scenarios {
+  with_book("a/X mn/Y", "1:1/X 2:1/Y late:1", () => {
+    set_roster("ab/X m/Y")
+    expect_refusal(
+      "arrange book --section X",
+      "2 students can't fit alphabetically, and the late page needs a grid in grids.csv with that many places",
+    )
+    write_file("book/sent.txt", "late\n")
+    expect_refusal(
+      "arrange book --section X",
+      "1 student can't fit alphabetically, and the late page has been sent to the printer",
+    )
+  })
+}
+
+test "a student who changes section waits for a run of the whole book" with scenarios {
+  with_book("ab/X m/Y", "1:2/X 2:2/Y", () => {
+    set_roster("a/X bm/Y")
+    expect_refusal(
+      "arrange book --section X",
+      `b (b) would be on no page until section "Y" is arranged, so run arrange without --section`,
+    )
+    expect_refusal(
+      "arrange book --section Y",
+      `b (b) would be on two pages, since page 1 is in section "X", so run arrange without --section`,
+    )
+    expect run_command("arrange book").exit_code == 0 and sketch(book_on_disk()) == "1:a/X 2:bm/Y"
+  })
+}
+
+test "a student who was sent twice is only their own section's fault" with scenarios {
+  with_book("a/X mn/Y", "1:1/X 2:1/Y 3:1/Y", () => {
+    put_pages("3:m/Y")
+    write_file("book/sent.txt", "2\n3\n")
+    set_roster("a/X m/Y")
+    proofs = "Pages that need fresh proofs: 1\n"
+    expect run_command("arrange book --section X")
+      == CommandResult { stdout: "No page had to change.\n{proofs}" }
+    expect run_command("arrange book --section Y") == CommandResult {
+      exit_code: 1,
+      stdout: "No page had to change.\nSent twice, on page 2 and page 3: m (m)\n{proofs}",
+    }
+  })
+}
+
+test "another section's page needs a proof only while it's there, and its edits hold up send"
+    with scenarios {
+  with_book("a/X m/Y", "1:1/X 2:1/Y", () => {
+    set_roster("b/X m/Y")
+    write_file("book/grids.csv", grids_csv("1:1/X 3:1/Y"))
+    expect run_command("arrange book --section X").stdout
+      == "Wrote page 1\nNo longer in the book: a (a)\nPages that need fresh proofs: 1 2\n"
+    expect run_command("proofed book --section X").exit_code == 0
+    expect_refusal("send book --section X", unfinished)
+    expect run_command("arrange book --section Y").stdout
+      == "Wrote page 3\nRemoved page 2\nPages that need fresh proofs: 3\n"
+    expect run_command("send book --section X") == CommandResult { stdout: "Sent page 1\n" }
+  })
+}
