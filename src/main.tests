@@ -1349,3 +1349,94 @@ test "another section's page needs a proof only while it's there, and its edits 
     expect run_command("send book --section X") == CommandResult { stdout: "Sent page 1\n" }
   })
 }
+
+fn numbered_files_of(section: Str) -> Map<Text, List<u8>> {
+  (book, files) = (book_on_disk(), page_files())
+  names = book.keys().filter(name => name is :numbered(_) and book[name].section == section)
+  Map.of(names, name => (name.file_name(), files[name.file_name()]))
+}
+
+// The name of b is corrected, which makes a cycle of moves through X's pages and the late page.
+test "a run of one section can be killed at any moment, and run again" with scenarios {
+  set_time_limit(120s)
+  with_book("bcde/X mn/Y", "1:2/X 2:1/Y 3:1/X late:2", () => {
+    write_file("book/roster.csv", sectioned_roster_csv("cde/X kmn/Y") + "b,Young,,,X\n")
+    others = numbered_files_of("Y")
+    command = "arrange book --section X"
+    expect run_command("{command} -n").stdout.contains("Wrote the overflow page")
+
+    is_power_cut = each(false, true)
+    _ = interrupt(command, each(1..=operation_limit), operation_limit, process => if is_power_cut {
+      power_loss()
+    } else {
+      sim.kill(process)
+    })
+
+    expect ids_in(book_on_disk()).size == 6 and numbered_files_of("Y") == others
+    expect run_command(command).exit_code == 0
+    power_loss()
+    expect sketch(book_on_disk()) == "1:cd/X 2:m/Y 3:e/X late:nb"
+    expect numbered_files_of("Y") == others
+  })
+}
+
+test "so can one that drops its section" with scenarios {
+  with_book("ab/X mn/Y", "1:1/X 2:1/Y late:2", () => {
+    set_roster("kmn/Y")
+    write_file("book/grids.csv", grids_csv("2:1/Y late:2"))
+    command = "arrange book --section X"
+    _ = interrupt(
+      command,
+      each(1..=small_book_limit),
+      small_book_limit,
+      process => sim.kill(process),
+    )
+
+    dropped = "2:m/Y late:n"
+    if sketch(book_on_disk()) != dropped { expect run_command(command).exit_code == 0 }
+    expect sketch(book_on_disk()) == dropped
+    expect_refusal(command, `no page is in section "X"`)
+  })
+}
+
+// The first run may leave duplicates and an overflow page, of either section's students.
+test "after a killed run of any book, a run of one section loses nobody and leaves the rest alone" (
+  first: Edition,
+  second: Edition,
+  sending: Sending,
+  operation: Operation,
+  has_moves: Bool,
+) with scenarios {
+  set_time_limit(120s)
+  var edited = copy second
+  if not has_moves {
+    for id, edit entry in edited.students { entry.is_senior = first.students[id].is_senior }
+  }
+
+  expect_recovery(first, edited, sending, has_sections: true, mishap: promises => {
+    _ = interrupt_arrange(operation, process => sim.kill(process))
+    (pages, others) = (page_files(), numbered_files_of(""))
+    plain = pages_of_an_undisturbed_run()
+    result = run_command("arrange book --section Seniors")
+    promises.expect_kept()
+    expect numbered_files_of("") == others
+    if result.stderr.contains("so run arrange without --section") {
+      expect result.exit_code == 2 and page_files() == pages
+      return
+    }
+
+    expect result.exit_code == 0 and not book_on_disk().has(:overflow)
+    expect_each_once(edited.ids().filter(id => edited.students[id].is_senior))
+    for file_name in ["page-002.json", "page-004.json"] {
+      expect page_files().get(file_name) == plain.get(file_name)
+    }
+  })
+}
+
+test "two editors can arrange their sections at the same time" with scenarios {
+  set_time_limit(120s)
+  with_book("b/X n/Y", "1:1/X 2:1/Y late:2", () => {
+    set_roster("ab/X mn/Y")
+    check_concurrent("arrange book --section X", "arrange book --section Y")
+  })
+}

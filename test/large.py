@@ -62,3 +62,13 @@ assert run("arrange", book).splitlines()[:3] == ["Wrote the late page", "Wrote p
 run("proofed", book, "--section", "Class 7")
 assert run("send", book, "--section", "Class 7") == "Sent page 8\nSent page 508\n"
 assert f"{max(names[7::SECTIONS])}, Sam [Class 7]" in run("show", book)
+
+# Two sections get a late portrait each, and only one of them is arranged.
+(book / "roster.csv").write_text(roster + "late,aaron,Sam,late.jpg,Class 7\nx,aaron,Al,x.jpg,Class 8\ny,aaron,Jo,y.jpg,Class 9\n")
+(book / "grids.csv").write_text(f"page,rows,columns,section\n{grids}late,1,2,\n")
+assert run("arrange", book, "--section", "Class 8").splitlines()[:-1] == [
+    "Wrote the late page",
+    "Wrote page 509",
+    "Wrote page 9",
+    "On the late page, from Class 8: {}, Sam ({})".format(*max((names[id], id) for id in range(8, STUDENTS, SECTIONS))),
+]
