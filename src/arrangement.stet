@@ -40,6 +40,13 @@ pub fn arrange(
     every step in result.steps { not sent.has(step.name) }
   }
 
+  // A run of one section never writes, makes or removes a numbered page of another.
+  claim if succeeds and only is some(section) {
+    every step in result.steps {
+      if step.name is :numbered(number) { one_section.has_page(section, number, grids, current) }
+    }
+  }
+
   claim if succeeds {
     every name: PageName {
       page_after(current, result.steps, name) == result.book.get(name)
@@ -53,14 +60,23 @@ pub fn arrange(
     result.book == flow.lay_out(roster, grids, printed_pages(sent, current))
   }
 
+  claim if succeeds and only is some(section) {
+    result.book
+      == one_section.lay_out(section, roster, grids, printed_pages(sent, current), current)
+  }
+
   claim if succeeds {
     sections.agree(roster.portraits, grids, printed_pages(sent, current))
   }
 
-  claim if fails and only is none {
+  claim if fails {
     printed_pages(sent, current) fails
       or not sections.agree(roster.portraits, grids, printed_pages(sent, current))
-      or flow.lay_out(roster, grids, printed_pages(sent, current)) fails
+      or if only is some(section) {
+        one_section.lay_out(section, roster, grids, printed_pages(sent, current), current) fails
+      } else {
+        flow.lay_out(roster, grids, printed_pages(sent, current)) fails
+      }
   }
 
   // Everybody is in the book once, apart from what the sent pages had already got wrong.

@@ -1,9 +1,21 @@
 // Decides what the book holds once just one section has been brought up to date.
 import ./flow { NoRoom }
 import ./inputs { Grids, Roster }
-import ./pages { Book, Page, PageName, Portrait, Section, in_book_order, portraits_on }
+import ./pages {
+  Book, Page, PageName, Portrait, Positive, Section, has_id, in_book_order, is_in, portraits_on,
+  shows,
+}
 import ./problem { Problem }
 import ./sections
+
+// A page is the section's by its line in the grids, or by its file if it has no line.
+pub spec fn has_page(section: Section, number: Positive, grids: Grids, current: Book) -> Bool {
+  if grids.get(:numbered(number)) is some(setup) {
+    setup.section == section
+  } else {
+    current.get(:numbered(number)) is some(page) and page.section == section
+  }
+}
 
 // Returns `current` with this section laid out afresh. `printed` has the pages that were sent.
 pub fn lay_out(
@@ -13,6 +25,36 @@ pub fn lay_out(
   printed: Book,
   current: Book,
 ) -> Book {
+  proved require not printed.has(:overflow)
+  proved require every name: PageName {
+    if printed.has(name) { printed.get(name) == current.get(name) }
+  }
+
+  // The section's numbered pages are laid out from its own students, and the rest stay as they are.
+  claim if succeeds {
+    flow.lay_out(roster.only(section), grids, printed) returns fresh and every number: Positive {
+      result.get(:numbered(number))
+        == if has_page(section, number, grids, current) {
+          fresh.get(:numbered(number))
+        } else {
+          current.get(:numbered(number))
+        }
+    }
+  }
+
+  claim if succeeds {
+    not result.has(:overflow) and every name: PageName {
+      if printed.has(name) { result.get(name) == current.get(name) }
+    }
+  }
+
+  // Nobody falls off, whatever their section.
+  claim if succeeds {
+    every student in roster.portraits {
+      if is_in(current, student.id) { is_in(result, student.id) }
+    }
+  }
+
   on_late_page = if printed.has(:late) { [] } else { portraits_on(current, :late) }
   staying = others_among(on_late_page, section, roster)
 
@@ -52,8 +94,32 @@ fn others_among(portraits: [Portrait], section: Section, roster: Roster) -> List
 
 // The section's pages come from `fresh`, and the others from `current`.
 fn numbered_pages(section: Section, grids: Grids, current: Book, fresh: Book) -> Book {
+  claim not result.has(:late) and not result.has(:overflow)
+  claim every number: Positive {
+    result.get(:numbered(number))
+      == if has_page(section, number, grids, current) {
+        fresh.get(:numbered(number))
+      } else {
+        current.get(:numbered(number))
+      }
+  }
+
   var book: Book = Map()
-  for name in grids.keys() + current.keys() {
+  names = grids.keys() + current.keys()
+  for done, name in names {
+    invariant every other: PageName {
+      book.get(other)
+        == if other is :numbered(number) and names[..done].has(other) {
+          if has_page(section, number, grids, current) {
+            fresh.get(other)
+          } else {
+            current.get(other)
+          }
+        } else {
+          none
+        }
+    }
+
     owned_by = owner(name, grids, current) else continue
     page = if owned_by == section { fresh.get(name) } else { current.get(name) }
     if page is some(kept) { book[name] = kept }
@@ -107,4 +173,41 @@ fn check_nobody_falls_off(roster: Roster, current: Book, book: Book) {
 
 fn needs_whole_book(student: Portrait, why: Str) -> Problem {
   Problem { message: "{student.caption()} ({student.id}) {why}, so run arrange without --section" }
+}
+
+// The section's numbered pages come out as a run of the whole book would leave them.
+pub proof fn matches_a_plain_run(
+  section: Section,
+  roster: Roster,
+  grids: Grids,
+  printed: Book,
+  current: Book,
+  partial: Book,
+  whole: Book,
+) {
+  require not printed.has(:overflow)
+  require every name: PageName {
+    if printed.has(name) { printed.get(name) == current.get(name) }
+  }
+
+  require lay_out(section, roster, grids, printed, current) returns book
+    and identical(book, partial)
+  require flow.lay_out(roster, grids, printed) returns book and identical(book, whole)
+  claim every number: Positive {
+    if has_page(section, number, grids, current) {
+      partial.get(:numbered(number)) == whole.get(:numbered(number))
+    }
+  }
+
+  if flow.lay_out(roster.only(section), grids, printed) returns fresh {
+    flow.other_sections_make_no_difference(
+      section,
+      roster,
+      roster.only(section),
+      grids,
+      printed,
+      whole,
+      fresh,
+    )
+  }
 }
