@@ -1,21 +1,16 @@
 // Decides what the book holds once just one section has been brought up to date.
+import ./alphabet { is_alphabetical }
 import ./flow { NoRoom }
 import ./inputs { Grids, Roster }
+import ./order
 import ./pages {
-  Book, Page, PageName, Portrait, Positive, Section, has_id, in_book_order, is_in, portraits_on,
-  shows,
+  Book, Page, PageName, Portrait, Positive, Section, count_id, has_id, in_book_order, is_in,
+  portraits_on, shows,
 }
 import ./problem { Problem }
 import ./sections
 
-// A page is the section's by its line in the grids, or by its file if it has no line.
-pub spec fn has_page(section: Section, number: Positive, grids: Grids, current: Book) -> Bool {
-  if grids.get(:numbered(number)) is some(setup) {
-    setup.section == section
-  } else {
-    current.get(:numbered(number)) is some(page) and page.section == section
-  }
-}
+part proofs/one_section
 
 // Returns `current` with this section laid out afresh. `printed` has the pages that were sent.
 pub fn lay_out(
@@ -55,6 +50,34 @@ pub fn lay_out(
     }
   }
 
+  // The open late page has its grid, this section's late students and the others, in one order.
+  claim if succeeds and not printed.has(:late) {
+    flow.lay_out(roster.only(section), grids, printed) returns fresh
+      and result.get(:late)?.grid == grids.get(:late)?.grid
+      and is_alphabetical(portraits_on(result, :late))
+      and is_permutation(
+        portraits_on(result, :late),
+        portraits_on(fresh, :late) + late_others(section, roster, printed, current),
+      )
+  }
+
+  claim if succeeds { not is_any_held(section, roster, grids, printed, current) }
+
+  // It's only refused for want of room, for a section with no page, or for a student out of place.
+  claim if fails NoRoom(_) {
+    if flow.lay_out(roster.only(section), grids, printed) returns fresh {
+      not printed.has(:late)
+        and portraits_on(fresh, :late).size + late_others(section, roster, printed, current).size
+          > order.late_places(grids, printed)
+    }
+  }
+
+  claim if fails Problem(_) {
+    (every number: Positive { not has_page(section, number, grids, current) })
+      or is_any_held(section, roster, grids, printed, current)
+      or is_any_displaced(section, roster, grids, printed, current)
+  }
+
   on_late_page = if printed.has(:late) { [] } else { portraits_on(current, :late) }
   staying = others_among(on_late_page, section, roster)
 
@@ -71,6 +94,17 @@ pub fn lay_out(
   var book = numbered_pages(section, grids, current, fresh)
   if late_page(fresh.get(:late), staying) is some(page) { book[:late] = page }
   check_nobody_is_held(section, roster, grids, printed, current)
+  spec run = Run { section, roster, grids, printed, current, fresh, book }
+  prove run.is_valid()
+  prove every student in roster.portraits {
+    if is_in(current, student.id)
+        and not is_any_displaced(section, roster, grids, printed, current) {
+      is_in(book, student.id)
+    }
+  } by {
+    only_the_displaced_fall_off(run, student)
+  }
+
   check_nobody_falls_off(roster, current, book)
   book
 }
@@ -83,6 +117,8 @@ fn owner(name: PageName, grids: Grids, current: Book) -> Section? {
 
 // The roster says which section a student is in, and the page only does once they've left.
 fn others_among(portraits: [Portrait], section: Section, roster: Roster) -> List<Portrait> {
+  claim result == portraits.filter(portrait => not has_student(section, portrait, roster))
+
   enrolled = pages.ids_of(roster.portraits)
   members = pages.ids_of(roster.only(section).portraits)
   portraits.filter(portrait => if enrolled.has(portrait.id) {
@@ -130,6 +166,20 @@ fn numbered_pages(section: Section, grids: Grids, current: Book, fresh: Book) ->
 
 // Adds the other sections' students to a late page that has only this section's.
 fn late_page(own: Page?, staying: [Portrait]) -> Page? {
+  spec ours = own?.portraits else []
+  claim succeeds == (ours.size + staying.size <= (own?.grid.capacity() else 0))
+  claim if succeeds {
+    result?.grid == own?.grid and is_permutation(result?.portraits else [], ours + staying)
+  }
+
+  claim if succeeds {
+    if staying.is_empty() {
+      result == own
+    } else {
+      result is some(page) and is_alphabetical(page.portraits)
+    }
+  }
+
   if staying.is_empty() { return own }
 
   page = own else fail NoRoom { places_needed: staying.size }
@@ -146,11 +196,25 @@ fn check_nobody_is_held(
   printed: Book,
   current: Book,
 ) {
+  claim fails == is_any_held(section, roster, grids, printed, current)
+
   members = pages.ids_of(roster.only(section).portraits)
-  for name in in_book_order(current.keys()) {
+  names = in_book_order(current.keys())
+  for done, name in names {
+    invariant every number: Positive {
+      if names[..done].has(:numbered(number))
+          and not printed.has(:numbered(number))
+          and not has_page(section, number, grids, current) {
+        every id in members { not shows(current.get(:numbered(number)), id) }
+      }
+    }
+
     owned_by = owner(name, grids, current) else continue
     if owned_by == section or printed.has(name) { continue }
     if current[name].portraits.first_where(portrait => members.has(portrait.id)) is some(held) {
+      prove has_id(roster.only(section).portraits, held.id) and shows(current.get(name), held.id)
+      prove name is :numbered(number) and not has_page(section, number, grids, current)
+      prove any student in roster.portraits { student.section == section and student.id == held.id }
       fail needs_whole_book(
         held,
         "would be on two pages, since {name.title()} is in {sections.title(owned_by)}",
@@ -161,6 +225,10 @@ fn check_nobody_is_held(
 
 // Nor can it receive one from this section's pages, or from the overflow page.
 fn check_nobody_falls_off(roster: Roster, current: Book, book: Book) {
+  claim succeeds == every student in roster.portraits {
+    if is_in(current, student.id) { is_in(book, student.id) }
+  }
+
   (before, after) = (pages.ids_in(current), pages.ids_in(book))
   lost = roster.portraits.first_where(
     student => before.has(student.id) and not after.has(student.id)
@@ -173,41 +241,4 @@ fn check_nobody_falls_off(roster: Roster, current: Book, book: Book) {
 
 fn needs_whole_book(student: Portrait, why: Str) -> Problem {
   Problem { message: "{student.caption()} ({student.id}) {why}, so run arrange without --section" }
-}
-
-// The section's numbered pages come out as a run of the whole book would leave them.
-pub proof fn matches_a_plain_run(
-  section: Section,
-  roster: Roster,
-  grids: Grids,
-  printed: Book,
-  current: Book,
-  partial: Book,
-  whole: Book,
-) {
-  require not printed.has(:overflow)
-  require every name: PageName {
-    if printed.has(name) { printed.get(name) == current.get(name) }
-  }
-
-  require lay_out(section, roster, grids, printed, current) returns book
-    and identical(book, partial)
-  require flow.lay_out(roster, grids, printed) returns book and identical(book, whole)
-  claim every number: Positive {
-    if has_page(section, number, grids, current) {
-      partial.get(:numbered(number)) == whole.get(:numbered(number))
-    }
-  }
-
-  if flow.lay_out(roster.only(section), grids, printed) returns fresh {
-    flow.other_sections_make_no_difference(
-      section,
-      roster,
-      roster.only(section),
-      grids,
-      printed,
-      whole,
-      fresh,
-    )
-  }
 }

@@ -47,12 +47,12 @@ spec fn counts_each_once(book: Book, students: [Portrait], printed: Book) -> Boo
     }
 }
 
-proof fn id_tells_who(students: [Portrait], one: Portrait, other: Portrait) {
+pub proof fn id_tells_who(students: [Portrait], one: Portrait, other: Portrait) {
   require count_id(students, one.id) <= 1, students.has(one), students.has(other)
   claim if one.id == other.id { one == other }
 }
 
-proof fn two_pages_count(book: Book, one: PageName, other: PageName, id: Text) {
+pub proof fn two_pages_count(book: Book, one: PageName, other: PageName, id: Text) {
   claim times_in(book, id) >= count_id(portraits_on(book, one), id)
   claim if one != other {
     times_in(book, id)

@@ -1,0 +1,240 @@
+// The terms of the claims about a run of one section, and what follows from those claims.
+part of one_section
+
+// A page is the section's by its line in the grids, or by its file if it has no line.
+pub spec fn has_page(section: Section, number: Positive, grids: Grids, current: Book) -> Bool {
+  if grids.get(:numbered(number)) is some(setup) {
+    setup.section == section
+  } else {
+    current.get(:numbered(number)) is some(page) and page.section == section
+  }
+}
+
+pub spec fn has_student(section: Section, portrait: Portrait, roster: Roster) -> Bool {
+  if has_id(roster.portraits, portrait.id) {
+    any student in roster.portraits { student.id == portrait.id and student.section == section }
+  } else {
+    portrait.section == section
+  }
+}
+
+// The other sections' students on the late page, unless it has been sent.
+pub spec fn late_others(
+  section: Section,
+  roster: Roster,
+  printed: Book,
+  current: Book,
+) -> [Portrait] {
+  if printed.has(:late) { return [] }
+  portraits_on(current, :late).filter(portrait => not has_student(section, portrait, roster))
+}
+
+// One of the section's students is on an open numbered page of another section.
+pub spec fn is_any_held(
+  section: Section,
+  roster: Roster,
+  grids: Grids,
+  printed: Book,
+  current: Book,
+) -> Bool {
+  any student in roster.portraits {
+    student.section == section and any number: Positive {
+      shows(current.get(:numbered(number)), student.id)
+        and not printed.has(:numbered(number))
+        and not has_page(section, number, grids, current)
+    }
+  }
+}
+
+// Another section's student is in the book, but only on this section's open pages or the overflow
+// page.
+pub spec fn is_any_displaced(
+  section: Section,
+  roster: Roster,
+  grids: Grids,
+  printed: Book,
+  current: Book,
+) -> Bool {
+  any student in roster.portraits {
+    student.section != section and is_in(current, student.id) and every name: PageName {
+      if shows(current.get(name), student.id) {
+        name == :overflow
+          or (name is :numbered(number)
+            and not printed.has(name)
+            and has_page(section, number, grids, current))
+      }
+    }
+  }
+}
+
+// The section's numbered pages come out as a run of the whole book would leave them.
+pub proof fn matches_a_plain_run(
+  section: Section,
+  roster: Roster,
+  grids: Grids,
+  printed: Book,
+  current: Book,
+  partial: Book,
+  whole: Book,
+) {
+  require not printed.has(:overflow)
+  require every name: PageName {
+    if printed.has(name) { printed.get(name) == current.get(name) }
+  }
+
+  require lay_out(section, roster, grids, printed, current) returns book
+    and identical(book, partial)
+  require flow.lay_out(roster, grids, printed) returns book and identical(book, whole)
+  claim every number: Positive {
+    if has_page(section, number, grids, current) {
+      partial.get(:numbered(number)) == whole.get(:numbered(number))
+    }
+  }
+
+  if flow.lay_out(roster.only(section), grids, printed) returns fresh {
+    flow.other_sections_make_no_difference(
+      section,
+      roster,
+      roster.only(section),
+      grids,
+      printed,
+      whole,
+      fresh,
+    )
+  }
+}
+
+// What a run is made from, with the layout of the section by itself and the book that results.
+spec data Run {
+  section: Section,
+  roster: Roster,
+  grids: Grids,
+  printed: Book,
+  current: Book,
+  fresh: Book,
+  book: Book,
+}
+
+spec fn Run.is_valid(self) -> Bool {
+  (every name: PageName {
+    if @printed.has(name) {
+      @book.get(name) == @printed.get(name) and @current.get(name) == @printed.get(name)
+    }
+  })
+    and (every number: Positive {
+      @book.get(:numbered(number))
+        == if has_page(@section, number, @grids, @current) {
+          @fresh.get(:numbered(number))
+        } else {
+          @current.get(:numbered(number))
+        }
+    })
+    and not @book.has(:overflow)
+    and (@printed.has(:late)
+      or is_permutation(
+        portraits_on(@book, :late),
+        portraits_on(@fresh, :late) + late_others(@section, @roster, @printed, @current),
+      ))
+}
+
+proof fn keeps_own_student(run: Run, student: Portrait) {
+  require run.is_valid(), run.roster.portraits.has(student), student.section == run.section
+  require flow.lay_out(run.roster.only(run.section), run.grids, run.printed) returns fresh
+    and identical(fresh, run.fresh)
+  claim is_in(run.book, student.id)
+
+  pages.is_in_if_counted(run.fresh, student.id)
+  pages.is_in_if_counted(run.printed, student.id)
+  prove count_id(run.roster.only(run.section).portraits, student.id) >= 1
+  prove is_in(run.fresh, student.id)
+  prove every name: PageName {
+    if shows(run.fresh.get(name), student.id) { shows(run.book.get(name), student.id) }
+  } by {
+    cases name
+  }
+}
+
+proof fn only_the_displaced_fall_off(run: Run, student: Portrait) {
+  require run.is_valid(), run.roster.portraits.has(student), is_in(run.current, student.id)
+  require flow.lay_out(run.roster.only(run.section), run.grids, run.printed) returns fresh
+    and identical(fresh, run.fresh)
+  require not is_any_displaced(run.section, run.roster, run.grids, run.printed, run.current)
+  claim is_in(run.book, student.id)
+
+  if student.section == run.section {
+    keeps_own_student(run, student)
+  } else {
+    prove every other in run.roster.portraits {
+      if other.id == student.id { other == student }
+    } by {
+      flow.id_tells_who(run.roster.portraits, student, other)
+    }
+
+    prove if shows(run.current.get(:late), student.id) {
+      shows(run.book.get(:late), student.id)
+    } by {
+      prove run.printed.has(:late)
+        or has_id(late_others(run.section, run.roster, run.printed, run.current), student.id)
+    }
+  }
+}
+
+// Each of the section's students is on exactly one page, or else just on those that were sent.
+pub proof fn has_its_students_once(
+  section: Section,
+  roster: Roster,
+  grids: Grids,
+  printed: Book,
+  current: Book,
+  book: Book,
+  student: Portrait,
+  one: PageName,
+  other: PageName,
+) {
+  require not printed.has(:overflow)
+  require every name: PageName {
+    if printed.has(name) { printed.get(name) == current.get(name) }
+  }
+
+  require lay_out(section, roster, grids, printed, current) returns finished
+    and identical(finished, book)
+  require roster.portraits.has(student), student.section == section
+  claim is_in(book, student.id)
+  claim if shows(book.get(one), student.id) and not printed.has(one) {
+    count_id(portraits_on(book, one), student.id) == 1
+      and (other == one or not shows(book.get(other), student.id))
+  }
+
+  if flow.lay_out(roster.only(section), grids, printed) returns fresh {
+    run = Run { section, roster, grids, printed, current, fresh, book }
+    keeps_own_student(run, student)
+    adds_no_copy(run, student, one)
+    adds_no_copy(run, student, other)
+    flow.two_pages_count(fresh, one, other, student.id)
+    pages.is_in_if_counted(printed, student.id)
+    if shows(book.get(one), student.id) and not printed.has(one) {
+      prove count_id(portraits_on(book, one), student.id) >= 1
+      counts_as_student(fresh, one, student.id)
+      prove not is_in(printed, student.id)
+      prove count_id(roster.only(section).portraits, student.id) <= 1
+      prove pages.times_in(fresh, student.id) <= 1
+      prove other == one or count_id(portraits_on(book, other), student.id) == 0
+      counts_as_student(book, other, student.id)
+    }
+  }
+}
+
+proof fn adds_no_copy(run: Run, student: Portrait, name: PageName) {
+  require run.is_valid(), run.roster.portraits.has(student), student.section == run.section
+  require not is_any_held(run.section, run.roster, run.grids, run.printed, run.current)
+  claim run.printed.has(name)
+    or count_id(portraits_on(run.book, name), student.id)
+      <= count_id(portraits_on(run.fresh, name), student.id)
+
+  prove count_id(late_others(run.section, run.roster, run.printed, run.current), student.id) == 0
+}
+
+proof fn counts_as_student(book: Book, name: PageName, id: Text) {
+  claim shows(book.get(name), id) == (count_id(portraits_on(book, name), id) > 0)
+  claim shows(book.get(name), id) == has_id(pages.students_on(book, name), id)
+}
