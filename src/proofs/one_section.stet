@@ -146,11 +146,8 @@ proof fn keeps_own_student(run: Run, student: Portrait) {
   pages.is_in_if_counted(run.fresh, student.id)
   pages.is_in_if_counted(run.printed, student.id)
   prove count_id(run.roster.only(run.section).portraits, student.id) >= 1
-  prove is_in(run.fresh, student.id)
   prove every name: PageName {
     if shows(run.fresh.get(name), student.id) { shows(run.book.get(name), student.id) }
-  } by {
-    cases name
   }
 }
 
@@ -217,8 +214,6 @@ pub proof fn has_its_students_once(
       counts_as_student(fresh, one, student.id)
       prove not is_in(printed, student.id)
       prove count_id(roster.only(section).portraits, student.id) <= 1
-      prove pages.times_in(fresh, student.id) <= 1
-      prove other == one or count_id(portraits_on(book, other), student.id) == 0
       counts_as_student(book, other, student.id)
     }
   }
