@@ -92,6 +92,23 @@ A section's name is trimmed and then compared exactly, so `grade 9` isn't `Grade
 
 `arrange` and `send` are refused if the `late` line names a section, if a sent page's line has a different section from the one that it was sent with, or if a student's section has no numbered page. A book without sections needs no numbered page.
 
+### One section at a time
+
+`arrange BOOK --section NAME` brings one section up to date, with or without `--dry-run`. The other sections' numbered pages are left alone, and their edits wait. Here Dean isn't placed yet:
+
+    $ echo '9,Adams,Lee,photos/9.jpg,Grade 10' >> tmp/grades/roster.csv
+    $ echo '10,Dean,Sam,photos/10.jpg,Grade 9' >> tmp/grades/roster.csv
+    $ yearbook arrange tmp/grades --section 'Grade 10'
+    Wrote page 4
+    Wrote page 3
+    Pages that need fresh proofs: 3 4 late
+
+A page counts by its line in grids.csv, or by its file if it has no line. The late page gets its grid and this section's late students, and the others on it stay as they are. The report's lines about students, and exit code 1, cover only this section, but its last line covers the whole book.
+
+The files are still checked whole, and `send` still needs the whole book to be finished. The run is also refused if NAME is blank or no numbered page has it, unless the open late page still has one of its students.
+
+**Moving a student between two sections' open numbered pages takes a plain `arrange`.** Arranging just the old section would leave them on no page, and just the new one would leave them on two, so both are refused, naming the student. The same can happen if a page with students on it changes section, or if a killed run left another section's student only on the overflow page.
+
 ## The book's folder
 
 | File | Written by | Holds |
@@ -128,10 +145,11 @@ These hold for any roster, grids and pages, including those that a kill left. Th
 **The steps** of a plan that isn't refused (src/arrangement.stet, src/ripple.stet):
 - After each step, every student who is on the roster and was on a page is still on a page.
 - No step writes or removes a sent page.
-- After the last step, there's no overflow page. A student who is on a sent page is on no open one. Every other student on the roster is on exactly one page, and nobody else is on an open page.
-- If the run stops after any step, and the committee's files stay as they are, the next plan is accepted and ends in the same book.
+- After the last step, there's no overflow page.
+- Without `--section`, a student who is on a sent page is then on no open one. Every other student on the roster is on exactly one page, and nobody else is on an open page.
+- If a run without `--section` stops after any step, and the committee's files stay as they are, the next plan is accepted and ends in the same book.
 
-**The finished book** (src/flow.stet, in the terms of src/order.stet):
+**The finished book,** without `--section` (src/flow.stet, in the terms of src/order.stet):
 - It has every open page in grids.csv, with that grid and section, and no other open page. No open page holds more than its grid, and each portrait on one has the roster's name and photo. On the open late page, it has the roster's section too.
 - Each open page is alphabetical, with ties by id. Whoever is on an open numbered page is in order with all the other numbered pages of their section, going by the names as printed on those that were sent.
 - A student only goes past an open page of their section, where they'd be in order with its sent pages, if it's full of students who come before them.
@@ -146,8 +164,15 @@ These compare names by a sort key. That the key puts two names in the right orde
 - A plan is refused if a sent numbered page's line has a different section from its file, or if a student's section has no numbered page in grids.csv or sent. Neither refusal applies if no student, line or sent numbered page has a named section. Which page or student is named is only tested.
 - If grids.csv is accepted, the late page gets no section from it.
 
+**One section at a time** (src/one_section.stet, src/proofs/one_section.stet, src/arrangement.stet):
+- No step writes, makes or removes a numbered page of another section.
+- The section's numbered pages come out as a plain run would leave them, whenever that would be accepted too.
+- The open late page has its grid from grids.csv, and is alphabetical. It holds just the section's late students, and the others who were on it, unchanged.
+- Each of the section's students on the roster ends on exactly one page, or else only on sent pages. That, and that nobody else falls off, rest on two checks that are made on every run.
+- Apart from a missing sent page and the two refusals for sections, a plan is only refused if the late page lacks room, if no numbered page has the section, if one of its students is on another section's open numbered page, or if another section's student is only on this one's open pages or the overflow page. That an unknown section is refused, and what a refusal says, are only tested.
+
 **Fresh proofs** (src/proofing.stet, src/main.stet):
-- `arrange` ends its report with just those open pages of the finished book whose fingerprints differ from their last proofs', or that have had none, whichever run wrote them. It never changes the record of proofs. The wording of the list is only tested.
+- `arrange` ends its report with just those open pages of the book, as it leaves it, whose fingerprints differ from their last proofs', or that have had none, whichever run wrote them. It never changes the record of proofs. The wording of the list is only tested.
 - Any change to a page changes its fingerprint, unless SHA-256 has a collision.
 - `proofed` marks just the pages that it's given, as it read them under the lock. For `proofed` and `send`, `--section` gives just the numbered pages that were read with that section. The refusals of `--section` are only tested.
 
@@ -174,9 +199,10 @@ The proofs stop at Stet's library. They don't show that a save is atomic, that a
 - The order of two names is tested on examples, and on generated names with accents, capitals and punctuation. That case, punctuation and Unicode's forms make no difference is tested one character at a time. The layout is also compared with a slow model that has its own order, on books with ties, with sections and with students who were corrected after their page was sent.
 - That receiving pages are written first is tested on examples. That the overflow page is used only when no order of writes would do is tested against every order of three pages, for books without duplicates. After a kill, a duplicate may cause it to be used when it needn't be.
 - Reading roster.csv and grids.csv is tested on generated files, and so is that a well-formed sent.txt is accepted. Reading their `section` columns is tested on examples. Refusing a comment that hides a line break is tested on examples.
-- What the report says of each student is tested on generated books. What it and `show` say of sections is tested on examples.
+- What the report says of each student is tested on generated books. What it and `show` say of sections is tested on examples, and so is whom it covers with `--section`.
+- That running `arrange --section` again finishes its job is tested with a kill or a power cut at every file operation of one book, and a kill at each of another whose section is being dropped. A run of one section is also tested after a killed plain run of generated books, and beside another section's run. Its layout and its refusals are compared with a model on generated books.
 - That a book without sections keeps the bytes of its pages, and its proofs, is tested on files from before there were sections.
 - The paths that are made from the book's folder and a file's name, the clearing of half-written files, the refusal of links, and the rest of the report are tested.
 - Kills, power cuts and a failing disk are tested on a simulated machine: on one book with a kill at every file operation, and on generated books at a sample of them, with and without sections. For those, the next run has to leave the same bytes as an undisturbed one, and list each changed page for a proof. Trading places between sections is tested with a kill or a power cut at every file operation. Two commands at once are tested there too, and so is sending a page at any moment of a run.
 - On that machine, `send` is tested with kills, power cuts and a failing disk, after a killed `arrange`, beside the other commands, and with sent.txt edited under it. That a book is still finished once its pages are sent, so that `send` can be run again, is tested on generated books.
-- test/kills.py stops and kills the real program in mid-run, and sees that it holds the lock then. test/large.py ripples through 50,000 students, and puts them in 500 sections, and test/pipes.py puts real named pipes in place of the book's files.
+- test/kills.py stops and kills the real program in mid-run, and sees that it holds the lock then. test/large.py ripples through 50,000 students, and puts them in 500 sections and arranges one, and test/pipes.py puts real named pipes in place of the book's files.

@@ -16,7 +16,8 @@ import ./storage { Storage }
 
 // Arranges a yearbook's portraits on its pages, without ever leaving a student out.
 type Command =
-  | arrange(book: cli.File, ArrangeOptions)  // bring the pages into line with the roster
+  // bring the pages into line with the roster, or just those of --section NAME
+  | arrange(book: cli.File, ArrangeOptions)
   // record that these pages have been proofed as they are now
   | proofed(book: cli.File, Selection)
   // list these pages in sent.txt, so that they never change again

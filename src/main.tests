@@ -1263,7 +1263,10 @@ test "one grade is brought up to date while another's proofs are out" with scena
 
 test "arrange's help shows --section, and a blank one is refused" with scenarios {
   with_book("a/X b", "1:1/X 2:1", () => {
-    expect run_command("arrange --help").stdout.contains("--section NAME")
+    for help in ["--help", "arrange --help"] {
+      expect run_command(help).stdout.contains("--section NAME")
+    }
+
     set_roster("c/X d")
     before = all_files()
     result = run_command("arrange book --section {each("''", "' \u{a0}'")}")

@@ -31,6 +31,9 @@ cp -R "$(dirname "$0")/../sample-grades" grades
   "$PROGRAM" arrange grades
   "$PROGRAM" proofed grades --section 'Grade 9'
   "$PROGRAM" send grades --section 'Grade 9'
+  echo '9,Adams,Lee,photos/9.jpg,Grade 10' >> grades/roster.csv
+  echo '10,Dean,Sam,photos/10.jpg,Grade 9' >> grades/roster.csv
+  "$PROGRAM" arrange grades --section 'Grade 10'
 } > out
 diff - out <<'END'
 Wrote page 1
@@ -43,4 +46,7 @@ Pages that need fresh proofs: 1 2 3 4 late
 Pages that need fresh proofs: 3 4 late
 Sent page 1
 Sent page 2
+Wrote page 4
+Wrote page 3
+Pages that need fresh proofs: 3 4 late
 END
