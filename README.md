@@ -142,6 +142,8 @@ Only sent.txt says what has been sent. You may still edit it by hand, and deleti
 
 These hold for any roster, grids and pages, including those that a kill left. They're about runs that don't crash. The program's own code is proved never to index out of range or break a rule of its types, but that doesn't cover the inside of Stet's libraries, or running out of memory.
 
+`arrange` first makes a *plan*, which is a list of *steps*. Each step writes or removes one page's file. A page is *open* unless sent.txt lists it. The proofs take a sent page's file to be what the printer has, and nothing checks that it hasn't been edited or replaced since it was sent.
+
 **The steps** of a plan that isn't refused (src/arrangement.stet, src/ripple.stet):
 - After each step, every student who is on the roster and was on a page is still on a page.
 - No step writes or removes a sent page.
@@ -154,9 +156,9 @@ These hold for any roster, grids and pages, including those that a kill left. Th
 - Each open page is alphabetical, with ties by id. Whoever is on an open numbered page is in order with all the other numbered pages of their section, going by the names as printed on those that were sent.
 - A student only goes past an open page of their section, where they'd be in order with its sent pages, if it's full of students who come before them.
 - No other way of filling the open pages that keeps to the grids and the sections, and is in order with each section's sent pages, would leave fewer students late.
-- The plan is accepted if the sent pages' files are there, neither of the two refusals for sections applies (see below), and any such way leaves no more students than the late page has room for.
+- If the students can be fitted in that way, with the rest on the late page, the plan is accepted. The only exceptions are a sent page whose file is missing, and the two refusals under Sections.
 
-These compare names by a sort key. That the key puts two names in the right order is only tested.
+"Alphabetical" here means in the program's own order of names. That this is the order a reader would expect is only tested.
 
 **Sections** (src/flow.stet, src/sections.stet, src/inputs.stet):
 - In the finished book, everyone on an open numbered page belongs to its section.
@@ -165,31 +167,37 @@ These compare names by a sort key. That the key puts two names in the right orde
 - If grids.csv is accepted, the late page gets no section from it.
 
 **One section at a time** (src/one_section.stet, src/proofs/one_section.stet, src/arrangement.stet):
-- No step writes, makes or removes a numbered page of another section.
+- No step writes, makes or removes a numbered page of another section. A page counts by its line in grids.csv, or by its file if it has no line.
 - The section's numbered pages come out as a plain run would leave them, whenever that would be accepted too.
 - The open late page has its grid from grids.csv, and is alphabetical. It holds just the section's late students, and the others who were on it, unchanged.
-- Each of the section's students on the roster ends on exactly one page, or else only on sent pages. That, and that nobody else falls off, rest on two checks that are made on every run.
-- Apart from a missing sent page and the two refusals for sections, a plan is only refused if the late page lacks room, if no numbered page has the section, if one of its students is on another section's open numbered page, or if another section's student is only on this one's open pages or the overflow page. That an unknown section is refused, and what a refusal says, are only tested.
+- Each of the section's students on the roster ends on exactly one page, or else only on sent pages. This is checked on every run, which is refused if it would leave one of them on another section's open page, or take anyone on the roster off their last page.
+- A plan is only refused for one of these reasons. That an unknown section is always refused, and what a refusal says, are only tested.
+  - A sent page's file is missing, or one of the two refusals under Sections applies.
+  - The late page lacks room, or is needed and has been sent.
+  - No numbered page has the section.
+  - One of its students is on another section's open numbered page.
+  - Another section's student is only on this one's open pages or the overflow page.
 
 **Fresh proofs** (src/proofing.stet, src/main.stet):
-- `arrange` ends its report with just those open pages of the book, as it leaves it, whose fingerprints differ from their last proofs', or that have had none, whichever run wrote them. It never changes the record of proofs. The wording of the list is only tested.
-- Any change to a page changes its fingerprint, unless SHA-256 has a collision.
-- `proofed` marks just the pages that it's given, as it read them under the lock. For `proofed` and `send`, `--section` gives just the numbered pages that were read with that section. The refusals of `--section` are only tested.
+- `arrange` finds just the open pages that have had no proof, or whose fingerprint has changed since their last one, whichever run wrote them. It never changes the record of proofs. That the report's last line then names each of those pages is only tested.
+- Any change to a page's grid, section or portraits changes its fingerprint, unless SHA-256 has a collision. That covers a photo's file name and not the picture, so a retake needs a new name to get a fresh proof.
+- `proofed` marks just the pages that it's given, as it read them under the lock. For `proofed` and `send`, `--section` means just the numbered pages whose files have that section. When they refuse a section is only tested.
 
 **Sending** (src/main.stet, src/storage.stet, src/inputs.stet):
 - `send` only adds to sent.txt if `arrange` would accept the book, as it was read under the lock, and would leave every page as it is. Each page that it adds has the fingerprint of its last proof.
 - The new sent.txt begins with all of the old one, and lists just the old pages and the named ones. That it's still accepted is only tested.
-- It asks for the pages to be synced and then for one save, of sent.txt, and saves or removes no page. It only reports once that save has succeeded, even if it had nothing to add. The report's wording, and which refusal it gives and when, are only tested.
+- `send` asks for the pages to be synced to the disk, and then saves sent.txt once. It saves or removes no page. It only reports once that save has succeeded, even if it had nothing to add. The report's wording, and which refusal it gives and when, are only tested.
 
 **The files** (src/main.stet, src/storage.stet, src/inputs.stet, src/pages.stet):
 - `arrange` locks the book's folder once, and makes its plan from the roster, the grids, the sent list and the pages that it then reads there. It reads every page's file that the folder lists, and fails if it can't.
-- A command gets the book, the pages, the `--section` and the `--dry-run` that were read from the command line. Exit code 0 or 1 means that it finished, and 2 means that it took no step and didn't save sent.txt. The rest of the exit codes' table is only tested.
-- It only reads a file that it has just found to be an ordinary file, or a link to one. proofed.json only counts as missing if there's nothing of that name.
+- `arrange`, `proofed` and `send` act on the book, the pages and the options that were read from the command line. Reading it is only tested, and if `--section` is given twice, only the last counts.
+- Exit code 0 or 1 means that a command finished, and 2 means that it took no step and didn't save sent.txt. The rest of the exit codes' table is only tested.
+- A command only reads a file that it has just found to be an ordinary file, or a link to one. proofed.json only counts as missing if there's nothing of that name.
 - If roster.csv or grids.csv is accepted, none of its cells holds a line break, so no row has swallowed another. That each row then becomes a student or a page is only tested.
 - If sent.txt is accepted, the sent pages are just those that its lines name, and each other line is blank or a comment.
-- Once a plan is accepted, it asks for the pages to be synced, and then takes just the plan's steps, in order. It asks for each to be on the disk before the next, and stops at the first failure. A dry run or a refused run takes none.
+- Once a plan is accepted, `arrange` asks for the pages to be synced, and then takes just the plan's steps, in order. It asks for each to be on the disk before the next, and stops at the first failure. A dry run or a refused run takes none.
 - A step saves its own page under that page's file name, or removes that file. Two pages never have the same file name, and a saved page reads back the same.
-- It rereads sent.txt before each step, and doesn't take one whose page is listed there. It reads it again after the step, and stops if the page is listed by then.
+- `arrange` rereads sent.txt before each step, and doesn't take one whose page is listed there. It reads it again after the step, and stops if the page is listed by then.
 
 The proofs stop at Stet's library. They don't show that a save is atomic, that a sync survives a power cut, or that the lock keeps others out. They also can't cover a program that edits the folder without the lock: if a page is listed while it's being written, and the run is killed or fails before it reads sent.txt again, nothing says that the page changed.
 
