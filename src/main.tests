@@ -1443,3 +1443,104 @@ test "two editors can arrange their sections at the same time" with scenarios {
     check_concurrent("arrange book --section X", "arrange book --section Y")
   })
 }
+
+const restored_roster = """
+  id,last_name,first_name,photo,section
+  1,Abara,Chidi,1.jpg,G9
+  2,Cho,Min,2.jpg,G9
+  3,Evans,Ruth,3.jpg,G9
+  4,Bell,Jo,4.jpg,G10
+  5,Kowalski,Ewa,5.jpg,G10
+
+  """
+
+// Page 1 is sent with Aaron and Abara, and then an older copy, with Abara and Cho, is put back. The
+// scene is given the printer's copy.
+fn with_restored_backup(scene: fn(Str)) {
+  scenarios.run(main, autostart: false, () => {
+    write_file("book/roster.csv", restored_roster)
+    write_file("book/grids.csv", grids_csv("1:2/G9 2:2/G9 3:2/G10 late:2"))
+    write_file("book/sent.txt", "")
+    expect run_command("arrange book").exit_code == 0
+    backup = page_files()["page-001.json"]
+
+    write_file("book/roster.csv", restored_roster + "6,Aaron,Lee,6.jpg,G9\n")
+    for command in ["arrange book", "proofed book 1 3", "send book 1"] {
+      expect run_command(command).exit_code == 0
+    }
+
+    printed = read_file("book/pages/page-001.json") else panic("it was sent")
+    write_file("book/pages/page-001.json", backup)
+    scene(printed)
+  })
+}
+
+fn changed_since_proof(title: Str, label: Str, file_name: Str) -> Text {
+  "{title} was sent, but isn't as it was at its last proof. Put the printer's copy back as "
+    + "pages/{file_name} or, if that file is what the printer has, run proofed BOOK {label}"
+}
+
+const page_1_changed = changed_since_proof("page 1", "1", "page-001.json")
+
+const arranging_and_sending: List<Text> = [
+  "arrange book",
+  "arrange book -n",
+  "arrange book --section G9",
+  "arrange book --section G10",
+  "arrange book --section G10 -n",
+  "send book 1",
+  "send book 3",
+  "send book --section G10",
+]
+
+test "a sent page that isn't as it was proofed holds up the book, until it's put back"
+    with scenarios {
+  with_restored_backup(printed => {
+    for command in arranging_and_sending { expect_refusal(command, page_1_changed) }
+    expect run_command("show book").exit_code == 0
+
+    write_file("book/pages/page-001.json", printed)
+    for command in arranging_and_sending { expect run_command(command).exit_code == 0 }
+    expect sketch(book_on_disk()) == "1:61/G9 2:23/G9 3:45/G10 late:"
+  })
+}
+
+test "or until it's proofed by its number, and not by its section" with scenarios {
+  with_restored_backup(_ => {
+    proofs = CommandResult { stdout: "Pages that need fresh proofs: late\n" }
+    expect run_command("proofed book --section G9") == proofs
+    expect_refusal("send book 2", page_1_changed)
+    expect run_command("proofed book 1") == proofs
+    expect run_command("arrange book") == CommandResult {
+      stdout: """
+        Wrote page 2
+        Wrote the late page
+        Duplicate removed: Cho, Min (2)
+        On the late page, from G9: Aaron, Lee (6)
+        Pages that need fresh proofs: 2 late
+
+        """,
+    }
+  })
+}
+
+test "pages that were listed by hand are held to their last proofs, if they've had any"
+    with scenarios {
+  with_book("bcd", "1:1 2:1 late:1", () => {
+    expect run_command("proofed book 1 late").exit_code == 0
+    set_roster("ace")
+    expect run_command("arrange book").exit_code == 0
+    write_file("book/sent.txt", "late\n2\n1\n")
+
+    // There's no room for z either, but that goes by pages which can't be trusted.
+    set_roster("acez")
+    late_page_changed = changed_since_proof("the late page", "late", "late.json")
+    expect_refusal("arrange book", "{page_1_changed}; {late_page_changed}")
+
+    set_roster("ace")
+    expect run_command("proofed book 1").exit_code == 0
+    expect_refusal("send book 2", late_page_changed)
+    expect run_command("proofed book late").exit_code == 0
+    expect run_command("arrange book").stdout == nothing_to_do("")
+  })
+}
