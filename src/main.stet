@@ -63,6 +63,11 @@ claim never uses io.lock except [Storage.open_to_edit, Storage.open_to_read]
 claim before io.read(file, _) { storage.was_found_ordinary(file) }
 claim before io.read_text(file, _) { storage.was_found_ordinary(file) }
 
+// No command plans a book around a sent page that differs from its last proof.
+claim before arrangement.arrange(_, _, sent, book, _) {
+  last Storage.read_proof_record returned record and record.covers_sent(book, sent)
+}
+
 // A command that stopped after it had begun to change the pages or the sent list.
 data Unfinished { reason: Text }
 
@@ -226,6 +231,16 @@ fn mark_proofed(path: Path, selection: Selection) -> Text {
       and last Storage.read_book returned book
       and last Storage.read_proof_record returned was
       and marks_only(selection, book, was, saved)
+  }
+
+  // A sent page's proof is all that says what the printer has, so it only changes if it's named.
+  claim before Storage.save_proof_record(_, saved) {
+    last Storage.read_sent returned sent
+      and last Storage.read_proof_record returned was
+      and every name in sent {
+        is_labeled(selection.labels, name)
+          or saved.fingerprint_for(name) == was.fingerprint_for(name)
+      }
   }
 
   claim if succeeds { Storage.save_proof_record returned _ }

@@ -21,6 +21,13 @@ pub spec fn ProofRecord.covers(self, name: PageName, page: Page) -> Bool {
   @fingerprint_for(name) == fingerprint(page)
 }
 
+// Each sent page that has had a proof is still as it was then. One that hasn't is taken on trust.
+pub spec fn ProofRecord.covers_sent(self, book: Book, sent: Set<PageName>) -> Bool {
+  every name in sent {
+    if book.get(name) is some(page) and @fingerprint_for(name) is not none { @covers(name, page) }
+  }
+}
+
 pub fn ProofRecord.new() -> ProofRecord {
   claim every name: PageName { result.fingerprint_for(name) is none }
 
