@@ -18,6 +18,7 @@
 10. **Sections keep apart.** When a run finishes, everyone on an open numbered page that it arranged belongs to its section. Adding, removing or renaming a student changes no numbered page of another section.
 11. **A book without sections is as it was before there were any.** It gets the same answers, its pages aren't rewritten, and its proofs stay good.
 12. **`arrange --section` never writes, makes or removes a numbered page of another section.** It leaves the section's own as a plain `arrange` would.
+13. **No run arranges or sends a book around a sent page that differs from its last proof.**
 
 ## Other rules
 
@@ -35,20 +36,21 @@
 - `arrange` and `send` are refused if the `late` line of grids.csv names a section, or else if a sent page's line has a different section from its file, or else if a student's section has no numbered page, either in grids.csv or sent.
 - That last refusal names the first such student on the roster, even one who is on a sent page. It covers the unnamed section too, unless nobody on the roster, no line of grids.csv and no sent numbered page has a named one.
 - A numbered page's file records its section, and the late page's records each student's. So a change to either needs a fresh proof, even on a blank page. The unnamed section is left out of the files.
-- For `proofed` and `send`, `--section NAME` stands for every numbered page whose file has that section, sent or not, and never the late page. It's refused if no page has it, or if NAME is blank. `proofed` and `send` need either pages or a section, and not both.
+- For `proofed` and `send`, `--section NAME` stands for every numbered page whose file has that section, and never the late page. `proofed` passes over those that were sent, even if they've had no proof or that leaves nothing to mark. It's refused if no page has it, or if NAME is blank. `proofed` and `send` need either pages or a section, and not both.
 - For `arrange --section`, a student on the late page is in the section that the roster gives them, or in the one on that page if they're off the roster. Only the section's late students and the others who are there already have to fit, and a refusal counts both.
 - `arrange --section` is refused, naming the student, if someone of the section is on another section's open numbered page, or else if someone on the roster would lose their last page. That can follow from a student or a page changing section, or from a killed run that left someone only on the overflow page.
 - `arrange --section` accepts a NAME that no numbered page has while the open late page still has a student of that section. A run that drops a section can be killed at that point, and rule 5 outranks the refusal. Once nothing of the section is left its name is refused, and any other run sees to the late page's grid and the overflow page.
 - The report of `arrange --section` covers whoever is in the section on the roster or was in it on a page, so someone who changed section after being sent is in both sections' reports. It names everyone whom the run took out of the book, and only the section's own late students.
 - If a student is on two sent pages, rule 3 outranks rule 2. `arrange` arranges the rest of the book, names the student and exits with 1. `send` still exits with 0.
 - Only sent.txt says what has been sent. `send` adds to it, and it may also be edited by hand. A page that's taken off it is open again.
-- `send` is refused, even for pages that were already sent, if a label isn't a page in the book or `arrange` would be refused, or else if `arrange` would write or remove a page, or else if a named page that isn't sent yet needs a fresh proof.
+- The refusal for sent pages that differ from their last proofs names them all. It comes as soon as the files have been read, since the other refusals go by those pages. A page differs if its grid, section or portraits do, and not if its file is only spaced differently.
+- Otherwise `send` is refused, even for pages that were already sent, if a label isn't a page in the book or `arrange` would be refused, or else if `arrange` would write or remove a page, or else if a named page that isn't sent yet needs a fresh proof.
 - A run is refused if a line of sent.txt isn't a page, or if a comment there holds a line break other than LF or CR LF, which could hide the pages after it.
 - An open page that's taken out of grids.csv is removed, once its students have moved.
 - Edits made by hand to an open page are overwritten. Files in pages/ that aren't named exactly as pages are ignored.
 - A run is refused if a sent page's file is missing, or if any page's file is damaged or is a link. Deleting a damaged open page lets the next run rebuild it.
 - A command that reads roster.csv, grids.csv, sent.txt or proofed.json is refused, naming it, unless it's an ordinary file or a link to one in the book's folder. A link that dangles or leads out of the folder is refused too, but a missing proofed.json means no proofs.
-- `arrange`, `proofed` and `send` are refused if proofed.json is damaged. Deleting it makes every open page need a fresh proof.
+- `arrange`, `proofed` and `send` are refused if proofed.json is damaged. Deleting it makes every open page need a fresh proof, and every sent page trusted as it is.
 - A page needs a fresh proof until `proofed` marks it. That marks the page as it is then, even if it changed while its proof was being read.
 - A page that changes, and then changes back to what was proofed, needs no fresh proof.
 - `photo` is only text. The picture isn't opened, so a retake needs a new file name to get a fresh proof.

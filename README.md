@@ -80,7 +80,7 @@ Each section fills its own pages, which needn't be consecutive. Whoever can't fi
     == the late page (1 of 2 places)
     Ito, Ann [Grade 9]
 
-`proofed` and `send` take `--section NAME` in place of pages. It stands for every numbered page whose file has that section, and never the late page:
+`proofed` and `send` take `--section NAME` in place of pages. It stands for every numbered page whose file has that section, and never the late page. `proofed --section` leaves the sent pages' proofs alone:
 
     $ yearbook proofed tmp/grades --section 'Grade 9'
     Pages that need fresh proofs: 3 4 late
@@ -131,6 +131,8 @@ Run `send` before you give a page to the printer. It's refused unless the book i
 
 Only sent.txt says what has been sent. You may still edit it by hand, and deleting a line reopens that page. An edit gets none of `send`'s checks, so make it when no command is running, or under `flock BOOK COMMAND`. Otherwise a page that's listed just as it's being written may still change. The run then stops, and tells you to put the printer's copy back. `send` stops too if sent.txt is edited under it, but an edit in the instant before it replaces the file is lost.
 
+**A sent page has to stay as it was at its last proof,** even if it was listed by hand. If it isn't, as when a backup has been restored, `arrange` and `send` are refused, and name the page. Put the printer's copy back or, if the file is what the printer has, run `proofed` with that page's number, or `late`. A sent page with no proof on record is trusted as it is. So is one that was restored along with a proofed.json that matches it.
+
 | Exit code | Means |
 |-|-|
 | 0 | Done. |
@@ -142,7 +144,7 @@ Only sent.txt says what has been sent. You may still edit it by hand, and deleti
 
 These hold for any roster, grids and pages, including those that a kill left. They're about runs that don't crash. The program's own code is proved never to index out of range or break a rule of its types, but that doesn't cover the inside of Stet's libraries, or running out of memory.
 
-`arrange` first makes a *plan*, which is a list of *steps*. Each step writes or removes one page's file. A page is *open* unless sent.txt lists it. The proofs take a sent page's file to be what the printer has, and nothing checks that it hasn't been edited or replaced since it was sent.
+`arrange` first makes a *plan*, which is a list of *steps*. Each step writes or removes one page's file. A page is *open* unless sent.txt lists it. The proofs take a sent page's file to be what the printer has. That's checked against its last proof, and not at all if it has had none.
 
 **The steps** of a plan that isn't refused (src/arrangement.stet, src/ripple.stet):
 - After each step, every student who is on the roster and was on a page is still on a page.
@@ -181,7 +183,9 @@ These hold for any roster, grids and pages, including those that a kill left. Th
 **Fresh proofs** (src/proofing.stet, src/main.stet):
 - `arrange` finds just the open pages that have had no proof, or whose fingerprint has changed since their last one, whichever run wrote them. It never changes the record of proofs. That the report's last line then names each of those pages is only tested.
 - Any change to a page's grid, section or portraits changes its fingerprint, unless SHA-256 has a collision. That covers a photo's file name and not the picture, so a retake needs a new name to get a fresh proof.
-- `proofed` marks just the pages that it's given, as it read them under the lock. For `proofed` and `send`, `--section` means just the numbered pages whose files have that section. When they refuse a section is only tested.
+- `proofed` marks just the pages that it's given, as it read them under the lock. For `send`, `--section` means just the numbered pages whose files have that section, and for `proofed`, just the open ones among them. When they refuse a section is only tested.
+- `arrange` and `send` make no plan, and so change nothing, unless each sent page that has a proof on record still has that fingerprint, as it was read under the lock. That check refuses no other book. What it says is only tested.
+- A sent page's proof only changes if `proofed` is given that page by its number, or as `late`.
 
 **Sending** (src/main.stet, src/storage.stet, src/inputs.stet):
 - `send` only adds to sent.txt if `arrange` would accept the book, as it was read under the lock, and would leave every page as it is. Each page that it adds has the fingerprint of its last proof.

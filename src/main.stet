@@ -129,6 +129,7 @@ fn arrange(path: Path, is_dry_run: Bool, only: Section?) -> Outcome {
   prove storage.path == path
   (roster, grids, sent) = (storage.read_roster(), storage.read_grids(), storage.read_sent())
   (current, record) = (storage.read_book(), storage.read_proof_record())
+  record.check_sent(current, sent)
   planned = arrangement.arrange(roster, grids, sent, current, only)
   if not is_dry_run { make_change(() => storage.carry_out(planned.steps)) }
 
@@ -212,9 +213,15 @@ fn find_pages(book: Book, selection: Selection) -> List<PageName> {
   named.keys()
 }
 
-spec fn marks_only(selection: Selection, book: Book, was: ProofRecord, now: ProofRecord) -> Bool {
+spec fn marks_only(
+  selection: Selection,
+  book: Book,
+  sent: Set<PageName>,
+  was: ProofRecord,
+  now: ProofRecord,
+) -> Bool {
   every name: PageName {
-    if is_named(selection, book, name) {
+    if is_named(selection, book, name) and (selection.section is none or not sent.has(name)) {
       book.get(name) is some(page) and now.covers(name, page)
     } else {
       now.fingerprint_for(name) == was.fingerprint_for(name)
@@ -223,14 +230,16 @@ spec fn marks_only(selection: Selection, book: Book, was: ProofRecord, now: Proo
 }
 
 fn mark_proofed(path: Path, selection: Selection) -> Text {
-  // Just the pages that were named are marked, as they were read under the lock.
+  // Just the pages that were named, or a section's open pages, are marked, as they were read under
+  // the lock.
   claim Storage.open_to_edit.calls.size <= 1 and Storage.open_to_read never called
   claim before Storage.save_proof_record(to, saved) {
     Storage.open_to_edit(path) returned _
       and to.path == path
       and last Storage.read_book returned book
+      and last Storage.read_sent returned sent
       and last Storage.read_proof_record returned was
-      and marks_only(selection, book, was, saved)
+      and marks_only(selection, book, sent, was, saved)
   }
 
   // A sent page's proof is all that says what the printer has, so it only changes if it's named.
@@ -246,10 +255,12 @@ fn mark_proofed(path: Path, selection: Selection) -> Text {
   claim if succeeds { Storage.save_proof_record returned _ }
 
   storage = Storage.open_to_edit(path)
+  prove storage.path == path
   (book, sent) = (storage.read_book(), storage.read_sent())
   var record = storage.read_proof_record()
   spec was = record
-  names = find_pages(book, selection)
+  names =
+    find_pages(book, selection).filter(name => selection.section is none or not sent.has(name))
   for done, name in names {
     invariant every marked in names[..done] { record.covers(marked, book[marked]) }
     invariant every other: PageName {
@@ -307,6 +318,7 @@ fn send(path: Path, selection: Selection) -> Text {
   (roster, grids, list) = (storage.read_roster(), storage.read_grids(), storage.read_sent_text())
   sent = inputs.parse_sent(list)
   (book, record) = (storage.read_book(), storage.read_proof_record())
+  record.check_sent(book, sent)
 
   names = in_book_order(find_pages(book, selection))
   prove every name: PageName { names.has(name) == is_named(selection, book, name) }

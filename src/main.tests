@@ -1018,6 +1018,7 @@ test "so does the late page if a student on it changes section, until it's sent"
     expect run_command("arrange book").stdout
       == "Wrote the late page\nOn the late page, from Y: z (z)\nPages that need fresh proofs: late\n"
 
+    expect run_command("proofed book late").exit_code == 0
     write_file("book/sent.txt", "late\n")
     expect run_command("arrange book").stdout == nothing_to_do("")
     set_roster("az/X b/Y c")
@@ -1153,8 +1154,7 @@ test "a book goes to the printer a grade at a time" with scenarios {
   })
 }
 
-test "a section stands for its numbered pages, sent or not, and never the late page"
-    with scenarios {
+test "a section stands for its numbered pages, and never the late page" with scenarios {
   with_book("acd/X b/Y", "2:1/X 3:1/Y 10:1/X late:1", () => {
     choice = each("2 10", "--section X", "--section ' X\u{a0}'")
     write_file("book/sent.txt", "2\n")
@@ -1163,9 +1163,10 @@ test "a section stands for its numbered pages, sent or not, and never the late p
     expect run_command("send book {choice}").stdout == "Page 2 was already sent\nSent page 10\n"
     expect read_file("book/sent.txt") == "2\n10\n"
 
-    // The sent page was marked too.
+    // The sent page was only marked if it was named by its number.
     write_file("book/sent.txt", "")
-    expect run_command("arrange book").stdout.ends_with("fresh proofs: 3 late\n")
+    stale = if choice == "2 10" { "3 late" } else { "2 3 late" }
+    expect run_command("arrange book").stdout.ends_with("fresh proofs: {stale}\n")
   })
 }
 
@@ -1521,6 +1522,16 @@ test "or until it's proofed by its number, and not by its section" with scenario
 
         """,
     }
+  })
+}
+
+test "proofing a section that has all been sent marks nothing" with scenarios {
+  with_restored_backup(_ => {
+    write_file("book/sent.txt", "1\n2\n")
+    before = all_files()
+    expect run_command("proofed book --section G9")
+      == CommandResult { stdout: "Pages that need fresh proofs: late\n" }
+    expect all_files() == before
   })
 }
 

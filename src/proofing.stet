@@ -1,4 +1,4 @@
-// Which pages need a fresh proof.
+// Which pages need a fresh proof, and whether the sent pages are still as they were proofed.
 //
 // That's found by comparing each page with how it was at its last proof, and not by noting what a
 // run wrote, so a kill can't lose the list.
@@ -6,6 +6,7 @@ import codec
 import json { Json }
 import sha256
 import ./pages { Book, Page, PageName, in_book_order }
+import ./problem { Problem }
 
 // The fingerprint of each page at its last proof, by file name.
 pub type ProofRecord { fingerprints: Map<Text, Text> = Map() }
@@ -58,6 +59,26 @@ pub fn ProofRecord.stale_pages(self, book: Book, sent: Set<PageName>) -> List<Pa
       and not sent.has(name)
       and @fingerprints.get(name.file_name()) != fingerprint(book[name])
   )
+}
+
+// Fails if a sent page's file may not be what the printer has. A book that was arranged around it
+// could leave a student out.
+pub fn ProofRecord.check_sent(self, book: Book, sent: Set<PageName>) {
+  claim succeeds == @covers_sent(book, sent)
+
+  changed = in_book_order(book.keys()).filter(
+    name => sent.has(name)
+      and @fingerprints.get(name.file_name()) is some(proofed)
+      and proofed != fingerprint(book[name])
+  )
+  if changed.is_empty() { return }
+
+  complaints = changed.map(
+    name => "{name.title()} was sent, but isn't as it was at its last proof. Put the printer's copy "
+      + "back as pages/{name.file_name()} or, if that file is what the printer has, run proofed "
+      + "BOOK {name.label()}"
+  )
+  fail Problem { message: complaints.join("; ") }
 }
 
 // So no changed page misses its fresh proof, whatever changed it, unless SHA-256 has a collision.
