@@ -1555,3 +1555,17 @@ test "pages that were listed by hand are held to their last proofs, if they've h
     expect run_command("arrange book").stdout == nothing_to_do("")
   })
 }
+
+test "a newcomer who is given a sent student's id is named" with scenarios {
+  with_restored_backup(_ => {
+    expect run_command("proofed book 1").exit_code == 0
+    roster = restored_roster.replace("2,Cho,Min,2.jpg", "2,Young,Al,7.jpg")
+    write_file("book/roster.csv", roster.replace("1.jpg", "1-retake.jpg"))
+    result = run_command(each("arrange book", "arrange book -n", "arrange book --section G9"))
+    expect result.exit_code == 0
+      and result.stdout.lines().filter(line => line.starts_with("Corrected")) == [
+        "Corrected, but already sent on page 1: Abara, Chidi (1)",
+        "Corrected, but already sent on page 1: Cho, Min (2), now Young, Al on the roster",
+      ]
+  })
+}
