@@ -31,7 +31,7 @@
 - Students who don't fit before the end of their section go on the late page too, even if another section has room. It's alphabetical throughout, whatever their sections, and they leave it when a place opens for them.
 - If the late page is needed, and is full or has been sent, the run is refused before any page changes, and says how many places are needed.
 - A sent page bounds the other pages of its section by the names printed on it. A student with the same name as its first or last may go beside it.
-- A student on a sent page stays there even if they leave or are corrected, and every run that covers their section says so. Its grid in grids.csv is ignored.
+- A student on a sent page stays there even if they leave or are corrected, and every run that covers their section says so. If their last or first name differs at all, even in case or an accent, it gives the roster's name too. The page's grid in grids.csv is ignored.
 - A sent page keeps the section in its file, even if its line is taken out of grids.csv.
 - `arrange` and `send` are refused if the `late` line of grids.csv names a section, or else if a sent page's line has a different section from its file, or else if a student's section has no numbered page, either in grids.csv or sent.
 - That last refusal names the first such student on the roster, even one who is on a sent page. It covers the unnamed section too, unless nobody on the roster, no line of grids.csv and no sent numbered page has a named one.

@@ -121,7 +121,8 @@ The files are still checked whole, and `send` still needs the whole book to be f
 
 No cell of roster.csv or grids.csv may hold a line break (CR or LF), even in quotes, in the header or in a column that's ignored. Two stray quotes would otherwise swallow the rows between them. Such a file is refused, with the line where that row begins.
 
-Take care over two things:
+Take care over three things:
+- **Never reuse an id, or renumber the rows.** A student is known only by id, so a newcomer with an old id is taken for the same student with a corrected name. If that id is on a sent page, the newcomer gets no place in the book, and the run still exits with 0. The only sign is a line such as `Corrected, but already sent on page 1: Cho, Min (2), now Young, Al on the roster`. If the id is on an open page, the newcomer replaces its student, who isn't named as having left.
 - **A roster that's cut short is taken at its word.** Whoever is missing from it is taken off the open pages, and nothing asks first. The report names those who were in the book, and restoring the roster restores the book.
 - **`proofed` marks a page as it is now,** and not as it was when its proof was printed. If `arrange` has changed the page since then, read a new proof first.
 
@@ -211,7 +212,7 @@ The proofs stop at Stet's library. They don't show that a save is atomic, that a
 - The order of two names is tested on examples, and on generated names with accents, capitals and punctuation. That case, punctuation and Unicode's forms make no difference is tested one character at a time. The layout is also compared with a slow model that has its own order, on books with ties, with sections and with students who were corrected after their page was sent.
 - That receiving pages are written first is tested on examples. That the overflow page is used only when no order of writes would do is tested against every order of three pages, for books without duplicates. After a kill, a duplicate may cause it to be used when it needn't be.
 - Reading roster.csv and grids.csv is tested on generated files, and so is that a well-formed sent.txt is accepted. Reading their `section` columns is tested on examples. Refusing a comment that hides a line break is tested on examples.
-- What the report says of each student is tested on generated books. What it and `show` say of sections is tested on examples, and so is whom it covers with `--section`.
+- What the report says of each student is tested on generated books, and so is that each name on the roster is on a page or else in a plain run's report. What it and `show` say of sections is tested on examples, and so is whom it covers with `--section`.
 - That running `arrange --section` again finishes its job is tested with a kill or a power cut at every file operation of one book, and a kill at each of another whose section is being dropped. A run of one section is also tested after a killed plain run of generated books, and beside another section's run. Its layout and its refusals are compared with a model on generated books.
 - That a book without sections keeps the bytes of its pages, and its proofs, is tested on files from before there were sections.
 - The paths that are made from the book's folder and a file's name, the clearing of half-written files, the refusal of links, and the rest of the report are tested.

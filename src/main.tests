@@ -549,7 +549,7 @@ test "the report names who left, who is late, and what's out of date on a sent p
       Wrote the late page
       No longer in the book: a (a)
       Off the roster, but already sent on page 2: d (d)
-      Corrected, but already sent on page 2: f (f)
+      Corrected, but already sent on page 2: f (f), now Fox, Al on the roster
       On the late page: e (e)
       Pages that need fresh proofs: 1 3 late
 

@@ -10,6 +10,7 @@ pub type Event =
   | late
   | printed_but_left(PageName)
   | printed_but_corrected(PageName)
+  | printed_but_renamed(name: PageName, now: Portrait)
   | printed_again(first: PageName, again: PageName)
 
 // A student who was printed twice is the one case in which a run can't leave everyone in once.
@@ -65,6 +66,9 @@ fn misfits(roster: Roster, sent: Set<PageName>, book: Book) -> List<Notice> {
       (name, portrait) = (place.name, place.portrait)
       if entry is none {
         notices.push(Notice { portrait, event: :printed_but_left(name) })
+      } else if entry is some(now) and not now.has_name_of(portrait) {
+        // This may be a newcomer who was given the same id, and so is on no page.
+        notices.push(Notice { portrait, event: :printed_but_renamed(name, now) })
       } else if entry != portrait {
         notices.push(Notice { portrait, event: :printed_but_corrected(name) })
       }

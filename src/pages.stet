@@ -19,6 +19,10 @@ pub fn Portrait.caption(self) -> Text {
   if @first_name.is_empty() { @last_name } else { "{@last_name}, {@first_name}" }
 }
 
+pub fn Portrait.has_name_of(self, other: Portrait) -> Bool {
+  @last_name == other.last_name and @first_name == other.first_name
+}
+
 pub data Grid { rows: Positive, columns: Positive }
   where rows.checked_mul(columns) is not none, "the grid is too large"
 
