@@ -1569,3 +1569,30 @@ test "a newcomer who is given a sent student's id is named" with scenarios {
       ]
   })
 }
+
+test "a second --section is refused, however it's spelled" with scenarios {
+  with_book("a/X b/Y", "1:1/X 2:1/Y", () => {
+    expect run_command("proofed book 1 2").exit_code == 0
+    command = each("arrange", "arrange -n", "proofed", "send")
+    before = all_files()
+    for arguments in [
+      "book --section X --section Y",
+      "book --section X --section X",
+      "book --section=X --section Y",
+      "book --section=X --section=X",
+      "book --section '' --section Y",
+      "--section X book --section=Y",
+      "--section X --section Y --section X book",
+    ] {
+      result = run_command("{command} {arguments}")
+      expect result.exit_code == 2 and result.stdout == "" and result.stderr.contains("--section")
+      expect all_files() == before
+    }
+  })
+}
+
+test "a second --dry-run is harmless, and is accepted" with scenarios {
+  with_book("a", "1:1", () => {
+    expect run_command("arrange book -n --dry-run -n") == run_command("arrange book -n")
+  })
+}
