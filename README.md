@@ -88,7 +88,7 @@ Each section fills its own pages, which needn't be consecutive. Whoever can't fi
     Sent page 1
     Sent page 2
 
-A section's name is trimmed and then compared exactly, so `grade 9` isn't `Grade 9`. A blank cell or a missing column means the unnamed section. A student whose section changes moves, unless they're on a sent page.
+A command takes one section, and is refused if `--section` is given twice. A section's name is trimmed and then compared exactly, so `grade 9` isn't `Grade 9`. A blank cell or a missing column means the unnamed section. A student whose section changes moves, unless they're on a sent page.
 
 `arrange` and `send` are refused if the `late` line names a section, if a sent page's line has a different section from the one that it was sent with, or if a student's section has no numbered page. A book without sections needs no numbered page.
 
@@ -195,7 +195,7 @@ These hold for any roster, grids and pages, including those that a kill left. Th
 
 **The files** (src/main.stet, src/storage.stet, src/inputs.stet, src/pages.stet):
 - `arrange` locks the book's folder once, and makes its plan from the roster, the grids, the sent list and the pages that it then reads there. It reads every page's file that the folder lists, and fails if it can't.
-- `arrange`, `proofed` and `send` act on the book, the pages and the options that were read from the command line. Reading it is only tested, and if `--section` is given twice, only the last counts.
+- `arrange`, `proofed` and `send` act on the book, the pages and the options that were read from the command line. Reading it is only tested, and so is refusing a second `--section`.
 - Exit code 0 or 1 means that a command finished, and 2 means that it took no step and didn't save sent.txt. The rest of the exit codes' table is only tested.
 - A command only reads a file that it has just found to be an ordinary file, or a link to one. proofed.json only counts as missing if there's nothing of that name.
 - If roster.csv or grids.csv is accepted, none of its cells holds a line break, so no row has swallowed another. That each row then becomes a student or a page is only tested.

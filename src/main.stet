@@ -384,7 +384,7 @@ fn main() -> u8 {
     Storage.carry_out never called and Storage.list_as_sent never called
   }
 
-  command = cli.read<Command>("yearbook") catch e { return cli.report(e) }
+  command = cli.read<Command>("yearbook", reject_repeats: true) catch e { return cli.report(e) }
   outcome = match command {
     :arrange(book, options) =>
       arrange(book.path(), options.dry_run, options.section.map(name => Text(unicode.trim(name))))
