@@ -7,10 +7,11 @@ import unicode
 import ./arrangement
 import ./inputs { is_listed }
 import ./notices
-import ./pages { Book, PageName, Section, in_book_order, is_label }
+import ./pages { Book, PageName, Section, in_book_order, is_in, is_label }
 import ./problem { Problem }
 import ./proofing { ProofRecord }
 import ./report
+import ./ripple { is_in_after }
 import ./sections
 import ./storage { Storage }
 
@@ -105,6 +106,16 @@ fn arrange(path: Path, is_dry_run: Bool, only: Section?) -> Outcome {
       and to.path == path
       and last arrangement.arrange returned plan
       and steps == plan.steps
+  }
+
+  // Nobody leaves the book before a report has named them, whichever step the run stops at.
+  claim before Storage.carry_out(_, steps) {
+    last Storage.read_book returned book and every id: Text {
+      if is_in(book, id) {
+        (every taken in 0..=steps.size { is_in_after(book, steps[..taken], id) })
+          or any io.write_stdout(text) returned _ { report.names_as_removed(text, book, id) }
+      }
+    }
   }
 
   claim Storage.carry_out.calls.size <= 1

@@ -42,9 +42,18 @@ pub fn list_steps(steps: [Step]) -> Text {
     .join("")
 }
 
-pub fn list_notices(all: [Notice]) -> Text {
-  all.map(notice => printf.replace_control_chars(sentence(notice)) + "\n").join("")
+pub fn list_notices(all: [Notice]) -> Text { all.map(notice => line(notice)).join("") }
+
+// The text has a line which says that this student of the book is no longer in it.
+pub spec fn names_as_removed(text: [u8], book: Book, id: Text) -> Bool {
+  any name: PageName {
+    any portrait in pages.portraits_on(book, name) {
+      portrait.id == id and text.contains(line(Notice { portrait, event: :removed }))
+    }
+  }
 }
+
+fn line(notice: Notice) -> Text { printf.replace_control_chars(sentence(notice)) + "\n" }
 
 fn sentence(notice: Notice) -> Text {
   student = "{notice.portrait.caption()} ({notice.portrait.id})"
