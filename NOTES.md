@@ -19,6 +19,7 @@
 11. **A book without sections is as it was before there were any.** It gets the same answers, its pages aren't rewritten, and its proofs stay good.
 12. **`arrange --section` never writes, makes or removes a numbered page of another section.** It leaves the section's own as a plain `arrange` would.
 13. **No run arranges or sends a book around a sent page that differs from its last proof.**
+14. **Nobody leaves the book before a report has named them,** even if the run is killed.
 
 ## Other rules
 
@@ -55,4 +56,4 @@
 - A page that changes, and then changes back to what was proofed, needs no fresh proof.
 - `photo` is only text. The picture isn't opened, so a retake needs a new file name to get a fresh proof.
 - A removal needs no confirming. The report names it, and restoring the roster restores the book.
-- The report names the removals that this run made, and not those of an earlier run that was killed.
+- The report names the removals that this run sets out to make, in the order of the book. So a run that stops may have named someone who is still on a page, and the next names just those who are still to go.

@@ -123,7 +123,7 @@ No cell of roster.csv or grids.csv may hold a line break (CR or LF), even in quo
 
 Take care over three things:
 - **Never reuse an id, or renumber the rows.** A student is known only by id, so a newcomer with an old id is taken for the same student with a corrected name. If that id is on a sent page, the newcomer gets no place in the book, and the run still exits with 0. The only sign is a line such as `Corrected, but already sent on page 1: Cho, Min (2), now Young, Al on the roster`. If the id is on an open page, the newcomer replaces its student, who isn't named as having left.
-- **A roster that's cut short is taken at its word.** Whoever is missing from it is taken off the open pages, and nothing asks first. The report names those who were in the book, and restoring the roster restores the book.
+- **A roster that's cut short is taken at its word.** Whoever is missing from it is taken off the open pages, and nothing asks first. The report begins with a `No longer in the book` line for each, and restoring the roster restores the book. Those lines are printed before any page changes, and if they can't be, no page does. So read them even if the run stops, since the next one only names those who are still on a page.
 - **`proofed` marks a page as it is now,** and not as it was when its proof was printed. If `arrange` has changed the page since then, read a new proof first.
 
 Commands take turns by an `flock` on the book's folder, so another program can read all the pages at one moment with `flock -s BOOK COMMAND`.
@@ -153,6 +153,10 @@ These hold for any roster, grids and pages, including those that a kill left. Th
 - After the last step, there's no overflow page.
 - Without `--section`, a student who is on a sent page is then on no open one. Every other student on the roster is on exactly one page, and nobody else is on an open page.
 - If a run without `--section` stops after any step, and the committee's files stay as they are, the next plan is accepted and ends in the same book.
+
+**Removals** (src/main.stet, src/report.stet, src/notices.stet):
+- Whoever was on a page is still on one after each step, unless their `No longer in the book` line was written to standard output before the first step. That doesn't show that anyone read it, or that a file which it went to survives a power cut.
+- If those lines can't be written, no step is taken. Their wording and order, and the exit code 3, are only tested.
 
 **The finished book,** without `--section` (src/flow.stet, in the terms of src/order.stet):
 - It has every open page in grids.csv, with that grid and section, and no other open page. No open page holds more than its grid, and each portrait on one has the roster's name and photo. On the open late page, it has the roster's section too.
@@ -200,7 +204,7 @@ These hold for any roster, grids and pages, including those that a kill left. Th
 - A command only reads a file that it has just found to be an ordinary file, or a link to one. proofed.json only counts as missing if there's nothing of that name.
 - If roster.csv or grids.csv is accepted, none of its cells holds a line break, so no row has swallowed another. That each row then becomes a student or a page is only tested.
 - If sent.txt is accepted, the sent pages are just those that its lines name, and each other line is blank or a comment.
-- Once a plan is accepted, `arrange` asks for the pages to be synced, and then takes just the plan's steps, in order. It asks for each to be on the disk before the next, and stops at the first failure. A dry run or a refused run takes none.
+- Once a plan is accepted and its removals are printed, `arrange` asks for the pages to be synced, and then takes just the plan's steps, in order. It asks for each to be on the disk before the next, and stops at the first failure. A dry run or a refused run takes none.
 - A step saves its own page under that page's file name, or removes that file. Two pages never have the same file name, and a saved page reads back the same.
 - `arrange` rereads sent.txt before each step, and doesn't take one whose page is listed there. It reads it again after the step, and stops if the page is listed by then.
 
@@ -218,4 +222,4 @@ The proofs stop at Stet's library. They don't show that a save is atomic, that a
 - The paths that are made from the book's folder and a file's name, the clearing of half-written files, the refusal of links, and the rest of the report are tested.
 - Kills, power cuts and a failing disk are tested on a simulated machine: on one book with a kill at every file operation, and on generated books at a sample of them, with and without sections. For those, the next run has to leave the same bytes as an undisturbed one, and list each changed page for a proof. Trading places between sections is tested with a kill or a power cut at every file operation. Two commands at once are tested there too, and so is sending a page at any moment of a run.
 - On that machine, `send` is tested with kills, power cuts and a failing disk, after a killed `arrange`, beside the other commands, and with sent.txt edited under it. That a book is still finished once its pages are sent, so that `send` can be run again, is tested on generated books.
-- test/kills.py stops and kills the real program in mid-run, and sees that it holds the lock then. test/large.py ripples through 50,000 students, and puts them in 500 sections and arranges one, and test/pipes.py puts real named pipes in place of the book's files.
+- test/kills.py stops and kills the real program in mid-run, and sees that it holds the lock then. test/large.py ripples through 50,000 students, and puts them in 500 sections and arranges one, and test/pipes.py puts real named pipes in place of the book's files. test/lost_output.sh gives it a full and a closed standard output.

@@ -35,6 +35,15 @@ pub fn arrange(
     }
   }
 
+  // So is anyone else who is in the book both before and after.
+  claim if succeeds {
+    every id: Text {
+      if is_in(current, id) and is_in(result.book, id) {
+        every taken in 0..=result.steps.size { is_in_after(current, result.steps[..taken], id) }
+      }
+    }
+  }
+
   // No step touches a page that was sent.
   claim if succeeds {
     every step in result.steps { not sent.has(step.name) }

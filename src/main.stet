@@ -72,6 +72,9 @@ claim before arrangement.arrange(_, _, sent, book, _) {
 // A command that stopped after it had begun to change the pages or the sent list.
 data Unfinished { reason: Text }
 
+// A run that didn't begin, since it couldn't say whom it would take out of the book.
+data RemovalsUntold { cause: io.Error }
+
 data Outcome { output: Text, exit_code: u8 = 0 }
 
 fn arrange(path: Path, is_dry_run: Bool, only: Section?) -> Outcome {
@@ -122,8 +125,12 @@ fn arrange(path: Path, is_dry_run: Bool, only: Section?) -> Outcome {
   claim if succeeds and not is_dry_run { Storage.carry_out returned _ }
   claim never uses Storage.save_proof_record
 
-  // Once a plan has been accepted, nothing else refuses it.
-  claim after arrangement.arrange returned _ { is_dry_run or Storage.carry_out called }
+  // Once a plan has been accepted, only a report that can't be printed keeps it from being begun.
+  claim after arrangement.arrange returned _ {
+    is_dry_run or Storage.carry_out called or io.write_stdout failed
+  }
+
+  claim if io.write_stdout failed { fails RemovalsUntold and Storage.carry_out never called }
 
   // A run that's refused has taken no step, and one that isn't doesn't get a refusal's exit code.
   claim if fails Problem or fails io.Error { Storage.carry_out never called }
@@ -142,10 +149,19 @@ fn arrange(path: Path, is_dry_run: Bool, only: Section?) -> Outcome {
   (current, record) = (storage.read_book(), storage.read_proof_record())
   record.check_sent(current, sent)
   planned = arrangement.arrange(roster, grids, sent, current, only)
-  if not is_dry_run { make_change(() => storage.carry_out(planned.steps)) }
 
-  heading = if is_dry_run {
-    "This is a dry run, and changed nothing. A real run would report:\n"
+  // These are printed first, since no later run could name a student who has been taken out.
+  removals = report.list_removals(current, planned.book)
+  if not is_dry_run {
+    if not removals.is_empty() {
+      io.write_stdout(removals) catch cause { fail RemovalsUntold { cause } }
+    }
+
+    make_change(() => storage.carry_out(planned.steps))
+  }
+
+  opening = if is_dry_run {
+    "This is a dry run, and changed nothing. A real run would report:\n" + removals
   } else {
     ""
   }
@@ -153,7 +169,7 @@ fn arrange(path: Path, is_dry_run: Bool, only: Section?) -> Outcome {
   var news = notices.gather(roster, sent, current, planned.book)
   if only is some(section) { news = notices.for_section(section, news, roster, current) }
   Outcome {
-    output: heading
+    output: opening
       + report.list_steps(planned.steps)
       + report.list_notices(news)
       + report.list_proofs(record.stale_pages(planned.book, sent)),
@@ -407,6 +423,8 @@ fn main() -> u8 {
       Problem(problem) => complain(2, problem.message)
       io.Error(failure) => complain(2, failure.unquoted())
       Unfinished(stop) => complain(3, "stopped partway, so run it again: {stop.reason}")
+      RemovalsUntold(stop) =>
+        complain(3, "the report was lost, so no page was changed: {stop.cause}")
     }
   }
 

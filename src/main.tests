@@ -167,6 +167,7 @@ test "a run that can't finish is refused before any page changes" with scenarios
 const first_book = "1:bc 2:de 3:fg 4:hi 5:mn 6:op late:"
 const corrected_book = "1:cd 2:ef 3:gh 4:ib 5:mn 6:pq late:k"
 const continuing = "bcdefghimnp"
+const o_has_left = "No longer in the book: o (o)\n"
 
 fn with_corrections(scene: fn()) {
   with_book("bcdefghimnop", "1:2 2:2 3:2 4:2 5:2 6:2 late:1", () => {
@@ -438,6 +439,7 @@ test "a page that's sent in the middle of a run is left alone from then on" with
     result = interrupt_arrange(60, _ => write_file("book/sent.txt", "5\n6\n"))
     expect result == CommandResult {
       exit_code: 3,
+      stdout: o_has_left,
       stderr: "yearbook: stopped partway, so run it again: page 6 has been sent to the printer\n",
     }
 
@@ -455,7 +457,8 @@ test "a page that's sent while it's being written doesn't change without a word"
   with_corrections(() => {
     result = interrupt_arrange(each(1..=operation_limit), _ => send_to_printer(:numbered(6), "5\n"))
     printed = read_file("printer.json") else return
-    expect read_file("book/pages/page-006.json") == printed or result == too_late_for(:numbered(6))
+    expect read_file("book/pages/page-006.json") == printed
+      or result == too_late_for(:numbered(6), o_has_left)
   })
 }
 
@@ -475,7 +478,10 @@ test "whenever a page is sent, doing as the run says leaves the book as the prin
     file = "book/pages/{name.file_name()}"
     result = interrupt_arrange(1 + Sim.below(operation_limit), _ => send_to_printer(name, ""))
     printed = read_file("printer.json") else return
-    if result == too_late_for(name) { write_file(file, printed) }
+    removals = first.ids()
+      .filter(id => not second.ids().has(id))
+      .map(id => "No longer in the book: {Char(first.students[id].initial)} ({id})\n")
+    if result == too_late_for(name, removals.join("")) { write_file(file, printed) }
 
     continuing_ids = second.ids().filter(id => first.ids().has(id)).map(id => "{id}")
     expect ids_in(book_on_disk()).has_all(Set.of(continuing_ids))
@@ -491,9 +497,10 @@ fn send_to_printer(name: PageName, others: Str) {
   write_file("printer.json", contents)
 }
 
-fn too_late_for(name: PageName) -> CommandResult {
+fn too_late_for(name: PageName, removals: Str) -> CommandResult {
   CommandResult {
     exit_code: 3,
+    stdout: removals,
     stderr: "yearbook: stopped partway, so run it again: {name.title()} was listed in sent.txt "
       + "while it was being changed. If the printer has a copy, first put that back as "
       + "pages/{name.file_name()}\n",
@@ -545,9 +552,9 @@ test "the report names who left, who is late, and what's out of date on a sent p
     write_file("book/sent.txt", "2\n")
     write_file("book/roster.csv", roster_csv("beg") + "f,Fox,Al,\n")
     expect run_command("arrange book").stdout == """
+      No longer in the book: a (a)
       Wrote page 1
       Wrote the late page
-      No longer in the book: a (a)
       Off the roster, but already sent on page 2: d (d)
       Corrected, but already sent on page 2: f (f), now Fox, Al on the roster
       On the late page: e (e)
@@ -1257,7 +1264,7 @@ test "one grade is brought up to date while another's proofs are out" with scena
 
     expect_refusal("arrange book --section 'grade 10'", `no page is in section "grade 10"`)
     expect run_command("arrange book --section 'Grade 10'") == CommandResult {
-      stdout: "Wrote page 3\nWrote the late page\nNo longer in the book: Bell, Jo (6)\n{proofs}",
+      stdout: "No longer in the book: Bell, Jo (6)\nWrote page 3\nWrote the late page\n{proofs}",
     }
   })
 }
@@ -1345,7 +1352,7 @@ test "another section's page needs a proof only while it's there, and its edits 
     set_roster("b/X m/Y")
     write_file("book/grids.csv", grids_csv("1:1/X 3:1/Y"))
     expect run_command("arrange book --section X").stdout
-      == "Wrote page 1\nNo longer in the book: a (a)\nPages that need fresh proofs: 1 2\n"
+      == "No longer in the book: a (a)\nWrote page 1\nPages that need fresh proofs: 1 2\n"
     expect run_command("proofed book --section X").exit_code == 0
     expect_refusal("send book --section X", unfinished)
     expect run_command("arrange book --section Y").stdout

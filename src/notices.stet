@@ -1,6 +1,6 @@
 // What the committee should know about particular students after a run.
 import ./inputs { Roster }
-import ./pages { Book, PageName, Portrait, Section, in_book_order }
+import ./pages { Book, PageName, Portrait, Section, has_id, in_book_order, is_in, portraits_on }
 
 pub data Notice { portrait: Portrait, event: Event }
 
@@ -16,8 +16,41 @@ pub type Event =
 // A student who was printed twice is the one case in which a run can't leave everyone in once.
 pub fn Notice.is_fault(self) -> Bool { @event is :printed_again(_, _) }
 
+// Names each student whom a run takes out of the book, whatever their section.
+pub fn removals(before: Book, after: Book) -> List<Notice> {
+  claim every id: Text {
+    (any notice in result { notice.portrait.id == id })
+      == (is_in(before, id) and not is_in(after, id))
+  }
+
+  claim every notice in result {
+    notice.event is :removed
+      and any name: PageName { portraits_on(before, name).has(notice.portrait) }
+  }
+
+  shown = pages.portraits_in(before)
+  var settled = pages.ids_in(after), notices = List<Notice>()
+  for done, portrait in shown {
+    invariant every id: Text {
+      settled.has(id) == (is_in(after, id) or has_id(shown[..done], id))
+    }
+
+    invariant every id: Text {
+      (any notice in notices { notice.portrait.id == id })
+        == (settled.has(id) and not is_in(after, id))
+    }
+
+    invariant every notice in notices { notice.event is :removed and shown.has(notice.portrait) }
+
+    if settled.add(portrait.id) { notices.push(Notice { portrait, event: :removed }) }
+  }
+
+  notices
+}
+
+// All that there is to say of the students who are still in the book.
 pub fn gather(roster: Roster, sent: Set<PageName>, before: Book, after: Book) -> List<Notice> {
-  removals(before, after) + misfits(roster, sent, after)
+  duplicates(before, after) + misfits(roster, sent, after)
 }
 
 // What a run of one section has to say.
@@ -30,16 +63,15 @@ pub fn for_section(section: Section, all: [Notice], roster: Roster, before: Book
   }
 
   all.filter(notice => match notice.event {
-    :removed => true  // No later run could name them.
     :late => notice.portrait.section == section
     else => members.has(notice.portrait.id)
   })
 }
 
-fn removals(before: Book, after: Book) -> List<Notice> {
+fn duplicates(before: Book, after: Book) -> List<Notice> {
   remaining = appearances(after)
   appearances(before).filter_map((id, places) => {
-    kept = remaining.get(id) else return Notice { portrait: places[0].portrait, event: :removed }
+    kept = try remaining.get(id)
     if kept.size < places.size {
       Notice { portrait: kept[0].portrait, event: :duplicate_removed }
     } else {

@@ -37,7 +37,7 @@ test "the report says all that's true of each student, and nothing else" (
   rows = [0, 1, 2, 3].filter_map(id => "{id},{id},,{try retakes[id]}.jpg\n")
   roster = inputs.parse_roster(roster_csv("") + rows.join(""))
   after = arrangement.arrange(roster, grids_of("1:1 2:1 3:1 late:4"), sent, before).book
-  notices = gather(roster, sent, before, after)
+  notices = removals(before, after) + gather(roster, sent, before, after)
 
   for id in ["0", "1", "2", "3"] {
     entry = roster.portraits.first_where(portrait => portrait.id == id)
@@ -64,7 +64,7 @@ test "the report says all that's true of each student, and nothing else" (
 fn said(letters: Str, sent: Str, before: Str, after: Str) -> Text {
   roster = inputs.parse_roster(sectioned_roster_csv(letters))
   all = gather(roster, inputs.parse_sent(sent), book_of(before), book_of(after))
-  for_section("X", all, roster, book_of(before))
+  (removals(book_of(before), book_of(after)) + for_section("X", all, roster, book_of(before)))
     .map(notice => "{notice.portrait.id} {notice.event}")
     .join(", ")
 }
@@ -76,7 +76,7 @@ test "a run of one section says nothing of the others' students" {
 
 test "it names those whom it removed, and its own duplicates" {
   expect said("a/X", "", "1:ab/X 2:c/Y overflow:ad", "1:a/X 2:/X")
-    == "a duplicate_removed, b removed, c removed, d removed"
+    == "b removed, c removed, d removed, a duplicate_removed"
 }
 
 test "someone who changed section after being sent is in both sections' reports" {

@@ -160,6 +160,17 @@ pub fn in_book_order(names: [PageName]) -> List<PageName> {
   names.sorted_by(name => name.position())
 }
 
+// All the portraits in the book, in its order.
+pub fn portraits_in(book: Book) -> List<Portrait> {
+  claim every portrait: Portrait {
+    result.has(portrait) == any name: PageName { portraits_on(book, name).has(portrait) }
+  }
+
+  claim every id: Text { has_id(result, id) == is_in(book, id) }
+
+  in_book_order(book.keys()).flat_map(name => book[name].portraits)
+}
+
 // The ids of all the students in the book.
 pub fn ids_in(book: Book) -> Set<Text> {
   claim every id: Text { result.has(id) == is_in(book, id) }

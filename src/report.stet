@@ -2,7 +2,7 @@
 import printf
 import unicode
 import ./notices { Notice }
-import ./pages { Book, Page, PageName, Portrait, in_book_order }
+import ./pages { Book, Page, PageName, Portrait, in_book_order, is_in }
 import ./ripple { Step }
 
 // Draws each page as a grid of captions.
@@ -42,7 +42,22 @@ pub fn list_steps(steps: [Step]) -> Text {
     .join("")
 }
 
-pub fn list_notices(all: [Notice]) -> Text { all.map(notice => line(notice)).join("") }
+pub fn list_notices(all: [Notice]) -> Text {
+  claim every notice in all { result.contains(line(notice)) }
+
+  all.map(notice => line(notice)).join("")
+}
+
+// Is empty if nobody leaves the book.
+pub fn list_removals(before: Book, after: Book) -> Text {
+  claim every id: Text {
+    if is_in(before, id) and not is_in(after, id) {
+      not result.is_empty() and names_as_removed(result, before, id)
+    }
+  }
+
+  list_notices(notices.removals(before, after))
+}
 
 // The text has a line which says that this student of the book is no longer in it.
 pub spec fn names_as_removed(text: [u8], book: Book, id: Text) -> Bool {
