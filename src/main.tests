@@ -1674,3 +1674,35 @@ test "a refused run names no removal" with scenarios {
     expect_refusal("arrange book", `z (z) is in section "Y", which has no numbered page`)
   })
 }
+
+test "every command works the same however the book's path is spelled" with scenarios {
+  with_book("bc", "1:2 2:2", () => {
+    book = each(
+      "book",
+      "book/",
+      "book/.",
+      "book/./",
+      "book/./.",
+      "book//.",
+      "./book/.",
+      "book/pages/../.",
+    )
+    set_roster("abc")
+    changes = "Wrote page 2\nWrote page 1\nPages that need fresh proofs: 1 2\n"
+    expect run_command("arrange {book} -n").stdout.ends_with(changes)
+    expect run_command("arrange {book}") == CommandResult { stdout: changes }
+    expect run_command("proofed {book} 1")
+      == CommandResult { stdout: "Pages that need fresh proofs: 2\n" }
+    expect run_command("send {book} 1") == CommandResult { stdout: "Sent page 1\n" }
+    expect run_command("show {book}") == run_command("show book")
+    expect sketch(book_on_disk()) == "1:ab 2:c" and read_file("book/sent.txt") == "1\n"
+  })
+}
+
+test "a path that ends in /. gets the same refusals as one that doesn't" with scenarios {
+  with_book("a", "1:1", () => {
+    remove_file("book/sent.txt")
+    expect_refusal("arrange book/.", "book/sent.txt: no such file or folder")
+    expect_refusal("arrange nowhere/.", "nowhere/: no such file or folder")
+  })
+}
