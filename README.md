@@ -219,7 +219,7 @@ The proofs stop at Stet's library. They don't show that a save is atomic, that a
 - What the report says of each student is tested on generated books, and so is that each name on the roster is on a page or else in a plain run's report. What it and `show` say of sections is tested on examples, and so is whom it covers with `--section`.
 - That running `arrange --section` again finishes its job is tested with a kill or a power cut at every file operation of one book, and a kill at each of another whose section is being dropped. A run of one section is also tested after a killed plain run of generated books, and beside another section's run. Its layout and its refusals are compared with a model on generated books.
 - That a book without sections keeps the bytes of its pages, and its proofs, is tested on files from before there were sections.
-- The paths that are made from the book's folder and a file's name, the clearing of half-written files, the refusal of links, and the rest of the report are tested.
+- The paths that are made from the book's folder and a file's name, the ways to spell that folder, the clearing of half-written files, the refusal of links, and the rest of the report are tested.
 - Kills, power cuts and a failing disk are tested on a simulated machine: on one book with a kill at every file operation, and on generated books at a sample of them, with and without sections. For those, the next run has to leave the same bytes as an undisturbed one, and list each changed page for a proof. Trading places between sections is tested with a kill or a power cut at every file operation. Two commands at once are tested there too, and so is sending a page at any moment of a run.
 - On that machine, `send` is tested with kills, power cuts and a failing disk, after a killed `arrange`, beside the other commands, and with sent.txt edited under it. That a book is still finished once its pages are sent, so that `send` can be run again, is tested on generated books.
 - test/kills.py stops and kills the real program in mid-run, and sees that it holds the lock then. test/large.py ripples through 50,000 students, and puts them in 500 sections and arranges one, and test/pipes.py puts real named pipes in place of the book's files. test/lost_output.sh gives it a full and a closed standard output.

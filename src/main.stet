@@ -2,7 +2,7 @@ must only panic explicitly
 
 import cli
 import io
-import system
+import system { Setting }
 import unicode
 import ./arrangement
 import ./inputs { is_listed }
@@ -77,7 +77,7 @@ data RemovalsUntold { cause: io.Error }
 
 data Outcome { output: Text, exit_code: u8 = 0 }
 
-fn arrange(path: Path, is_dry_run: Bool, only: Section?) -> Outcome {
+fn arrange(path: Setting, is_dry_run: Bool, only: Section?) -> Outcome {
   claim if is_dry_run { Storage.carry_out never called }
 
   // The book is locked once, before anything is read, and the plan is made from what was read.
@@ -256,7 +256,7 @@ spec fn marks_only(
   }
 }
 
-fn mark_proofed(path: Path, selection: Selection) -> Text {
+fn mark_proofed(path: Setting, selection: Selection) -> Text {
   // Just the pages that were named, or a section's open pages, are marked, as they were read under
   // the lock.
   claim Storage.open_to_edit.calls.size <= 1 and Storage.open_to_read never called
@@ -301,7 +301,7 @@ fn mark_proofed(path: Path, selection: Selection) -> Text {
   report.list_proofs(record.stale_pages(book, sent))
 }
 
-fn send(path: Path, selection: Selection) -> Text {
+fn send(path: Setting, selection: Selection) -> Text {
   // The book is locked once, before anything is read.
   claim Storage.open_to_edit.calls.size <= 1 and Storage.open_to_read never called
 
@@ -364,7 +364,7 @@ fn send(path: Path, selection: Selection) -> Text {
   report.list_sent(names, already_sent: sent)
 }
 
-fn show(path: Path) -> Text { report.draw(Storage.open_to_read(path).read_book()) }
+fn show(path: Setting) -> Text { report.draw(Storage.open_to_read(path).read_book()) }
 
 fn complain(exit_code: u8, message: Str) -> u8 {
   io.report(exit_code, "yearbook: {system.unquoted_line(message)}")
@@ -375,7 +375,7 @@ fn main() -> u8 {
   claim before arrange(path, is_dry_run, only) {
     last cli.read<Command> returned command
       and command is :arrange(book, options)
-      and path == book.path()
+      and path == book.setting()
       and is_dry_run == options.dry_run
       and if options.section is some(typed) { only == unicode.trim(typed) } else { only is none }
   }
@@ -383,14 +383,14 @@ fn main() -> u8 {
   claim before mark_proofed(path, selection) {
     last cli.read<Command> returned command
       and command is :proofed(book, typed)
-      and path == book.path()
+      and path == book.setting()
       and selection == typed
   }
 
   claim before send(path, selection) {
     last cli.read<Command> returned command
       and command is :send(book, typed)
-      and path == book.path()
+      and path == book.setting()
       and selection == typed
   }
 
@@ -413,11 +413,14 @@ fn main() -> u8 {
 
   command = cli.read<Command>("yearbook", reject_repeats: true) catch e { return cli.report(e) }
   outcome = match command {
-    :arrange(book, options) =>
-      arrange(book.path(), options.dry_run, options.section.map(name => Text(unicode.trim(name))))
-    :proofed(book, selection) => Outcome { output: mark_proofed(book.path(), selection) }
-    :send(book, selection) => Outcome { output: send(book.path(), selection) }
-    :show(book) => Outcome { output: show(book.path()) }
+    :arrange(book, options) => arrange(
+      book.setting(),
+      options.dry_run,
+      options.section.map(name => Text(unicode.trim(name))),
+    )
+    :proofed(book, selection) => Outcome { output: mark_proofed(book.setting(), selection) }
+    :send(book, selection) => Outcome { output: send(book.setting(), selection) }
+    :show(book) => Outcome { output: show(book.setting()) }
   } catch e {
     return match e {
       Problem(problem) => complain(2, problem.message)

@@ -2,47 +2,49 @@
 import file_changes
 import io
 import json
+import system { Setting }
 import ./inputs { Grids, Roster }
 import ./pages { Book, Page, PageName }
 import ./problem { Problem }
 import ./proofing { ProofRecord }
 import ./ripple { Step }
 
-// A book's folder, locked until this is dropped.
-pub type Storage { pub readonly path: Path, lock: io.Lock }
+// A book's folder, locked until this is dropped. Its path is kept as it was typed, since a Path
+// that ends in /. can't have a slash added to it.
+pub type Storage { pub readonly path: Setting, lock: io.Lock }
 
 // With the slash, a book that's missing is an error, and a lock doesn't create a file for it.
-fn folder_of(book: Path) -> Path { "{book}/" }
+fn folder_of(book: Setting) -> Path { "{book}/" }
 
-fn roster_file(book: Path) -> Path { "{book}/roster.csv" }
-fn grids_file(book: Path) -> Path { "{book}/grids.csv" }
-fn sent_file(book: Path) -> Path { "{book}/sent.txt" }
-fn proofs_file(book: Path) -> Path { "{book}/proofed.json" }
-fn pages_folder(book: Path) -> Path { "{book}/pages" }
+fn roster_file(book: Setting) -> Path { "{book}/roster.csv" }
+fn grids_file(book: Setting) -> Path { "{book}/grids.csv" }
+fn sent_file(book: Setting) -> Path { "{book}/sent.txt" }
+fn proofs_file(book: Setting) -> Path { "{book}/proofed.json" }
+fn pages_folder(book: Setting) -> Path { "{book}/pages" }
 
-fn page_file(book: Path, name: PageName) -> Path { "{book}/pages/{name.file_name()}" }
+fn page_file(book: Setting, name: PageName) -> Path { "{book}/pages/{name.file_name()}" }
 
 // Other readers may hold the book at the same time, but nothing that changes it.
-pub fn Storage.open_to_read(path: Path) -> Storage {
+pub fn Storage.open_to_read(path: Setting) -> Storage {
   claim if succeeds { result.path == path and has_locked(path, shared: true) }
 
   open(path, shared: true)
 }
 
-pub fn Storage.open_to_edit(path: Path) -> Storage {
+pub fn Storage.open_to_edit(path: Setting) -> Storage {
   claim if succeeds { result.path == path and has_locked(path, shared: false) }
 
   open(path, shared: false)
 }
 
-spec fn has_locked(path: Path, shared: Bool) -> Bool {
+spec fn has_locked(path: Setting, shared: Bool) -> Bool {
   last io.lock(folder, _, is_shared) returned _
     and folder == folder_of(path)
     and is_shared == shared
 }
 
 // The lock is an flock on the folder itself, so a kill releases it and leaves nothing behind.
-fn open(path: Path, shared: Bool) -> Storage {
+fn open(path: Setting, shared: Bool) -> Storage {
   // It only ever gets one lock, so that's the one that it keeps.
   claim before io.lock(folder, _, is_shared) {
     io.lock never returned _ and folder == folder_of(path) and is_shared == shared
@@ -250,7 +252,7 @@ fn Storage.recover(self) {
     last io.list_names(listed) returned file_names
       and listed == pages_folder(@path)
       and last io.sync_all(synced) returned _
-      and synced.has(@path)
+      and synced.has(folder_of(@path))
       and synced.has(listed)
       and every name: PageName {
         if file_names.has(name.file_name()) { synced.has(page_file(@path, name)) }
@@ -268,7 +270,7 @@ fn Storage.recover(self) {
   io.make_folders(folder)
   _ = file_changes.remove_temps(folder)
 
-  var paths: List<Path> = [@path, folder]
+  var paths: List<Path> = [folder_of(@path), folder]
   file_names = io.list_names(folder)
   for done, file_name in file_names {
     invariant every name: PageName {
@@ -281,7 +283,7 @@ fn Storage.recover(self) {
   io.sync_all(paths)
 }
 
-spec fn was_found_open(book: Path, name: PageName) -> Bool {
+spec fn was_found_open(book: Setting, name: PageName) -> Bool {
   last Storage.read_sent(from) returned sent and from.path == book and not sent.has(name)
 }
 
