@@ -1706,3 +1706,49 @@ test "a path that ends in /. gets the same refusals as one that doesn't" with sc
     expect_refusal("arrange nowhere/.", "nowhere/: no such file or folder")
   })
 }
+
+test "a restored book is mended, and then a row is lost and an id reused" with scenarios {
+  with_restored_backup(_ => {
+    expect run_command("proofed book 1").exit_code == 0
+    expect run_command("arrange book").exit_code == 0
+    expect run_command("send book --section G9 --section G10") == CommandResult {
+      exit_code: 2,
+      stderr: "yearbook: --section was given twice (see --help)\n",
+    }
+
+    write_file(
+      "book/roster.csv",
+      sectioned_roster_csv("")
+        + "1,Abara,Chidi,1-retake.jpg,G9\n2,Young,Al,7.jpg,G9\n3,Evans,Ruth,3.jpg,G9\n"
+        + "5,Kowalski,Ewa,5.jpg,G10\n6,Aaron,Lee,6.jpg,G9\n",
+    )
+    expect run_command("arrange book") == CommandResult {
+      stdout: """
+        No longer in the book: Bell, Jo (4)
+        Wrote page 3
+        Corrected, but already sent on page 1: Abara, Chidi (1)
+        Corrected, but already sent on page 1: Cho, Min (2), now Young, Al on the roster
+        On the late page, from G9: Aaron, Lee (6)
+        Pages that need fresh proofs: 2 3 late
+
+        """,
+    }
+
+    expect run_command("show book/.") == CommandResult {
+      stdout: """
+        == page 1, G9 (2 of 2 places)
+        Abara, Chidi  Cho, Min
+
+        == page 2, G9 (1 of 2 places)
+        Evans, Ruth
+
+        == page 3, G10 (1 of 2 places)
+        Kowalski, Ewa
+
+        == the late page (1 of 2 places)
+        Aaron, Lee [G9]
+
+        """,
+    }
+  })
+}

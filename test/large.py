@@ -39,6 +39,22 @@ assert run("send", book, *open_pages).splitlines() == [f"Sent page {page}" for p
 assert sorted(map(int, (book / "sent.txt").read_text().split())) == list(range(1, PAGES + 1))
 assert run("show", book).count(", Sam") == STUDENTS + 1
 
+# One of the sent pages is replaced by another, and then put back.
+file = book / "pages/page-500.json"
+printed = file.read_text()
+file.write_text((book / "pages/page-502.json").read_text())
+refusal = subprocess.run([os.environ["PROGRAM"], "arrange", book], capture_output=True, text=True)
+assert refusal.returncode == 2 and refusal.stderr.startswith("yearbook: page 500 was sent")
+file.write_text(printed)
+
+# The roster is lost once the pages have been reopened, so far more is printed than a pipe holds.
+(book / "sent.txt").write_text("")
+(book / "roster.csv").write_text("id,last_name,first_name,photo\nlate,aaron,Sam,late.jpg\n")
+assert run("arrange", f"{book}/.").splitlines()[:STUDENTS] == [
+    f"No longer in the book: {name}, Sam ({id})" for name, id in sorted(zip(names, range(STUDENTS)))
+]
+assert names_in_book() == ["aaron"]
+
 # The same students in 500 sections, each with two pages that are far apart. One section overflows.
 SECTIONS = 500
 book = pathlib.Path("sections")
