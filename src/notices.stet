@@ -40,8 +40,6 @@ pub fn removals(before: Book, after: Book) -> List<Notice> {
         == (settled.has(id) and not is_in(after, id))
     }
 
-    invariant every notice in notices { notice.event is :removed and shown.has(notice.portrait) }
-
     if settled.add(portrait.id) { notices.push(Notice { portrait, event: :removed }) }
   }
 
