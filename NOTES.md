@@ -2,7 +2,7 @@
 
 ## Open questions about the spec
 
-- **What should `arrange --section` do when a student moves between sections?** Taken at its word, the ticket would put someone who leaves the section on no page, against rule 1, and someone who joins it on two, against rule 2. So those runs are refused, and the move needs a plain `arrange`. If a student may be on two pages between runs, the second refusal could go, and the new section could be arranged first and the old one later.
+None.
 
 ## Rules that must always hold
 
@@ -49,7 +49,7 @@
 - A run is refused if a line of sent.txt isn't a page, or if a comment there holds a line break other than LF or CR LF, which could hide the pages after it.
 - An open page that's taken out of grids.csv is removed, once its students have moved.
 - Edits made by hand to an open page are overwritten. Files in pages/ that aren't named exactly as pages are ignored.
-- A run is refused if a sent page's file is missing, or if any page's file is damaged or is a link. Deleting a damaged open page lets the next run rebuild it.
+- A run is refused if a sent page's file is missing, or if any page's file is damaged or is a link. Deleting a damaged open page lets the next run rebuild it. A sent one has to be put back, since `proofed` can't mark it.
 - A command that reads roster.csv, grids.csv, sent.txt or proofed.json is refused, naming it, unless it's an ordinary file or a link to one in the book's folder. A link that dangles or leads out of the folder is refused too, but a missing proofed.json means no proofs.
 - `arrange`, `proofed` and `send` are refused if proofed.json is damaged. Deleting it makes every open page need a fresh proof, and every sent page trusted as it is.
 - A page needs a fresh proof until `proofed` marks it. That marks the page as it is then, even if it changed while its proof was being read.
@@ -57,3 +57,4 @@
 - `photo` is only text. The picture isn't opened, so a retake needs a new file name to get a fresh proof.
 - A removal needs no confirming. The report names it, and restoring the roster restores the book.
 - The report names the removals that this run sets out to make, in the order of the book. So a run that stops may have named someone who is still on a page, and the next names just those who are still to go.
+- Removals are printed while the book is locked. If they fill a pipe that nobody is reading, as into a pager, the run waits, and so do other commands.

@@ -145,7 +145,7 @@ Only sent.txt says what has been sent. You may still edit it by hand, and deleti
 
 These hold for any roster, grids and pages, including those that a kill left. They're about runs that don't crash. The program's own code is proved never to index out of range or break a rule of its types, but that doesn't cover the inside of Stet's libraries, or running out of memory.
 
-`arrange` first makes a *plan*, which is a list of *steps*. Each step writes or removes one page's file. A page is *open* unless sent.txt lists it. The proofs take a sent page's file to be what the printer has. That's checked against its last proof, and not at all if it has had none.
+`arrange` first makes a *plan*, which is a list of *steps*. Each step writes or removes one page's file. A page is *open* unless sent.txt lists it. The proofs take a sent page's file to be what the printer has. Before a plan is made, the file is checked against its last proof, if it has had one.
 
 **The steps** of a plan that isn't refused (src/arrangement.stet, src/ripple.stet):
 - After each step, every student who is on the roster and was on a page is still on a page.
