@@ -1752,3 +1752,106 @@ test "a restored book is mended, and then a row is lost and an id reused" with s
     }
   })
 }
+
+test "a spreadsheet's export is arranged, corrected, and then found too long for its grids"
+    with scenarios {
+  scenarios.run(main, autostart: false, () => {
+    exported = "\u{feff}Last Name,First Name,ID,Homeroom,Photo\r\nO'Brien,Pat,1,12,1.jpg\r\n"
+      + "Álvarez,Inés,2,12,2.jpg\r\nde la Cruz,Leo,3,12,3.jpg\r\nDean,Sam,4,12,4.jpg\r\n"
+      + "Lin,Amy,5,12,5.jpg\r\nLi,Zoe,6,12,6.jpg\r\n,,,,\r\n"
+    write_file("book/roster.csv", exported)
+    write_file("book/grids.csv", grids_csv("1:2 2:2 3:2 late:1"))
+    write_file("book/sent.txt", "")
+    proofs = "Pages that need fresh proofs: 1 2 3 late\n"
+    expect run_command("arrange book") == CommandResult {
+      stdout: "Wrote page 1\nWrote page 2\nWrote page 3\nWrote the late page\n{proofs}",
+    }
+
+    corrected = exported.replace("Álvarez", "Zamora")
+    write_file("book/roster.csv", corrected)
+    expect run_command("arrange book") == CommandResult {
+      stdout: "Wrote the overflow page\nWrote page 2\nWrote page 3\nWrote page 1\n"
+        + "Removed the overflow page\n{proofs}",
+    }
+
+    write_file("book/roster.csv", corrected.replace("Dean,Sam,4,12,4.jpg\r\n", ""))
+    write_file("book/grids.csv", grids_csv("1:2 2:3 late:1"))
+    expect run_command("arrange book -n") == CommandResult {
+      stdout: """
+        This is a dry run, and changed nothing. A real run would report:
+        No longer in the book: Dean, Sam (4)
+        Wrote page 1
+        Wrote page 2
+        Removed page 3
+        Pages that need fresh proofs: 1 2 late
+
+        """,
+    }
+
+    write_file("book/grids.csv", grids_csv("1:2 late:1"))
+    expect_refusal(
+      "arrange book",
+      "3 students can't fit alphabetically, and the late page needs a grid in grids.csv with that many places",
+    )
+    expect run_command("show book") == CommandResult {
+      stdout: """
+        == page 1 (2 of 2 places)
+        Dean, Sam  de la Cruz, Leo
+
+        == page 2 (2 of 2 places)
+        Li, Zoe  Lin, Amy
+
+        == page 3 (2 of 2 places)
+        O'Brien, Pat  Zamora, Inés
+
+        == the late page (0 of 1 places)
+
+        """,
+    }
+  })
+}
+
+test "a cycle of moves that was cut short is finished from the pages that it left" with scenarios {
+  with_book("abcdef", "1:2 2:2 3:2", () => {
+    write_file("book/roster.csv", roster_csv("bcdef") + "a,Young,,\n")
+    put_pages("2:de overflow:c")
+    expect run_command("arrange book") == CommandResult {
+      stdout: "Wrote page 3\nWrote page 1\nRemoved the overflow page\nDuplicate removed: e (e)\n"
+        + "Pages that need fresh proofs: 1 2 3\n",
+    }
+  })
+}
+
+test "the report takes the students on sent pages in the order of the book" with scenarios {
+  with_book("abc", "1:2 2:2", () => {
+    put_pages("2:bc")
+    write_file("book/sent.txt", "1\n2\n")
+    write_file("book/grids.csv", grids_csv("1:2 2:2 3:2"))
+    set_roster("bcd")
+    expect run_command("arrange book") == CommandResult {
+      exit_code: 1,
+      stdout: """
+        Wrote page 3
+        Off the roster, but already sent on page 1: a (a)
+        Sent twice, on page 1 and page 2: b (b)
+        Pages that need fresh proofs: 3
+
+        """,
+    }
+  })
+}
+
+test "the report takes one student's sent pages a page at a time" with scenarios {
+  with_book("", "1:1 2:1 3:1", () => {
+    put_pages("1:a 2:a 3:a")
+    write_file("book/sent.txt", "3\n2\n1\n")
+    expect run_command("arrange book").stdout == nothing_to_do("""
+      Off the roster, but already sent on page 1: a (a)
+      Off the roster, but already sent on page 2: a (a)
+      Sent twice, on page 1 and page 2: a (a)
+      Off the roster, but already sent on page 3: a (a)
+      Sent twice, on page 1 and page 3: a (a)
+
+      """)
+  })
+}
