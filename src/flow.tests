@@ -1,11 +1,10 @@
 import random
 import ./inputs { Setup }
 import ./pages { Grid }
-import ./samples { book_of, grids_of, roster_csv, sectioned_roster_csv, sketch }
+import ./samples { book_of, grids_of, roster_csv, roster_of, sectioned_roster_header, sketch }
 
 fn flowed(letters: Str, grids: Str, printed: Str = "") -> Text {
-  roster = inputs.parse_roster(sectioned_roster_csv(letters))
-  sketch(lay_out(roster, grids_of(grids), book_of(printed)))
+  sketch(lay_out(roster_of(letters), grids_of(grids), book_of(printed)))
 }
 
 test "students fill the pages in alphabetical order" {
@@ -222,7 +221,7 @@ fn expect_model(
   rows = students
     .map(student => student.portrait("new.jpg"))
     .map(row => "{row.id},{row.last_name},{row.first_name},{row.photo},{row.section}\n")
-  roster = inputs.parse_roster(sectioned_roster_csv("") + rows.join(""))
+  roster = inputs.parse_roster(sectioned_roster_header + rows.join(""))
 
   sent_students = leaves.flat_map(leaf => leaf.students()) + late_leaf.students()
   waiting = students.filter(student => not sent_students.any(sent => sent.index == student.index))

@@ -1,4 +1,4 @@
-const header = "id,last_name,first_name,photo\n"
+import ./samples { roster_header }
 
 fn refusal<T>(parse: fn() -> T fails Problem) -> Text {
   _ = parse() catch e { return e.message }
@@ -14,13 +14,13 @@ test "a roster is read as a spreadsheet exports it" {
 }
 
 test "a mistake in the roster is refused, with its line" {
-  expect refusal(() => parse_roster(header + "1,Ito,Ann,\n 1,Bell,Jo,\n"))
+  expect refusal(() => parse_roster(roster_header + "1,Ito,Ann,\n 1,Bell,Jo,\n"))
     == "roster.csv: line 3: id 1 is used twice"
-  expect refusal(() => parse_roster(header + ",Ito,Ann,\n"))
+  expect refusal(() => parse_roster(roster_header + ",Ito,Ann,\n"))
     == "roster.csv: line 2: the id is blank"
-  expect refusal(() => parse_roster(header + "1,,Ann,\n"))
+  expect refusal(() => parse_roster(roster_header + "1,,Ann,\n"))
     == "roster.csv: line 2: the last name is blank"
-  expect refusal(() => parse_roster(header + "1,Ito\n")).starts_with("roster.csv: line 2: ")
+  expect refusal(() => parse_roster(roster_header + "1,Ito\n")).starts_with("roster.csv: line 2: ")
 }
 
 test "an empty file isn't taken for an empty roster" {
@@ -32,7 +32,7 @@ const line_break_in_cell = "a cell holds a line break, so look for a stray quote
 
 test "two stray quotes don't swallow the rows between them" {
   rows = "103,Cho,\"Min,103.jpg\n104,de la Cruz,Leo,104.jpg\n106,Haddad,Omar\",106.jpg\n"
-  expect refusal(() => parse_roster(header + "101,Abara,Chidi,101.jpg\n" + rows))
+  expect refusal(() => parse_roster(roster_header + "101,Abara,Chidi,101.jpg\n" + rows))
     == "roster.csv: line 3: {line_break_in_cell}"
 }
 
@@ -51,7 +51,7 @@ test "a line break in any cell is refused, with the line where its row begins" {
 
   // The row may be otherwise blank, too short, or not even CSV.
   row = each("2,Ito,{cell},", ",,,{cell}", "2,{cell}", "2,Ito,{cell}x,", "2,{cell},\"Ann,")
-  expect refusal(() => parse_roster(header + "1,Bell,Jo,\n\n{row}\n3,Cho,Min,\n"))
+  expect refusal(() => parse_roster(roster_header + "1,Bell,Jo,\n\n{row}\n3,Cho,Min,\n"))
     == "roster.csv: line 4: {line_break_in_cell}"
 }
 
@@ -85,7 +85,7 @@ test "a section is trimmed as a name is, and otherwise kept as it was typed" {
     (" \u{a0}", ""),
   )
   heading = each("section", " Section ")
-  roster = parse_roster("{heading},{header}{cell},1,Ito,Ann,\n")
+  roster = parse_roster("{heading},{roster_header}{cell},1,Ito,Ann,\n")
   expect roster.portraits.map(portrait => portrait.section) == [section]
   expect parse_grids("page,rows,columns,{heading}\n1,1,1,{cell}\n")[:numbered(1)].section == section
 }

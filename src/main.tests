@@ -6,7 +6,9 @@ import server/scenarios {
   remove_file, run_command, start_command, write_file,
 }
 import ./pages { Book, Page, PageName, ids_in, in_book_order }
-import ./samples { book_of, grids_csv, roster_csv, sectioned_roster_csv, sketch }
+import ./samples {
+  book_of, grids_csv, roster_csv, roster_header, sectioned_roster_header, sketch, times_shown,
+}
 
 // Runs a test on a book that has been arranged once, with nothing sent to the printer.
 fn with_book(letters: Str, grids: Str, scene: fn()) {
@@ -19,10 +21,7 @@ fn with_book(letters: Str, grids: Str, scene: fn()) {
   })
 }
 
-fn set_roster(letters: Str) {
-  text = if letters.has('/') { sectioned_roster_csv(letters) } else { roster_csv(letters) }
-  write_file("book/roster.csv", text)
-}
+fn set_roster(letters: Str) { write_file("book/roster.csv", roster_csv(letters)) }
 
 // Every file in the pages folder, including hidden ones.
 fn page_files(of: Str = "book") -> Map<Text, List<u8>> {
@@ -275,7 +274,7 @@ fn Edition.ids(self) -> List<Int> { List.filled_by(7, id => id).filter(id => @ab
 
 // With sections, the seniors have the even pages, and the others are in the unnamed section.
 fn Edition.write(self, has_sections: Bool = false) {
-  var roster = if has_sections { sectioned_roster_csv("") } else { roster_csv("") }, grids = ""
+  var roster = if has_sections { sectioned_roster_header } else { roster_header }, grids = ""
   for id in @ids() {
     entry = @students[id]
     section = if not has_sections { "" } else if entry.is_senior { ",Seniors" } else { "," }
@@ -345,9 +344,7 @@ fn expect_recovery(
 
 fn expect_each_once(ids: [Int]) {
   book = book_on_disk()
-  for id in ids {
-    expect book.values().sum(page => page.portraits.count(portrait => portrait.id == "{id}")) == 1
-  }
+  for id in ids { expect times_shown(book, "{id}") == 1 }
 }
 
 // Arranges a copy of the book.
@@ -612,7 +609,7 @@ test "being sent twice doesn't hide that a student left or was corrected, or the
 
 test "a name can't send commands to the terminal" with scenarios {
   with_book("", "late:1", () => {
-    write_file("book/roster.csv", roster_csv("") + "1,Ito\u{1b}[2J,,\n")
+    write_file("book/roster.csv", roster_header + "1,Ito\u{1b}[2J,,\n")
     for command in ["arrange book", "show book"] {
       expect run_command(command).stdout.contains("Ito\u{fffd}[2J")
     }
@@ -705,7 +702,7 @@ test "a link to an ordinary file is followed" with scenarios {
 
 test "a page that's sent after a comment with no line end stays as it was" with scenarios {
   scenarios.run(main, autostart: false, () => {
-    roster = roster_csv("")
+    roster = roster_header
       + "1,Abara,Chidi,1.jpg\n2,Cho,Min,2.jpg\n3,Evans,Ruth,3.jpg\n"
       + "4,Haddad,Omar,4.jpg\n5,\"Ito, Jr.\",\"Ken \"\"Kit\"\"\",5.jpg\n"
     write_file("book/roster.csv", roster)
@@ -1207,7 +1204,7 @@ test "proofed and send need either pages or a section that the book has" with sc
 
 test "one grade is brought up to date while another's proofs are out" with scenarios {
   scenarios.run(main, autostart: false, () => {
-    ninth = sectioned_roster_csv("")
+    ninth = sectioned_roster_header
       + "1,Abara,Chidi,1.jpg,Grade 9\n2,Cho,Min,2.jpg,Grade 9\n3,Evans,Ruth,3.jpg,Grade 9\n"
     write_file(
       "book/roster.csv",
@@ -1371,7 +1368,7 @@ fn numbered_files_of(section: Str) -> Map<Text, List<u8>> {
 test "a run of one section can be killed at any moment, and run again" with scenarios {
   set_time_limit(120s)
   with_book("bcde/X mn/Y", "1:2/X 2:1/Y 3:1/X late:2", () => {
-    write_file("book/roster.csv", sectioned_roster_csv("cde/X kmn/Y") + "b,Young,,,X\n")
+    write_file("book/roster.csv", roster_csv("cde/X kmn/Y") + "b,Young,,,X\n")
     others = numbered_files_of("Y")
     command = "arrange book --section X"
     expect run_command("{command} -n").stdout.contains("Wrote the overflow page")
@@ -1718,7 +1715,7 @@ test "a restored book is mended, and then a row is lost and an id reused" with s
 
     write_file(
       "book/roster.csv",
-      sectioned_roster_csv("")
+      sectioned_roster_header
         + "1,Abara,Chidi,1-retake.jpg,G9\n2,Young,Al,7.jpg,G9\n3,Evans,Ruth,3.jpg,G9\n"
         + "5,Kowalski,Ewa,5.jpg,G10\n6,Aaron,Lee,6.jpg,G9\n",
     )

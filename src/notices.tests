@@ -1,6 +1,6 @@
 import ./arrangement
 import ./pages { Grid, Page }
-import ./samples { book_of, grids_of, roster_csv, sectioned_roster_csv }
+import ./samples { book_of, grids_of, roster_header, roster_of }
 
 // With so few students, most books have someone about whom there are several things to say.
 type Id = Int where 0 <= it < 4
@@ -35,7 +35,7 @@ test "the report says all that's true of each student, and nothing else" (
   }
 
   rows = [0, 1, 2, 3].filter_map(id => "{id},{id},,{try retakes[id]}.jpg\n")
-  roster = inputs.parse_roster(roster_csv("") + rows.join(""))
+  roster = inputs.parse_roster(roster_header + rows.join(""))
   after = arrangement.arrange(roster, grids_of("1:1 2:1 3:1 late:4"), sent, before).book
   notices = removals(before, after) + gather(roster, sent, before, after)
 
@@ -62,7 +62,7 @@ test "the report says all that's true of each student, and nothing else" (
 
 // What a run of section X says, if it takes the book from `before` to `after`.
 fn said(letters: Str, sent: Str, before: Str, after: Str) -> Text {
-  roster = inputs.parse_roster(sectioned_roster_csv(letters))
+  roster = roster_of(letters)
   all = gather(roster, inputs.parse_sent(sent), book_of(before), book_of(after))
   (removals(book_of(before), book_of(after)) + for_section("X", all, roster, book_of(before)))
     .map(notice => "{notice.portrait.id} {notice.event}")

@@ -1,6 +1,4 @@
-import ./samples { book_of, grids_of, sectioned_roster_csv, sketch }
-
-fn roster_of(letters: Str) -> Roster { inputs.parse_roster(sectioned_roster_csv(letters)) }
+import ./samples { book_of, grids_of, roster_of, sketch, times_shown }
 
 // `late` has the students on the late page, written as a roster is.
 fn with_late(numbered: Str, late: Str) -> Book {
@@ -141,11 +139,8 @@ fn Sheet.page(self, name: PageName) -> Page {
 
 fn letter_of(student: Int) -> Char { "abcdef".char_list()[student] }
 
-fn times_shown(book: Book, id: Text) -> Int {
-  book.values().sum(page => page.portraits.count(portrait => portrait.id == id))
-}
-
-// This follows the ticket word for word, from what a plain run gives if its late page has room.
+// What a run of section X should leave on the numbered pages, and who should be on the open late
+// page. X's share is taken from a plain run whose late page has room, and the rest from `current`.
 fn model(roster: Roster, grids: Grids, printed: Book, current: Book) -> (Book, List<Portrait>) {
   var roomy = copy grids
   roomy[:late] = grids_of("late:9")[:late]

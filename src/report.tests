@@ -1,6 +1,6 @@
 import ./arrangement
 import ./inputs
-import ./samples { grids_of, roster_csv }
+import ./samples { grids_of, roster_header }
 
 test "the list of proofs names each page as the proofed command takes it" (names: List<PageName>) {
   stale = names.filter(name => name != :overflow)
@@ -27,7 +27,7 @@ data Row { name: Name, is_retaken: Bool }
 
 // Each row's id is its position.
 fn roster_with(rows: [Row?]) -> inputs.Roster {
-  var text = roster_csv("")
+  var text = roster_header
   for id, slot in rows {
     row = slot else continue
     text.add("{id},\"{row.name.last}\",{row.name.first},{row.is_retaken}.jpg\n")

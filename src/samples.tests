@@ -6,22 +6,24 @@ pub fn portrait_of(letter: Char) -> Portrait {
   Portrait { id: "{letter}", last_name: "{letter}", first_name: "", photo: "" }
 }
 
-pub fn roster_csv(letters: Str) -> Text {
-  "id,last_name,first_name,photo\n" + letters.chars.map(letter => "{letter},{letter},,\n").join("")
-}
+pub const roster_header: Text = "id,last_name,first_name,photo\n"
+pub const sectioned_roster_header: Text = "id,last_name,first_name,photo,section\n"
 
-pub fn roster_of(letters: Str) -> Roster { inputs.parse_roster(roster_csv(letters)) }
-
-// "ab/X c" is a and b in section X, and c in the unnamed section.
-pub fn sectioned_roster_csv(sketch: Str) -> Text {
-  var text = "id,last_name,first_name,photo,section\n"
+// "ab/X c" is a and b in section X, and c in the unnamed section. Like the grids below, the file
+// only has a column for sections if the sketch names one.
+pub fn roster_csv(sketch: Str) -> Text {
+  has_sections = sketch.has('/')
+  var text = if has_sections { sectioned_roster_header } else { roster_header }
   for word in sketch.words() {
     (letters, section) = word.cut('/')
-    for letter in letters.chars { text.add("{letter},{letter},,,{section else ""}\n") }
+    ending = if has_sections { ",{section else ""}\n" } else { "\n" }
+    for letter in letters.chars { text.add("{letter},{letter},,{ending}") }
   }
 
   text
 }
+
+pub fn roster_of(sketch: Str) -> Roster { inputs.parse_roster(roster_csv(sketch)) }
 
 // "1:3/X late:2" is page 1 with three places for section X, and the late page with two places.
 pub fn grids_csv(sketch: Str) -> Text {
@@ -57,4 +59,8 @@ pub fn sketch_page(name: PageName, page: Page) -> Text {
 
 pub fn sketch(book: Book) -> Text {
   in_book_order(book.keys()).map(name => sketch_page(name, book[name])).join(" ")
+}
+
+pub fn times_shown(book: Book, id: Text) -> Int {
+  book.values().sum(page => page.portraits.count(portrait => portrait.id == id))
 }

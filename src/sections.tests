@@ -1,8 +1,7 @@
-import ./samples { book_of, grids_of, sectioned_roster_csv }
+import ./samples { book_of, grids_of, roster_of }
 
 fn verdict(letters: Str, grids: Str, printed: Str = "") -> Text {
-  roster = inputs.parse_roster(sectioned_roster_csv(letters))
-  check(roster, grids_of(grids), book_of(printed)) catch e { return e.message }
+  check(roster_of(letters), grids_of(grids), book_of(printed)) catch e { return e.message }
   "accepted"
 }
 
