@@ -10,18 +10,35 @@ import ./samples {
   book_of, grids_csv, roster_csv, roster_header, sectioned_roster_header, sketch, times_shown,
 }
 
-// Runs a test on a book that has been arranged once, with nothing sent to the printer.
-fn with_book(letters: Str, grids: Str, scene: fn()) {
-  scenarios.run(main, autostart: false, () => {
-    set_roster(letters)
-    write_file("book/grids.csv", grids_csv(grids))
+// Runs a scene on a machine that has the program and an empty disk.
+fn on_machine(scene: fn()) { scenarios.run(main, autostart: false, scene) }
+
+// Runs a scene on a book that has this roster.csv and grids.csv, an empty sent.txt and no pages.
+fn with_files(roster: Str, grids: Str, scene: fn()) {
+  on_machine(() => {
+    write_file("book/roster.csv", roster)
+    write_file("book/grids.csv", grids)
     write_file("book/sent.txt", "")
+    scene()
+  })
+}
+
+// The same, once the book has been arranged.
+fn with_arranged_files(roster: Str, grids: Str, scene: fn()) {
+  with_files(roster, grids, () => {
     expect run_command("arrange book").exit_code == 0
     scene()
   })
 }
 
+// The same, for a roster and grids in the notation of samples.tests.
+fn with_book(letters: Str, grids: Str, scene: fn()) {
+  with_arranged_files(roster_csv(letters), grids_csv(grids), scene)
+}
+
 fn set_roster(letters: Str) { write_file("book/roster.csv", roster_csv(letters)) }
+
+fn set_grids(grids: Str) { write_file("book/grids.csv", grids_csv(grids)) }
 
 // Every file in the pages folder, including hidden ones.
 fn page_files(of: Str = "book") -> Map<Text, List<u8>> {
@@ -51,7 +68,7 @@ const saved_page = """
   """
 
 test "show draws the pages, and passes over other files" with scenarios {
-  scenarios.run(main, autostart: false, () => {
+  on_machine(() => {
     write_file("book/pages/page-004.json", saved_page)
     write_file("book/pages/notes.txt", "ask about the chess club")
     expect run_command("show book")
@@ -60,7 +77,7 @@ test "show draws the pages, and passes over other files" with scenarios {
 }
 
 test "show gives a numbered page's section, and each late student's" with scenarios {
-  scenarios.run(main, autostart: false, () => {
+  on_machine(() => {
     write_file("book/pages/page-004.json", `{"section": "Grade 9",` + saved_page[1..])
     mixed = saved_page.replace(`"2.jpg"`, `"2.jpg", "section": "Grade 10"`)
     write_file("book/pages/late.json", mixed)
@@ -83,7 +100,7 @@ test "show gives a numbered page's section, and each late student's" with scenar
 }
 
 test "a damaged page or a missing book is named" with scenarios {
-  scenarios.run(main, autostart: false, () => {
+  on_machine(() => {
     write_file("book/pages/page-004.json", saved_page[..50])
     damaged = run_command("show book")
     expect damaged.exit_code == 2 and damaged.stderr.contains("pages/page-004.json is damaged")
@@ -120,7 +137,7 @@ test "a sent page keeps its bytes, whatever the roster and the grids now say" wi
   with_book("abdfgh", "1:2 2:2 3:2", () => {
     printed = read_file("book/pages/page-002.json")
     write_file("book/sent.txt", "2\n")
-    write_file("book/grids.csv", grids_csv(each("1:2 3:1 4:1 late:2", "1:2 2:9 3:1 4:1 late:2")))
+    set_grids(each("1:2 3:1 4:1 late:2", "1:2 2:9 3:1 4:1 late:2"))
     set_roster("abcefgh")
     expect run_command("arrange book").exit_code == 0
     expect sketch(book_on_disk()) == "1:ab 2:df 3:g 4:h late:ce"
@@ -130,7 +147,7 @@ test "a sent page keeps its bytes, whatever the roster and the grids now say" wi
 
 test "a page that's taken out of the grids is removed" with scenarios {
   with_book("abc", "1:2 2:2", () => {
-    write_file("book/grids.csv", grids_csv("2:3"))
+    set_grids("2:3")
     expect run_command("arrange book").exit_code == 0
     expect sketch(book_on_disk()) == "2:abc"
   })
@@ -273,21 +290,40 @@ data Edition { students: [Entry; 7], absent: Id?, places: [Places; 4], dropped: 
 fn Edition.ids(self) -> List<Int> { List.filled_by(7, id => id).filter(id => @absent != id) }
 
 // With sections, the seniors have the even pages, and the others are in the unnamed section.
-fn Edition.write(self, has_sections: Bool = false) {
-  var roster = if has_sections { sectioned_roster_header } else { roster_header }, grids = ""
+fn Edition.roster(self, has_sections: Bool) -> Text {
+  var roster = if has_sections { sectioned_roster_header } else { roster_header }
   for id in @ids() {
     entry = @students[id]
     section = if not has_sections { "" } else if entry.is_senior { ",Seniors" } else { "," }
     roster.add("{id},{Char(entry.initial)},,{entry.is_retaken}.jpg{section}\n")
   }
 
+  roster
+}
+
+fn Edition.grids(self, has_sections: Bool) -> Text {
+  var grids = ""
   for page in [1, 2, 3, 4].filter(page => @dropped != page) {
     section = if has_sections and page % 2 == 0 { "/Seniors" } else { "" }
     grids.add("{page}:{@places[page - 1]}{section} ")
   }
 
-  write_file("book/roster.csv", roster)
-  write_file("book/grids.csv", grids_csv(grids + "late:7"))
+  grids_csv(grids + "late:7")
+}
+
+fn Edition.write(self, has_sections: Bool) {
+  write_file("book/roster.csv", @roster(has_sections))
+  write_file("book/grids.csv", @grids(has_sections))
+}
+
+// The ids of the students who are in both editions.
+fn Edition.ids_shared_with(self, other: Edition) -> Set<Text> {
+  Set.of(@ids().filter(id => other.ids().has(id)).map(id => "{id}"))
+}
+
+// Runs a scene on a book that has been arranged from this edition.
+fn with_edition(edition: Edition, has_sections: Bool, scene: fn()) {
+  with_arranged_files(edition.roster(has_sections), edition.grids(has_sections), scene)
 }
 
 // What a scene may not change: the sent pages' bytes, and that these students are on a page.
@@ -310,10 +346,7 @@ fn expect_recovery(
   mishap: fn(Promises),
   has_sections: Bool = false,
 ) {
-  scenarios.run(main, autostart: false, () => {
-    first.write(has_sections)
-    write_file("book/sent.txt", "")
-    expect run_command("arrange book").exit_code == 0
+  with_edition(first, has_sections, () => {
     (proofed, names) = (page_files(), book_on_disk().keys())
     expect run_command("proofed book " + names.map(name => name.label()).join(" ")).exit_code == 0
 
@@ -324,7 +357,7 @@ fn expect_recovery(
 
     promises = Promises {
       sent_files: Map.of(sent, name => (name.file_name(), proofed[name.file_name()])),
-      continuing: Set.of(second.ids().filter(id => first.ids().has(id)).map(id => "{id}")),
+      continuing: second.ids_shared_with(first),
     }
 
     mishap(promises)
@@ -410,7 +443,7 @@ test "those who trade places between sections are on a page at every moment, and
       ("ac/X bd/Y", "1:2/Y 2:2/X", "1:bd/Y 2:ac/X"),
     )
     set_roster(roster)
-    write_file("book/grids.csv", grids_csv(grids))
+    set_grids(grids)
     expect run_command("arrange book -n").stdout.contains("Wrote the overflow page")
 
     is_power_cut = each(false, true)
@@ -442,7 +475,7 @@ test "a page that's sent in the middle of a run is left alone from then on" with
 
     expect_nobody_fell_off()
     expect run_command("arrange book").exit_code == 2  // Now k and q both need the late page.
-    write_file("book/grids.csv", grids_csv("1:2 2:2 3:2 4:2 late:2"))
+    set_grids("1:2 2:2 3:2 4:2 late:2")
     expect_a_rerun_finishes(
       "1:cd 2:ef 3:gh 4:ib 5:mn 6:op late:kq",
       "Pages that need fresh proofs: 1 2 3 4 late",
@@ -465,11 +498,8 @@ test "whenever a page is sent, doing as the run says leaves the book as the prin
   number: Number,
 ) with scenarios {
   set_time_limit(120s)
-  scenarios.run(main, autostart: false, () => {
-    first.write()
-    write_file("book/sent.txt", "")
-    expect run_command("arrange book").exit_code == 0
-    second.write()
+  with_edition(first, has_sections: false, scene: () => {
+    second.write(has_sections: false)
 
     name = PageName.numbered(number)
     file = "book/pages/{name.file_name()}"
@@ -480,8 +510,7 @@ test "whenever a page is sent, doing as the run says leaves the book as the prin
       .map(id => "No longer in the book: {Char(first.students[id].initial)} ({id})\n")
     if result == too_late_for(name, removals.join("")) { write_file(file, printed) }
 
-    continuing_ids = second.ids().filter(id => first.ids().has(id)).map(id => "{id}")
-    expect ids_in(book_on_disk()).has_all(Set.of(continuing_ids))
+    expect ids_in(book_on_disk()).has_all(second.ids_shared_with(first))
     expect run_command("arrange book").exit_code == 0 and read_file(file) == printed
     expect_each_once(second.ids())
   })
@@ -701,12 +730,10 @@ test "a link to an ordinary file is followed" with scenarios {
 }
 
 test "a page that's sent after a comment with no line end stays as it was" with scenarios {
-  scenarios.run(main, autostart: false, () => {
-    roster = roster_header
-      + "1,Abara,Chidi,1.jpg\n2,Cho,Min,2.jpg\n3,Evans,Ruth,3.jpg\n"
-      + "4,Haddad,Omar,4.jpg\n5,\"Ito, Jr.\",\"Ken \"\"Kit\"\"\",5.jpg\n"
-    write_file("book/roster.csv", roster)
-    write_file("book/grids.csv", grids_csv("1:2 2:2 3:2 late:2"))
+  roster = roster_header
+    + "1,Abara,Chidi,1.jpg\n2,Cho,Min,2.jpg\n3,Evans,Ruth,3.jpg\n"
+    + "4,Haddad,Omar,4.jpg\n5,\"Ito, Jr.\",\"Ken \"\"Kit\"\"\",5.jpg\n"
+  with_files(roster, grids_csv("1:2 2:2 3:2 late:2"), () => {
     write_file("book/sent.txt", "# sent pages")
     expect run_command("arrange book") == CommandResult {
       stdout: "Wrote page 1\nWrote page 2\nWrote page 3\nWrote the late page\n"
@@ -932,7 +959,7 @@ test "sending any pages of a finished book leaves it finished" (
   sendings: [[Bool; 5]; 2],
 ) with scenarios {
   has_sections = each(false, true)
-  scenarios.run(main, autostart: false, () => {
+  on_machine(() => {
     write_file("book/sent.txt", "")
     for round, edition in [first, second] {
       edition.write(has_sections)
@@ -984,12 +1011,9 @@ const proofs_before_sections = """
   """
 
 test "a book from before there were sections keeps its pages and its proofs" with scenarios {
-  scenarios.run(main, autostart: false, () => {
-    write_file(
-      "book/roster.csv",
-      "id,last_name,first_name,photo,grade\n1,Abara,Chidi,1.jpg,10\n2,Cho,Min,2.jpg,9\n3,Evans,Ruth,3.jpg,10\n",
-    )
-    write_file("book/grids.csv", grids_csv("1:1 2:1 late:1"))
+  roster = "id,last_name,first_name,photo,grade\n"
+    + "1,Abara,Chidi,1.jpg,10\n2,Cho,Min,2.jpg,9\n3,Evans,Ruth,3.jpg,10\n"
+  with_files(roster, grids_csv("1:1 2:1 late:1"), () => {
     write_file("book/sent.txt", "1\n")
     write_file("book/pages/page-001.json", page_before_sections(1, "Abara", "Chidi"))
     write_file("book/pages/page-002.json", page_before_sections(2, "Cho", "Min"))
@@ -1007,7 +1031,7 @@ test "a book from before there were sections keeps its pages and its proofs" wit
 test "a page whose section changes needs a fresh proof, even if it's blank" with scenarios {
   with_book("a/X b/Y", "1:1/X 2:1/Y 3:1/X", () => {
     expect run_command("proofed book 1 2 3").exit_code == 0
-    write_file("book/grids.csv", grids_csv("1:1/X 2:1/Y " + each("3:1/Y", "3:1")))
+    set_grids("1:1/X 2:1/Y " + each("3:1/Y", "3:1"))
     expect run_command("arrange book").stdout == "Wrote page 3\nPages that need fresh proofs: 3\n"
   })
 }
@@ -1039,7 +1063,7 @@ test "a sent page keeps its section and its students, even once its line is gone
   with_book("am/X b/Y", "1:1/X 2:1/X 3:2/Y", () => {
     expect run_command("proofed book 1 2 3").exit_code == 0
     write_file("book/sent.txt", "2\n")
-    write_file("book/grids.csv", grids_csv(each("1:1/X 2:9/X 3:2/Y", "1:1/X 3:2/Y")))
+    set_grids(each("1:1/X 2:9/X 3:2/Y", "1:1/X 3:2/Y"))
     expect run_command("arrange book").stdout == nothing_to_do("")
     set_roster("a/X bm/Y")
     expect run_command("arrange book").stdout
@@ -1054,14 +1078,14 @@ test "arrange and send are refused if the files disagree about the sections" wit
     command = each("arrange book", "arrange book -n", "send book 2")
     write_file("book/sent.txt", each("1\n", "1\nlate\n"))
     set_roster("a/X b/Y c/y")
-    write_file("book/grids.csv", grids_csv("1:1/Z 2:1/Y late:9/Y"))
+    set_grids("1:1/Z 2:1/Y late:9/Y")
     expect_refusal(
       command,
       "grids.csv: line 4: the late page is for every section, so leave its section blank",
     )
-    write_file("book/grids.csv", grids_csv("1:1/Z 2:1/Y late:9"))
+    set_grids("1:1/Z 2:1/Y late:9")
     expect_refusal(command, `page 1 was sent in section "X", but grids.csv has it in section "Z"`)
-    write_file("book/grids.csv", grids_csv("2:1/Y late:9"))
+    set_grids("2:1/Y late:9")
     expect_refusal(command, `c (c) is in section "y", which has no numbered page`)
   })
 }
@@ -1070,7 +1094,7 @@ test "arrange and send are refused if the files disagree about the sections" wit
 test "a page that's still to be removed gives a section no page, and a book no sections"
     with scenarios {
   with_book("a/X", "1:1/X late:1", () => {
-    write_file("book/grids.csv", grids_csv("late:1"))
+    set_grids("late:1")
     expect_refusal("arrange book", `a (a) is in section "X", which has no numbered page`)
     set_roster("a")
     expect run_command("arrange book").exit_code == 0 and sketch(book_on_disk()) == "late:a"
@@ -1097,10 +1121,7 @@ fn grades_grids(ninth: Str) -> Text {
 }
 
 test "a book goes to the printer a grade at a time" with scenarios {
-  scenarios.run(main, autostart: false, () => {
-    write_file("book/roster.csv", grades_roster(cho: " Grade 9 ", ito: "Grade 9"))
-    write_file("book/grids.csv", grades_grids("Grade 9"))
-    write_file("book/sent.txt", "")
+  with_files(grades_roster(cho: " Grade 9 ", ito: "Grade 9"), grades_grids("Grade 9"), () => {
     expect run_command("arrange book") == CommandResult {
       stdout: "Wrote page 1\nWrote page 2\nWrote page 3\nWrote page 4\nWrote the late page\n"
         + "On the late page, from Grade 9: Ito, Ann (5)\nPages that need fresh proofs: 1 2 3 4 late\n",
@@ -1176,7 +1197,7 @@ test "a section stands for its numbered pages, and never the late page" with sce
 
 test "a section goes by the pages' files, and not by the grids" with scenarios {
   with_book("a/X b/Y", "1:1/X 2:1/Y", () => {
-    write_file("book/grids.csv", grids_csv("1:1/Y 2:1/X 3:1/Z"))
+    set_grids("1:1/Y 2:1/X 3:1/Z")
     expect run_command("proofed book --section X").stdout == "Pages that need fresh proofs: 2\n"
     expect_refusal("send book --section X", unfinished)
     expect_refusal("{each("proofed", "send")} book --section Z", `no page is in section "Z"`)
@@ -1203,19 +1224,11 @@ test "proofed and send need either pages or a section that the book has" with sc
 }
 
 test "one grade is brought up to date while another's proofs are out" with scenarios {
-  scenarios.run(main, autostart: false, () => {
-    ninth = sectioned_roster_header
-      + "1,Abara,Chidi,1.jpg,Grade 9\n2,Cho,Min,2.jpg,Grade 9\n3,Evans,Ruth,3.jpg,Grade 9\n"
-    write_file(
-      "book/roster.csv",
-      ninth
-        + "6,Bell,Jo,6.jpg,Grade 10\n7,Kowalski,Ewa,7.jpg,Grade 10\n8,Nguyen,Bao,8.jpg,Grade 10\n",
-    )
-    write_file(
-      "book/grids.csv",
-      "page,rows,columns,section\n1,1,2,Grade 9\n2,1,2,Grade 9\n3,1,2,Grade 10\nlate,1,3,\n",
-    )
-    write_file("book/sent.txt", "")
+  ninth = sectioned_roster_header
+    + "1,Abara,Chidi,1.jpg,Grade 9\n2,Cho,Min,2.jpg,Grade 9\n3,Evans,Ruth,3.jpg,Grade 9\n"
+  tenth = "6,Bell,Jo,6.jpg,Grade 10\n7,Kowalski,Ewa,7.jpg,Grade 10\n8,Nguyen,Bao,8.jpg,Grade 10\n"
+  grids = "page,rows,columns,section\n1,1,2,Grade 9\n2,1,2,Grade 9\n3,1,2,Grade 10\nlate,1,3,\n"
+  with_files(ninth + tenth, grids, () => {
     nguyen = "On the late page, from Grade 10: Nguyen, Bao (8)\n"
     expect run_command("arrange book --section 'Grade 10'") == CommandResult {
       stdout: "Wrote page 3\nWrote the late page\n{nguyen}Pages that need fresh proofs: 3 late\n",
@@ -1291,7 +1304,7 @@ test "a run of one section is refused for a slip in another" with scenarios {
     expect_refusal(command, "roster.csv: line 5: id b is used twice")
     set_roster("ac/X b/Y")
     write_file("book/sent.txt", "2\n")
-    write_file("book/grids.csv", grids_csv("1:2/X 2:1/Z"))
+    set_grids("1:2/X 2:1/Z")
     expect_refusal(command, `page 2 was sent in section "Y", but grids.csv has it in section "Z"`)
     remove_file("book/pages/page-002.json")
     expect_refusal(command, "sent.txt lists page 2, but pages/page-002.json is missing")
@@ -1347,7 +1360,7 @@ test "another section's page needs a proof only while it's there, and its edits 
     with scenarios {
   with_book("a/X m/Y", "1:1/X 2:1/Y", () => {
     set_roster("b/X m/Y")
-    write_file("book/grids.csv", grids_csv("1:1/X 3:1/Y"))
+    set_grids("1:1/X 3:1/Y")
     expect run_command("arrange book --section X").stdout
       == "No longer in the book: a (a)\nWrote page 1\nPages that need fresh proofs: 1 2\n"
     expect run_command("proofed book --section X").exit_code == 0
@@ -1391,7 +1404,7 @@ test "a run of one section can be killed at any moment, and run again" with scen
 test "so can one that drops its section" with scenarios {
   with_book("ab/X mn/Y", "1:1/X 2:1/Y late:2", () => {
     set_roster("kmn/Y")
-    write_file("book/grids.csv", grids_csv("2:1/Y late:2"))
+    set_grids("2:1/Y late:2")
     command = "arrange book --section X"
     _ = interrupt(
       command,
@@ -1462,11 +1475,7 @@ const restored_roster = """
 // Page 1 is sent with Aaron and Abara, and then an older copy, with Abara and Cho, is put back. The
 // scene is given the printer's copy.
 fn with_restored_backup(scene: fn(Str)) {
-  scenarios.run(main, autostart: false, () => {
-    write_file("book/roster.csv", restored_roster)
-    write_file("book/grids.csv", grids_csv("1:2/G9 2:2/G9 3:2/G10 late:2"))
-    write_file("book/sent.txt", "")
-    expect run_command("arrange book").exit_code == 0
+  with_arranged_files(restored_roster, grids_csv("1:2/G9 2:2/G9 3:2/G10 late:2"), () => {
     backup = page_files()["page-001.json"]
 
     write_file("book/roster.csv", restored_roster + "6,Aaron,Lee,6.jpg,G9\n")
@@ -1752,13 +1761,10 @@ test "a restored book is mended, and then a row is lost and an id reused" with s
 
 test "a spreadsheet's export is arranged, corrected, and then found too long for its grids"
     with scenarios {
-  scenarios.run(main, autostart: false, () => {
-    exported = "\u{feff}Last Name,First Name,ID,Homeroom,Photo\r\nO'Brien,Pat,1,12,1.jpg\r\n"
-      + "Álvarez,Inés,2,12,2.jpg\r\nde la Cruz,Leo,3,12,3.jpg\r\nDean,Sam,4,12,4.jpg\r\n"
-      + "Lin,Amy,5,12,5.jpg\r\nLi,Zoe,6,12,6.jpg\r\n,,,,\r\n"
-    write_file("book/roster.csv", exported)
-    write_file("book/grids.csv", grids_csv("1:2 2:2 3:2 late:1"))
-    write_file("book/sent.txt", "")
+  exported = "\u{feff}Last Name,First Name,ID,Homeroom,Photo\r\nO'Brien,Pat,1,12,1.jpg\r\n"
+    + "Álvarez,Inés,2,12,2.jpg\r\nde la Cruz,Leo,3,12,3.jpg\r\nDean,Sam,4,12,4.jpg\r\n"
+    + "Lin,Amy,5,12,5.jpg\r\nLi,Zoe,6,12,6.jpg\r\n,,,,\r\n"
+  with_files(exported, grids_csv("1:2 2:2 3:2 late:1"), () => {
     proofs = "Pages that need fresh proofs: 1 2 3 late\n"
     expect run_command("arrange book") == CommandResult {
       stdout: "Wrote page 1\nWrote page 2\nWrote page 3\nWrote the late page\n{proofs}",
@@ -1772,7 +1778,7 @@ test "a spreadsheet's export is arranged, corrected, and then found too long for
     }
 
     write_file("book/roster.csv", corrected.replace("Dean,Sam,4,12,4.jpg\r\n", ""))
-    write_file("book/grids.csv", grids_csv("1:2 2:3 late:1"))
+    set_grids("1:2 2:3 late:1")
     expect run_command("arrange book -n") == CommandResult {
       stdout: """
         This is a dry run, and changed nothing. A real run would report:
@@ -1785,7 +1791,7 @@ test "a spreadsheet's export is arranged, corrected, and then found too long for
         """,
     }
 
-    write_file("book/grids.csv", grids_csv("1:2 late:1"))
+    set_grids("1:2 late:1")
     expect_refusal(
       "arrange book",
       "3 students can't fit alphabetically, and the late page needs a grid in grids.csv with that many places",
@@ -1823,7 +1829,7 @@ test "the report takes the students on sent pages in the order of the book" with
   with_book("abc", "1:2 2:2", () => {
     put_pages("2:bc")
     write_file("book/sent.txt", "1\n2\n")
-    write_file("book/grids.csv", grids_csv("1:2 2:2 3:2"))
+    set_grids("1:2 2:2 3:2")
     set_roster("bcd")
     expect run_command("arrange book") == CommandResult {
       exit_code: 1,
