@@ -102,10 +102,8 @@ test "show gives a numbered page's section, and each late student's" with scenar
 test "a damaged page or a missing book is named" with scenarios {
   on_machine(() => {
     write_file("book/pages/page-004.json", saved_page[..50])
-    damaged = run_command("show book")
-    expect damaged.exit_code == 2 and damaged.stderr.contains("pages/page-004.json is damaged")
-    expect run_command("show nowhere")
-      == CommandResult { exit_code: 2, stderr: "yearbook: nowhere/: no such file or folder\n" }
+    expect refusal_of("show book").contains("pages/page-004.json is damaged")
+    expect_refusal("show nowhere", "nowhere/: no such file or folder")
   })
 }
 
@@ -153,10 +151,17 @@ test "a page that's taken out of the grids is removed" with scenarios {
   })
 }
 
-fn expect_refusal(command: Str, message: Str) {
+// Expects the command to be refused, with no report and no file changed, and returns its complaint.
+fn refusal_of(command: Str) -> Text {
   before = all_files()
-  expect run_command(command) == CommandResult { exit_code: 2, stderr: "yearbook: {message}\n" }
+  result = run_command(command)
+  expect result.exit_code == 2 and result.stdout == ""
   expect all_files() == before
+  result.stderr
+}
+
+fn expect_refusal(command: Str, message: Str) {
+  expect refusal_of(command) == "yearbook: {message}\n"
 }
 
 test "a run that can't finish is refused before any page changes" with scenarios {
@@ -221,16 +226,12 @@ test "whatever fails, nobody falls off, and running it again finishes the job" w
   })
 }
 
-fn interrupt_arrange(operation: Int, meanwhile: concurrent fn(Int)) -> CommandResult {
-  interrupt("arrange book", operation, operation_limit, meanwhile)
-}
-
 // Runs a command, and calls `meanwhile` just before one of its file operations, with the process.
 fn interrupt(
   command: Str,
   operation: Int,
-  limit: Int,
   meanwhile: concurrent fn(Int),
+  limit: Int = operation_limit,
 ) -> CommandResult {
   (result, interruption) = sim.pause_at_file_operation(
     operation,
@@ -240,6 +241,16 @@ fn interrupt(
   )
   if operation == limit { expect interruption is none }  // So none is left untried.
   result
+}
+
+type Crash = kill | power_cut
+
+// Runs a command, which crashes just before one of its file operations.
+fn crash(command: Str, how: Crash, operation: Int, limit: Int = operation_limit) -> CommandResult {
+  interrupt(command, operation, limit: limit, meanwhile: process => match how {
+    :kill => sim.kill(process)
+    :power_cut => power_loss()
+  })
 }
 
 // More file operations than any run here makes.
@@ -254,7 +265,7 @@ test "the corrections need the overflow page" with scenarios {
 test "after a kill at any moment, nobody has fallen off, even if the roster then changes again"
     with scenarios {
   with_corrections(() => {
-    _ = interrupt_arrange(each(1..=operation_limit), process => sim.kill(process))
+    _ = crash("arrange book", :kill, each(1..=operation_limit))
     expect_nobody_fell_off()
     if each(false, true) {
       set_roster("bcdefghimnop")
@@ -272,8 +283,8 @@ test "a kill, and then a power cut during the recovery, leave nobody out" (
   second: Operation,
 ) with scenarios {
   with_corrections(() => {
-    _ = interrupt_arrange(first, process => sim.kill(process))
-    _ = interrupt_arrange(second, _ => power_loss())
+    _ = crash("arrange book", :kill, first)
+    _ = crash("arrange book", :power_cut, second)
     expect_nobody_fell_off()
     expect_a_rerun_finishes(corrected_book)
   })
@@ -396,13 +407,7 @@ type Stride = Int where 7 <= it <= 20
 // Each run gets a few file operations further than the last, and starts from what that one left.
 fn kill_again_and_again(stride: Stride, promises: Promises) {
   for operation in 1..operation_limit by stride {
-    is_power_cut = Sim.below(2) == 0
-    result = interrupt_arrange(operation, process => if is_power_cut {
-      power_loss()
-    } else {
-      sim.kill(process)
-    })
-
+    result = crash("arrange book", sim.one_of(Crash.all), operation)
     promises.expect_kept()
     if result.exit_code == 0 { break }
   }
@@ -446,13 +451,7 @@ test "those who trade places between sections are on a page at every moment, and
     set_grids(grids)
     expect run_command("arrange book -n").stdout.contains("Wrote the overflow page")
 
-    is_power_cut = each(false, true)
-    _ = interrupt_arrange(each(1..=operation_limit), process => if is_power_cut {
-      power_loss()
-    } else {
-      sim.kill(process)
-    })
-
+    _ = crash("arrange book", each(Crash.all), each(1..=operation_limit))
     expect ids_in(book_on_disk()).size == 4
     expect_a_rerun_finishes(traded, "Pages that need fresh proofs: 1 2")
   })
@@ -466,7 +465,7 @@ test "any book survives whatever fails" (first: Edition, second: Edition, sendin
 
 test "a page that's sent in the middle of a run is left alone from then on" with scenarios {
   with_corrections(() => {
-    result = interrupt_arrange(60, _ => write_file("book/sent.txt", "5\n6\n"))
+    result = interrupt("arrange book", 60, _ => write_file("book/sent.txt", "5\n6\n"))
     expect result == CommandResult {
       exit_code: 3,
       stdout: o_has_left,
@@ -485,7 +484,11 @@ test "a page that's sent in the middle of a run is left alone from then on" with
 
 test "a page that's sent while it's being written doesn't change without a word" with scenarios {
   with_corrections(() => {
-    result = interrupt_arrange(each(1..=operation_limit), _ => send_to_printer(:numbered(6), "5\n"))
+    result = interrupt(
+      "arrange book",
+      each(1..=operation_limit),
+      _ => send_to_printer(:numbered(6), "5\n"),
+    )
     printed = read_file("printer.json") else return
     expect read_file("book/pages/page-006.json") == printed
       or result == too_late_for(:numbered(6), o_has_left)
@@ -503,7 +506,8 @@ test "whenever a page is sent, doing as the run says leaves the book as the prin
 
     name = PageName.numbered(number)
     file = "book/pages/{name.file_name()}"
-    result = interrupt_arrange(1 + Sim.below(operation_limit), _ => send_to_printer(name, ""))
+    result =
+      interrupt("arrange book", 1 + Sim.below(operation_limit), _ => send_to_printer(name, ""))
     printed = read_file("printer.json") else return
     removals = first.ids()
       .filter(id => not second.ids().has(id))
@@ -894,8 +898,7 @@ test "after a killed run, a page is only sent as it will stay, even if the power
     expect run_command("arrange book").exit_code == 0
 
     set_roster("abcd")
-    operation = each(1..=small_book_limit)
-    _ = interrupt("arrange book", operation, small_book_limit, process => sim.kill(process))
+    _ = crash("arrange book", :kill, each(1..=small_book_limit), limit: small_book_limit)
     if sketch(book_on_disk()) != "1:ab 2:cd" {
       expect_refusal("send book 2", unfinished)
       return
@@ -915,7 +918,7 @@ test "an edit by hand while send runs is kept, except just before the list is re
     for operation in 1..=small_book_limit {
       write_file("book/sent.txt", list_before)
       write_file("edited", "no")
-      result = interrupt("send book 1", operation, small_book_limit, _ => {
+      result = interrupt("send book 1", operation, limit: small_book_limit, meanwhile: _ => {
         write_file("book/sent.txt", "{read_file("book/sent.txt") else ""}\n3\n")
         write_file("edited", "yes")
       })
@@ -1216,10 +1219,7 @@ test "proofed and send need either pages or a section that the book has" with sc
       ("--section ''", "can't be blank"),
       ("--section ' \u{a0}'", "can't be blank"),
     )
-    before = all_files()
-    result = run_command("{command} book {choice}")
-    expect result.exit_code == 2 and result.stdout == "" and result.stderr.contains(message)
-    expect all_files() == before
+    expect refusal_of("{command} book {choice}").contains(message)
   })
 }
 
@@ -1286,12 +1286,7 @@ test "arrange's help shows --section, and a blank one is refused" with scenarios
     }
 
     set_roster("c/X d")
-    before = all_files()
-    result = run_command("arrange book --section {each("''", "' \u{a0}'")}")
-    expect result.exit_code == 2
-      and result.stdout == ""
-      and result.stderr.contains("can't be blank")
-    expect all_files() == before
+    expect refusal_of("arrange book --section {each("''", "' \u{a0}'")}").contains("can't be blank")
   })
 }
 
@@ -1386,13 +1381,7 @@ test "a run of one section can be killed at any moment, and run again" with scen
     command = "arrange book --section X"
     expect run_command("{command} -n").stdout.contains("Wrote the overflow page")
 
-    is_power_cut = each(false, true)
-    _ = interrupt(command, each(1..=operation_limit), operation_limit, process => if is_power_cut {
-      power_loss()
-    } else {
-      sim.kill(process)
-    })
-
+    _ = crash(command, each(Crash.all), each(1..=operation_limit))
     expect ids_in(book_on_disk()).size == 6 and numbered_files_of("Y") == others
     expect run_command(command).exit_code == 0
     power_loss()
@@ -1406,12 +1395,7 @@ test "so can one that drops its section" with scenarios {
     set_roster("kmn/Y")
     set_grids("2:1/Y late:2")
     command = "arrange book --section X"
-    _ = interrupt(
-      command,
-      each(1..=small_book_limit),
-      small_book_limit,
-      process => sim.kill(process),
-    )
+    _ = crash(command, :kill, each(1..=small_book_limit), limit: small_book_limit)
 
     dropped = "2:m/Y late:n"
     if sketch(book_on_disk()) != dropped { expect run_command(command).exit_code == 0 }
@@ -1435,7 +1419,7 @@ test "after a killed run of any book, a run of one section loses nobody and leav
   }
 
   expect_recovery(first, edited, sending, has_sections: true, mishap: promises => {
-    _ = interrupt_arrange(operation, process => sim.kill(process))
+    _ = crash("arrange book", :kill, operation)
     (pages, others) = (page_files(), numbered_files_of(""))
     plain = pages_of_an_undisturbed_run()
     result = run_command("arrange book --section Seniors")
@@ -1587,7 +1571,6 @@ test "a second --section is refused, however it's spelled" with scenarios {
   with_book("a/X b/Y", "1:1/X 2:1/Y", () => {
     expect run_command("proofed book 1 2").exit_code == 0
     command = each("arrange", "arrange -n", "proofed", "send")
-    before = all_files()
     for arguments in [
       "book --section X --section Y",
       "book --section X --section X",
@@ -1597,9 +1580,7 @@ test "a second --section is refused, however it's spelled" with scenarios {
       "--section X book --section=Y",
       "--section X --section Y --section X book",
     ] {
-      result = run_command("{command} {arguments}")
-      expect result.exit_code == 2 and result.stdout == "" and result.stderr.contains("--section")
-      expect all_files() == before
+      expect refusal_of("{command} {arguments}").contains("--section")
     }
   })
 }
@@ -1640,7 +1621,7 @@ test "removals are named before any page changes, wherever a kill or a full disk
   with_lost_rows(() => {
     pages = page_files()
     is_killed = each(false, true)
-    result = interrupt_arrange(each(1..=operation_limit), process => if is_killed {
+    result = interrupt("arrange book", each(1..=operation_limit), process => if is_killed {
       sim.kill(process)
     } else {
       main_host().edit_disk(disk => { disk.free_bytes = 0 })
@@ -1717,10 +1698,7 @@ test "a restored book is mended, and then a row is lost and an id reused" with s
   with_restored_backup(_ => {
     expect run_command("proofed book 1").exit_code == 0
     expect run_command("arrange book").exit_code == 0
-    expect run_command("send book --section G9 --section G10") == CommandResult {
-      exit_code: 2,
-      stderr: "yearbook: --section was given twice (see --help)\n",
-    }
+    expect_refusal("send book --section G9 --section G10", "--section was given twice (see --help)")
 
     write_file(
       "book/roster.csv",
