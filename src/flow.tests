@@ -16,7 +16,7 @@ test "a student who belongs in the middle of a printed page is late" {
   expect flowed("abcde", "1:2 2:2 3:2 late:1", "2:bd") == "1:a 2:bd 3:e late:c"
 }
 
-test "so is one who belongs between two printed pages with no page between them" {
+test "a student who belongs between two printed pages with no page between them is late" {
   expect flowed("abc", "3:2 late:1", "1:a 2:c") == "1:a 2:c 3: late:b"
 }
 
@@ -81,7 +81,10 @@ fn letters_on(sheet: Sheet) -> List<u8> {
 }
 
 // The printed pages here may be out of order, or repeat a student.
-test "matches a model that seats one student at a time" (sheets: [Sheet; 5], absent: [Letter; 3]) {
+test "the layout matches a model that seats one student at a time" (
+  sheets: [Sheet; 5],
+  absent: [Letter; 3],
+) {
   everyone = "abcdefghijkl".bytes.filter(letter => not absent.has(letter))
   var seated = sheets.map(sheet => letters_on(sheet)), late = List<u8>()
   for letter in everyone {
@@ -185,7 +188,7 @@ fn model_seats(
   (seated, late)
 }
 
-test "matches a model when names tie, or were corrected after their page was sent" (
+test "the layout matches a model when names tie, or were corrected after their page was sent" (
   leaves: [Leaf; 5],
   late_leaf: Leaf,
   names: [Name?; 8],
@@ -194,7 +197,7 @@ test "matches a model when names tie, or were corrected after their page was sen
   expect_model(leaves, [:unnamed; 5], late_leaf, names, [:unnamed; 8], seed)
 }
 
-test "matches that model in a book with sections" (
+test "the layout matches a model in a book with sections" (
   leaves: [Leaf; 7],
   page_grades: [Grade; 7],
   late_leaf: Leaf,

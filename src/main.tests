@@ -256,7 +256,7 @@ fn crash(command: Str, how: Crash, operation: Int, limit: Int = operation_limit)
 // More file operations than any run here makes.
 const operation_limit = 170
 
-test "the corrections need the overflow page" with scenarios {
+test "the corrected book that these tests interrupt needs the overflow page" with scenarios {
   with_corrections(
     () => expect run_command("arrange book").stdout.contains("Wrote the overflow page")
   )
@@ -423,7 +423,7 @@ test "any book survives kills and power cuts, one after another" (
   expect_recovery(first, second, sending, promises => kill_again_and_again(stride, promises))
 }
 
-test "so does any book whose students move between sections" (
+test "any book whose students move between sections survives kills and power cuts" (
   first: Edition,
   second: Edition,
   sending: Sending,
@@ -640,7 +640,7 @@ test "being sent twice doesn't hide that a student left or was corrected, or the
   })
 }
 
-test "a name can't send commands to the terminal" with scenarios {
+test "a student's name can't send commands to the terminal" with scenarios {
   with_book("", "late:1", () => {
     write_file("book/roster.csv", roster_header + "1,Ito\u{1b}[2J,,\n")
     for command in ["arrange book", "show book"] {
@@ -649,7 +649,7 @@ test "a name can't send commands to the terminal" with scenarios {
   })
 }
 
-test "nor can a section's" with scenarios {
+test "a section's name can't send commands to the terminal" with scenarios {
   with_book("ab/\u{1b}[2J", "1:1/\u{1b}[2J late:1", () => {
     expect run_command("arrange book").stdout.contains("from \u{fffd}[2J: b")
     expect run_command("show book").stdout.count("\u{fffd}[2J") == 2
@@ -1039,7 +1039,8 @@ test "a page whose section changes needs a fresh proof, even if it's blank" with
   })
 }
 
-test "so does the late page if a student on it changes section, until it's sent" with scenarios {
+test "the late page needs a fresh proof if a student on it changes section, until it's sent"
+    with scenarios {
   with_book("az/X b/Y c", "1:1/X 2:1/Y 3:1 late:1", () => {
     expect run_command("proofed book 1 2 3 late").exit_code == 0
     set_roster("a/X b/Y cz")
@@ -1390,7 +1391,7 @@ test "a run of one section can be killed at any moment, and run again" with scen
   })
 }
 
-test "so can one that drops its section" with scenarios {
+test "a run that drops its section can be killed at any moment, and run again" with scenarios {
   with_book("ab/X mn/Y", "1:1/X 2:1/Y late:2", () => {
     set_roster("kmn/Y")
     set_grids("2:1/Y late:2")
@@ -1503,7 +1504,8 @@ test "a sent page that isn't as it was proofed holds up the book, until it's put
   })
 }
 
-test "or until it's proofed by its number, and not by its section" with scenarios {
+test "a changed sent page is accepted once it's proofed by its number, and not by its section"
+    with scenarios {
   with_restored_backup(_ => {
     proofs = CommandResult { stdout: "Pages that need fresh proofs: late\n" }
     expect run_command("proofed book --section G9") == proofs

@@ -74,7 +74,7 @@ test "a run of one section says nothing of the others' students" {
   expect said("ab/X m/Y z", "3\n4", "{book} overflow:m", book) == ""
 }
 
-test "it names those whom it removed, and its own duplicates" {
+test "a run of one section names those whom it removed, and its own duplicates" {
   expect said("a/X", "", "1:ab/X 2:c/Y overflow:ad", "1:a/X 2:/X")
     == "b removed, c removed, d removed, a duplicate_removed"
 }

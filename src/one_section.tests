@@ -170,7 +170,7 @@ fn model(roster: Roster, grids: Grids, printed: Book, current: Book) -> (Book, L
   (book, late.sorted_by(student => student.id[..]))
 }
 
-test "matches a model, and is refused just when the model's book doesn't fit or harms someone" (
+test "a section matches a model, and is refused just when that doesn't fit or harms someone" (
   grades: [Grade?; 6],
   lines: [Line?; 3],
   late_places: Places?,
