@@ -1,63 +1,26 @@
 // These tests run the real main on a simulated machine.
-import file_details
 import sim
 import server/scenarios {
-  CommandResult, check_all_or_nothing, check_concurrent, kill, power_loss, main_host, read_file,
+  CommandResult, check_all_or_nothing, check_concurrent, main_host, power_loss, read_file,
   remove_file, run_command, start_command, write_file,
 }
-import ./pages { Book, Page, PageName, ids_in, in_book_order }
-import ./samples {
-  book_of, grids_csv, roster_csv, roster_header, sectioned_roster_header, sketch, times_shown,
+import ./pages { PageName, ids_in, in_book_order }
+import ./samples { grids_csv, roster_csv, roster_header, sectioned_roster_header, sketch }
+import ./scenes/helpers/books {
+  all_files, book_on_disk, expect_refusal, make_link, nothing_to_do, numbered_files_of, page_files,
+  put_pages, refusal_of, set_grids, set_roster, unfinished, with_book, with_files,
+}
+import ./scenes/helpers/editions { Edition, Number, expect_each_once, with_edition }
+import ./scenes/helpers/interruptions {
+  Crash, Operation, crash, interrupt, operation_limit, small_book_limit,
+}
+import ./scenes/helpers/prepared {
+  corrected_book, expect_a_rerun_finishes, expect_nobody_fell_off, first_book, list_before,
+  o_has_left, restored_roster, with_corrections, with_proofed_book, with_restored_backup,
 }
 
 // Runs a scene on a machine that has the program and an empty disk.
-fn on_machine(scene: fn()) { scenarios.run(main, autostart: false, scene) }
-
-// Runs a scene on a book that has this roster.csv and grids.csv, an empty sent.txt and no pages.
-fn with_files(roster: Str, grids: Str, scene: fn()) {
-  on_machine(() => {
-    write_file("book/roster.csv", roster)
-    write_file("book/grids.csv", grids)
-    write_file("book/sent.txt", "")
-    scene()
-  })
-}
-
-// The same, once the book has been arranged.
-fn with_arranged_files(roster: Str, grids: Str, scene: fn()) {
-  with_files(roster, grids, () => {
-    expect run_command("arrange book").exit_code == 0
-    scene()
-  })
-}
-
-// The same, for a roster and grids in the notation of samples.tests.
-fn with_book(letters: Str, grids: Str, scene: fn()) {
-  with_arranged_files(roster_csv(letters), grids_csv(grids), scene)
-}
-
-fn set_roster(letters: Str) { write_file("book/roster.csv", roster_csv(letters)) }
-
-fn set_grids(grids: Str) { write_file("book/grids.csv", grids_csv(grids)) }
-
-// Every file in the pages folder, including hidden ones.
-fn page_files(of: Str = "book") -> Map<Text, List<u8>> {
-  main_host().edit_disk(disk => Map.of_pairs(disk.files.filter_map((path, contents) => {
-    (_, file_name) = path.cut_text("{of}/pages/")
-    (Text(try file_name), contents)
-  })))
-}
-
-fn all_files() -> Map<Text, List<u8>> { main_host().edit_disk(disk => disk.files) }
-
-fn book_on_disk() -> Book {
-  var book: Book = Map()
-  for file_name, contents in page_files() {
-    book[PageName.of_file(file_name) else continue] = Page.decode(contents)
-  }
-
-  book
-}
+pub fn on_machine(scene: fn()) { scenarios.run(main, autostart: false, scene) }
 
 const saved_page = """
   \{"grid": \{"rows": 2, "columns": 2}, "portraits": [
@@ -151,19 +114,6 @@ test "a page that's taken out of the grids is removed" with scenarios {
   })
 }
 
-// Expects the command to be refused, with no report and no file changed, and returns its complaint.
-fn refusal_of(command: Str) -> Text {
-  before = all_files()
-  result = run_command(command)
-  expect result.exit_code == 2 and result.stdout == ""
-  expect all_files() == before
-  result.stderr
-}
-
-fn expect_refusal(command: Str, message: Str) {
-  expect refusal_of(command) == "yearbook: {message}\n"
-}
-
 test "a run that can't finish is refused before any page changes" with scenarios {
   with_book("bcd", "1:2 late:1", () => {
     set_roster("abcd")
@@ -183,40 +133,6 @@ test "a run that can't finish is refused before any page changes" with scenarios
   })
 }
 
-// The book starts as 1:bc 2:de 3:fg 4:hi 5:mn 6:op, with page 5 sent. Then o leaves, k and q join,
-// and b's name is corrected to Jones, which makes a cycle of moves through the first four pages.
-const first_book = "1:bc 2:de 3:fg 4:hi 5:mn 6:op late:"
-const corrected_book = "1:cd 2:ef 3:gh 4:ib 5:mn 6:pq late:k"
-const continuing = "bcdefghimnp"
-const o_has_left = "No longer in the book: o (o)\n"
-
-fn with_corrections(scene: fn()) {
-  with_book("bcdefghimnop", "1:2 2:2 3:2 4:2 5:2 6:2 late:1", () => {
-    expect run_command("proofed book 1 2 3 4 5 6 late").exit_code == 0
-    write_file("book/sent.txt", "5\n")
-    write_file("book/roster.csv", roster_csv("cdefghikmnpq") + "b,Jones,,\n")
-    printed = read_file("book/pages/page-005.json")
-    scene()
-    expect read_file("book/pages/page-005.json") == printed
-  })
-}
-
-fn expect_nobody_fell_off() {
-  present = ids_in(book_on_disk())
-  for letter in continuing.chars { expect present.has("{letter}") }
-}
-
-fn expect_a_rerun_finishes(
-  book: Str,
-  proofs: Str = "Pages that need fresh proofs: 1 2 3 4 6 late",
-) {
-  result = run_command("arrange book")
-  expect result.exit_code == 0 and result.stdout.lines().last() == proofs
-  expect page_files().all((file_name, _) => PageName.of_file(file_name) is not none)
-  power_loss()
-  expect sketch(book_on_disk()) == book
-}
-
 test "whatever fails, nobody falls off, and running it again finishes the job" with scenarios {
   with_corrections(() => {
     result = simulate(() => run_command("arrange book"))
@@ -225,36 +141,6 @@ test "whatever fails, nobody falls off, and running it again finishes the job" w
     expect_a_rerun_finishes(corrected_book)
   })
 }
-
-// Runs a command, and calls `meanwhile` just before one of its file operations, with the process.
-fn interrupt(
-  command: Str,
-  operation: Int,
-  meanwhile: concurrent fn(Int),
-  limit: Int = operation_limit,
-) -> CommandResult {
-  (result, interruption) = sim.pause_at_file_operation(
-    operation,
-    1m,
-    () => run_command(command),
-    process => meanwhile(process),
-  )
-  if operation == limit { expect interruption is none }  // So none is left untried.
-  result
-}
-
-type Crash = kill | power_cut
-
-// Runs a command, which crashes just before one of its file operations.
-fn crash(command: Str, how: Crash, operation: Int, limit: Int = operation_limit) -> CommandResult {
-  interrupt(command, operation, limit: limit, meanwhile: process => match how {
-    :kill => sim.kill(process)
-    :power_cut => power_loss()
-  })
-}
-
-// More file operations than any run here makes.
-const operation_limit = 170
 
 test "the corrected book that these tests interrupt needs the overflow page" with scenarios {
   with_corrections(
@@ -276,8 +162,6 @@ test "after a kill at any moment, nobody has fallen off, even if the roster then
   })
 }
 
-type Operation = Int where 1 <= it < operation_limit
-
 test "a kill, and then a power cut during the recovery, leave nobody out" (
   first: Operation,
   second: Operation,
@@ -288,53 +172,6 @@ test "a kill, and then a power cut during the recovery, leave nobody out" (
     expect_nobody_fell_off()
     expect_a_rerun_finishes(corrected_book)
   })
-}
-
-// What the committee's files say at one time. With so few names, there are ties and cycles.
-type Initial = u8 where 'a' <= it <= 'e'
-type Places = Int where 1 <= it <= 3
-type Id = Int where 0 <= it < 7
-type Number = Int where 1 <= it <= 4
-data Entry { initial: Initial, is_retaken: Bool, is_senior: Bool }
-data Edition { students: [Entry; 7], absent: Id?, places: [Places; 4], dropped: Number? }
-
-fn Edition.ids(self) -> List<Int> { List.filled_by(7, id => id).filter(id => @absent != id) }
-
-// With sections, the seniors have the even pages, and the others are in the unnamed section.
-fn Edition.roster(self, has_sections: Bool) -> Text {
-  var roster = if has_sections { sectioned_roster_header } else { roster_header }
-  for id in @ids() {
-    entry = @students[id]
-    section = if not has_sections { "" } else if entry.is_senior { ",Seniors" } else { "," }
-    roster.add("{id},{Char(entry.initial)},,{entry.is_retaken}.jpg{section}\n")
-  }
-
-  roster
-}
-
-fn Edition.grids(self, has_sections: Bool) -> Text {
-  var grids = ""
-  for page in [1, 2, 3, 4].filter(page => @dropped != page) {
-    section = if has_sections and page % 2 == 0 { "/Seniors" } else { "" }
-    grids.add("{page}:{@places[page - 1]}{section} ")
-  }
-
-  grids_csv(grids + "late:7")
-}
-
-fn Edition.write(self, has_sections: Bool) {
-  write_file("book/roster.csv", @roster(has_sections))
-  write_file("book/grids.csv", @grids(has_sections))
-}
-
-// The ids of the students who are in both editions.
-fn Edition.ids_shared_with(self, other: Edition) -> Set<Text> {
-  Set.of(@ids().filter(id => other.ids().has(id)).map(id => "{id}"))
-}
-
-// Runs a scene on a book that has been arranged from this edition.
-fn with_edition(edition: Edition, has_sections: Bool, scene: fn()) {
-  with_arranged_files(edition.roster(has_sections), edition.grids(has_sections), scene)
 }
 
 // What a scene may not change: the sent pages' bytes, and that these students are on a page.
@@ -384,11 +221,6 @@ fn expect_recovery(
       .filter(name => proofed.get(name.file_name()) != expected[name.file_name()])
     expect result.stdout.ends_with(report.list_proofs(changed))
   })
-}
-
-fn expect_each_once(ids: [Int]) {
-  book = book_on_disk()
-  for id in ids { expect times_shown(book, "{id}") == 1 }
 }
 
 // Arranges a copy of the book.
@@ -572,10 +404,6 @@ test "whatever fails, all of the pages are marked as proofed or none is" with sc
   with_book("abc", "1:2 2:2", () => check_all_or_nothing("proofed book 1 2"))
 }
 
-fn put_pages(pages: Str) {
-  for name, page in book_of(pages) { write_file("book/pages/{name.file_name()}", page.encode()) }
-}
-
 test "the report names who left, who is late, and what's out of date on a sent page"
     with scenarios {
   with_book("abdfg", "1:2 2:2 3:2 late:1", () => {
@@ -674,10 +502,6 @@ test "a page whose file is a link to another page is refused" with scenarios {
   })
 }
 
-fn make_link(target: Path, at: Path) {
-  main_host().run_function(() => file_details.make_symlink(target, at))
-}
-
 test "a dangling link at proofed.json doesn't make a page's file" with scenarios {
   with_book("abcd", "1:2 2:2", () => {
     make_link("pages/page-009.json", "book/proofed.json")
@@ -759,8 +583,6 @@ test "a page that's sent after a comment with no line end stays as it was" with 
   })
 }
 
-const unfinished = "nothing was sent: the book isn't finished, so run arrange first"
-
 test "send names each page once, in the book's order, and deleting its line reopens it"
     with scenarios {
   with_book("abc", "2:1 10:1 late:1", () => {
@@ -825,22 +647,7 @@ test "a student on two sent pages doesn't stop another page being sent" with sce
 }
 
 const send_two = "send book 1 3"
-const list_before = "2 # by courier"
 const list_after = "2 # by courier\n1\n3\n"
-
-// More file operations than any run in such a book makes.
-const small_book_limit = 70
-
-// Runs a test on a finished book that's proofed, with page 2 sent. No page may change.
-fn with_proofed_book(scene: fn()) {
-  with_book("abcde", "1:2 2:2 3:2", () => {
-    write_file("book/sent.txt", list_before)
-    expect run_command("proofed book 1 3").exit_code == 0
-    pages = page_files()
-    scene()
-    expect page_files() == pages
-  })
-}
 
 test "whatever fails, all of the pages are sent or none is" with scenarios {
   with_proofed_book(() => check_all_or_nothing(send_two))
@@ -1057,10 +864,6 @@ test "the late page needs a fresh proof if a student on it changes section, unti
     expect run_command("arrange book").stdout
       == nothing_to_do("Corrected, but already sent on the late page: z (z)\n")
   })
-}
-
-fn nothing_to_do(notices: Str) -> Text {
-  "No page had to change.\n{notices}No page needs a fresh proof.\n"
 }
 
 test "a sent page keeps its section and its students, even once its line is gone" with scenarios {
@@ -1367,12 +1170,6 @@ test "another section's page needs a proof only while it's there, and its edits 
   })
 }
 
-fn numbered_files_of(section: Str) -> Map<Text, List<u8>> {
-  (book, files) = (book_on_disk(), page_files())
-  names = book.keys().filter(name => name is :numbered(_) and book[name].section == section)
-  Map.of(names, name => (name.file_name(), files[name.file_name()]))
-}
-
 // The name of b is corrected, which makes a cycle of moves through X's pages and the late page.
 test "a run of one section can be killed at any moment, and run again" with scenarios {
   set_time_limit(120s)
@@ -1444,33 +1241,6 @@ test "two editors can arrange their sections at the same time" with scenarios {
   with_book("b/X n/Y", "1:1/X 2:1/Y late:2", () => {
     set_roster("ab/X mn/Y")
     check_concurrent("arrange book --section X", "arrange book --section Y")
-  })
-}
-
-const restored_roster = """
-  id,last_name,first_name,photo,section
-  1,Abara,Chidi,1.jpg,G9
-  2,Cho,Min,2.jpg,G9
-  3,Evans,Ruth,3.jpg,G9
-  4,Bell,Jo,4.jpg,G10
-  5,Kowalski,Ewa,5.jpg,G10
-
-  """
-
-// Page 1 is sent with Aaron and Abara, and then an older copy, with Abara and Cho, is put back. The
-// scene is given the printer's copy.
-fn with_restored_backup(scene: fn(Str)) {
-  with_arranged_files(restored_roster, grids_csv("1:2/G9 2:2/G9 3:2/G10 late:2"), () => {
-    backup = page_files()["page-001.json"]
-
-    write_file("book/roster.csv", restored_roster + "6,Aaron,Lee,6.jpg,G9\n")
-    for command in ["arrange book", "proofed book 1 3", "send book 1"] {
-      expect run_command(command).exit_code == 0
-    }
-
-    printed = read_file("book/pages/page-001.json") else panic("it was sent")
-    write_file("book/pages/page-001.json", backup)
-    scene(printed)
   })
 }
 
