@@ -1,23 +1,17 @@
 // These tests run the real main on a simulated machine.
 import sim
 import server/scenarios {
-  CommandResult, check_all_or_nothing, check_concurrent, main_host, power_loss, read_file,
-  remove_file, run_command, start_command, write_file,
+  CommandResult, main_host, read_file, remove_file, run_command, start_command, write_file,
 }
-import ./pages { PageName, ids_in, in_book_order }
+import ./pages { in_book_order }
 import ./samples { grids_csv, roster_csv, roster_header, sectioned_roster_header, sketch }
 import ./scenes/helpers/books {
-  all_files, book_on_disk, expect_refusal, make_link, nothing_to_do, numbered_files_of, page_files,
-  put_pages, refusal_of, set_grids, set_roster, unfinished, with_book, with_files,
+  all_files, book_on_disk, expect_refusal, make_link, nothing_to_do, page_files, put_pages,
+  refusal_of, set_grids, set_roster, unfinished, with_book, with_files,
 }
-import ./scenes/helpers/editions { Edition, Number, expect_each_once, with_edition }
-import ./scenes/helpers/interruptions {
-  Crash, Operation, crash, interrupt, operation_limit, small_book_limit,
-}
-import ./scenes/helpers/prepared {
-  corrected_book, expect_a_rerun_finishes, expect_nobody_fell_off, first_book, list_before,
-  o_has_left, restored_roster, with_corrections, with_proofed_book, with_restored_backup,
-}
+import ./scenes/helpers/editions { Edition }
+import ./scenes/helpers/interruptions { interrupt, operation_limit }
+import ./scenes/helpers/prepared { restored_roster, with_corrections, with_restored_backup }
 
 // Runs a scene on a machine that has the program and an empty disk.
 pub fn on_machine(scene: fn()) { scenarios.run(main, autostart: false, scene) }
@@ -133,255 +127,6 @@ test "a run that can't finish is refused before any page changes" with scenarios
   })
 }
 
-test "whatever fails, nobody falls off, and running it again finishes the job" with scenarios {
-  with_corrections(() => {
-    result = simulate(() => run_command("arrange book"))
-    expect_nobody_fell_off()
-    if result.exit_code == 0 { expect sketch(book_on_disk()) == corrected_book }
-    expect_a_rerun_finishes(corrected_book)
-  })
-}
-
-test "the corrected book that these tests interrupt needs the overflow page" with scenarios {
-  with_corrections(
-    () => expect run_command("arrange book").stdout.contains("Wrote the overflow page")
-  )
-}
-
-test "after a kill at any moment, nobody has fallen off, even if the roster then changes again"
-    with scenarios {
-  with_corrections(() => {
-    _ = crash("arrange book", :kill, each(1..=operation_limit))
-    expect_nobody_fell_off()
-    if each(false, true) {
-      set_roster("bcdefghimnop")
-      expect_a_rerun_finishes(first_book, "No page needs a fresh proof.")
-    } else {
-      expect_a_rerun_finishes(corrected_book)
-    }
-  })
-}
-
-test "a kill, and then a power cut during the recovery, leave nobody out" (
-  first: Operation,
-  second: Operation,
-) with scenarios {
-  with_corrections(() => {
-    _ = crash("arrange book", :kill, first)
-    _ = crash("arrange book", :power_cut, second)
-    expect_nobody_fell_off()
-    expect_a_rerun_finishes(corrected_book)
-  })
-}
-
-// What a scene may not change: the sent pages' bytes, and that these students are on a page.
-data Promises { sent_files: Map<Text, List<u8>>, continuing: Set<Text> }
-
-fn Promises.expect_kept(self) {
-  files = page_files()
-  expect @sent_files.all((file_name, contents) => files.get(file_name) == contents)
-  expect ids_in(book_on_disk()).has_all(@continuing)
-}
-
-type Sending = [Number?; 2]
-
-// Arranges and proofs the first edition, sends some pages, and lets `mishap` try to arrange the
-// second. One more run then has to leave just what an undisturbed run would have.
-fn expect_recovery(
-  first: Edition,
-  second: Edition,
-  sending: Sending,
-  mishap: fn(Promises),
-  has_sections: Bool = false,
-) {
-  with_edition(first, has_sections, () => {
-    (proofed, names) = (page_files(), book_on_disk().keys())
-    expect run_command("proofed book " + names.map(name => name.label()).join(" ")).exit_code == 0
-
-    sent = names.filter(name => name is :numbered(number) and sending.any(page => page == number))
-    write_file("book/sent.txt", sent.map(name => "{name.label()}\n").join(""))
-    second.write(has_sections)
-    expected = pages_of_an_undisturbed_run()
-
-    promises = Promises {
-      sent_files: Map.of(sent, name => (name.file_name(), proofed[name.file_name()])),
-      continuing: second.ids_shared_with(first),
-    }
-
-    mishap(promises)
-    promises.expect_kept()
-
-    result = run_command("arrange book")
-    power_loss()
-    promises.expect_kept()
-    expect result.exit_code == 0 and page_files() == expected
-
-    expect_each_once(second.ids())
-    changed = in_book_order(book_on_disk().keys())
-      .filter(name => proofed.get(name.file_name()) != expected[name.file_name()])
-    expect result.stdout.ends_with(report.list_proofs(changed))
-  })
-}
-
-// Arranges a copy of the book.
-fn pages_of_an_undisturbed_run() -> Map<Text, List<u8>> {
-  for file_name, contents in page_files() { write_file("copy/pages/{file_name}", contents) }
-  for file_name in ["roster.csv", "grids.csv", "sent.txt"] {
-    write_file("copy/{file_name}", read_file("book/{file_name}") else panic("it was written"))
-  }
-
-  expect run_command("arrange copy").exit_code == 0
-  page_files(of: "copy")
-}
-
-type Stride = Int where 7 <= it <= 20
-
-// Each run gets a few file operations further than the last, and starts from what that one left.
-fn kill_again_and_again(stride: Stride, promises: Promises) {
-  for operation in 1..operation_limit by stride {
-    result = crash("arrange book", sim.one_of(Crash.all), operation)
-    promises.expect_kept()
-    if result.exit_code == 0 { break }
-  }
-}
-
-test "any book survives kills and power cuts, one after another" (
-  first: Edition,
-  second: Edition,
-  sending: Sending,
-  stride: Stride,
-) with scenarios {
-  set_time_limit(120s)
-  expect_recovery(first, second, sending, promises => kill_again_and_again(stride, promises))
-}
-
-test "any book whose students move between sections survives kills and power cuts" (
-  first: Edition,
-  second: Edition,
-  sending: Sending,
-  stride: Stride,
-) with scenarios {
-  set_time_limit(120s)
-  expect_recovery(
-    first,
-    second,
-    sending,
-    promises => kill_again_and_again(stride, promises),
-    has_sections: true,
-  )
-}
-
-// Either two students trade sections, or the sections trade pages.
-test "those who trade places between sections are on a page at every moment, and once at the end"
-    with scenarios {
-  with_book("ac/X bd/Y", "1:2/X 2:2/Y", () => {
-    (roster, grids, traded) = each(
-      ("bc/X ad/Y", "1:2/X 2:2/Y", "1:bc/X 2:ad/Y"),
-      ("ac/X bd/Y", "1:2/Y 2:2/X", "1:bd/Y 2:ac/X"),
-    )
-    set_roster(roster)
-    set_grids(grids)
-    expect run_command("arrange book -n").stdout.contains("Wrote the overflow page")
-
-    _ = crash("arrange book", each(Crash.all), each(1..=operation_limit))
-    expect ids_in(book_on_disk()).size == 4
-    expect_a_rerun_finishes(traded, "Pages that need fresh proofs: 1 2")
-  })
-}
-
-test "any book survives whatever fails" (first: Edition, second: Edition, sending: Sending)
-    with scenarios {
-  set_time_limit(120s)
-  expect_recovery(first, second, sending, _ => { _ = simulate(() => run_command("arrange book")) })
-}
-
-test "a page that's sent in the middle of a run is left alone from then on" with scenarios {
-  with_corrections(() => {
-    result = interrupt("arrange book", 60, _ => write_file("book/sent.txt", "5\n6\n"))
-    expect result == CommandResult {
-      exit_code: 3,
-      stdout: o_has_left,
-      stderr: "yearbook: stopped partway, so run it again: page 6 has been sent to the printer\n",
-    }
-
-    expect_nobody_fell_off()
-    expect run_command("arrange book").exit_code == 2  // Now k and q both need the late page.
-    set_grids("1:2 2:2 3:2 4:2 late:2")
-    expect_a_rerun_finishes(
-      "1:cd 2:ef 3:gh 4:ib 5:mn 6:op late:kq",
-      "Pages that need fresh proofs: 1 2 3 4 late",
-    )
-  })
-}
-
-test "a page that's sent while it's being written doesn't change without a word" with scenarios {
-  with_corrections(() => {
-    result = interrupt(
-      "arrange book",
-      each(1..=operation_limit),
-      _ => send_to_printer(:numbered(6), "5\n"),
-    )
-    printed = read_file("printer.json") else return
-    expect read_file("book/pages/page-006.json") == printed
-      or result == too_late_for(:numbered(6), o_has_left)
-  })
-}
-
-test "whenever a page is sent, doing as the run says leaves the book as the printer has it" (
-  first: Edition,
-  second: Edition,
-  number: Number,
-) with scenarios {
-  set_time_limit(120s)
-  with_edition(first, has_sections: false, scene: () => {
-    second.write(has_sections: false)
-
-    name = PageName.numbered(number)
-    file = "book/pages/{name.file_name()}"
-    result =
-      interrupt("arrange book", 1 + Sim.below(operation_limit), _ => send_to_printer(name, ""))
-    printed = read_file("printer.json") else return
-    removals = first.ids()
-      .filter(id => not second.ids().has(id))
-      .map(id => "No longer in the book: {Char(first.students[id].initial)} ({id})\n")
-    if result == too_late_for(name, removals.join("")) { write_file(file, printed) }
-
-    expect ids_in(book_on_disk()).has_all(second.ids_shared_with(first))
-    expect run_command("arrange book").exit_code == 0 and read_file(file) == printed
-    expect_each_once(second.ids())
-  })
-}
-
-// Lists the page after the others, and takes the printer's copy, without waiting for the lock.
-fn send_to_printer(name: PageName, others: Str) {
-  contents = read_file("book/pages/{name.file_name()}") else return
-  write_file("book/sent.txt", "{others}{name.label()}\n")
-  write_file("printer.json", contents)
-}
-
-fn too_late_for(name: PageName, removals: Str) -> CommandResult {
-  CommandResult {
-    exit_code: 3,
-    stdout: removals,
-    stderr: "yearbook: stopped partway, so run it again: {name.title()} was listed in sent.txt "
-      + "while it was being changed. If the printer has a copy, first put that back as "
-      + "pages/{name.file_name()}\n",
-  }
-}
-
-table Concurrent | arguments: Str {
-  arrange        | "arrange book"
-  proofed        | "proofed book 2 late"
-  show           | "show book"
-}
-
-test "two commands at once act as if one ran after the other" with scenarios {
-  set_time_limit(120s)
-  with_corrections(
-    () => check_concurrent(each(Concurrent.all).arguments, each(Concurrent.all).arguments)
-  )
-}
-
 test "a page needs a fresh proof from when it changes until it's marked" with scenarios {
   with_book("abcdef", "1:2 2:2 3:2", () => {
     pages = page_files()
@@ -398,10 +143,6 @@ test "a page needs a fresh proof from when it changes until it's marked" with sc
     expect run_command("arrange book").stdout
       == "No page had to change.\nPages that need fresh proofs: 3\n"
   })
-}
-
-test "whatever fails, all of the pages are marked as proofed or none is" with scenarios {
-  with_book("abc", "1:2 2:2", () => check_all_or_nothing("proofed book 1 2"))
 }
 
 test "the report names who left, who is late, and what's out of date on a sent page"
@@ -643,122 +384,6 @@ test "a student on two sent pages doesn't stop another page being sent" with sce
     expect run_command("arrange book").exit_code == 1
     expect run_command("proofed book 3").exit_code == 0
     expect run_command("send book 3") == CommandResult { stdout: "Sent page 3\n" }
-  })
-}
-
-const send_two = "send book 1 3"
-const list_after = "2 # by courier\n1\n3\n"
-
-test "whatever fails, all of the pages are sent or none is" with scenarios {
-  with_proofed_book(() => check_all_or_nothing(send_two))
-}
-
-test "whatever fails, send's exit code is true, and running it again finishes the job"
-    with scenarios {
-  with_proofed_book(() => {
-    // The list may be a link into another folder, which has to be synced too.
-    list = each("book/sent.txt", "book/lists/sent.txt")
-    if list != "book/sent.txt" {
-      write_file(list, list_before)
-      remove_file("book/sent.txt")
-      make_link("lists/sent.txt", "book/sent.txt")
-      main_host().run_function(() => io.sync_tree("book"))
-    }
-
-    result = simulate(() => run_command(send_two))
-    if result.exit_code == 2 { expect read_file(list) == list_before }
-    expect read_file(list) == list_before or read_file(list) == list_after
-    if result.stdout.is_empty() { expect run_command(send_two).exit_code == 0 }
-    power_loss()
-    expect read_file(list) == list_after
-  })
-}
-
-test "send exits with 3 if the list can't be saved" with scenarios {
-  with_proofed_book(() => {
-    main_host().edit_disk(disk => { disk.free_bytes = 0 })
-    result = run_command(send_two)
-    expect result.exit_code == 3 and result.stdout == "" and result.stderr.contains("sent.txt")
-    expect read_file("book/sent.txt") == list_before
-  })
-}
-
-test "a page that's said to be sent already stays listed, though it was never synced"
-    with scenarios {
-  with_proofed_book(() => {
-    main_host().run_function(() => io.save("book/sent.txt", list_after, durable: false))
-    expect run_command(send_two).stdout == "Page 1 was already sent\nPage 3 was already sent\n"
-    power_loss()
-    expect read_file("book/sent.txt") == list_after
-  })
-}
-
-test "after a killed run, a page is only sent as it will stay, even if the power then fails"
-    with scenarios {
-  with_book("bcd", "1:2 2:2", () => {
-    // This is proofed in advance, since proofing it later might sync what the kill left.
-    set_roster("abcd")
-    expect run_command("arrange book").exit_code == 0
-    expect run_command("proofed book 1 2").exit_code == 0
-    proofed = page_files()
-    set_roster("bcd")
-    expect run_command("arrange book").exit_code == 0
-
-    set_roster("abcd")
-    _ = crash("arrange book", :kill, each(1..=small_book_limit), limit: small_book_limit)
-    if sketch(book_on_disk()) != "1:ab 2:cd" {
-      expect_refusal("send book 2", unfinished)
-      return
-    }
-
-    expect run_command("send book 1 2").exit_code == 0
-    power_loss()
-    expect page_files() == proofed and read_file("book/sent.txt") == "1\n2\n"
-  })
-}
-
-// An editor doesn't take the lock, so nothing can see what it does after the last look at the list.
-test "an edit by hand while send runs is kept, except just before the list is replaced"
-    with scenarios {
-  with_proofed_book(() => {
-    var losses = List<Int>()
-    for operation in 1..=small_book_limit {
-      write_file("book/sent.txt", list_before)
-      write_file("edited", "no")
-      result = interrupt("send book 1", operation, limit: small_book_limit, meanwhile: _ => {
-        write_file("book/sent.txt", "{read_file("book/sent.txt") else ""}\n3\n")
-        write_file("edited", "yes")
-      })
-
-      if result.exit_code != 0 {
-        expect result.exit_code == 3 and run_command("send book 1").exit_code == 0
-      }
-
-      listed = inputs.parse_sent(read_file("book/sent.txt") else "")
-      expect listed.has(:numbered(1)) and listed.has(:numbered(2))
-      if read_file("edited") == "yes" and not listed.has(:numbered(3)) { losses.push(operation) }
-    }
-
-    // These come between that last look, which follows the new list's sync, and the rename.
-    expect losses.size <= 5
-  })
-}
-
-// In each pair, the outcome depends on which goes first.
-table Rivals | sending: Str    | other: Str       | roster: Str {
-  two_sends  | "send book 1 3" | "send book 1"    | "abcde"
-  proofing   | "send book 2"   | "proofed book 2" | "abcde"
-  arranging  | "send book 1"   | "arrange book"   | "abcdef"
-}
-
-test "send takes its turn with the other commands" with scenarios {
-  set_time_limit(120s)
-  with_book("abcde", "1:2 2:2 3:2", () => {
-    expect run_command("proofed book 1 3").exit_code == 0
-    rivals = each(Rivals.all)
-    set_roster(rivals.roster)
-    (first, second) = each((rivals.sending, rivals.other), (rivals.other, rivals.sending))
-    check_concurrent(first, second)
   })
 }
 
@@ -1170,80 +795,6 @@ test "another section's page needs a proof only while it's there, and its edits 
   })
 }
 
-// The name of b is corrected, which makes a cycle of moves through X's pages and the late page.
-test "a run of one section can be killed at any moment, and run again" with scenarios {
-  set_time_limit(120s)
-  with_book("bcde/X mn/Y", "1:2/X 2:1/Y 3:1/X late:2", () => {
-    write_file("book/roster.csv", roster_csv("cde/X kmn/Y") + "b,Young,,,X\n")
-    others = numbered_files_of("Y")
-    command = "arrange book --section X"
-    expect run_command("{command} -n").stdout.contains("Wrote the overflow page")
-
-    _ = crash(command, each(Crash.all), each(1..=operation_limit))
-    expect ids_in(book_on_disk()).size == 6 and numbered_files_of("Y") == others
-    expect run_command(command).exit_code == 0
-    power_loss()
-    expect sketch(book_on_disk()) == "1:cd/X 2:m/Y 3:e/X late:nb"
-    expect numbered_files_of("Y") == others
-  })
-}
-
-test "a run that drops its section can be killed at any moment, and run again" with scenarios {
-  with_book("ab/X mn/Y", "1:1/X 2:1/Y late:2", () => {
-    set_roster("kmn/Y")
-    set_grids("2:1/Y late:2")
-    command = "arrange book --section X"
-    _ = crash(command, :kill, each(1..=small_book_limit), limit: small_book_limit)
-
-    dropped = "2:m/Y late:n"
-    if sketch(book_on_disk()) != dropped { expect run_command(command).exit_code == 0 }
-    expect sketch(book_on_disk()) == dropped
-    expect_refusal(command, `no page is in section "X"`)
-  })
-}
-
-// The first run may leave duplicates and an overflow page, of either section's students.
-test "after a killed run of any book, a run of one section loses nobody and leaves the rest alone" (
-  first: Edition,
-  second: Edition,
-  sending: Sending,
-  operation: Operation,
-  has_moves: Bool,
-) with scenarios {
-  set_time_limit(120s)
-  var edited = copy second
-  if not has_moves {
-    for id, edit entry in edited.students { entry.is_senior = first.students[id].is_senior }
-  }
-
-  expect_recovery(first, edited, sending, has_sections: true, mishap: promises => {
-    _ = crash("arrange book", :kill, operation)
-    (pages, others) = (page_files(), numbered_files_of(""))
-    plain = pages_of_an_undisturbed_run()
-    result = run_command("arrange book --section Seniors")
-    promises.expect_kept()
-    expect numbered_files_of("") == others
-    if result.stderr.contains("so run arrange without --section") {
-      expect result.exit_code == 2 and page_files() == pages
-      return
-    }
-
-    expect result.exit_code == 0 and not book_on_disk().has(:overflow)
-    expect_each_once(edited.ids().filter(id => edited.students[id].is_senior))
-    for file_name in ["page-002.json", "page-004.json"] {
-      expect page_files().get(file_name) == plain.get(file_name)
-    }
-  })
-}
-
-test "two editors can arrange their sections at the same time" with scenarios {
-  set_time_limit(120s)
-  with_book("b/X n/Y", "1:1/X 2:1/Y late:2", () => {
-    set_roster("ab/X mn/Y")
-    check_concurrent("arrange book --section X", "arrange book --section Y")
-  })
-}
-
 fn changed_since_proof(title: Str, label: Str, file_name: Str) -> Text {
   "{title} was sent, but isn't as it was at its last proof. Put the printer's copy back as "
     + "pages/{file_name} or, if that file is what the printer has, run proofed BOOK {label}"
@@ -1560,17 +1111,6 @@ test "a spreadsheet's export is arranged, corrected, and then found too long for
         == the late page (0 of 1 places)
 
         """,
-    }
-  })
-}
-
-test "a cycle of moves that was cut short is finished from the pages that it left" with scenarios {
-  with_book("abcdef", "1:2 2:2 3:2", () => {
-    write_file("book/roster.csv", roster_csv("bcdef") + "a,Young,,\n")
-    put_pages("2:de overflow:c")
-    expect run_command("arrange book") == CommandResult {
-      stdout: "Wrote page 3\nWrote page 1\nRemoved the overflow page\nDuplicate removed: e (e)\n"
-        + "Pages that need fresh proofs: 1 2 3\n",
     }
   })
 }

@@ -40,7 +40,7 @@ pub fn expect_a_rerun_finishes(
 
 pub const list_before = "2 # by courier"
 
-// Runs a test on a finished book that's proofed, with page 2 sent. No page may change.
+// Runs a scene on a finished book that's proofed, with page 2 sent. No page may change.
 pub fn with_proofed_book(scene: fn()) {
   with_book("abcde", "1:2 2:2 3:2", () => {
     write_file("book/sent.txt", list_before)
