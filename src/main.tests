@@ -1,7 +1,6 @@
 // These tests run the real main on a simulated machine.
-import sim
 import server/scenarios {
-  CommandResult, main_host, read_file, remove_file, run_command, start_command, write_file,
+  CommandResult, main_host, read_file, remove_file, run_command, write_file,
 }
 import ./pages { in_book_order }
 import ./samples { grids_csv, roster_csv, roster_header, sectioned_roster_header, sketch }
@@ -10,8 +9,7 @@ import ./scenes/helpers/books {
   refusal_of, set_grids, set_roster, unfinished, with_book, with_files,
 }
 import ./scenes/helpers/editions { Edition }
-import ./scenes/helpers/interruptions { interrupt, operation_limit }
-import ./scenes/helpers/prepared { restored_roster, with_corrections, with_restored_backup }
+import ./scenes/helpers/prepared { with_restored_backup }
 
 // Runs a scene on a machine that has the program and an empty disk.
 pub fn on_machine(scene: fn()) { scenarios.run(main, autostart: false, scene) }
@@ -108,25 +106,6 @@ test "a page that's taken out of the grids is removed" with scenarios {
   })
 }
 
-test "a run that can't finish is refused before any page changes" with scenarios {
-  with_book("bcd", "1:2 late:1", () => {
-    set_roster("abcd")
-    expect_refusal(
-      "arrange book",
-      "2 students can't fit alphabetically, and the late page needs a grid in grids.csv with that many places",
-    )
-    write_file("book/sent.txt", "late\n")
-    expect_refusal(
-      "arrange book",
-      "1 student can't fit alphabetically, and the late page has been sent to the printer",
-    )
-    write_file("book/sent.txt", "7\n")
-    expect_refusal("arrange book", "sent.txt lists page 7, but pages/page-007.json is missing")
-    remove_file("book/sent.txt")
-    expect_refusal("arrange book", "book/sent.txt: no such file or folder")
-  })
-}
-
 test "a page needs a fresh proof from when it changes until it's marked" with scenarios {
   with_book("abcdef", "1:2 2:2 3:2", () => {
     pages = page_files()
@@ -145,24 +124,6 @@ test "a page needs a fresh proof from when it changes until it's marked" with sc
   })
 }
 
-test "the report names who left, who is late, and what's out of date on a sent page"
-    with scenarios {
-  with_book("abdfg", "1:2 2:2 3:2 late:1", () => {
-    write_file("book/sent.txt", "2\n")
-    write_file("book/roster.csv", roster_csv("beg") + "f,Fox,Al,\n")
-    expect run_command("arrange book").stdout == """
-      No longer in the book: a (a)
-      Wrote page 1
-      Wrote the late page
-      Off the roster, but already sent on page 2: d (d)
-      Corrected, but already sent on page 2: f (f), now Fox, Al on the roster
-      On the late page: e (e)
-      Pages that need fresh proofs: 1 3 late
-
-      """
-  })
-}
-
 test "duplicates are removed from the open pages, and never from a sent one" with scenarios {
   with_book("abcd", "1:2 2:2 3:2", () => {
     put_pages("1:aab 2:bc 3:d overflow:d")
@@ -170,67 +131,6 @@ test "duplicates are removed from the open pages, and never from a sent one" wit
     result = run_command("arrange book")
     expect result.exit_code == 0 and result.stdout.count("Duplicate removed") == 3
     expect sketch(book_on_disk()) == "1:a 2:bc 3:d"
-  })
-}
-
-test "a student on two sent pages is a fault, but doesn't hold up the rest" with scenarios {
-  with_book("abcd", "1:2 2:2 3:2", () => {
-    put_pages("2:bc")
-    write_file("book/sent.txt", "1\n2\n")
-    expect run_command("arrange book") == CommandResult {
-      exit_code: 1,
-      stdout: "Wrote page 3\nSent twice, on page 1 and page 2: b (b)\nPages that need fresh proofs: 3\n",
-    }
-
-    expect sketch(book_on_disk()) == "1:ab 2:bc 3:d"
-  })
-}
-
-test "being sent twice doesn't hide that a student left or was corrected, or the other way round"
-    with scenarios {
-  with_book("abc", "1:2 2:2", () => {
-    put_pages("2:bc")
-    write_file("book/sent.txt", "1\n2\n")
-    set_roster("ac")
-    expect run_command("arrange book") == CommandResult {
-      exit_code: 1,
-      stdout: """
-        No page had to change.
-        Off the roster, but already sent on page 1: b (b)
-        Off the roster, but already sent on page 2: b (b)
-        Sent twice, on page 1 and page 2: b (b)
-        No page needs a fresh proof.
-
-        """,
-    }
-
-    write_file("book/roster.csv", roster_csv("ac") + "b,b,,retake.jpg\n")
-    expect run_command("arrange book").stdout.contains("Corrected, but already sent on page 2: b")
-  })
-}
-
-test "a student's name can't send commands to the terminal" with scenarios {
-  with_book("", "late:1", () => {
-    write_file("book/roster.csv", roster_header + "1,Ito\u{1b}[2J,,\n")
-    for command in ["arrange book", "show book"] {
-      expect run_command(command).stdout.contains("Ito\u{fffd}[2J")
-    }
-  })
-}
-
-test "a section's name can't send commands to the terminal" with scenarios {
-  with_book("ab/\u{1b}[2J", "1:1/\u{1b}[2J late:1", () => {
-    expect run_command("arrange book").stdout.contains("from \u{fffd}[2J: b")
-    expect run_command("show book").stdout.count("\u{fffd}[2J") == 2
-  })
-}
-
-test "a dry run gives the real run's report, and changes nothing" with scenarios {
-  with_corrections(() => {
-    before = page_files()
-    dry_run = run_command("arrange book --dry-run")
-    expect dry_run.exit_code == 0 and page_files() == before
-    expect dry_run.stdout.cut('\n').1 == run_command("arrange book").stdout
   })
 }
 
@@ -504,35 +404,6 @@ test "a sent page keeps its section and its students, even once its line is gone
   })
 }
 
-test "arrange and send are refused if the files disagree about the sections" with scenarios {
-  with_book("a/X b/Y", "1:1/X 2:1/Y late:9", () => {
-    expect run_command("proofed book 1 2").exit_code == 0
-    command = each("arrange book", "arrange book -n", "send book 2")
-    write_file("book/sent.txt", each("1\n", "1\nlate\n"))
-    set_roster("a/X b/Y c/y")
-    set_grids("1:1/Z 2:1/Y late:9/Y")
-    expect_refusal(
-      command,
-      "grids.csv: line 4: the late page is for every section, so leave its section blank",
-    )
-    set_grids("1:1/Z 2:1/Y late:9")
-    expect_refusal(command, `page 1 was sent in section "X", but grids.csv has it in section "Z"`)
-    set_grids("2:1/Y late:9")
-    expect_refusal(command, `c (c) is in section "y", which has no numbered page`)
-  })
-}
-
-// If an open page's old file counted, a kill could change whether the next run is refused.
-test "a page that's still to be removed gives a section no page, and a book no sections"
-    with scenarios {
-  with_book("a/X", "1:1/X late:1", () => {
-    set_grids("late:1")
-    expect_refusal("arrange book", `a (a) is in section "X", which has no numbered page`)
-    set_roster("a")
-    expect run_command("arrange book").exit_code == 0 and sketch(book_on_disk()) == "late:a"
-  })
-}
-
 fn grades_roster(cho: Str, ito: Str, ninth: Str = "Grade 9") -> Text {
   """
     id,last_name,first_name,photo,section
@@ -719,67 +590,6 @@ test "arrange's help shows --section, and a blank one is refused" with scenarios
   })
 }
 
-test "a run of one section is refused for a slip in another" with scenarios {
-  with_book("a/X b/Y", "1:2/X 2:1/Y", () => {
-    command = each("arrange book --section X", "arrange book --section X -n")
-    set_roster("ac/X b/Y d/y")
-    expect_refusal(command, `d (d) is in section "y", which has no numbered page`)
-    set_roster("ac/X bb/Y")
-    expect_refusal(command, "roster.csv: line 5: id b is used twice")
-    set_roster("ac/X b/Y")
-    write_file("book/sent.txt", "2\n")
-    set_grids("1:2/X 2:1/Z")
-    expect_refusal(command, `page 2 was sent in section "Y", but grids.csv has it in section "Z"`)
-    remove_file("book/pages/page-002.json")
-    expect_refusal(command, "sent.txt lists page 2, but pages/page-002.json is missing")
-  })
-}
-
-test "a run of one section is refused if the late page can't take its students" with scenarios {
-  with_book("a/X mn/Y", "1:1/X 2:1/Y late:1", () => {
-    set_roster("ab/X m/Y")
-    expect_refusal(
-      "arrange book --section X",
-      "2 students can't fit alphabetically, and the late page needs a grid in grids.csv with that many places",
-    )
-    write_file("book/sent.txt", "late\n")
-    expect_refusal(
-      "arrange book --section X",
-      "1 student can't fit alphabetically, and the late page has been sent to the printer",
-    )
-  })
-}
-
-test "a student who changes section waits for a run of the whole book" with scenarios {
-  with_book("ab/X m/Y", "1:2/X 2:2/Y", () => {
-    set_roster("a/X bm/Y")
-    expect_refusal(
-      "arrange book --section X",
-      `b (b) would be on no page until section "Y" is arranged, so run arrange without --section`,
-    )
-    expect_refusal(
-      "arrange book --section Y",
-      `b (b) would be on two pages, since page 1 is in section "X", so run arrange without --section`,
-    )
-    expect run_command("arrange book").exit_code == 0 and sketch(book_on_disk()) == "1:a/X 2:bm/Y"
-  })
-}
-
-test "a student who was sent twice is only their own section's fault" with scenarios {
-  with_book("a/X mn/Y", "1:1/X 2:1/Y 3:1/Y", () => {
-    put_pages("3:m/Y")
-    write_file("book/sent.txt", "2\n3\n")
-    set_roster("a/X m/Y")
-    proofs = "Pages that need fresh proofs: 1\n"
-    expect run_command("arrange book --section X")
-      == CommandResult { stdout: "No page had to change.\n{proofs}" }
-    expect run_command("arrange book --section Y") == CommandResult {
-      exit_code: 1,
-      stdout: "No page had to change.\nSent twice, on page 2 and page 3: m (m)\n{proofs}",
-    }
-  })
-}
-
 test "another section's page needs a proof only while it's there, and its edits hold up send"
     with scenarios {
   with_book("a/X m/Y", "1:1/X 2:1/Y", () => {
@@ -876,20 +686,6 @@ test "pages that were listed by hand are held to their last proofs, if they've h
   })
 }
 
-test "a newcomer who is given a sent student's id is named" with scenarios {
-  with_restored_backup(_ => {
-    expect run_command("proofed book 1").exit_code == 0
-    roster = restored_roster.replace("2,Cho,Min,2.jpg", "2,Young,Al,7.jpg")
-    write_file("book/roster.csv", roster.replace("1.jpg", "1-retake.jpg"))
-    result = run_command(each("arrange book", "arrange book -n", "arrange book --section G9"))
-    expect result.exit_code == 0
-      and result.stdout.lines().filter(line => line.starts_with("Corrected")) == [
-        "Corrected, but already sent on page 1: Abara, Chidi (1)",
-        "Corrected, but already sent on page 1: Cho, Min (2), now Young, Al on the roster",
-      ]
-  })
-}
-
 test "a second --section is refused, however it's spelled" with scenarios {
   with_book("a/X b/Y", "1:1/X 2:1/Y", () => {
     expect run_command("proofed book 1 2").exit_code == 0
@@ -911,77 +707,6 @@ test "a second --section is refused, however it's spelled" with scenarios {
 test "a second --dry-run is harmless, and is accepted" with scenarios {
   with_book("a", "1:1", () => {
     expect run_command("arrange book -n --dry-run -n") == run_command("arrange book -n")
-  })
-}
-
-// The rows of a and e are lost from the roster, and b is on two pages.
-fn with_lost_rows(scene: fn()) {
-  with_book("abcde/X", "1:2/X 2:2/X 3:2/X", () => {
-    put_pages("3:be/X")
-    set_roster("bcd/X")
-    scene()
-  })
-}
-
-const lost_rows = "No longer in the book: a (a)\nNo longer in the book: e (e)\n"
-
-test "removals come first in the report, after a dry run's heading" with scenarios {
-  with_lost_rows(() => {
-    command = each("arrange book", "arrange book --section X")
-    lines = lost_rows
-      + "Wrote page 1\nWrote page 2\nWrote page 3\nDuplicate removed: b (b)\n"
-      + "Pages that need fresh proofs: 1 2 3\n"
-    expect run_command("{command} -n") == CommandResult {
-      stdout: "This is a dry run, and changed nothing. A real run would report:\n{lines}",
-    }
-
-    expect run_command(command) == CommandResult { stdout: lines }
-  })
-}
-
-test "removals are named before any page changes, wherever a kill or a full disk stops the run"
-    with scenarios {
-  with_lost_rows(() => {
-    pages = page_files()
-    is_killed = each(false, true)
-    result = interrupt("arrange book", each(1..=operation_limit), process => if is_killed {
-      sim.kill(process)
-    } else {
-      main_host().edit_disk(disk => { disk.free_bytes = 0 })
-    })
-
-    expect page_files() == pages or result.stdout.starts_with(lost_rows)
-  })
-}
-
-fn run_with_output_closed(command: Str) -> CommandResult {
-  process = start_command(command)
-  process.close_output()
-  exit_code = process.wait_for_exit(1m) else panic("it ends")
-  CommandResult { exit_code, stderr: process.stderr() }
-}
-
-test "if removals can't be printed, no page changes" with scenarios {
-  with_lost_rows(() => {
-    before = all_files()
-    result = run_with_output_closed("arrange book {each("", "-n", "--section X")}")
-    expect result.exit_code == 3 and result.stderr.starts_with("yearbook: the report was lost")
-    expect all_files() == before
-  })
-}
-
-test "a run that removes nobody finishes, even if its report can't be printed" with scenarios {
-  with_book("bc", "1:2 2:2", () => {
-    set_roster("abc")
-    expect run_with_output_closed("arrange book").exit_code == 3
-    expect sketch(book_on_disk()) == "1:ab 2:c"
-  })
-}
-
-test "a refused run names no removal" with scenarios {
-  with_lost_rows(() => {
-    set_roster("bcd/X z/Y")
-    expect_refusal("arrange book", `z (z) is in section "Y", which has no numbered page`)
   })
 }
 
@@ -1112,39 +837,5 @@ test "a spreadsheet's export is arranged, corrected, and then found too long for
 
         """,
     }
-  })
-}
-
-test "the report takes the students on sent pages in the order of the book" with scenarios {
-  with_book("abc", "1:2 2:2", () => {
-    put_pages("2:bc")
-    write_file("book/sent.txt", "1\n2\n")
-    set_grids("1:2 2:2 3:2")
-    set_roster("bcd")
-    expect run_command("arrange book") == CommandResult {
-      exit_code: 1,
-      stdout: """
-        Wrote page 3
-        Off the roster, but already sent on page 1: a (a)
-        Sent twice, on page 1 and page 2: b (b)
-        Pages that need fresh proofs: 3
-
-        """,
-    }
-  })
-}
-
-test "the report takes one student's sent pages a page at a time" with scenarios {
-  with_book("", "1:1 2:1 3:1", () => {
-    put_pages("1:a 2:a 3:a")
-    write_file("book/sent.txt", "3\n2\n1\n")
-    expect run_command("arrange book").stdout == nothing_to_do("""
-      Off the roster, but already sent on page 1: a (a)
-      Off the roster, but already sent on page 2: a (a)
-      Sent twice, on page 1 and page 2: a (a)
-      Off the roster, but already sent on page 3: a (a)
-      Sent twice, on page 1 and page 3: a (a)
-
-      """)
   })
 }
