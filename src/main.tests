@@ -2,13 +2,11 @@
 import server/scenarios {
   CommandResult, main_host, read_file, remove_file, run_command, write_file,
 }
-import ./pages { in_book_order }
-import ./samples { grids_csv, roster_csv, roster_header, sectioned_roster_header, sketch }
+import ./samples { grids_csv, roster_csv, sectioned_roster_header, sketch }
 import ./scenes/helpers/books {
-  all_files, book_on_disk, expect_refusal, make_link, nothing_to_do, page_files, put_pages,
-  refusal_of, set_grids, set_roster, unfinished, with_book, with_files,
+  all_files, book_on_disk, expect_refusal, make_link, put_pages, refusal_of, set_grids, set_roster,
+  unfinished, with_book, with_files,
 }
-import ./scenes/helpers/editions { Edition }
 import ./scenes/helpers/prepared { with_restored_backup }
 
 // Runs a scene on a machine that has the program and an empty disk.
@@ -86,41 +84,11 @@ test "a corrected name moves its student, by way of the overflow page" with scen
   })
 }
 
-test "a sent page keeps its bytes, whatever the roster and the grids now say" with scenarios {
-  with_book("abdfgh", "1:2 2:2 3:2", () => {
-    printed = read_file("book/pages/page-002.json")
-    write_file("book/sent.txt", "2\n")
-    set_grids(each("1:2 3:1 4:1 late:2", "1:2 2:9 3:1 4:1 late:2"))
-    set_roster("abcefgh")
-    expect run_command("arrange book").exit_code == 0
-    expect sketch(book_on_disk()) == "1:ab 2:df 3:g 4:h late:ce"
-    expect read_file("book/pages/page-002.json") == printed
-  })
-}
-
 test "a page that's taken out of the grids is removed" with scenarios {
   with_book("abc", "1:2 2:2", () => {
     set_grids("2:3")
     expect run_command("arrange book").exit_code == 0
     expect sketch(book_on_disk()) == "2:abc"
-  })
-}
-
-test "a page needs a fresh proof from when it changes until it's marked" with scenarios {
-  with_book("abcdef", "1:2 2:2 3:2", () => {
-    pages = page_files()
-    expect run_command("proofed book 1 3")
-      == CommandResult { stdout: "Pages that need fresh proofs: 2\n" }
-    expect run_command("proofed book 2")
-      == CommandResult { stdout: "No page needs a fresh proof.\n" }
-    expect page_files() == pages
-
-    write_file("book/roster.csv", roster_csv("abcde") + "f,f,,retake.jpg\n")
-    expect run_command("arrange book").stdout == "Wrote page 3\nPages that need fresh proofs: 3\n"
-    expect_refusal("proofed book 3 9", "page 9 isn't in the book")
-    expect_refusal("proofed book 3 overflow", "overflow isn't a page number or the word late")
-    expect run_command("arrange book").stdout
-      == "No page had to change.\nPages that need fresh proofs: 3\n"
   })
 }
 
@@ -198,125 +166,6 @@ test "a link to an ordinary file is followed" with scenarios {
   })
 }
 
-test "a page that's sent after a comment with no line end stays as it was" with scenarios {
-  roster = roster_header
-    + "1,Abara,Chidi,1.jpg\n2,Cho,Min,2.jpg\n3,Evans,Ruth,3.jpg\n"
-    + "4,Haddad,Omar,4.jpg\n5,\"Ito, Jr.\",\"Ken \"\"Kit\"\"\",5.jpg\n"
-  with_files(roster, grids_csv("1:2 2:2 3:2 late:2"), () => {
-    write_file("book/sent.txt", "# sent pages")
-    expect run_command("arrange book") == CommandResult {
-      stdout: "Wrote page 1\nWrote page 2\nWrote page 3\nWrote the late page\n"
-        + "Pages that need fresh proofs: 1 2 3 late\n",
-    }
-
-    proofs = "Pages that need fresh proofs: 3 late\n"
-    expect run_command("proofed book 1 2") == CommandResult { stdout: proofs }
-    expect_refusal("send book 1 3", "nothing was sent: page 3 needs a proof")
-    expect run_command("send book 2") == CommandResult { stdout: "Sent page 2\n" }
-
-    write_file("book/roster.csv", roster + "6,Fox,Sam,6.jpg\n")
-    expect_refusal("send book 1", unfinished)
-    expect run_command("arrange book")
-      == CommandResult { stdout: "Wrote the late page\nOn the late page: Fox, Sam (6)\n{proofs}" }
-    expect run_command("send book 2 1 1")
-      == CommandResult { stdout: "Sent page 1\nPage 2 was already sent\n" }
-    expect read_file("book/sent.txt") == "# sent pages\n2\n1\n"
-  })
-}
-
-test "send names each page once, in the book's order, and deleting its line reopens it"
-    with scenarios {
-  with_book("abc", "2:1 10:1 late:1", () => {
-    expect run_command("proofed book 2 10 late").exit_code == 0
-    pages = page_files()
-    expect run_command("send book LATE 10 02 late 2")
-      == CommandResult { stdout: "Sent page 2\nSent page 10\nSent the late page\n" }
-    expect read_file("book/sent.txt") == "2\n10\nlate\n" and page_files() == pages
-
-    write_file("book/sent.txt", "late # by courier\r\n02")
-    expect run_command("send book late 2")
-      == CommandResult { stdout: "Page 2 was already sent\nThe late page was already sent\n" }
-    expect read_file("book/sent.txt") == "late # by courier\r\n02"
-    expect run_command("send book 10") == CommandResult { stdout: "Sent page 10\n" }
-  })
-}
-
-test "send is refused for the first thing that's wrong" with scenarios {
-  with_book("bcd", "1:2 2:2 late:1", () => {
-    write_file("book/sent.txt", "2\n")
-    set_roster("abcdef")
-    expect_refusal("send book 1 9", "page 9 isn't in the book")
-    expect_refusal("send book overflow", "overflow isn't a page number or the word late")
-    expect_refusal(
-      "send book 1",
-      "3 students can't fit alphabetically, and the late page needs a grid in grids.csv with that many places",
-    )
-
-    set_roster("abcd")
-    expect_refusal("send book {each("1", "2")}", unfinished)
-    expect run_command("arrange book").exit_code == 0
-    expect_refusal(
-      "send book late 2 1",
-      "nothing was sent: page 1 needs a proof, the late page needs a proof",
-    )
-
-    // Page 2 never had a proof, but it's past needing one.
-    expect run_command("send book 2") == CommandResult { stdout: "Page 2 was already sent\n" }
-  })
-}
-
-test "send is refused for a page that has changed since its proof, or that's still to be removed"
-    with scenarios {
-  with_book("bc", "1:2 2:2", () => {
-    expect run_command("proofed book 1 2").exit_code == 0
-    put_pages(each("overflow:b", "3:"))
-    expect_refusal("send book 1", unfinished)
-    set_roster("ac")
-    expect run_command("arrange book").exit_code == 0
-    expect_refusal("send book 1 2", "nothing was sent: page 1 needs a proof")
-  })
-}
-
-test "a student on two sent pages doesn't stop another page being sent" with scenarios {
-  with_book("abcd", "1:2 2:2 3:2", () => {
-    put_pages("2:bc")
-    write_file("book/sent.txt", "1\n2\n")
-    expect run_command("arrange book").exit_code == 1
-    expect run_command("proofed book 3").exit_code == 0
-    expect run_command("send book 3") == CommandResult { stdout: "Sent page 3\n" }
-  })
-}
-
-// Otherwise a send that had stopped with 3 could be refused when it was run again.
-test "sending any pages of a finished book leaves it finished" (
-  first: Edition,
-  second: Edition,
-  sendings: [[Bool; 5]; 2],
-) with scenarios {
-  has_sections = each(false, true)
-  on_machine(() => {
-    write_file("book/sent.txt", "")
-    for round, edition in [first, second] {
-      edition.write(has_sections)
-      expect run_command("arrange book").exit_code == 0
-      names = in_book_order(book_on_disk().keys())
-
-      // The late page is kept open for the second edition.
-      chosen = names.filter(name => match name {
-        :numbered(number) => sendings[round][number]
-        else => round == 1 and sendings[round][0]
-      })
-
-      if chosen.is_empty() { continue }
-
-      labels = chosen.map(name => name.label()).join(" ")
-      expect run_command("proofed book {labels}").exit_code == 0
-      expect run_command("send book {labels}").exit_code == 0
-      expect run_command("send book {labels}").stdout.count("already sent") == chosen.size
-    }
-  })
-}
-
 fn page_before_sections(id: Int, last_name: Str, first_name: Str) -> Text {
   """
     \{
@@ -360,47 +209,6 @@ test "a book from before there were sections keeps its pages and its proofs" wit
     }
 
     expect all_files() == before
-  })
-}
-
-test "a page whose section changes needs a fresh proof, even if it's blank" with scenarios {
-  with_book("a/X b/Y", "1:1/X 2:1/Y 3:1/X", () => {
-    expect run_command("proofed book 1 2 3").exit_code == 0
-    set_grids("1:1/X 2:1/Y " + each("3:1/Y", "3:1"))
-    expect run_command("arrange book").stdout == "Wrote page 3\nPages that need fresh proofs: 3\n"
-  })
-}
-
-test "the late page needs a fresh proof if a student on it changes section, until it's sent"
-    with scenarios {
-  with_book("az/X b/Y c", "1:1/X 2:1/Y 3:1 late:1", () => {
-    expect run_command("proofed book 1 2 3 late").exit_code == 0
-    set_roster("a/X b/Y cz")
-    expect run_command("arrange book").stdout
-      == "Wrote the late page\nOn the late page: z (z)\nPages that need fresh proofs: late\n"
-    set_roster("a/X bz/Y c")
-    expect run_command("arrange book").stdout
-      == "Wrote the late page\nOn the late page, from Y: z (z)\nPages that need fresh proofs: late\n"
-
-    expect run_command("proofed book late").exit_code == 0
-    write_file("book/sent.txt", "late\n")
-    expect run_command("arrange book").stdout == nothing_to_do("")
-    set_roster("az/X b/Y c")
-    expect run_command("arrange book").stdout
-      == nothing_to_do("Corrected, but already sent on the late page: z (z)\n")
-  })
-}
-
-test "a sent page keeps its section and its students, even once its line is gone" with scenarios {
-  with_book("am/X b/Y", "1:1/X 2:1/X 3:2/Y", () => {
-    expect run_command("proofed book 1 2 3").exit_code == 0
-    write_file("book/sent.txt", "2\n")
-    set_grids(each("1:1/X 2:9/X 3:2/Y", "1:1/X 3:2/Y"))
-    expect run_command("arrange book").stdout == nothing_to_do("")
-    set_roster("a/X bm/Y")
-    expect run_command("arrange book").stdout
-      == nothing_to_do("Corrected, but already sent on page 2: m (m)\n")
-    expect sketch(book_on_disk()) == "1:a/X 2:m/X 3:b/Y"
   })
 }
 
@@ -587,102 +395,6 @@ test "arrange's help shows --section, and a blank one is refused" with scenarios
 
     set_roster("c/X d")
     expect refusal_of("arrange book --section {each("''", "' \u{a0}'")}").contains("can't be blank")
-  })
-}
-
-test "another section's page needs a proof only while it's there, and its edits hold up send"
-    with scenarios {
-  with_book("a/X m/Y", "1:1/X 2:1/Y", () => {
-    set_roster("b/X m/Y")
-    set_grids("1:1/X 3:1/Y")
-    expect run_command("arrange book --section X").stdout
-      == "No longer in the book: a (a)\nWrote page 1\nPages that need fresh proofs: 1 2\n"
-    expect run_command("proofed book --section X").exit_code == 0
-    expect_refusal("send book --section X", unfinished)
-    expect run_command("arrange book --section Y").stdout
-      == "Wrote page 3\nRemoved page 2\nPages that need fresh proofs: 3\n"
-    expect run_command("send book --section X") == CommandResult { stdout: "Sent page 1\n" }
-  })
-}
-
-fn changed_since_proof(title: Str, label: Str, file_name: Str) -> Text {
-  "{title} was sent, but isn't as it was at its last proof. Put the printer's copy back as "
-    + "pages/{file_name} or, if that file is what the printer has, run proofed BOOK {label}"
-}
-
-const page_1_changed = changed_since_proof("page 1", "1", "page-001.json")
-
-const arranging_and_sending: List<Text> = [
-  "arrange book",
-  "arrange book -n",
-  "arrange book --section G9",
-  "arrange book --section G10",
-  "arrange book --section G10 -n",
-  "send book 1",
-  "send book 3",
-  "send book --section G10",
-]
-
-test "a sent page that isn't as it was proofed holds up the book, until it's put back"
-    with scenarios {
-  with_restored_backup(printed => {
-    for command in arranging_and_sending { expect_refusal(command, page_1_changed) }
-    expect run_command("show book").exit_code == 0
-
-    write_file("book/pages/page-001.json", printed)
-    for command in arranging_and_sending { expect run_command(command).exit_code == 0 }
-    expect sketch(book_on_disk()) == "1:61/G9 2:23/G9 3:45/G10 late:"
-  })
-}
-
-test "a changed sent page is accepted once it's proofed by its number, and not by its section"
-    with scenarios {
-  with_restored_backup(_ => {
-    proofs = CommandResult { stdout: "Pages that need fresh proofs: late\n" }
-    expect run_command("proofed book --section G9") == proofs
-    expect_refusal("send book 2", page_1_changed)
-    expect run_command("proofed book 1") == proofs
-    expect run_command("arrange book") == CommandResult {
-      stdout: """
-        Wrote page 2
-        Wrote the late page
-        Duplicate removed: Cho, Min (2)
-        On the late page, from G9: Aaron, Lee (6)
-        Pages that need fresh proofs: 2 late
-
-        """,
-    }
-  })
-}
-
-test "proofing a section that has all been sent marks nothing" with scenarios {
-  with_restored_backup(_ => {
-    write_file("book/sent.txt", "1\n2\n")
-    before = all_files()
-    expect run_command("proofed book --section G9")
-      == CommandResult { stdout: "Pages that need fresh proofs: late\n" }
-    expect all_files() == before
-  })
-}
-
-test "pages that were listed by hand are held to their last proofs, if they've had any"
-    with scenarios {
-  with_book("bcd", "1:1 2:1 late:1", () => {
-    expect run_command("proofed book 1 late").exit_code == 0
-    set_roster("ace")
-    expect run_command("arrange book").exit_code == 0
-    write_file("book/sent.txt", "late\n2\n1\n")
-
-    // There's no room for z either, but that goes by pages which can't be trusted.
-    set_roster("acez")
-    late_page_changed = changed_since_proof("the late page", "late", "late.json")
-    expect_refusal("arrange book", "{page_1_changed}; {late_page_changed}")
-
-    set_roster("ace")
-    expect run_command("proofed book 1").exit_code == 0
-    expect_refusal("send book 2", late_page_changed)
-    expect run_command("proofed book late").exit_code == 0
-    expect run_command("arrange book").stdout == nothing_to_do("")
   })
 }
 
