@@ -66,25 +66,24 @@ pub fn arrange(
 
   // The book is the layout around the sent pages, so all that lay_out claims is true of it.
   claim if succeeds and only is none {
-    result.book == flow.lay_out(roster, grids, printed_pages(sent, current))
+    result.book == flow.lay_out(roster, grids, pages_listed(sent, current))
   }
 
   claim if succeeds and only is some(section) {
-    result.book
-      == one_section.lay_out(section, roster, grids, printed_pages(sent, current), current)
+    result.book == one_section.lay_out(section, roster, grids, pages_listed(sent, current), current)
   }
 
   claim if succeeds {
-    sections.agree(roster.portraits, grids, printed_pages(sent, current))
+    sections.agree(roster.portraits, grids, pages_listed(sent, current))
   }
 
   claim if fails {
-    printed_pages(sent, current) fails
-      or not sections.agree(roster.portraits, grids, printed_pages(sent, current))
+    pages_listed(sent, current) fails
+      or not sections.agree(roster.portraits, grids, pages_listed(sent, current))
       or if only is some(section) {
-        one_section.lay_out(section, roster, grids, printed_pages(sent, current), current) fails
+        one_section.lay_out(section, roster, grids, pages_listed(sent, current), current) fails
       } else {
-        flow.lay_out(roster, grids, printed_pages(sent, current)) fails
+        flow.lay_out(roster, grids, pages_listed(sent, current)) fails
       }
   }
 
@@ -104,29 +103,29 @@ pub fn arrange(
 
   // A run is accepted if the sent pages are there, the files agree about the sections, and any
   // seating leaves room on the late page.
-  claim if only is none and printed_pages(sent, current) returns printed {
+  claim if only is none and pages_listed(sent, current) returns sent_pages {
     every seats: order.Seats {
-      if sections.agree(roster.portraits, grids, printed)
-          and order.is_seating(seats, roster.portraits, grids, printed)
-          and order.late_count(seats, roster.portraits, printed)
-            <= order.late_places(grids, printed) {
+      if sections.agree(roster.portraits, grids, sent_pages)
+          and order.is_seating(seats, roster.portraits, grids, sent_pages)
+          and order.late_count(seats, roster.portraits, sent_pages)
+            <= order.late_places(grids, sent_pages) {
         succeeds
       }
     }
   }
 
-  printed = printed_pages(sent, current)
-  sections.check(roster, grids, printed)
+  sent_pages = pages_listed(sent, current)
+  sections.check(roster, grids, sent_pages)
   book = (if only is some(section) {
-    one_section.lay_out(section, roster, grids, printed, current)
+    one_section.lay_out(section, roster, grids, sent_pages, current)
   } else {
-    flow.lay_out(roster, grids, printed)
+    flow.lay_out(roster, grids, sent_pages)
   }) catch flow.NoRoom(e) {
     fail no_room(e.places_needed, is_late_page_sent: sent.has(:late))
   }
 
-  prove every id: Text { is_in(printed, id) == (times_in(printed, id) > 0) } by {
-    pages.is_in_if_counted(printed, id)
+  prove every id: Text { is_in(sent_pages, id) == (times_in(sent_pages, id) > 0) } by {
+    pages.is_in_if_counted(sent_pages, id)
   }
 
   prove every id: Text { is_in(book, id) == (times_in(book, id) > 0) } by {
@@ -162,12 +161,12 @@ pub proof fn rerun_reaches_the_same_book(
   }
 
   maps_go_by_entries()
-  prove identical(printed_pages(sent, left).entry_list(), printed_pages(sent, current).entry_list())
-  prove identical(printed_pages(sent, left), printed_pages(sent, current))
+  prove identical(pages_listed(sent, left).entry_list(), pages_listed(sent, current).entry_list())
+  prove identical(pages_listed(sent, left), pages_listed(sent, current))
 }
 
 // Their order comes from `sent`, so that nothing about the open pages reaches the layout.
-fn printed_pages(sent: Set<PageName>, current: Book) -> Book {
+fn pages_listed(sent: Set<PageName>, current: Book) -> Book {
   claim succeeds == every name in sent { current.has(name) }
   claim if succeeds { result.keys() == sent.keys() }
   claim if succeeds {
@@ -181,25 +180,25 @@ fn printed_pages(sent: Set<PageName>, current: Book) -> Book {
     every id: Text { times_in(result, id) == times_sent(current, sent, id) }
   }
 
-  var printed: Book = Map()
+  var sent_pages: Book = Map()
   names = sent.keys()
   for done, name in names {
-    invariant printed.keys() == names[..done]
+    invariant sent_pages.keys() == names[..done]
     invariant every other in names[..done] {
-      current.has(other) and printed.get(other) == current.get(other)
+      current.has(other) and sent_pages.get(other) == current.get(other)
     }
 
     invariant every id: Text {
-      times_in(printed, id)
+      times_in(sent_pages, id)
         == names[..done].sum(other => count_id(portraits_on(current, other), id))
     }
 
-    printed[name] = current.get(name) else fail Problem {
+    sent_pages[name] = current.get(name) else fail Problem {
       message: "sent.txt lists {name.title()}, but pages/{name.file_name()} is missing",
     }
   }
 
-  printed
+  sent_pages
 }
 
 fn no_room(places_needed: Int, is_late_page_sent: Bool) -> Problem {

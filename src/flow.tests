@@ -3,8 +3,8 @@ import ./inputs { Setup }
 import ./pages { Grid }
 import ./samples { book_of, grids_of, roster_csv, roster_of, sectioned_roster_header, sketch }
 
-fn flowed(letters: Str, grids: Str, printed: Str = "") -> Text {
-  sketch(lay_out(roster_of(letters), grids_of(grids), book_of(printed)))
+fn flowed(letters: Str, grids: Str, sent_pages: Str = "") -> Text {
+  sketch(lay_out(roster_of(letters), grids_of(grids), book_of(sent_pages)))
 }
 
 test "students fill the pages in alphabetical order" {
@@ -12,27 +12,27 @@ test "students fill the pages in alphabetical order" {
   expect flowed("", "") == ""
 }
 
-test "a student who belongs in the middle of a printed page is late" {
+test "a student who belongs in the middle of a sent page is late" {
   expect flowed("abcde", "1:2 2:2 3:2 late:1", "2:bd") == "1:a 2:bd 3:e late:c"
 }
 
-test "a student who belongs between two printed pages with no page between them is late" {
+test "a student who belongs between two sent pages with no page between them is late" {
   expect flowed("abc", "3:2 late:1", "1:a 2:c") == "1:a 2:c 3: late:b"
 }
 
-test "when the pages before a printed page or the book's end are full, the last names are late" {
+test "when the pages before a sent page or the book's end are full, the last names are late" {
   expect flowed("abcdefg", "1:2 3:2 late:2", "2:d") == "1:ab 2:d 3:ef late:cg"
 }
 
-test "the flow passes over a blank printed page" {
+test "the flow passes over a blank sent page" {
   expect flowed("abc", "1:1 3:2", "2:") == "1:a 2: 3:bc"
 }
 
-test "a student on the printed late page stays there, and doesn't bound the others" {
+test "a student on the sent late page stays there, and doesn't bound the others" {
   expect flowed("abc", "1:3", "late:b") == "1:ac late:b"
 }
 
-test "a student with the same name as one on a printed page fits beside it" {
+test "a student with the same name as one on a sent page fits beside it" {
   expect flowed("Bb", "1:1", "2:B") == "1:b 2:B"
   expect flowed("Bb", "3:1", "2:b") == "2:b 3:B"
 }
@@ -41,7 +41,7 @@ test "students with the same name go by id, whatever the roster's order" {
   expect flowed(each("Bb", "bB"), "1:2") == "1:Bb"
 }
 
-test "a late page that's full, missing or printed is refused" {
+test "a late page that's full, missing or sent is refused" {
   expect flowed("abc", "1:1 late:1") fails NoRoom { places_needed: 2 }
   expect flowed("abc", "1:2") fails NoRoom { places_needed: 1 }
   expect flowed("abc", "1:1 late:5", "late:c") fails NoRoom { places_needed: 1 }
@@ -57,30 +57,30 @@ test "whoever can't fit in their section is late, in one order, though another s
   expect flowed("ac/Y bd/X", "1:1/X 2:1/Y 3:9/Z late:1") fails NoRoom { places_needed: 2 }
 }
 
-test "a printed page bounds only the section in its file" {
+test "a sent page bounds only the section in its file" {
   expect flowed("amz/X by/Y", "1:2/X 3:2/X 4:2/Y", "2:m/X") == "1:a/X 2:m/X 3:z/X 4:by/Y"
   expect flowed("amz/X by", "1:2 late:2", "2:m/X") == "1:by 2:m/X late:az"
 }
 
-test "a student who changes section stays on a printed page, and bounds its section" {
+test "a student who changes section stays on a sent page, and bounds its section" {
   expect flowed("az/X m/Y", "1:2/X 3:1/Y late:1", "2:m/X") == "1:a/X 2:m/X 3:/Y late:z"
 }
 
 type Letter = u8 where 'a' <= it <= 'l'
 type Places = Int where 1 <= it <= 3
-type Sheet = open(Places) | printed([Letter?; 2])
+type Sheet = open(Places) | sent([Letter?; 2])
 
 fn text_of(letters: [u8]) -> Text { letters.map(letter => "{Char(letter)}").join("") }
 
 fn letters_on(sheet: Sheet) -> List<u8> {
-  if sheet is :printed(letters) {
+  if sheet is :sent(letters) {
     letters.filter_map(letter => letter.map(present => u8(present)))
   } else {
     []
   }
 }
 
-// The printed pages here may be out of order, or repeat a student.
+// The sent pages here may be out of order, or repeat a student.
 test "the layout matches a model that seats one student at a time" (
   sheets: [Sheet; 5],
   absent: [Letter; 3],
@@ -99,14 +99,14 @@ test "the layout matches a model that seats one student at a time" (
     if seat is some(at) { seated[at].push(letter) } else { late.push(letter) }
   }
 
-  var grids = "late:12", printed = "", expected = ""
+  var grids = "late:12", sent_pages = "", expected = ""
   for at, sheet in sheets {
     page = "{at + 1}:{text_of(seated[at])} "
     expected.add(page)
-    if sheet is :open(places) { grids.add(" {at + 1}:{places}") } else { printed.add(page) }
+    if sheet is :open(places) { grids.add(" {at + 1}:{places}") } else { sent_pages.add(page) }
   }
 
-  expect flowed(text_of(everyone.reversed()), grids, printed) == "{expected}late:{text_of(late)}"
+  expect flowed(text_of(everyone.reversed()), grids, sent_pages) == "{expected}late:{text_of(late)}"
 }
 
 // Four surnames among eight students, so that most books have ties. Each is spelled in two ways.
@@ -145,11 +145,11 @@ fn Student.portrait(self, photo: Str) -> Portrait {
   }
 }
 
-// A printed student's name needn't be the one that the roster has for them now.
-type Leaf = unused | open(Places) | printed([Student?; 2])
+// A sent student's name needn't be the one that the roster has for them now.
+type Leaf = unused | open(Places) | sent([Student?; 2])
 
 fn Leaf.students(self) -> List<Student> {
-  if self is :printed(students) { students.filter_map(student => student) } else { [] }
+  if self is :sent(students) { students.filter_map(student => student) } else { [] }
 }
 
 // The late page has no grade, and gives each student's.
@@ -237,7 +237,7 @@ fn expect_model(
   )
   parts.push((:late, none, late_leaf, late))
   rng.shuffle(edit parts)
-  var grids: Grids = Map(), printed: Book = Map(), expected: Book = Map()
+  var grids: Grids = Map(), sent_pages: Book = Map(), expected: Book = Map()
   for (name, grade, leaf, on_page) in parts {
     section = grade?.section else ""
     match leaf {
@@ -246,31 +246,31 @@ fn expect_model(
         grids[name] = Setup { grid: Grid { rows: 1, columns: places }, section }
         if on_page.size <= places { expected[name] = page_of(places, grade, on_page, "new.jpg") }
       }
-      :printed(_) => {
+      :sent(_) => {
         if rng.below(2) == 0 {
           grids[name] = Setup { grid: Grid { rows: 3, columns: 3 }, section }
         }
 
-        printed[name] = page_of(2, grade, leaf.students(), "old.jpg")
-        expected[name] = printed[name]
+        sent_pages[name] = page_of(2, grade, leaf.students(), "old.jpg")
+        expected[name] = sent_pages[name]
       }
     }
   }
 
   late_places = if late_leaf is :open(places) { places } else { 0 }
   if late.size > late_places {
-    expect lay_out(roster, grids, printed) fails NoRoom { places_needed: late.size }
-    if printed.has(:late) { return }
+    expect lay_out(roster, grids, sent_pages) fails NoRoom { places_needed: late.size }
+    if sent_pages.has(:late) { return }
 
     // Doing as the refusal says is enough.
     expected[:late] = page_of(late.size, none, late, "new.jpg")
     grids[:late] = Setup { grid: expected[:late].grid }
   }
 
-  expect lay_out(roster, grids, printed) == expected
+  expect lay_out(roster, grids, sent_pages) == expected
 }
 
-test "a student who was corrected after their page was sent stays, and bounds it as printed" {
+test "a student who was corrected after their page was sent stays, and bounds it by the old name" {
   roster = inputs.parse_roster(roster_csv("abdef") + "c,Young,,\n")
   expect sketch(lay_out(roster, grids_of("1:3 3:3 late:1"), book_of("2:c")))
     == "1:ab 2:c 3:def late:"

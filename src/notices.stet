@@ -8,13 +8,13 @@ pub type Event =
   | removed
   | duplicate_removed
   | late
-  | printed_but_left(PageName)
-  | printed_but_corrected(PageName)
-  | printed_but_renamed(name: PageName, now: Portrait)
-  | printed_again(first: PageName, again: PageName)
+  | sent_but_left(PageName)
+  | sent_but_corrected(PageName)
+  | sent_but_renamed(name: PageName, now: Portrait)
+  | sent_again(first: PageName, again: PageName)
 
-// A student who was printed twice is the one case in which a run can't leave everyone in once.
-pub fn Notice.is_fault(self) -> Bool { @event is :printed_again(_, _) }
+// A student who was sent twice is the one case in which a run can't leave everyone in once.
+pub fn Notice.is_fault(self) -> Bool { @event is :sent_again(_, _) }
 
 // Names each student whom a run takes out of the book, whatever their section.
 pub fn removals(before: Book, after: Book) -> List<Notice> {
@@ -91,20 +91,20 @@ fn misfits(roster: Roster, sent: Set<PageName>, book: Book) -> List<Notice> {
     }
 
     // An open page may be out of date too, if it's waiting for its section's run.
-    printed = places.filter(place => sent.has(place.name))
-    for index, place in printed {
+    sent_places = places.filter(place => sent.has(place.name))
+    for index, place in sent_places {
       (name, portrait) = (place.name, place.portrait)
       if entry is none {
-        notices.push(Notice { portrait, event: :printed_but_left(name) })
+        notices.push(Notice { portrait, event: :sent_but_left(name) })
       } else if entry is some(now) and not now.has_name_of(portrait) {
         // This may be a newcomer who was given the same id, and so is on no page.
-        notices.push(Notice { portrait, event: :printed_but_renamed(name, now) })
+        notices.push(Notice { portrait, event: :sent_but_renamed(name, now) })
       } else if entry != portrait {
-        notices.push(Notice { portrait, event: :printed_but_corrected(name) })
+        notices.push(Notice { portrait, event: :sent_but_corrected(name) })
       }
 
       if index > 0 {
-        notices.push(Notice { portrait, event: :printed_again(printed[0].name, name) })
+        notices.push(Notice { portrait, event: :sent_again(sent_places[0].name, name) })
       }
     }
   }

@@ -46,11 +46,11 @@ test "the report says all that's true of each student, and nothing else" (
     if is_on.is_empty() and not was_on.is_empty() { expected.push(:removed) }
     if 0 < is_on.size < was_on.size { expected.push(:duplicate_removed) }
     if is_on.has(:late) { expected.push(:late) }
-    for at in 1..is_on.size { expected.push(:printed_again(is_on[0], is_on[at])) }
+    for at in 1..is_on.size { expected.push(:sent_again(is_on[0], is_on[at])) }
     for name in sent {
       for shown in before[name].portraits.filter(portrait => portrait.id == id) {
-        if entry is none { expected.push(:printed_but_left(name)) }
-        if entry is some(now) and now != shown { expected.push(:printed_but_corrected(name)) }
+        if entry is none { expected.push(:sent_but_left(name)) }
+        if entry is some(now) and now != shown { expected.push(:sent_but_corrected(name)) }
       }
     }
 
@@ -82,11 +82,11 @@ test "a run of one section names those whom it removed, and its own duplicates" 
 test "someone who changed section after being sent is in both sections' reports" {
   book = "1:a/X 2:b/Y"
   expect said("a/Y b/X", "1\n2", book, book)
-    == "a printed_but_corrected(numbered(1)), b printed_but_corrected(numbered(2))"
+    == "a sent_but_corrected(numbered(1)), b sent_but_corrected(numbered(2))"
 }
 
 test "an open page that's still to be arranged isn't taken for a sent one" {
   book = "1:ab/X 2:ab/Y late:a"
   expect said("a/Y", "1", book, book)
-    == "a printed_but_corrected(numbered(1)), b printed_but_left(numbered(1))"
+    == "a sent_but_corrected(numbered(1)), b sent_but_left(numbered(1))"
 }

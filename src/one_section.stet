@@ -12,22 +12,22 @@ import ./sections
 
 part proofs/one_section
 
-// Returns `current` with this section laid out afresh. `printed` has the pages that were sent.
+// Returns `current` with this section laid out afresh.
 pub fn lay_out(
   section: Section,
   roster: Roster,
   grids: Grids,
-  printed: Book,
+  sent_pages: Book,
   current: Book,
 ) -> Book {
-  proved require not printed.has(:overflow)
+  proved require not sent_pages.has(:overflow)
   proved require every name: PageName {
-    if printed.has(name) { printed.get(name) == current.get(name) }
+    if sent_pages.has(name) { sent_pages.get(name) == current.get(name) }
   }
 
   // The section's numbered pages are laid out from its own students, and the rest stay as they are.
   claim if succeeds {
-    flow.lay_out(roster.only(section), grids, printed) returns fresh and every number: Positive {
+    flow.lay_out(roster.only(section), grids, sent_pages) returns fresh and every number: Positive {
       result.get(:numbered(number))
         == if has_page(section, number, grids, current) {
           fresh.get(:numbered(number))
@@ -39,7 +39,7 @@ pub fn lay_out(
 
   claim if succeeds {
     not result.has(:overflow) and every name: PageName {
-      if printed.has(name) { result.get(name) == current.get(name) }
+      if sent_pages.has(name) { result.get(name) == current.get(name) }
     }
   }
 
@@ -51,34 +51,34 @@ pub fn lay_out(
   }
 
   // The open late page has its grid, this section's late students and the others, in one order.
-  claim if succeeds and not printed.has(:late) {
-    flow.lay_out(roster.only(section), grids, printed) returns fresh
+  claim if succeeds and not sent_pages.has(:late) {
+    flow.lay_out(roster.only(section), grids, sent_pages) returns fresh
       and result.get(:late)?.grid == grids.get(:late)?.grid
       and is_alphabetical(portraits_on(result, :late))
       and is_permutation(
         portraits_on(result, :late),
-        portraits_on(fresh, :late) + late_others(section, roster, printed, current),
+        portraits_on(fresh, :late) + late_others(section, roster, sent_pages, current),
       )
   }
 
-  claim if succeeds { not is_any_held(section, roster, grids, printed, current) }
+  claim if succeeds { not is_any_held(section, roster, grids, sent_pages, current) }
 
   // It's only refused for want of room, for a section with no page, or for a student out of place.
   claim if fails NoRoom(_) {
-    if flow.lay_out(roster.only(section), grids, printed) returns fresh {
-      not printed.has(:late)
-        and portraits_on(fresh, :late).size + late_others(section, roster, printed, current).size
-          > order.late_places(grids, printed)
+    if flow.lay_out(roster.only(section), grids, sent_pages) returns fresh {
+      not sent_pages.has(:late)
+        and portraits_on(fresh, :late).size + late_others(section, roster, sent_pages, current).size
+          > order.late_places(grids, sent_pages)
     }
   }
 
   claim if fails Problem(_) {
     (every number: Positive { not has_page(section, number, grids, current) })
-      or is_any_held(section, roster, grids, printed, current)
-      or is_any_displaced(section, roster, grids, printed, current)
+      or is_any_held(section, roster, grids, sent_pages, current)
+      or is_any_displaced(section, roster, grids, sent_pages, current)
   }
 
-  on_late_page = if printed.has(:late) { [] } else { portraits_on(current, :late) }
+  on_late_page = if sent_pages.has(:late) { [] } else { portraits_on(current, :late) }
   staying = others_among(on_late_page, section, roster)
 
   // A run that drops a section may have been killed between its last page and the late page.
@@ -87,18 +87,18 @@ pub fn lay_out(
     fail sections.unknown(section)
   }
 
-  fresh = flow.lay_out(roster.only(section), grids, printed) catch e {
+  fresh = flow.lay_out(roster.only(section), grids, sent_pages) catch e {
     fail NoRoom { places_needed: e.places_needed + staying.size }
   }
 
   var book = numbered_pages(section, grids, current, fresh)
   if late_page(fresh.get(:late), staying) is some(page) { book[:late] = page }
-  check_nobody_is_held(section, roster, grids, printed, current)
-  spec run = Run { section, roster, grids, printed, current, fresh, book }
+  check_nobody_is_held(section, roster, grids, sent_pages, current)
+  spec run = Run { section, roster, grids, sent_pages, current, fresh, book }
   prove run.is_valid()
   prove every student in roster.portraits {
     if is_in(current, student.id)
-        and not is_any_displaced(section, roster, grids, printed, current) {
+        and not is_any_displaced(section, roster, grids, sent_pages, current) {
       is_in(book, student.id)
     }
   } by {
@@ -193,24 +193,24 @@ fn check_nobody_is_held(
   section: Section,
   roster: Roster,
   grids: Grids,
-  printed: Book,
+  sent_pages: Book,
   current: Book,
 ) {
-  claim fails == is_any_held(section, roster, grids, printed, current)
+  claim fails == is_any_held(section, roster, grids, sent_pages, current)
 
   members = pages.ids_of(roster.only(section).portraits)
   names = in_book_order(current.keys())
   for done, name in names {
     invariant every number: Positive {
       if names[..done].has(:numbered(number))
-          and not printed.has(:numbered(number))
+          and not sent_pages.has(:numbered(number))
           and not has_page(section, number, grids, current) {
         every id in members { not shows(current.get(:numbered(number)), id) }
       }
     }
 
     owned_by = owner(name, grids, current) else continue
-    if owned_by == section or printed.has(name) { continue }
+    if owned_by == section or sent_pages.has(name) { continue }
     if current[name].portraits.first_where(portrait => members.has(portrait.id)) is some(held) {
       prove has_id(roster.only(section).portraits, held.id) and shows(current.get(name), held.id)
       prove name is :numbered(number) and not has_page(section, number, grids, current)

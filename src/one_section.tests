@@ -14,8 +14,8 @@ fn with_late(numbered: Str, late: Str) -> Book {
 // Lays out section X.
 fn laid_out(letters: Str, grids: Str, current: Book, sent: Str = "") -> Book {
   names = inputs.parse_sent(sent).keys()
-  printed = Map.of(names, name => (name, current[name]))
-  lay_out("X", roster_of(letters), grids_of(grids), printed, current)
+  sent_pages = Map.of(names, name => (name, current[name]))
+  lay_out("X", roster_of(letters), grids_of(grids), sent_pages, current)
 }
 
 test "the section's pages are made, rewritten and removed, and no others are" {
@@ -141,17 +141,17 @@ fn letter_of(student: Int) -> Char { "abcdef".char_list()[student] }
 
 // What a run of section X should leave on the numbered pages, and who should be on the open late
 // page. X's share is taken from a plain run whose late page has room, and the rest from `current`.
-fn model(roster: Roster, grids: Grids, printed: Book, current: Book) -> (Book, List<Portrait>) {
+fn model(roster: Roster, grids: Grids, sent_pages: Book, current: Book) -> (Book, List<Portrait>) {
   var roomy = copy grids
   roomy[:late] = grids_of("late:9")[:late]
-  var sent_pages = copy printed
-  late_ids = pages.ids_of(portraits_on(printed, :late))
-  _ = sent_pages.swap_remove(:late)
+  var sent_numbered = copy sent_pages
+  late_ids = pages.ids_of(portraits_on(sent_pages, :late))
+  _ = sent_numbered.swap_remove(:late)
   unsent = roster.portraits.filter(student => not late_ids.has(student.id))
   plain = flow.lay_out(
     roster_of(unsent.map(student => "{student.id}/{student.section}").join(" ")),
     roomy,
-    sent_pages,
+    sent_numbered,
   )
 
   var book: Book = Map()
@@ -164,7 +164,7 @@ fn model(roster: Roster, grids: Grids, printed: Book, current: Book) -> (Book, L
   var late = plain[:late].portraits.filter(student => student.section == "X")
   for shown in portraits_on(current, :late) {
     student = roster.portraits.first_where(student => student.id == shown.id) else shown
-    if student.section != "X" and not printed.has(:late) { late.push(shown) }
+    if student.section != "X" and not sent_pages.has(:late) { late.push(shown) }
   }
 
   (book, late.sorted_by(student => student.id[..]))
@@ -176,7 +176,7 @@ test "a section matches a model, and is refused just when that doesn't fit or ha
   late_places: Places?,
   sheets: [Sheet?; 6],
 ) {
-  var letters = "", setups = "4:1/X", current: Book = Map(), printed: Book = Map()
+  var letters = "", setups = "4:1/X", current: Book = Map(), sent_pages: Book = Map()
   for student, grade in grades {
     if grade is some(own) { letters.add(" {letter_of(student)}/{own.section}") }
   }
@@ -192,7 +192,7 @@ test "a section matches a model, and is refused just when that doesn't fit or ha
     sheet = sheets[at]
     if sheet is some(file) { current[name] = file.page(name) }
     if sheet?.is_sent == true and name != :overflow and at != 3 {
-      printed[name] = current[name]
+      sent_pages[name] = current[name]
     } else if at < 3 and lines[at] is some(line) {
       setups.add(" {at + 1}:{line.places}/{line.grade.section}")
     }
@@ -200,13 +200,16 @@ test "a section matches a model, and is refused just when that doesn't fit or ha
 
   if late_places is some(places) { setups.add(" late:{places}") }
   (roster, grids) = (roster_of(letters), grids_of(setups))
-  var (expected, late) = model(roster, grids, printed, current)
-  if late.size > if printed.has(:late) { 0 } else { late_places else 0 } {
-    expect lay_out("X", roster, grids, printed, current) fails NoRoom { places_needed: late.size }
+  var (expected, late) = model(roster, grids, sent_pages, current)
+  if late.size > if sent_pages.has(:late) { 0 } else { late_places else 0 } {
+    expect lay_out("X", roster, grids, sent_pages, current) fails NoRoom {
+      places_needed: late.size,
+    }
+
     return
   }
 
-  if printed.get(:late) is some(page) {
+  if sent_pages.get(:late) is some(page) {
     expected[:late] = page
   } else if grids.get(:late) is some(setup) {
     expected[:late] = Page { grid: setup.grid, portraits: late }
@@ -215,12 +218,12 @@ test "a section matches a model, and is refused just when that doesn't fit or ha
   is_harmful = roster.portraits.any(student => {
     times = times_shown(expected, student.id)
     (times == 0 and times_shown(current, student.id) > 0)
-      or (student.section == "X" and times != max(times_shown(printed, student.id), 1))
+      or (student.section == "X" and times != max(times_shown(sent_pages, student.id), 1))
   })
 
   if is_harmful {
-    expect lay_out("X", roster, grids, printed, current) fails Problem { .. }
+    expect lay_out("X", roster, grids, sent_pages, current) fails Problem { .. }
   } else {
-    expect lay_out("X", roster, grids, printed, current) == expected
+    expect lay_out("X", roster, grids, sent_pages, current) == expected
   }
 }

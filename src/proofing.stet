@@ -44,7 +44,7 @@ pub fn ProofRecord.mark(edit self, name: PageName, page: Page) {
   @fingerprints[name.file_name()] = fingerprint(page)
 }
 
-// A page that has been sent is past proofing, and the overflow page is never printed.
+// A page that has been sent is past proofing, and the overflow page is never sent.
 pub fn ProofRecord.stale_pages(self, book: Book, sent: Set<PageName>) -> List<PageName> {
   claim every name: PageName {
     result.has(name)

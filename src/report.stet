@@ -77,11 +77,11 @@ fn sentence(notice: Notice) -> Text {
     :duplicate_removed => "Duplicate removed: {student}"
     :late if notice.portrait.section.is_empty() => "On the late page: {student}"
     :late => "On the late page, from {notice.portrait.section}: {student}"
-    :printed_but_left(name) => "Off the roster, but already sent on {name.title()}: {student}"
-    :printed_but_corrected(name) => "Corrected, but already sent on {name.title()}: {student}"
-    :printed_but_renamed(name, now) =>
+    :sent_but_left(name) => "Off the roster, but already sent on {name.title()}: {student}"
+    :sent_but_corrected(name) => "Corrected, but already sent on {name.title()}: {student}"
+    :sent_but_renamed(name, now) =>
       "Corrected, but already sent on {name.title()}: {student}, now {now.caption()} on the roster"
-    :printed_again(first, again) => "Sent twice, on {first.title()} and {again.title()}: {student}"
+    :sent_again(first, again) => "Sent twice, on {first.title()} and {again.title()}: {student}"
   }
 }
 

@@ -13,7 +13,7 @@ test "the list of proofs names each page as the proofed command takes it" (names
   }
 }
 
-// Most of these differ only slightly, and two are even printed alike.
+// Most of these differ only slightly, and two are even captioned alike.
 table Name   | last: Str  | first: Str {
   plain      | "Cho"      | "Min"
   lower_case | "cho"      | "Min"

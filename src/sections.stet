@@ -4,52 +4,51 @@ import ./pages { Book, PageName, Portrait, Positive, Section, in_book_order }
 import ./problem { Problem }
 
 // No sent page's line in the grids has a different section from its file.
-pub spec fn keep_sent_sections(grids: Grids, printed: Book) -> Bool {
+pub spec fn keep_sent_sections(grids: Grids, sent_pages: Book) -> Bool {
   every number: Positive {
-    if printed.get(:numbered(number)) is some(page)
+    if sent_pages.get(:numbered(number)) is some(page)
         and grids.get(:numbered(number)) is some(setup) {
       setup.section == page.section
     }
   }
 }
 
-pub spec fn has_page(section: Section, grids: Grids, printed: Book) -> Bool {
+pub spec fn has_page(section: Section, grids: Grids, sent_pages: Book) -> Bool {
   any number: Positive {
     grids.get(:numbered(number))?.section == section
-      or printed.get(:numbered(number))?.section == section
+      or sent_pages.get(:numbered(number))?.section == section
   }
 }
 
-pub spec fn are_unnamed(students: [Portrait], grids: Grids, printed: Book) -> Bool {
+pub spec fn are_unnamed(students: [Portrait], grids: Grids, sent_pages: Book) -> Bool {
   (every student in students { student.section.is_empty() }) and every number: Positive {
     (if grids.get(:numbered(number)) is some(setup) { setup.section.is_empty() })
-      and if printed.get(:numbered(number)) is some(page) { page.section.is_empty() }
+      and if sent_pages.get(:numbered(number)) is some(page) { page.section.is_empty() }
   }
 }
 
-pub spec fn agree(students: [Portrait], grids: Grids, printed: Book) -> Bool {
-  keep_sent_sections(grids, printed)
-    and (are_unnamed(students, grids, printed)
-      or every student in students { has_page(student.section, grids, printed) })
+pub spec fn agree(students: [Portrait], grids: Grids, sent_pages: Book) -> Bool {
+  keep_sent_sections(grids, sent_pages)
+    and (are_unnamed(students, grids, sent_pages)
+      or every student in students { has_page(student.section, grids, sent_pages) })
 }
 
-// `printed` has the pages that were sent to the printer.
-pub fn check(roster: Roster, grids: Grids, printed: Book) {
-  claim succeeds == agree(roster.portraits, grids, printed)
+pub fn check(roster: Roster, grids: Grids, sent_pages: Book) {
+  claim succeeds == agree(roster.portraits, grids, sent_pages)
 
   // A book without sections is never refused for them.
-  claim if are_unnamed(roster.portraits, grids, printed) { succeeds }
+  claim if are_unnamed(roster.portraits, grids, sent_pages) { succeeds }
 
-  check_sent_pages(grids, printed)
-  check_students(roster.portraits, sections_with_pages(grids, printed))
+  check_sent_pages(grids, sent_pages)
+  check_students(roster.portraits, sections_with_pages(grids, sent_pages))
 }
 
-fn check_sent_pages(grids: Grids, printed: Book) {
-  claim succeeds == keep_sent_sections(grids, printed)
+fn check_sent_pages(grids: Grids, sent_pages: Book) {
+  claim succeeds == keep_sent_sections(grids, sent_pages)
 
-  for name in in_book_order(printed.keys()) {
+  for name in in_book_order(sent_pages.keys()) {
     setup = grids.get(name) else continue
-    sent_as = printed[name].section
+    sent_as = sent_pages[name].section
     if name is :numbered(_) and setup.section != sent_as {
       fail Problem {
         message: "{name.title()} was sent in {title(sent_as)}, but grids.csv has it in {title(setup.section)}",
@@ -58,12 +57,12 @@ fn check_sent_pages(grids: Grids, printed: Book) {
   }
 }
 
-fn sections_with_pages(grids: Grids, printed: Book) -> Set<Section> {
-  claim every section: Section { result.has(section) == has_page(section, grids, printed) }
+fn sections_with_pages(grids: Grids, sent_pages: Book) -> Set<Section> {
+  claim every section: Section { result.has(section) == has_page(section, grids, sent_pages) }
 
   var found = Set<Section>()
   for name, setup in grids {
-    invariant every section in found { has_page(section, grids, printed) }
+    invariant every section in found { has_page(section, grids, sent_pages) }
     invariant every number: Positive {
       if grids.get(:numbered(number)) is some(done) and not _rest.has(:numbered(number)) {
         found.has(done.section)
@@ -73,14 +72,14 @@ fn sections_with_pages(grids: Grids, printed: Book) -> Set<Section> {
     if name is :numbered(_) { found.add(setup.section) }
   }
 
-  for name, page in printed {
-    invariant every section in found { has_page(section, grids, printed) }
+  for name, page in sent_pages {
+    invariant every section in found { has_page(section, grids, sent_pages) }
     invariant every number: Positive {
       if grids.get(:numbered(number)) is some(done) { found.has(done.section) }
     }
 
     invariant every number: Positive {
-      if printed.get(:numbered(number)) is some(done) and not _rest.has(:numbered(number)) {
+      if sent_pages.get(:numbered(number)) is some(done) and not _rest.has(:numbered(number)) {
         found.has(done.section)
       }
     }

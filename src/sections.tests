@@ -1,7 +1,7 @@
 import ./samples { book_of, grids_of, roster_of }
 
-fn verdict(letters: Str, grids: Str, printed: Str = "") -> Text {
-  check(roster_of(letters), grids_of(grids), book_of(printed)) catch e { return e.message }
+fn verdict(letters: Str, grids: Str, sent_pages: Str = "") -> Text {
+  check(roster_of(letters), grids_of(grids), book_of(sent_pages)) catch e { return e.message }
   "accepted"
 }
 

@@ -50,7 +50,7 @@ roster = {str(id): random_name() for id in range(220)}
 write_roster(roster)
 assert start().wait() == 0
 (book / "sent.txt").write_text(f"{SENT_PAGE}\n")
-printed = sent_file()
+printers_copy = sent_file()
 
 # Each round corrects the roster again, and starts from whatever the last kill left.
 moments_with_duplicates = 0
@@ -81,7 +81,7 @@ for round in range(40):
         process.kill()
     assert process.wait() in (0, -signal.SIGKILL), process.stderr.read()
     assert continuing <= appearances().keys()
-    assert sent_file() == printed
+    assert sent_file() == printers_copy
 assert moments_with_duplicates > 0, "no run was caught in the middle"
 
 # A run waits for a reader that holds the folder's lock, and then finishes the job.
@@ -96,4 +96,4 @@ assert process.wait() == 0
 seen = appearances()
 assert all(seen[id] == 1 for id in roster)
 assert len(os.listdir(book / "pages")) == PAGES + 1, "an overflow page or a temporary file is left"
-assert sent_file() == printed
+assert sent_file() == printers_copy

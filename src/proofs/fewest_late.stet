@@ -20,7 +20,7 @@ spec fn Flow.seated_up_to(self, count: Int, seats: Seats, students: [Portrait]) 
 // The first `count` pages seat at least as many as in the other seating, and pass over no more
 // students than it leaves unseated.
 proof fn keeps_up(flow: Flow, seats: Seats, count: Int) {
-  require flow.is_valid(), is_seating(seats, flow.queue, flow.grids, flow.printed)
+  require flow.is_valid(), is_seating(seats, flow.queue, flow.grids, flow.sent_pages)
   require 0 <= count <= flow.spans.size
 
   spec (seated, end) = (seated_by(flow.spans[..count]), end_before(flow.spans, count))
@@ -61,7 +61,7 @@ proof fn keeps_up(flow: Flow, seats: Seats, count: Int) {
 }
 
 proof fn passed_over_sit_earlier(flow: Flow, seats: Seats, index: Int) {
-  require flow.is_valid(), is_seating(seats, flow.queue, flow.grids, flow.printed)
+  require flow.is_valid(), is_seating(seats, flow.queue, flow.grids, flow.sent_pages)
   require 0 <= index < flow.spans.size, end_before(flow.spans, index) < flow.spans[index].start
 
   spec span = flow.spans[index]
@@ -69,12 +69,12 @@ proof fn passed_over_sit_earlier(flow: Flow, seats: Seats, index: Int) {
     if seats.get(student.id) is some(number) { fills_before(flow.grids, number, span.number) }
   }
 
-  unfold is_greedy(span, end_before(flow.spans, index), flow.queue, flow.grids, flow.printed)
-  prove is_ahead(flow.queue[span.start - 1], span.number, flow.grids, flow.printed)
+  unfold is_greedy(span, end_before(flow.spans, index), flow.queue, flow.grids, flow.sent_pages)
+  prove is_ahead(flow.queue[span.start - 1], span.number, flow.grids, flow.sent_pages)
 }
 
 proof fn those_left_sit_later(flow: Flow, seats: Seats, index: Int) {
-  require flow.is_valid(), is_seating(seats, flow.queue, flow.grids, flow.printed)
+  require flow.is_valid(), is_seating(seats, flow.queue, flow.grids, flow.sent_pages)
   require 0 <= index < flow.spans.size
 
   spec span = flow.spans[index]
@@ -85,18 +85,19 @@ proof fn those_left_sit_later(flow: Flow, seats: Seats, index: Int) {
     if seats.get(student.id) is some(number) { fills_before(flow.grids, span.number, number) }
   }
 
-  unfold is_greedy(span, end_before(flow.spans, index), flow.queue, flow.grids, flow.printed)
+  unfold is_greedy(span, end_before(flow.spans, index), flow.queue, flow.grids, flow.sent_pages)
 }
 
 proof fn leaves_fewest_late(flow: Flow, students: [Portrait], seats: Seats) {
-  require flow.is_valid(), is_seating(seats, students, flow.grids, flow.printed)
+  require flow.is_valid(), is_seating(seats, students, flow.grids, flow.sent_pages)
   require is_permutation(
     flow.queue,
-    students.filter(student => not is_in(flow.printed, student.id)),
+    students.filter(student => not is_in(flow.sent_pages, student.id)),
   )
-  claim flow.queue.size - seated_by(flow.spans) <= order.late_count(seats, students, flow.printed)
+  claim flow.queue.size - seated_by(flow.spans)
+    <= order.late_count(seats, students, flow.sent_pages)
 
-  prove unseated(seats, flow.queue) == order.late_count(seats, students, flow.printed)
+  prove unseated(seats, flow.queue) == order.late_count(seats, students, flow.sent_pages)
 
   keeps_up(flow, seats, flow.spans.size)
   prove every student in flow.queue {

@@ -2,15 +2,15 @@
 part of flow
 
 // What the layout is made from, and the spans that it gives the open pages.
-spec data Flow { queue: List<Portrait>, spans: List<Span>, grids: Grids, printed: Book }
+spec data Flow { queue: List<Portrait>, spans: List<Span>, grids: Grids, sent_pages: Book }
 
 spec fn Flow.is_valid(self) -> Bool {
   is_queue(@queue)
     and are_apart(@spans, @queue.size)
-    and are_open_pages(@spans, @grids, @printed)
+    and are_open_pages(@spans, @grids, @sent_pages)
     and keep_their_sections(@spans, @queue, @grids)
     and every at, span in @spans {
-      is_greedy(span, end_before(@spans, at), @queue, @grids, @printed)
+      is_greedy(span, end_before(@spans, at), @queue, @grids, @sent_pages)
     }
 }
 
@@ -43,10 +43,10 @@ spec fn are_apart(spans: [Span], size: Int) -> Bool {
 }
 
 // There's a span for each open page, in the order of their turns.
-spec fn are_open_pages(spans: [Span], grids: Grids, printed: Book) -> Bool {
-  (every span in spans { is_open(grids, printed, span.number) })
+spec fn are_open_pages(spans: [Span], grids: Grids, sent_pages: Book) -> Bool {
+  (every span in spans { is_open(grids, sent_pages, span.number) })
     and (every number: Positive {
-      if is_open(grids, printed, number) {
+      if is_open(grids, sent_pages, number) {
         any span in spans { span.number == number }
       }
     })
@@ -73,13 +73,13 @@ spec fn is_left_over(spans: [Span], at: Int) -> Bool {
   every span in spans { at < span.start or span.end <= at }
 }
 
-// The book has the printed pages, a page for each span, and no others.
+// The book has the sent pages, a page for each span, and no others.
 spec fn are_seated(
   book: Book,
   queue: [Portrait],
   spans: [Span],
   grids: Grids,
-  printed: Book,
+  sent_pages: Book,
 ) -> Bool {
   (every span in spans {
     span.start <= span.end <= queue.size
@@ -90,50 +90,57 @@ spec fn are_seated(
       and students_on(book, :numbered(span.number)) == queue[span.start..span.end]
   })
     and every name: PageName {
-      book.get(name) == printed.get(name) or any span in spans { name == :numbered(span.number) }
+      book.get(name) == sent_pages.get(name) or any span in spans { name == :numbered(span.number) }
     }
 }
 
 // The student's section has its turn before this page's, or they're too early for the page.
-spec fn is_ahead(student: Portrait, number: Positive, grids: Grids, printed: Book) -> Bool {
+spec fn is_ahead(student: Portrait, number: Positive, grids: Grids, sent_pages: Book) -> Bool {
   student.section < section_in(grids, number)
-    or (student.section == section_in(grids, number) and is_too_early(student, number, printed))
+    or (student.section == section_in(grids, number) and is_too_early(student, number, sent_pages))
 }
 
-spec fn is_behind(student: Portrait, number: Positive, grids: Grids, printed: Book) -> Bool {
+spec fn is_behind(student: Portrait, number: Positive, grids: Grids, sent_pages: Book) -> Bool {
   section_in(grids, number) < student.section
-    or (student.section == section_in(grids, number) and is_too_late(student, number, printed))
+    or (student.section == section_in(grids, number) and is_too_late(student, number, sent_pages))
 }
 
 // A page only passes over those who are ahead of it, and only stops short of those who are behind.
-spec fn is_greedy(span: Span, from: Int, queue: [Portrait], grids: Grids, printed: Book) -> Bool {
+spec fn is_greedy(
+  span: Span,
+  from: Int,
+  queue: [Portrait],
+  grids: Grids,
+  sent_pages: Book,
+) -> Bool {
   opaque
   is_full = span.end - span.start == places_on(grids, :numbered(span.number))
   every at in 0..queue.size {
     if at < span.start {
-      at < from or is_ahead(queue[at], span.number, grids, printed)
+      at < from or is_ahead(queue[at], span.number, grids, sent_pages)
     } else if at < span.end {
-      not is_ahead(queue[at], span.number, grids, printed)
-        and not is_behind(queue[at], span.number, grids, printed)
+      not is_ahead(queue[at], span.number, grids, sent_pages)
+        and not is_behind(queue[at], span.number, grids, sent_pages)
     } else {
-      is_full or is_behind(queue[at], span.number, grids, printed)
+      is_full or is_behind(queue[at], span.number, grids, sent_pages)
     }
   }
 }
 
-// Each landmark's names are on its page, and each printed name is within its page's landmark.
-spec fn are_landmarks(landmarks: [Landmark], printed: Book) -> Bool {
+// Each landmark's names are on its page, and each name on a sent page is within its page's
+// landmark.
+spec fn are_landmarks(landmarks: [Landmark], sent_pages: Book) -> Bool {
   (every landmark in landmarks {
-    is_printed_in(landmark.section, landmark.number, printed)
-      and (any shown in portraits_on(printed, :numbered(landmark.number)) {
+    is_sent_in(landmark.section, landmark.number, sent_pages)
+      and (any shown in portraits_on(sent_pages, :numbered(landmark.number)) {
         sort_key(shown) == landmark.first
       })
-      and any shown in portraits_on(printed, :numbered(landmark.number)) {
+      and any shown in portraits_on(sent_pages, :numbered(landmark.number)) {
         sort_key(shown) == landmark.last
       }
   })
     and every number: Positive {
-      every shown in portraits_on(printed, :numbered(number)) {
+      every shown in portraits_on(sent_pages, :numbered(number)) {
         any landmark in landmarks {
           landmark.number == number and landmark.first <= sort_key(shown) <= landmark.last
         }
@@ -173,37 +180,37 @@ spec fn is_after_gap(student: Portrait, gap: Gap) -> Bool {
     or (student.section == gap.section and gap.high is some(high) and high < sort_key(student))
 }
 
-proof fn gap_is_bounded_by_printed(
+proof fn gap_is_bounded_by_sent_pages(
   gap: Gap,
   number: Positive,
   queue: [Portrait],
   landmarks: [Landmark],
   grids: Grids,
-  printed: Book,
+  sent_pages: Book,
 ) {
-  require are_landmarks(landmarks, printed),
+  require are_landmarks(landmarks, sent_pages),
     is_gap(gap, number, landmarks),
     gap.section == section_in(grids, number),
-    not printed.has(:numbered(number))
+    not sent_pages.has(:numbered(number))
   claim every portrait in queue {
-    is_ahead(portrait, number, grids, printed) == is_before_gap(portrait, gap)
+    is_ahead(portrait, number, grids, sent_pages) == is_before_gap(portrait, gap)
   }
 
   claim every portrait in queue {
-    is_behind(portrait, number, grids, printed) == is_after_gap(portrait, gap)
+    is_behind(portrait, number, grids, sent_pages) == is_after_gap(portrait, gap)
   } by {
     // Without these hints, the proof needs a long search.
     prove every landmark in landmarks { landmark.number != number }
     prove if gap.high is some(high) {
       any other: Positive {
         number < other
-          and is_printed_in(gap.section, other, printed)
-          and any shown in portraits_on(printed, :numbered(other)) { sort_key(shown) == high }
+          and is_sent_in(gap.section, other, sent_pages)
+          and any shown in portraits_on(sent_pages, :numbered(other)) { sort_key(shown) == high }
       }
     }
 
     // The term is opaque, and the hint above has the shape of its body.
-    unfold is_too_late(portrait, number, printed)
+    unfold is_too_late(portrait, number, sent_pages)
   }
 }
 
@@ -211,7 +218,7 @@ proof fn gap_is_bounded_by_printed(
 proof fn stays_ahead(flow: Flow, at: Int, index: Int) {
   require flow.is_valid(), 0 <= index < flow.spans.size
   require 0 <= at < flow.spans[index].start, is_left_over(flow.spans, at)
-  claim is_ahead(flow.queue[at], flow.spans[index].number, flow.grids, flow.printed)
+  claim is_ahead(flow.queue[at], flow.spans[index].number, flow.grids, flow.sent_pages)
 
   if at < end_before(flow.spans, index) { stays_ahead(flow, at, index - 1) }
 }
@@ -223,12 +230,12 @@ spec fn Flow.gives(self, book: Book) -> Bool {
       and students_on(book, :numbered(span.number)) == @queue[span.start..span.end]
   })
     and (every number: Positive {
-      if book.has(:numbered(number)) and not @printed.has(:numbered(number)) {
-        is_open(@grids, @printed, number)
+      if book.has(:numbered(number)) and not @sent_pages.has(:numbered(number)) {
+        is_open(@grids, @sent_pages, number)
       }
     })
-    and (@printed.has(:overflow) or not book.has(:overflow))
-    and (@printed.has(:late)
+    and (@sent_pages.has(:overflow) or not book.has(:overflow))
+    and (@sent_pages.has(:late)
       or is_alphabetical(students_on(book, :late)) and every portrait in students_on(book, :late) {
         any at in 0..@queue.size { @queue[at] == portrait and is_left_over(@spans, at) }
       })
@@ -246,7 +253,7 @@ spec fn Flow.puts(self, at: Int, name: PageName) -> Bool {
 proof fn passes_only_full_pages(flow: Flow, book: Book, name: PageName, at: Int, index: Int) {
   require flow.is_valid(), flow.gives(book), 0 <= at < flow.queue.size, 0 <= index < flow.spans.size
   require flow.puts(at, name), order.comes_after(name, flow.spans[index].number)
-  require may_go_on(flow.queue[at], flow.spans[index].number, flow.grids, flow.printed)
+  require may_go_on(flow.queue[at], flow.spans[index].number, flow.grids, flow.sent_pages)
 
   spec passed = PageName.numbered(flow.spans[index].number)
   claim students_on(book, passed).size == places_on(flow.grids, passed)
@@ -259,12 +266,12 @@ proof fn passes_only_full_pages(flow: Flow, book: Book, name: PageName, at: Int,
 
 proof fn is_in_order(book: Book, flow: Flow) {
   require flow.is_valid(), flow.gives(book)
-  claim order.has_sorted_pages(book, flow.printed)
-  claim order.reads_in_order(book, flow.grids, flow.printed)
+  claim order.has_sorted_pages(book, flow.sent_pages)
+  claim order.reads_in_order(book, flow.grids, flow.sent_pages)
 
-  claim order.fills_in_order(book, flow.grids, flow.printed) by {
+  claim order.fills_in_order(book, flow.grids, flow.sent_pages) by {
     prove every name: PageName {
-      if not flow.printed.has(name) {
+      if not flow.sent_pages.has(name) {
         every portrait in students_on(book, name) {
           any at in 0..flow.queue.size { flow.queue[at] == portrait and flow.puts(at, name) }
         }
@@ -276,7 +283,7 @@ proof fn is_in_order(book: Book, flow: Flow) {
         every index, span in flow.spans {
           if flow.puts(at, name)
               and order.comes_after(name, span.number)
-              and may_go_on(flow.queue[at], span.number, flow.grids, flow.printed) {
+              and may_go_on(flow.queue[at], span.number, flow.grids, flow.sent_pages) {
             students_on(book, :numbered(span.number)).size
                 == places_on(flow.grids, :numbered(span.number))
               and are_all_before(students_on(book, :numbered(span.number)), flow.queue[at])

@@ -22,10 +22,10 @@ pub spec fn has_student(section: Section, portrait: Portrait, roster: Roster) ->
 pub spec fn late_others(
   section: Section,
   roster: Roster,
-  printed: Book,
+  sent_pages: Book,
   current: Book,
 ) -> [Portrait] {
-  if printed.has(:late) { return [] }
+  if sent_pages.has(:late) { return [] }
   portraits_on(current, :late).filter(portrait => not has_student(section, portrait, roster))
 }
 
@@ -34,13 +34,13 @@ pub spec fn is_any_held(
   section: Section,
   roster: Roster,
   grids: Grids,
-  printed: Book,
+  sent_pages: Book,
   current: Book,
 ) -> Bool {
   any student in roster.portraits {
     student.section == section and any number: Positive {
       shows(current.get(:numbered(number)), student.id)
-        and not printed.has(:numbered(number))
+        and not sent_pages.has(:numbered(number))
         and not has_page(section, number, grids, current)
     }
   }
@@ -52,7 +52,7 @@ pub spec fn is_any_displaced(
   section: Section,
   roster: Roster,
   grids: Grids,
-  printed: Book,
+  sent_pages: Book,
   current: Book,
 ) -> Bool {
   any student in roster.portraits {
@@ -60,7 +60,7 @@ pub spec fn is_any_displaced(
       if shows(current.get(name), student.id) {
         name == :overflow
           or (name is :numbered(number)
-            and not printed.has(name)
+            and not sent_pages.has(name)
             and has_page(section, number, grids, current))
       }
     }
@@ -72,32 +72,32 @@ pub proof fn matches_a_plain_run(
   section: Section,
   roster: Roster,
   grids: Grids,
-  printed: Book,
+  sent_pages: Book,
   current: Book,
   partial: Book,
   whole: Book,
 ) {
-  require not printed.has(:overflow)
+  require not sent_pages.has(:overflow)
   require every name: PageName {
-    if printed.has(name) { printed.get(name) == current.get(name) }
+    if sent_pages.has(name) { sent_pages.get(name) == current.get(name) }
   }
 
-  require lay_out(section, roster, grids, printed, current) returns book
+  require lay_out(section, roster, grids, sent_pages, current) returns book
     and identical(book, partial)
-  require flow.lay_out(roster, grids, printed) returns book and identical(book, whole)
+  require flow.lay_out(roster, grids, sent_pages) returns book and identical(book, whole)
   claim every number: Positive {
     if has_page(section, number, grids, current) {
       partial.get(:numbered(number)) == whole.get(:numbered(number))
     }
   }
 
-  if flow.lay_out(roster.only(section), grids, printed) returns fresh {
+  if flow.lay_out(roster.only(section), grids, sent_pages) returns fresh {
     flow.other_sections_make_no_difference(
       section,
       roster,
       roster.only(section),
       grids,
-      printed,
+      sent_pages,
       whole,
       fresh,
     )
@@ -109,7 +109,7 @@ spec data Run {
   section: Section,
   roster: Roster,
   grids: Grids,
-  printed: Book,
+  sent_pages: Book,
   current: Book,
   fresh: Book,
   book: Book,
@@ -117,8 +117,8 @@ spec data Run {
 
 spec fn Run.is_valid(self) -> Bool {
   (every name: PageName {
-    if @printed.has(name) {
-      @book.get(name) == @printed.get(name) and @current.get(name) == @printed.get(name)
+    if @sent_pages.has(name) {
+      @book.get(name) == @sent_pages.get(name) and @current.get(name) == @sent_pages.get(name)
     }
   })
     and (every number: Positive {
@@ -130,21 +130,21 @@ spec fn Run.is_valid(self) -> Bool {
         }
     })
     and not @book.has(:overflow)
-    and (@printed.has(:late)
+    and (@sent_pages.has(:late)
       or is_permutation(
         portraits_on(@book, :late),
-        portraits_on(@fresh, :late) + late_others(@section, @roster, @printed, @current),
+        portraits_on(@fresh, :late) + late_others(@section, @roster, @sent_pages, @current),
       ))
 }
 
 proof fn keeps_own_student(run: Run, student: Portrait) {
   require run.is_valid(), run.roster.portraits.has(student), student.section == run.section
-  require flow.lay_out(run.roster.only(run.section), run.grids, run.printed) returns fresh
+  require flow.lay_out(run.roster.only(run.section), run.grids, run.sent_pages) returns fresh
     and identical(fresh, run.fresh)
   claim is_in(run.book, student.id)
 
   pages.is_in_if_counted(run.fresh, student.id)
-  pages.is_in_if_counted(run.printed, student.id)
+  pages.is_in_if_counted(run.sent_pages, student.id)
   prove count_id(run.roster.only(run.section).portraits, student.id) >= 1
   prove every name: PageName {
     if shows(run.fresh.get(name), student.id) { shows(run.book.get(name), student.id) }
@@ -153,9 +153,9 @@ proof fn keeps_own_student(run: Run, student: Portrait) {
 
 proof fn only_the_displaced_fall_off(run: Run, student: Portrait) {
   require run.is_valid(), run.roster.portraits.has(student), is_in(run.current, student.id)
-  require flow.lay_out(run.roster.only(run.section), run.grids, run.printed) returns fresh
+  require flow.lay_out(run.roster.only(run.section), run.grids, run.sent_pages) returns fresh
     and identical(fresh, run.fresh)
-  require not is_any_displaced(run.section, run.roster, run.grids, run.printed, run.current)
+  require not is_any_displaced(run.section, run.roster, run.grids, run.sent_pages, run.current)
   claim is_in(run.book, student.id)
 
   if student.section == run.section {
@@ -170,8 +170,8 @@ proof fn only_the_displaced_fall_off(run: Run, student: Portrait) {
     prove if shows(run.current.get(:late), student.id) {
       shows(run.book.get(:late), student.id)
     } by {
-      prove run.printed.has(:late)
-        or has_id(late_others(run.section, run.roster, run.printed, run.current), student.id)
+      prove run.sent_pages.has(:late)
+        or has_id(late_others(run.section, run.roster, run.sent_pages, run.current), student.id)
     }
   }
 }
@@ -181,38 +181,38 @@ pub proof fn has_its_students_once(
   section: Section,
   roster: Roster,
   grids: Grids,
-  printed: Book,
+  sent_pages: Book,
   current: Book,
   book: Book,
   student: Portrait,
   one: PageName,
   other: PageName,
 ) {
-  require not printed.has(:overflow)
+  require not sent_pages.has(:overflow)
   require every name: PageName {
-    if printed.has(name) { printed.get(name) == current.get(name) }
+    if sent_pages.has(name) { sent_pages.get(name) == current.get(name) }
   }
 
-  require lay_out(section, roster, grids, printed, current) returns finished
+  require lay_out(section, roster, grids, sent_pages, current) returns finished
     and identical(finished, book)
   require roster.portraits.has(student), student.section == section
   claim is_in(book, student.id)
-  claim if shows(book.get(one), student.id) and not printed.has(one) {
+  claim if shows(book.get(one), student.id) and not sent_pages.has(one) {
     count_id(portraits_on(book, one), student.id) == 1
       and (other == one or not shows(book.get(other), student.id))
   }
 
-  if flow.lay_out(roster.only(section), grids, printed) returns fresh {
-    run = Run { section, roster, grids, printed, current, fresh, book }
+  if flow.lay_out(roster.only(section), grids, sent_pages) returns fresh {
+    run = Run { section, roster, grids, sent_pages, current, fresh, book }
     keeps_own_student(run, student)
     adds_no_copy(run, student, one)
     adds_no_copy(run, student, other)
     flow.two_pages_count(fresh, one, other, student.id)
-    pages.is_in_if_counted(printed, student.id)
-    if shows(book.get(one), student.id) and not printed.has(one) {
+    pages.is_in_if_counted(sent_pages, student.id)
+    if shows(book.get(one), student.id) and not sent_pages.has(one) {
       prove count_id(portraits_on(book, one), student.id) >= 1
       counts_as_student(fresh, one, student.id)
-      prove not is_in(printed, student.id)
+      prove not is_in(sent_pages, student.id)
       prove count_id(roster.only(section).portraits, student.id) <= 1
       counts_as_student(book, other, student.id)
     }
@@ -221,12 +221,12 @@ pub proof fn has_its_students_once(
 
 proof fn adds_no_copy(run: Run, student: Portrait, name: PageName) {
   require run.is_valid(), run.roster.portraits.has(student), student.section == run.section
-  require not is_any_held(run.section, run.roster, run.grids, run.printed, run.current)
-  claim run.printed.has(name)
+  require not is_any_held(run.section, run.roster, run.grids, run.sent_pages, run.current)
+  claim run.sent_pages.has(name)
     or count_id(portraits_on(run.book, name), student.id)
       <= count_id(portraits_on(run.fresh, name), student.id)
 
-  prove count_id(late_others(run.section, run.roster, run.printed, run.current), student.id) == 0
+  prove count_id(late_others(run.section, run.roster, run.sent_pages, run.current), student.id) == 0
 }
 
 proof fn counts_as_student(book: Book, name: PageName, id: Text) {

@@ -2,8 +2,8 @@
 // one way to fill a section's first page, and then only one way to fill its next.
 part of flow
 
-spec fn is_on_open_page(student: Portrait, name: PageName, book: Book, printed: Book) -> Bool {
-  not printed.has(name) and students_on(book, name).has(student)
+spec fn is_on_open_page(student: Portrait, name: PageName, book: Book, sent_pages: Book) -> Bool {
+  not sent_pages.has(name) and students_on(book, name).has(student)
 }
 
 spec fn have_own_ids(students: [Portrait]) -> Bool {
@@ -12,38 +12,38 @@ spec fn have_own_ids(students: [Portrait]) -> Bool {
   }
 }
 
-// The open pages have just the students who aren't on a printed page, once each.
-spec fn seats_each_once(book: Book, students: [Portrait], printed: Book) -> Bool {
+// The open pages have just the students who aren't on a sent page, once each.
+spec fn seats_each_once(book: Book, students: [Portrait], sent_pages: Book) -> Bool {
   opaque
   (every student in students {
-    is_in(printed, student.id)
-      or any name: PageName { is_on_open_page(student, name, book, printed) }
+    is_in(sent_pages, student.id)
+      or any name: PageName { is_on_open_page(student, name, book, sent_pages) }
   })
     and every name: PageName {
-      if not printed.has(name) {
+      if not sent_pages.has(name) {
         have_own_ids(students_on(book, name)) and every student in students_on(book, name) {
-          students.has(student) and not is_in(printed, student.id) and every other: PageName {
-            if is_on_open_page(student, other, book, printed) { other == name }
+          students.has(student) and not is_in(sent_pages, student.id) and every other: PageName {
+            if is_on_open_page(student, other, book, sent_pages) { other == name }
           }
         }
       }
     }
 }
 
-spec fn counts_each_once(book: Book, students: [Portrait], printed: Book) -> Bool {
+spec fn counts_each_once(book: Book, students: [Portrait], sent_pages: Book) -> Bool {
   (every id: Text { count_id(students, id) <= 1 })
     and (every name: PageName {
-      if printed.has(name) {
-        book.get(name) == printed.get(name)
+      if sent_pages.has(name) {
+        book.get(name) == sent_pages.get(name)
       } else {
         every student in students_on(book, name) {
-          students.has(student) and not is_in(printed, student.id)
+          students.has(student) and not is_in(sent_pages, student.id)
         }
       }
     })
     and every id: Text {
       times_in(book, id)
-        == times_in(printed, id) + if is_in(printed, id) { 0 } else { count_id(students, id) }
+        == times_in(sent_pages, id) + if is_in(sent_pages, id) { 0 } else { count_id(students, id) }
     }
 }
 
@@ -63,64 +63,65 @@ pub proof fn two_pages_count(book: Book, one: PageName, other: PageName, id: Tex
 proof fn is_seated_once(
   book: Book,
   students: [Portrait],
-  printed: Book,
+  sent_pages: Book,
   name: PageName,
   student: Portrait,
 ) {
-  require counts_each_once(book, students, printed), is_on_open_page(student, name, book, printed)
-  claim not is_in(printed, student.id) and count_id(students_on(book, name), student.id) == 1
+  require counts_each_once(book, students, sent_pages),
+    is_on_open_page(student, name, book, sent_pages)
+  claim not is_in(sent_pages, student.id) and count_id(students_on(book, name), student.id) == 1
   claim every other: PageName {
-    if is_on_open_page(student, other, book, printed) { other == name }
+    if is_on_open_page(student, other, book, sent_pages) { other == name }
   }
 
   two_pages_count(book, name, name, student.id)
-  pages.is_in_if_counted(printed, student.id)
+  pages.is_in_if_counted(sent_pages, student.id)
   prove count_id(portraits_on(book, name), student.id) >= 1
 }
 
-proof fn is_seated(book: Book, students: [Portrait], printed: Book, student: Portrait) {
-  require counts_each_once(book, students, printed),
+proof fn is_seated(book: Book, students: [Portrait], sent_pages: Book, student: Portrait) {
+  require counts_each_once(book, students, sent_pages),
     students.has(student),
-    not is_in(printed, student.id)
-  claim any name: PageName { is_on_open_page(student, name, book, printed) }
+    not is_in(sent_pages, student.id)
+  claim any name: PageName { is_on_open_page(student, name, book, sent_pages) }
 
   pages.is_in_if_counted(book, student.id)
   prove every name: PageName {
-    if shows(book.get(name), student.id) { is_on_open_page(student, name, book, printed) }
+    if shows(book.get(name), student.id) { is_on_open_page(student, name, book, sent_pages) }
   }
 }
 
-proof fn counting_seats_each_once(book: Book, students: [Portrait], printed: Book) {
-  require counts_each_once(book, students, printed)
-  claim seats_each_once(book, students, printed)
+proof fn counting_seats_each_once(book: Book, students: [Portrait], sent_pages: Book) {
+  require counts_each_once(book, students, sent_pages)
+  claim seats_each_once(book, students, sent_pages)
 
   prove every student in students {
-    if not is_in(printed, student.id) {
-      any name: PageName { is_on_open_page(student, name, book, printed) }
+    if not is_in(sent_pages, student.id) {
+      any name: PageName { is_on_open_page(student, name, book, sent_pages) }
     }
   } by {
-    is_seated(book, students, printed, student)
+    is_seated(book, students, sent_pages, student)
   }
 
   prove every name: PageName {
-    if not printed.has(name) {
+    if not sent_pages.has(name) {
       every student in students_on(book, name) {
-        not is_in(printed, student.id)
+        not is_in(sent_pages, student.id)
           and count_id(students_on(book, name), student.id) == 1
           and every other: PageName {
-            if is_on_open_page(student, other, book, printed) { other == name }
+            if is_on_open_page(student, other, book, sent_pages) { other == name }
           }
       }
     }
   } by {
     prove every student in students_on(book, name) {
-      not is_in(printed, student.id)
+      not is_in(sent_pages, student.id)
         and count_id(students_on(book, name), student.id) == 1
         and every other: PageName {
-          if is_on_open_page(student, other, book, printed) { other == name }
+          if is_on_open_page(student, other, book, sent_pages) { other == name }
         }
     } by {
-      is_seated_once(book, students, printed, name, student)
+      is_seated_once(book, students, sent_pages, name, student)
     }
   }
 }
@@ -151,14 +152,14 @@ proof fn fill_alike(one: [Portrait], other: [Portrait], places: Int) {
 
 spec data Layout { students: List<Portrait>, book: Book }
 
-spec fn Layout.is_valid(self, grids: Grids, printed: Book) -> Bool {
+spec fn Layout.is_valid(self, grids: Grids, sent_pages: Book) -> Bool {
   (every id: Text { count_id(@students, id) <= 1 })
-    and seats_each_once(@book, @students, printed)
-    and order.has_sorted_pages(@book, printed)
-    and order.reads_in_order(@book, grids, printed)
-    and order.fills_in_order(@book, grids, printed)
+    and seats_each_once(@book, @students, sent_pages)
+    and order.has_sorted_pages(@book, sent_pages)
+    and order.reads_in_order(@book, grids, sent_pages)
+    and order.fills_in_order(@book, grids, sent_pages)
     and every number: Positive {
-      if is_open(grids, printed, number) {
+      if is_open(grids, sent_pages, number) {
         students_on(@book, :numbered(number)).size <= places_on(grids, :numbered(number))
       }
     }
@@ -171,10 +172,12 @@ spec fn match_up_to(
   one: Book,
   other: Book,
   grids: Grids,
-  printed: Book,
+  sent_pages: Book,
 ) -> Bool {
   every number: Positive {
-    if number <= last and is_open(grids, printed, number) and section_in(grids, number) == section {
+    if number <= last
+        and is_open(grids, sent_pages, number)
+        and section_in(grids, number) == section {
       students_on(one, :numbered(number)) == students_on(other, :numbered(number))
     }
   }
@@ -184,43 +187,63 @@ proof fn is_on_page_or_later(
   one: Layout,
   other: Layout,
   grids: Grids,
-  printed: Book,
+  sent_pages: Book,
   number: Positive,
   student: Portrait,
 ) {
   spec name = PageName.numbered(number)
 
-  require one.is_valid(grids, printed),
-    other.is_valid(grids, printed),
-    is_open(grids, printed, number)
+  require one.is_valid(grids, sent_pages),
+    other.is_valid(grids, sent_pages),
+    is_open(grids, sent_pages, number)
   require have_same_students(section_in(grids, number), one.students, other.students)
-  require match_up_to(number - 1, section_in(grids, number), one.book, other.book, grids, printed)
+  require match_up_to(
+    number - 1,
+    section_in(grids, number),
+    one.book,
+    other.book,
+    grids,
+    sent_pages,
+  )
   require students_on(one.book, name).has(student)
 
   spec page = students_on(other.book, name)
   claim other.students.has(student)
   claim is_on_or_past(student, page, places_on(grids, name))
 
-  unfold seats_each_once(one.book, one.students, printed)
-  unfold seats_each_once(other.book, other.students, printed)
-  prove may_go_on(student, number, grids, printed)
-  prove other.students.has(student) and not is_in(printed, student.id)
-  prove any place: PageName { is_on_open_page(student, place, other.book, printed) }
+  unfold seats_each_once(one.book, one.students, sent_pages)
+  unfold seats_each_once(other.book, other.students, sent_pages)
+  prove may_go_on(student, number, grids, sent_pages)
+  prove other.students.has(student) and not is_in(sent_pages, student.id)
+  prove any place: PageName { is_on_open_page(student, place, other.book, sent_pages) }
   prove every earlier: Positive {
     if earlier < number {
-      not is_on_open_page(student, :numbered(earlier), other.book, printed)
+      not is_on_open_page(student, :numbered(earlier), other.book, sent_pages)
     }
   } by {
-    prove not is_on_open_page(student, :numbered(earlier), one.book, printed)
+    prove not is_on_open_page(student, :numbered(earlier), one.book, sent_pages)
   }
 }
 
-proof fn page_matches(one: Layout, other: Layout, grids: Grids, printed: Book, number: Positive) {
-  require one.is_valid(grids, printed),
-    other.is_valid(grids, printed),
-    is_open(grids, printed, number)
+proof fn page_matches(
+  one: Layout,
+  other: Layout,
+  grids: Grids,
+  sent_pages: Book,
+  number: Positive,
+) {
+  require one.is_valid(grids, sent_pages),
+    other.is_valid(grids, sent_pages),
+    is_open(grids, sent_pages, number)
   require have_same_students(section_in(grids, number), one.students, other.students)
-  require match_up_to(number - 1, section_in(grids, number), one.book, other.book, grids, printed)
+  require match_up_to(
+    number - 1,
+    section_in(grids, number),
+    one.book,
+    other.book,
+    grids,
+    sent_pages,
+  )
 
   spec name = PageName.numbered(number)
   spec (ours, theirs) = (students_on(one.book, name), students_on(other.book, name))
@@ -230,11 +253,11 @@ proof fn page_matches(one: Layout, other: Layout, grids: Grids, printed: Book, n
   prove every student in ours {
     other.students.has(student) and is_on_or_past(student, theirs, places)
   } by {
-    is_on_page_or_later(one, other, grids, printed, number, student)
+    is_on_page_or_later(one, other, grids, sent_pages, number, student)
   }
 
   prove every student in theirs { is_on_or_past(student, ours, places) } by {
-    is_on_page_or_later(other, one, grids, printed, number, student)
+    is_on_page_or_later(other, one, grids, sent_pages, number, student)
   }
 
   prove every student in ours {
@@ -252,18 +275,18 @@ proof fn pages_match(
   one: Layout,
   other: Layout,
   grids: Grids,
-  printed: Book,
+  sent_pages: Book,
   section: Section,
   last: Int,
 ) {
-  require one.is_valid(grids, printed), other.is_valid(grids, printed)
+  require one.is_valid(grids, sent_pages), other.is_valid(grids, sent_pages)
   require have_same_students(section, one.students, other.students)
   require 0 <= last <= Int.max_value()
-  claim match_up_to(last, section, one.book, other.book, grids, printed)
+  claim match_up_to(last, section, one.book, other.book, grids, sent_pages)
 
   if last == 0 { return }
-  pages_match(one, other, grids, printed, section, last - 1)
-  if is_open(grids, printed, last) and section_in(grids, last) == section {
-    page_matches(one, other, grids, printed, last)
+  pages_match(one, other, grids, sent_pages, section, last - 1)
+  if is_open(grids, sent_pages, last) and section_in(grids, last) == section {
+    page_matches(one, other, grids, sent_pages, last)
   }
 }

@@ -93,8 +93,8 @@ test "a page that's sent while it's being written doesn't change without a word"
       each(1..=operation_limit),
       _ => send_to_printer(:numbered(6), "5\n"),
     )
-    printed = read_file("printer.json") else return
-    expect read_file("book/pages/page-006.json") == printed
+    printers_copy = read_file("printer.json") else return
+    expect read_file("book/pages/page-006.json") == printers_copy
       or result == too_late_for(:numbered(6), o_has_left)
   })
 }
@@ -112,14 +112,14 @@ test "whenever a page is sent, doing as the run says leaves the book as the prin
     file = "book/pages/{name.file_name()}"
     result =
       interrupt("arrange book", 1 + Sim.below(operation_limit), _ => send_to_printer(name, ""))
-    printed = read_file("printer.json") else return
+    printers_copy = read_file("printer.json") else return
     removals = first.ids()
       .filter(id => not second.ids().has(id))
       .map(id => "No longer in the book: {Char(first.students[id].initial)} ({id})\n")
-    if result == too_late_for(name, removals.join("")) { write_file(file, printed) }
+    if result == too_late_for(name, removals.join("")) { write_file(file, printers_copy) }
 
     expect ids_in(book_on_disk()).has_all(second.ids_shared_with(first))
-    expect run_command("arrange book").exit_code == 0 and read_file(file) == printed
+    expect run_command("arrange book").exit_code == 0 and read_file(file) == printers_copy
     expect_each_once(second.ids())
   })
 }

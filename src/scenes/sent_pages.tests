@@ -8,13 +8,13 @@ import ./helpers/prepared { with_restored_backup }
 
 test "a sent page keeps its bytes, whatever the roster and the grids now say" with scenarios {
   with_book("abdfgh", "1:2 2:2 3:2", () => {
-    printed = read_file("book/pages/page-002.json")
+    printers_copy = read_file("book/pages/page-002.json")
     write_file("book/sent.txt", "2\n")
     set_grids(each("1:2 3:1 4:1 late:2", "1:2 2:9 3:1 4:1 late:2"))
     set_roster("abcefgh")
     expect run_command("arrange book").exit_code == 0
     expect sketch(book_on_disk()) == "1:ab 2:df 3:g 4:h late:ce"
-    expect read_file("book/pages/page-002.json") == printed
+    expect read_file("book/pages/page-002.json") == printers_copy
   })
 }
 
@@ -51,11 +51,11 @@ const arranging_and_sending: List<Text> = [
 
 test "a sent page that isn't as it was proofed holds up the book, until it's put back"
     with scenarios {
-  with_restored_backup(printed => {
+  with_restored_backup(printers_copy => {
     for command in arranging_and_sending { expect_refusal(command, page_1_changed) }
     expect run_command("show book").exit_code == 0
 
-    write_file("book/pages/page-001.json", printed)
+    write_file("book/pages/page-001.json", printers_copy)
     for command in arranging_and_sending { expect run_command(command).exit_code == 0 }
     expect sketch(book_on_disk()) == "1:61/G9 2:23/G9 3:45/G10 late:"
   })

@@ -16,9 +16,9 @@ pub fn with_corrections(scene: fn()) {
     expect run_command("proofed book 1 2 3 4 5 6 late").exit_code == 0
     write_file("book/sent.txt", "5\n")
     write_file("book/roster.csv", roster_csv("cdefghikmnpq") + "b,Jones,,\n")
-    printed = read_file("book/pages/page-005.json")
+    printers_copy = read_file("book/pages/page-005.json")
     scene()
-    expect read_file("book/pages/page-005.json") == printed
+    expect read_file("book/pages/page-005.json") == printers_copy
   })
 }
 
@@ -72,8 +72,8 @@ pub fn with_restored_backup(scene: fn(Str)) {
       expect run_command(command).exit_code == 0
     }
 
-    printed = read_file("book/pages/page-001.json") else panic("it was sent")
+    printers_copy = read_file("book/pages/page-001.json") else panic("it was sent")
     write_file("book/pages/page-001.json", backup)
-    scene(printed)
+    scene(printers_copy)
   })
 }
