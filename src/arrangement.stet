@@ -12,19 +12,20 @@ import ./sections
 pub data Arrangement { book: Book, steps: List<Step> }
 
 // How many portraits of this student have gone to the printer.
-pub spec fn times_sent(book: Book, sent: Set<PageName>, id: Text) -> Int {
-  sent.keys().sum(name => count_id(portraits_on(book, name), id))
+pub spec fn times_sent(book: Book, sent_list: Set<PageName>, id: Text) -> Int {
+  sent_list.keys().sum(name => count_id(portraits_on(book, name), id))
 }
 
-// Brings the whole book up to date, or only one section of it.
+// Brings the whole book up to date, or only one section of it. `sent_list` has the names in
+// sent.txt, and the layout is given those pages themselves, as `sent_pages`.
 pub fn arrange(
   roster: Roster,
   grids: Grids,
-  sent: Set<PageName>,
+  sent_list: Set<PageName>,
   current: Book,
   only: Section? = none,
 ) -> Arrangement {
-  require not sent.has(:overflow)
+  require not sent_list.has(:overflow)
 
   // Nobody falls off: a continuing student is on some page however many of the steps are taken.
   claim if succeeds {
@@ -46,7 +47,7 @@ pub fn arrange(
 
   // No step touches a page that was sent.
   claim if succeeds {
-    every step in result.steps { not sent.has(step.name) }
+    every step in result.steps { not sent_list.has(step.name) }
   }
 
   // A run of one section never writes, makes or removes a numbered page of another.
@@ -66,24 +67,25 @@ pub fn arrange(
 
   // The book is the layout around the sent pages, so all that lay_out claims is true of it.
   claim if succeeds and only is none {
-    result.book == flow.lay_out(roster, grids, pages_listed(sent, current))
+    result.book == flow.lay_out(roster, grids, pages_listed(sent_list, current))
   }
 
   claim if succeeds and only is some(section) {
-    result.book == one_section.lay_out(section, roster, grids, pages_listed(sent, current), current)
+    result.book
+      == one_section.lay_out(section, roster, grids, pages_listed(sent_list, current), current)
   }
 
   claim if succeeds {
-    sections.agree(roster.portraits, grids, pages_listed(sent, current))
+    sections.agree(roster.portraits, grids, pages_listed(sent_list, current))
   }
 
   claim if fails {
-    pages_listed(sent, current) fails
-      or not sections.agree(roster.portraits, grids, pages_listed(sent, current))
+    pages_listed(sent_list, current) fails
+      or not sections.agree(roster.portraits, grids, pages_listed(sent_list, current))
       or if only is some(section) {
-        one_section.lay_out(section, roster, grids, pages_listed(sent, current), current) fails
+        one_section.lay_out(section, roster, grids, pages_listed(sent_list, current), current) fails
       } else {
-        flow.lay_out(roster, grids, pages_listed(sent, current)) fails
+        flow.lay_out(roster, grids, pages_listed(sent_list, current)) fails
       }
   }
 
@@ -91,8 +93,8 @@ pub fn arrange(
   claim if succeeds and only is none {
     every id: Text {
       times_in(result.book, id)
-        == if times_sent(current, sent, id) > 0 {
-          times_sent(current, sent, id)
+        == if times_sent(current, sent_list, id) > 0 {
+          times_sent(current, sent_list, id)
         } else if has_id(roster.portraits, id) {
           1
         } else {
@@ -103,7 +105,7 @@ pub fn arrange(
 
   // A run is accepted if the sent pages are there, the files agree about the sections, and any
   // seating leaves room on the late page.
-  claim if only is none and pages_listed(sent, current) returns sent_pages {
+  claim if only is none and pages_listed(sent_list, current) returns sent_pages {
     every seats: order.Seats {
       if sections.agree(roster.portraits, grids, sent_pages)
           and order.is_seating(seats, roster.portraits, grids, sent_pages)
@@ -114,14 +116,14 @@ pub fn arrange(
     }
   }
 
-  sent_pages = pages_listed(sent, current)
+  sent_pages = pages_listed(sent_list, current)
   sections.check(roster, grids, sent_pages)
   book = (if only is some(section) {
     one_section.lay_out(section, roster, grids, sent_pages, current)
   } else {
     flow.lay_out(roster, grids, sent_pages)
   }) catch flow.NoRoom(e) {
-    fail no_room(e.places_needed, is_late_page_sent: sent.has(:late))
+    fail no_room(e.places_needed, is_late_page_sent: sent_list.has(:late))
   }
 
   prove every id: Text { is_in(sent_pages, id) == (times_in(sent_pages, id) > 0) } by {
@@ -140,48 +142,51 @@ pub fn arrange(
 pub proof fn rerun_reaches_the_same_book(
   roster: Roster,
   grids: Grids,
-  sent: Set<PageName>,
+  sent_list: Set<PageName>,
   current: Book,
   first: Arrangement,
   taken: Size,
   left: Book,
 ) {
-  require not sent.has(:overflow),
-    arrange(roster, grids, sent, current) returns plan and identical(plan, first)
+  require not sent_list.has(:overflow),
+    arrange(roster, grids, sent_list, current) returns plan and identical(plan, first)
   require taken <= first.steps.size
   require every name: PageName {
     left.get(name) == page_after(current, first.steps[..taken], name)
   }
 
-  claim not arrange(roster, grids, sent, left) fails
-  claim if arrange(roster, grids, sent, left) returns second { second.book == first.book }
+  claim not arrange(roster, grids, sent_list, left) fails
+  claim if arrange(roster, grids, sent_list, left) returns second { second.book == first.book }
 
-  prove every name in sent { left.get(name) == current.get(name) } by {
+  prove every name in sent_list { left.get(name) == current.get(name) } by {
     ripple.origin_of_page(current, first.steps[..taken], name)
   }
 
   maps_go_by_entries()
-  prove identical(pages_listed(sent, left).entry_list(), pages_listed(sent, current).entry_list())
-  prove identical(pages_listed(sent, left), pages_listed(sent, current))
+  prove identical(
+    pages_listed(sent_list, left).entry_list(),
+    pages_listed(sent_list, current).entry_list(),
+  )
+  prove identical(pages_listed(sent_list, left), pages_listed(sent_list, current))
 }
 
-// Their order comes from `sent`, so that nothing about the open pages reaches the layout.
-fn pages_listed(sent: Set<PageName>, current: Book) -> Book {
-  claim succeeds == every name in sent { current.has(name) }
-  claim if succeeds { result.keys() == sent.keys() }
+// Their order comes from `sent_list`, so that nothing about the open pages reaches the layout.
+fn pages_listed(sent_list: Set<PageName>, current: Book) -> Book {
+  claim succeeds == every name in sent_list { current.has(name) }
+  claim if succeeds { result.keys() == sent_list.keys() }
   claim if succeeds {
     every name: PageName {
-      result.has(name) == sent.has(name)
-        and if sent.has(name) { result.get(name) == current.get(name) }
+      result.has(name) == sent_list.has(name)
+        and if sent_list.has(name) { result.get(name) == current.get(name) }
     }
   }
 
   claim if succeeds {
-    every id: Text { times_in(result, id) == times_sent(current, sent, id) }
+    every id: Text { times_in(result, id) == times_sent(current, sent_list, id) }
   }
 
   var sent_pages: Book = Map()
-  names = sent.keys()
+  names = sent_list.keys()
   for done, name in names {
     invariant sent_pages.keys() == names[..done]
     invariant every other in names[..done] {

@@ -107,10 +107,10 @@ pub fn parse_sent(text: Str) -> Set<PageName> {
   }
 
   lines = text.lines()
-  var sent = Set<PageName>()
+  var sent_list = Set<PageName>()
   for index, line in lines {
     invariant every name: PageName {
-      sent.has(name) == any done in lines[..index] { lists(done, name) }
+      sent_list.has(name) == any done in lines[..index] { lists(done, name) }
     }
 
     invariant every done in lines[..index] {
@@ -123,13 +123,13 @@ pub fn parse_sent(text: Str) -> Set<PageName> {
     }
 
     if PageName.parse(entry.trim()) is some(name) {
-      sent.add(name)
+      sent_list.add(name)
     } else if not entry.is_blank() {
       fail on_line("sent.txt", index + 1, not_a_page)
     }
   }
 
-  sent
+  sent_list
 }
 
 // Returns the sent list with a line for each of these pages at its end.

@@ -65,8 +65,8 @@ claim before io.read(file, _) { storage.was_found_ordinary(file) }
 claim before io.read_text(file, _) { storage.was_found_ordinary(file) }
 
 // No command plans a book around a sent page that differs from its last proof.
-claim before arrangement.arrange(_, _, sent, book, _) {
-  last Storage.read_proof_record returned record and record.covers_sent(book, sent)
+claim before arrangement.arrange(_, _, sent_list, book, _) {
+  last Storage.read_proof_record returned record and record.covers_sent(book, sent_list)
 }
 
 // A command that stopped after it had begun to change the pages or the sent list.
@@ -94,8 +94,10 @@ fn arrange(path: Setting, is_dry_run: Bool, only: Section?) -> Outcome {
     last Storage.read_grids(from) returned found and from.path == path and identical(found, grids)
   }
 
-  claim before arrangement.arrange(_, _, sent, _, _) {
-    last Storage.read_sent(from) returned found and from.path == path and identical(found, sent)
+  claim before arrangement.arrange(_, _, sent_list, _, _) {
+    last Storage.read_sent(from) returned found
+      and from.path == path
+      and identical(found, sent_list)
   }
 
   claim before arrangement.arrange(_, _, _, current, _) {
@@ -138,17 +140,17 @@ fn arrange(path: Setting, is_dry_run: Bool, only: Section?) -> Outcome {
 
   // The report ends with the pages that differ from their last proofs, whichever run wrote them.
   claim if succeeds {
-    last arrangement.arrange(_, _, sent, _, _) returned plan
+    last arrangement.arrange(_, _, sent_list, _, _) returned plan
       and last Storage.read_proof_record returned record
-      and result.output.ends_with(report.list_proofs(record.stale_pages(plan.book, sent)))
+      and result.output.ends_with(report.list_proofs(record.stale_pages(plan.book, sent_list)))
   }
 
   storage = if is_dry_run { Storage.open_to_read(path) } else { Storage.open_to_edit(path) }
   prove storage.path == path
-  (roster, grids, sent) = (storage.read_roster(), storage.read_grids(), storage.read_sent())
+  (roster, grids, sent_list) = (storage.read_roster(), storage.read_grids(), storage.read_sent())
   (current, record) = (storage.read_book(), storage.read_proof_record())
-  record.check_sent(current, sent)
-  planned = arrangement.arrange(roster, grids, sent, current, only)
+  record.check_sent(current, sent_list)
+  planned = arrangement.arrange(roster, grids, sent_list, current, only)
 
   // These are printed first, since no later run could name a student who has been taken out.
   removals = report.list_removals(current, planned.book)
@@ -166,13 +168,13 @@ fn arrange(path: Setting, is_dry_run: Bool, only: Section?) -> Outcome {
     ""
   }
 
-  var news = notices.gather(roster, sent, current, planned.book)
+  var news = notices.gather(roster, sent_list, current, planned.book)
   if only is some(section) { news = notices.for_section(section, news, roster, current) }
   Outcome {
     output: opening
       + report.list_steps(planned.steps)
       + report.list_notices(news)
-      + report.list_proofs(record.stale_pages(planned.book, sent)),
+      + report.list_proofs(record.stale_pages(planned.book, sent_list)),
     exit_code: if news.any(notice => notice.is_fault()) { 1 } else { 0 },
   }
 }
@@ -243,12 +245,12 @@ fn find_pages(book: Book, selection: Selection) -> List<PageName> {
 spec fn marks_only(
   selection: Selection,
   book: Book,
-  sent: Set<PageName>,
+  sent_list: Set<PageName>,
   was: ProofRecord,
   now: ProofRecord,
 ) -> Bool {
   every name: PageName {
-    if is_named(selection, book, name) and (selection.section is none or not sent.has(name)) {
+    if is_named(selection, book, name) and (selection.section is none or not sent_list.has(name)) {
       book.get(name) is some(page) and now.covers(name, page)
     } else {
       now.fingerprint_for(name) == was.fingerprint_for(name)
@@ -264,16 +266,16 @@ fn mark_proofed(path: Setting, selection: Selection) -> Text {
     Storage.open_to_edit(path) returned _
       and to.path == path
       and last Storage.read_book returned book
-      and last Storage.read_sent returned sent
+      and last Storage.read_sent returned sent_list
       and last Storage.read_proof_record returned was
-      and marks_only(selection, book, sent, was, saved)
+      and marks_only(selection, book, sent_list, was, saved)
   }
 
   // A sent page's proof is all that says what the printer has, so it only changes if it's named.
   claim before Storage.save_proof_record(_, saved) {
-    last Storage.read_sent returned sent
+    last Storage.read_sent returned sent_list
       and last Storage.read_proof_record returned was
-      and every name in sent {
+      and every name in sent_list {
         is_labeled(selection.labels, name)
           or saved.fingerprint_for(name) == was.fingerprint_for(name)
       }
@@ -283,11 +285,11 @@ fn mark_proofed(path: Setting, selection: Selection) -> Text {
 
   storage = Storage.open_to_edit(path)
   prove storage.path == path
-  (book, sent) = (storage.read_book(), storage.read_sent())
+  (book, sent_list) = (storage.read_book(), storage.read_sent())
   var record = storage.read_proof_record()
   spec was = record
   names =
-    find_pages(book, selection).filter(name => selection.section is none or not sent.has(name))
+    find_pages(book, selection).filter(name => selection.section is none or not sent_list.has(name))
   for done, name in names {
     invariant every marked in names[..done] { record.covers(marked, book[marked]) }
     invariant every other: PageName {
@@ -298,7 +300,7 @@ fn mark_proofed(path: Setting, selection: Selection) -> Text {
   }
 
   storage.save_proof_record(record)
-  report.list_proofs(record.stale_pages(book, sent))
+  report.list_proofs(record.stale_pages(book, sent_list))
 }
 
 fn send(path: Setting, selection: Selection) -> Text {
@@ -313,11 +315,11 @@ fn send(path: Setting, selection: Selection) -> Text {
       and last Storage.read_grids returned grids_read
       and last Storage.read_sent_text returned list_read
       and last Storage.read_book returned book_read
-      and last arrangement.arrange(roster, grids, sent, book, only) returned plan
+      and last arrangement.arrange(roster, grids, sent_list, book, only) returned plan
       and only is none
       and identical((roster, grids, book), (roster_read, grids_read, book_read))
       and list == list_read
-      and (every name: PageName { sent.has(name) == is_listed(list, name) })
+      and (every name: PageName { sent_list.has(name) == is_listed(list, name) })
       and every name: PageName { book.get(name) == plan.book.get(name) }
   }
 
@@ -343,25 +345,25 @@ fn send(path: Setting, selection: Selection) -> Text {
   storage = Storage.open_to_edit(path)
   prove storage.path == path
   (roster, grids, list) = (storage.read_roster(), storage.read_grids(), storage.read_sent_text())
-  sent = inputs.parse_sent(list)
+  sent_list = inputs.parse_sent(list)
   (book, record) = (storage.read_book(), storage.read_proof_record())
-  record.check_sent(book, sent)
+  record.check_sent(book, sent_list)
 
   names = in_book_order(find_pages(book, selection))
   prove every name: PageName { names.has(name) == is_named(selection, book, name) }
-  if not arrangement.arrange(roster, grids, sent, book).steps.is_empty() {
+  if not arrangement.arrange(roster, grids, sent_list, book).steps.is_empty() {
     fail Problem { message: "nothing was sent: the book isn't finished, so run arrange first" }
   }
 
-  unproofed = record.stale_pages(book, sent).filter(name => names.has(name))
+  unproofed = record.stale_pages(book, sent_list).filter(name => names.has(name))
   if not unproofed.is_empty() {
     needs = unproofed.map(name => "{name.title()} needs a proof")
     fail Problem { message: "nothing was sent: {needs.join(", ")}" }
   }
 
-  unsent = names.filter(name => not sent.has(name))
+  unsent = names.filter(name => not sent_list.has(name))
   make_change(() => storage.list_as_sent(list, unsent))
-  report.list_sent(names, already_sent: sent)
+  report.list_sent(names, already_sent: sent_list)
 }
 
 fn show(path: Setting) -> Text { report.draw(Storage.open_to_read(path).read_book()) }

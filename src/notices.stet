@@ -47,8 +47,8 @@ pub fn removals(before: Book, after: Book) -> List<Notice> {
 }
 
 // All that there is to say of the students who are still in the book.
-pub fn gather(roster: Roster, sent: Set<PageName>, before: Book, after: Book) -> List<Notice> {
-  duplicates(before, after) + misfits(roster, sent, after)
+pub fn gather(roster: Roster, sent_list: Set<PageName>, before: Book, after: Book) -> List<Notice> {
+  duplicates(before, after) + misfits(roster, sent_list, after)
 }
 
 // What a run of one section has to say.
@@ -79,19 +79,19 @@ fn duplicates(before: Book, after: Book) -> List<Notice> {
 }
 
 // The portraits that aren't where or how the roster alone would have them.
-fn misfits(roster: Roster, sent: Set<PageName>, book: Book) -> List<Notice> {
+fn misfits(roster: Roster, sent_list: Set<PageName>, book: Book) -> List<Notice> {
   entries = Map.of(roster.portraits, portrait => (portrait.id, portrait))
   var notices = List<Notice>()
   for id, places in appearances(book) {
     entry = entries.get(id)
-    if not sent.has(:late)
+    if not sent_list.has(:late)
         and places.first_where(place => place.name == :late and entry == place.portrait)
           is some(late) {
       notices.push(Notice { portrait: late.portrait, event: :late })
     }
 
     // An open page may be out of date too, if it's waiting for its section's run.
-    sent_places = places.filter(place => sent.has(place.name))
+    sent_places = places.filter(place => sent_list.has(place.name))
     for index, place in sent_places {
       (name, portrait) = (place.name, place.portrait)
       if entry is none {

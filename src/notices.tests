@@ -28,16 +28,16 @@ test "the report says all that's true of each student, and nothing else" (
   sheets: [Sheet; 3],
   retakes: [Bool?; 4],
 ) {
-  var before: Book = Map(), sent = Set<PageName>()
+  var before: Book = Map(), sent_list = Set<PageName>()
   for at, sheet in sheets {
     before[:numbered(at + 1)] = sheet.page()
-    if sheet.is_sent { sent.add(:numbered(at + 1)) }
+    if sheet.is_sent { sent_list.add(:numbered(at + 1)) }
   }
 
   rows = [0, 1, 2, 3].filter_map(id => "{id},{id},,{try retakes[id]}.jpg\n")
   roster = inputs.parse_roster(roster_header + rows.join(""))
-  after = arrangement.arrange(roster, grids_of("1:1 2:1 3:1 late:4"), sent, before).book
-  notices = removals(before, after) + gather(roster, sent, before, after)
+  after = arrangement.arrange(roster, grids_of("1:1 2:1 3:1 late:4"), sent_list, before).book
+  notices = removals(before, after) + gather(roster, sent_list, before, after)
 
   for id in ["0", "1", "2", "3"] {
     entry = roster.portraits.first_where(portrait => portrait.id == id)
@@ -47,7 +47,7 @@ test "the report says all that's true of each student, and nothing else" (
     if 0 < is_on.size < was_on.size { expected.push(:duplicate_removed) }
     if is_on.has(:late) { expected.push(:late) }
     for at in 1..is_on.size { expected.push(:sent_again(is_on[0], is_on[at])) }
-    for name in sent {
+    for name in sent_list {
       for shown in before[name].portraits.filter(portrait => portrait.id == id) {
         if entry is none { expected.push(:sent_but_left(name)) }
         if entry is some(now) and now != shown { expected.push(:sent_but_corrected(name)) }
@@ -61,9 +61,9 @@ test "the report says all that's true of each student, and nothing else" (
 }
 
 // What a run of section X says, if it takes the book from `before` to `after`.
-fn said(letters: Str, sent: Str, before: Str, after: Str) -> Text {
+fn said(letters: Str, sent_list: Str, before: Str, after: Str) -> Text {
   roster = roster_of(letters)
-  all = gather(roster, inputs.parse_sent(sent), book_of(before), book_of(after))
+  all = gather(roster, inputs.parse_sent(sent_list), book_of(before), book_of(after))
   (removals(book_of(before), book_of(after)) + for_section("X", all, roster, book_of(before)))
     .map(notice => "{notice.portrait.id} {notice.event}")
     .join(", ")

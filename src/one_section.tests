@@ -12,8 +12,8 @@ fn with_late(numbered: Str, late: Str) -> Book {
 }
 
 // Lays out section X.
-fn laid_out(letters: Str, grids: Str, current: Book, sent: Str = "") -> Book {
-  names = inputs.parse_sent(sent).keys()
+fn laid_out(letters: Str, grids: Str, current: Book, sent_list: Str = "") -> Book {
+  names = inputs.parse_sent(sent_list).keys()
   sent_pages = Map.of(names, name => (name, current[name]))
   lay_out("X", roster_of(letters), grids_of(grids), sent_pages, current)
 }

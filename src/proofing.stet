@@ -23,8 +23,8 @@ pub spec fn ProofRecord.covers(self, name: PageName, page: Page) -> Bool {
 }
 
 // Each sent page that has had a proof is still as it was then. One that hasn't is taken on trust.
-pub spec fn ProofRecord.covers_sent(self, book: Book, sent: Set<PageName>) -> Bool {
-  every name in sent {
+pub spec fn ProofRecord.covers_sent(self, book: Book, sent_list: Set<PageName>) -> Bool {
+  every name in sent_list {
     if book.get(name) is some(page) and @fingerprint_for(name) is not none { @covers(name, page) }
   }
 }
@@ -45,29 +45,29 @@ pub fn ProofRecord.mark(edit self, name: PageName, page: Page) {
 }
 
 // A page that has been sent is past proofing, and the overflow page is never sent.
-pub fn ProofRecord.stale_pages(self, book: Book, sent: Set<PageName>) -> List<PageName> {
+pub fn ProofRecord.stale_pages(self, book: Book, sent_list: Set<PageName>) -> List<PageName> {
   claim every name: PageName {
     result.has(name)
       == (book.get(name) is some(page)
         and name != :overflow
-        and not sent.has(name)
+        and not sent_list.has(name)
         and not @covers(name, page))
   }
 
   in_book_order(book.keys()).filter(
     name => name != :overflow
-      and not sent.has(name)
+      and not sent_list.has(name)
       and @fingerprints.get(name.file_name()) != fingerprint(book[name])
   )
 }
 
 // Fails if a sent page's file may not be what the printer has. A book that was arranged around it
 // could leave a student out.
-pub fn ProofRecord.check_sent(self, book: Book, sent: Set<PageName>) {
-  claim succeeds == @covers_sent(book, sent)
+pub fn ProofRecord.check_sent(self, book: Book, sent_list: Set<PageName>) {
+  claim succeeds == @covers_sent(book, sent_list)
 
   changed = in_book_order(book.keys()).filter(
-    name => sent.has(name)
+    name => sent_list.has(name)
       and @fingerprints.get(name.file_name()) is some(proofed)
       and proofed != fingerprint(book[name])
   )

@@ -43,10 +43,11 @@ test "each name on the roster is on a page, or else in the report" (
 ) {
   grids = grids_of("1:1 2:2 late:3")
   before = arrangement.arrange(roster_with(first), grids, Set(), Map()).book
-  sent = Set.of(before.keys().filter(name => name is :numbered(number) and sending[number - 1]))
+  sent_list =
+    Set.of(before.keys().filter(name => name is :numbered(number) and sending[number - 1]))
   roster = roster_with(second)
-  after = arrangement.arrange(roster, grids, sent, before).book
-  text = list_notices(notices.gather(roster, sent, before, after))
+  after = arrangement.arrange(roster, grids, sent_list, before).book
+  text = list_notices(notices.gather(roster, sent_list, before, after))
 
   shown = after.values()
     .flat_map(page => page.portraits)

@@ -284,7 +284,7 @@ fn Storage.recover(self) {
 }
 
 spec fn was_found_open(book: Setting, name: PageName) -> Bool {
-  last Storage.read_sent(from) returned sent and from.path == book and not sent.has(name)
+  last Storage.read_sent(from) returned sent_list and from.path == book and not sent_list.has(name)
 }
 
 // The change is atomic, and is on the disk when this returns.
