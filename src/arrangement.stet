@@ -53,7 +53,7 @@ pub fn arrange(
   // A run of one section never writes, makes or removes a numbered page of another.
   claim if succeeds and only is some(section) {
     every step in result.steps {
-      if step.name is :numbered(number) { one_section.has_page(section, number, grids, current) }
+      if step.name is :numbered(number) { one_section.owns_page(section, number, grids, current) }
     }
   }
 

@@ -29,7 +29,7 @@ pub fn lay_out(
   claim if succeeds {
     flow.lay_out(roster.only(section), grids, sent_pages) returns fresh and every number: Positive {
       result.get(:numbered(number))
-        == if has_page(section, number, grids, current) {
+        == if owns_page(section, number, grids, current) {
           fresh.get(:numbered(number))
         } else {
           current.get(:numbered(number))
@@ -73,7 +73,7 @@ pub fn lay_out(
   }
 
   claim if fails Problem(_) {
-    (every number: Positive { not has_page(section, number, grids, current) })
+    (every number: Positive { not owns_page(section, number, grids, current) })
       or is_any_held(section, roster, grids, sent_pages, current)
       or is_any_displaced(section, roster, grids, sent_pages, current)
   }
@@ -117,7 +117,7 @@ fn owner(name: PageName, grids: Grids, current: Book) -> Section? {
 
 // The roster says which section a student is in, and the page only does once they've left.
 fn others_among(portraits: [Portrait], section: Section, roster: Roster) -> List<Portrait> {
-  claim result == portraits.filter(portrait => not has_student(section, portrait, roster))
+  claim result == portraits.filter(portrait => not owns_student(section, portrait, roster))
 
   enrolled = pages.ids_of(roster.portraits)
   members = pages.ids_of(roster.only(section).portraits)
@@ -133,7 +133,7 @@ fn numbered_pages(section: Section, grids: Grids, current: Book, fresh: Book) ->
   claim not result.has(:late) and not result.has(:overflow)
   claim every number: Positive {
     result.get(:numbered(number))
-      == if has_page(section, number, grids, current) {
+      == if owns_page(section, number, grids, current) {
         fresh.get(:numbered(number))
       } else {
         current.get(:numbered(number))
@@ -146,7 +146,7 @@ fn numbered_pages(section: Section, grids: Grids, current: Book, fresh: Book) ->
     invariant every other: PageName {
       book.get(other)
         == if other is :numbered(number) and names[..done].has(other) {
-          if has_page(section, number, grids, current) {
+          if owns_page(section, number, grids, current) {
             fresh.get(other)
           } else {
             current.get(other)
@@ -204,7 +204,7 @@ fn check_nobody_is_held(
     invariant every number: Positive {
       if names[..done].has(:numbered(number))
           and not sent_pages.has(:numbered(number))
-          and not has_page(section, number, grids, current) {
+          and not owns_page(section, number, grids, current) {
         every id in members { not shows(current.get(:numbered(number)), id) }
       }
     }
@@ -213,7 +213,7 @@ fn check_nobody_is_held(
     if owned_by == section or sent_pages.has(name) { continue }
     if current[name].portraits.first_where(portrait => members.has(portrait.id)) is some(held) {
       prove has_id(roster.only(section).portraits, held.id) and shows(current.get(name), held.id)
-      prove name is :numbered(number) and not has_page(section, number, grids, current)
+      prove name is :numbered(number) and not owns_page(section, number, grids, current)
       prove any student in roster.portraits { student.section == section and student.id == held.id }
       fail needs_whole_book(
         held,

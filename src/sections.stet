@@ -13,7 +13,8 @@ pub spec fn keep_sent_sections(grids: Grids, sent_pages: Book) -> Bool {
   }
 }
 
-pub spec fn has_page(section: Section, grids: Grids, sent_pages: Book) -> Bool {
+// Some numbered page is the section's, either in the grids or among the sent pages.
+pub spec fn has_numbered_page(section: Section, grids: Grids, sent_pages: Book) -> Bool {
   any number: Positive {
     grids.get(:numbered(number))?.section == section
       or sent_pages.get(:numbered(number))?.section == section
@@ -30,7 +31,7 @@ pub spec fn are_unnamed(students: [Portrait], grids: Grids, sent_pages: Book) ->
 pub spec fn agree(students: [Portrait], grids: Grids, sent_pages: Book) -> Bool {
   keep_sent_sections(grids, sent_pages)
     and (are_unnamed(students, grids, sent_pages)
-      or every student in students { has_page(student.section, grids, sent_pages) })
+      or every student in students { has_numbered_page(student.section, grids, sent_pages) })
 }
 
 pub fn check(roster: Roster, grids: Grids, sent_pages: Book) {
@@ -58,11 +59,13 @@ fn check_sent_pages(grids: Grids, sent_pages: Book) {
 }
 
 fn sections_with_pages(grids: Grids, sent_pages: Book) -> Set<Section> {
-  claim every section: Section { result.has(section) == has_page(section, grids, sent_pages) }
+  claim every section: Section {
+    result.has(section) == has_numbered_page(section, grids, sent_pages)
+  }
 
   var found = Set<Section>()
   for name, setup in grids {
-    invariant every section in found { has_page(section, grids, sent_pages) }
+    invariant every section in found { has_numbered_page(section, grids, sent_pages) }
     invariant every number: Positive {
       if grids.get(:numbered(number)) is some(done) and not _rest.has(:numbered(number)) {
         found.has(done.section)
@@ -73,7 +76,7 @@ fn sections_with_pages(grids: Grids, sent_pages: Book) -> Set<Section> {
   }
 
   for name, page in sent_pages {
-    invariant every section in found { has_page(section, grids, sent_pages) }
+    invariant every section in found { has_numbered_page(section, grids, sent_pages) }
     invariant every number: Positive {
       if grids.get(:numbered(number)) is some(done) { found.has(done.section) }
     }

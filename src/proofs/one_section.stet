@@ -2,7 +2,7 @@
 part of one_section
 
 // A page is the section's by its line in the grids, or by its file if it has no line.
-pub spec fn has_page(section: Section, number: Positive, grids: Grids, current: Book) -> Bool {
+pub spec fn owns_page(section: Section, number: Positive, grids: Grids, current: Book) -> Bool {
   if grids.get(:numbered(number)) is some(setup) {
     setup.section == section
   } else {
@@ -10,7 +10,7 @@ pub spec fn has_page(section: Section, number: Positive, grids: Grids, current: 
   }
 }
 
-pub spec fn has_student(section: Section, portrait: Portrait, roster: Roster) -> Bool {
+pub spec fn owns_student(section: Section, portrait: Portrait, roster: Roster) -> Bool {
   if has_id(roster.portraits, portrait.id) {
     any student in roster.portraits { student.id == portrait.id and student.section == section }
   } else {
@@ -26,7 +26,7 @@ pub spec fn late_others(
   current: Book,
 ) -> [Portrait] {
   if sent_pages.has(:late) { return [] }
-  portraits_on(current, :late).filter(portrait => not has_student(section, portrait, roster))
+  portraits_on(current, :late).filter(portrait => not owns_student(section, portrait, roster))
 }
 
 // One of the section's students is on an open numbered page of another section.
@@ -41,7 +41,7 @@ pub spec fn is_any_held(
     student.section == section and any number: Positive {
       shows(current.get(:numbered(number)), student.id)
         and not sent_pages.has(:numbered(number))
-        and not has_page(section, number, grids, current)
+        and not owns_page(section, number, grids, current)
     }
   }
 }
@@ -61,7 +61,7 @@ pub spec fn is_any_displaced(
         name == :overflow
           or (name is :numbered(number)
             and not sent_pages.has(name)
-            and has_page(section, number, grids, current))
+            and owns_page(section, number, grids, current))
       }
     }
   }
@@ -86,7 +86,7 @@ pub proof fn matches_a_plain_run(
     and identical(book, partial)
   require flow.lay_out(roster, grids, sent_pages) returns book and identical(book, whole)
   claim every number: Positive {
-    if has_page(section, number, grids, current) {
+    if owns_page(section, number, grids, current) {
       partial.get(:numbered(number)) == whole.get(:numbered(number))
     }
   }
@@ -123,7 +123,7 @@ spec fn Run.is_valid(self) -> Bool {
   })
     and (every number: Positive {
       @book.get(:numbered(number))
-        == if has_page(@section, number, @grids, @current) {
+        == if owns_page(@section, number, @grids, @current) {
           @fresh.get(:numbered(number))
         } else {
           @current.get(:numbered(number))
