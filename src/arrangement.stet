@@ -2,6 +2,7 @@
 import ./flow
 import ./inputs { Grids, Roster }
 import ./one_section
+import ./one_section_terms { owns_page }
 import ./order
 import ./pages { Book, PageName, Section, count_id, has_id, is_in, portraits_on, times_in }
 import ./problem { Problem }
@@ -53,7 +54,7 @@ pub fn arrange(
   // A run of one section never writes, makes or removes a numbered page of another.
   claim if succeeds and only is some(section) {
     every step in result.steps {
-      if step.name is :numbered(number) { one_section.owns_page(section, number, grids, current) }
+      if step.name is :numbered(number) { owns_page(section, number, grids, current) }
     }
   }
 

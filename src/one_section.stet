@@ -2,6 +2,7 @@
 import ./alphabet { is_alphabetical }
 import ./flow { NoRoom }
 import ./inputs { Grids, Roster }
+import ./one_section_terms { is_any_displaced, is_any_held, late_others, owns_page, owns_student }
 import ./order
 import ./pages {
   Book, Page, PageName, Portrait, Positive, Section, count_id, has_id, in_book_order, is_in,
