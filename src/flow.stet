@@ -136,7 +136,7 @@ pub proof fn nobody_is_in_another_section(
   prove every shown in students_on(book, name) {
     if shown.id == student.id { shown == student }
   } by {
-    id_tells_who(roster.portraits, shown, student)
+    pages.id_tells_who(roster.portraits, shown, student)
   }
 }
 

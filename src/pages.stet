@@ -1,6 +1,8 @@
 // What a page is, and how it's kept in a file.
 import json { Json }
 
+part proofs/pages
+
 pub type Positive = Int where it >= 1
 
 // A part of the book with pages of its own, such as a grade. The unnamed section is empty.
@@ -147,11 +149,6 @@ pub spec fn count_id(portraits: [Portrait], id: Text) -> Int {
 
 pub spec fn times_in(book: Book, id: Text) -> Int {
   book.values().sum(page => count_id(page.portraits, id))
-}
-
-pub proof fn is_in_if_counted(book: Book, id: Text) {
-  claim times_in(book, id) >= 0
-  claim is_in(book, id) == (times_in(book, id) > 0)
 }
 
 pub fn in_book_order(names: [PageName]) -> List<PageName> {

@@ -98,7 +98,7 @@ proof fn only_the_displaced_fall_off(run: Run, student: Portrait) {
     prove every other in run.roster.portraits {
       if other.id == student.id { other == student }
     } by {
-      flow.id_tells_who(run.roster.portraits, student, other)
+      pages.id_tells_who(run.roster.portraits, student, other)
     }
 
     prove if shows(run.current.get(:late), student.id) {
@@ -141,14 +141,14 @@ pub proof fn has_its_students_once(
     keeps_own_student(run, student)
     adds_no_copy(run, student, one)
     adds_no_copy(run, student, other)
-    flow.two_pages_count(fresh, one, other, student.id)
+    pages.two_pages_count(fresh, one, other, student.id)
     pages.is_in_if_counted(sent_pages, student.id)
     if shows(book.get(one), student.id) and not sent_pages.has(one) {
       prove count_id(portraits_on(book, one), student.id) >= 1
-      counts_as_student(fresh, one, student.id)
+      pages.counts_as_student(fresh, one, student.id)
       prove not is_in(sent_pages, student.id)
       prove count_id(roster.only(section).portraits, student.id) <= 1
-      counts_as_student(book, other, student.id)
+      pages.counts_as_student(book, other, student.id)
     }
   }
 }
@@ -161,9 +161,4 @@ proof fn adds_no_copy(run: Run, student: Portrait, name: PageName) {
       <= count_id(portraits_on(run.fresh, name), student.id)
 
   prove count_id(late_others(run.section, run.roster, run.sent_pages, run.current), student.id) == 0
-}
-
-proof fn counts_as_student(book: Book, name: PageName, id: Text) {
-  claim shows(book.get(name), id) == (count_id(portraits_on(book, name), id) > 0)
-  claim shows(book.get(name), id) == has_id(pages.students_on(book, name), id)
 }

@@ -47,19 +47,6 @@ spec fn counts_each_once(book: Book, students: [Portrait], sent_pages: Book) -> 
     }
 }
 
-pub proof fn id_tells_who(students: [Portrait], one: Portrait, other: Portrait) {
-  require count_id(students, one.id) <= 1, students.has(one), students.has(other)
-  claim if one.id == other.id { one == other }
-}
-
-pub proof fn two_pages_count(book: Book, one: PageName, other: PageName, id: Text) {
-  claim times_in(book, id) >= count_id(portraits_on(book, one), id)
-  claim if one != other {
-    times_in(book, id)
-      >= count_id(portraits_on(book, one), id) + count_id(portraits_on(book, other), id)
-  }
-}
-
 proof fn is_seated_once(
   book: Book,
   students: [Portrait],
@@ -74,7 +61,7 @@ proof fn is_seated_once(
     if is_on_open_page(student, other, book, sent_pages) { other == name }
   }
 
-  two_pages_count(book, name, name, student.id)
+  pages.two_pages_count(book, name, name, student.id)
   pages.is_in_if_counted(sent_pages, student.id)
   prove count_id(portraits_on(book, name), student.id) >= 1
 }
@@ -265,7 +252,7 @@ proof fn page_matches(
       if student.id == namesake.id { student == namesake }
     }
   } by {
-    id_tells_who(other.students, student, namesake)
+    pages.id_tells_who(other.students, student, namesake)
   }
 
   fill_alike(ours, theirs, places)
