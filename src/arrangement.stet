@@ -4,7 +4,7 @@ import ./inputs { Grids, Roster }
 import ./one_section
 import ./one_section_terms { owns_page }
 import ./order
-import ./pages { Book, PageName, Section, count_id, has_id, is_in, portraits_on, times_in }
+import ./pages { Book, PageName, Section, count_id, has_id, is_in, saved_portraits, times_in }
 import ./problem { Problem }
 import ./ripple { Step, is_in_after, page_after }
 import ./sections
@@ -14,7 +14,7 @@ pub data Arrangement { book: Book, steps: List<Step> }
 
 // How many portraits of this student have gone to the printer.
 pub spec fn times_sent(book: Book, sent_list: Set<PageName>, id: Text) -> Int {
-  sent_list.keys().sum(name => count_id(portraits_on(book, name), id))
+  sent_list.keys().sum(name => count_id(saved_portraits(book, name), id))
 }
 
 // Brings the whole book up to date, or only one section of it. `sent_list` has the names in
@@ -196,7 +196,7 @@ fn pages_listed(sent_list: Set<PageName>, current: Book) -> Book {
 
     invariant every id: Text {
       times_in(sent_pages, id)
-        == names[..done].sum(other => count_id(portraits_on(current, other), id))
+        == names[..done].sum(other => count_id(saved_portraits(current, other), id))
     }
 
     sent_pages[name] = current.get(name) else fail Problem {

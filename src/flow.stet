@@ -10,7 +10,7 @@ import ./order {
   places_on, section_in,
 }
 import ./pages {
-  Book, Page, PageName, Portrait, Positive, Section, count_id, is_in, portraits_on, shows,
+  Book, Page, PageName, Portrait, Positive, Section, count_id, is_in, saved_portraits, shows,
   students_on, times_in,
 }
 
@@ -69,7 +69,7 @@ pub fn lay_out(roster: Roster, grids: Grids, sent_pages: Book) -> Book {
   claim if succeeds {
     every number: Positive {
       if not sent_pages.has(:numbered(number)) {
-        every portrait in portraits_on(result, :numbered(number)) { portrait.section.is_empty() }
+        every portrait in saved_portraits(result, :numbered(number)) { portrait.section.is_empty() }
       }
     }
   }
@@ -86,7 +86,7 @@ pub fn lay_out(roster: Roster, grids: Grids, sent_pages: Book) -> Book {
     if is_seating(seats, roster.portraits, grids, sent_pages) {
       late = order.late_count(seats, roster.portraits, sent_pages)
       if succeeds {
-        sent_pages.has(:late) or portraits_on(result, :late).size <= late
+        sent_pages.has(:late) or saved_portraits(result, :late).size <= late
       } else {
         late > order.late_places(grids, sent_pages)
       }
@@ -112,7 +112,7 @@ pub fn lay_out(roster: Roster, grids: Grids, sent_pages: Book) -> Book {
     fail NoRoom { places_needed: late.size }
   }
 
-  prove students_on(book, :late) == portraits_on(book, :late)
+  prove students_on(book, :late) == saved_portraits(book, :late)
   proof is_in_order(book, Flow { queue, spans, grids, sent_pages })
   book
 }

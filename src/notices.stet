@@ -1,6 +1,6 @@
 // What the committee should know about particular students after a run.
 import ./inputs { Roster }
-import ./pages { Book, PageName, Portrait, Section, has_id, in_book_order, is_in, portraits_on }
+import ./pages { Book, PageName, Portrait, Section, has_id, in_book_order, is_in, saved_portraits }
 
 pub data Notice { portrait: Portrait, event: Event }
 
@@ -25,10 +25,10 @@ pub fn removals(before: Book, after: Book) -> List<Notice> {
 
   claim every notice in result {
     notice.event is :removed
-      and any name: PageName { portraits_on(before, name).has(notice.portrait) }
+      and any name: PageName { saved_portraits(before, name).has(notice.portrait) }
   }
 
-  shown = pages.portraits_in(before)
+  shown = pages.all_saved_portraits(before)
   var settled = pages.ids_in(after), notices = List<Notice>()
   for done, portrait in shown {
     invariant every id: Text {

@@ -6,7 +6,7 @@ import ./one_section_terms { is_any_displaced, is_any_held, late_others, owns_pa
 import ./order
 import ./pages {
   Book, Page, PageName, Portrait, Positive, Section, count_id, has_id, in_book_order, is_in,
-  portraits_on, shows,
+  saved_portraits, shows,
 }
 import ./problem { Problem }
 import ./sections
@@ -55,10 +55,10 @@ pub fn lay_out(
   claim if succeeds and not sent_pages.has(:late) {
     flow.lay_out(roster.only(section), grids, sent_pages) returns fresh
       and result.get(:late)?.grid == grids.get(:late)?.grid
-      and is_alphabetical(portraits_on(result, :late))
+      and is_alphabetical(saved_portraits(result, :late))
       and is_permutation(
-        portraits_on(result, :late),
-        portraits_on(fresh, :late) + late_others(section, roster, sent_pages, current),
+        saved_portraits(result, :late),
+        saved_portraits(fresh, :late) + late_others(section, roster, sent_pages, current),
       )
   }
 
@@ -68,7 +68,8 @@ pub fn lay_out(
   claim if fails NoRoom(_) {
     if flow.lay_out(roster.only(section), grids, sent_pages) returns fresh {
       not sent_pages.has(:late)
-        and portraits_on(fresh, :late).size + late_others(section, roster, sent_pages, current).size
+        and saved_portraits(fresh, :late).size
+            + late_others(section, roster, sent_pages, current).size
           > order.late_places(grids, sent_pages)
     }
   }
@@ -79,7 +80,7 @@ pub fn lay_out(
       or is_any_displaced(section, roster, grids, sent_pages, current)
   }
 
-  on_late_page = if sent_pages.has(:late) { [] } else { portraits_on(current, :late) }
+  on_late_page = if sent_pages.has(:late) { [] } else { saved_portraits(current, :late) }
   staying = others_among(on_late_page, section, roster)
 
   // A run that drops a section may have been killed between its last page and the late page.

@@ -145,7 +145,7 @@ fn model(roster: Roster, grids: Grids, sent_pages: Book, current: Book) -> (Book
   var roomy = copy grids
   roomy[:late] = grids_of("late:9")[:late]
   var sent_numbered = copy sent_pages
-  late_ids = pages.ids_of(portraits_on(sent_pages, :late))
+  late_ids = pages.ids_of(saved_portraits(sent_pages, :late))
   _ = sent_numbered.swap_remove(:late)
   unsent = roster.portraits.filter(student => not late_ids.has(student.id))
   plain = flow.lay_out(
@@ -162,7 +162,7 @@ fn model(roster: Roster, grids: Grids, sent_pages: Book, current: Book) -> (Book
   }
 
   var late = plain[:late].portraits.filter(student => student.section == "X")
-  for shown in portraits_on(current, :late) {
+  for shown in saved_portraits(current, :late) {
     student = roster.portraits.first_where(student => student.id == shown.id) else shown
     if student.section != "X" and not sent_pages.has(:late) { late.push(shown) }
   }

@@ -1,7 +1,9 @@
 // Which pages and students are a section's own, and who is out of place for a run of that section.
 // These are terms for one_section's claims, and the code doesn't use them.
 import ./inputs { Grids, Roster }
-import ./pages { Book, PageName, Portrait, Positive, Section, has_id, is_in, portraits_on, shows }
+import ./pages {
+  Book, PageName, Portrait, Positive, Section, has_id, is_in, saved_portraits, shows,
+}
 
 // A page is the section's by its line in the grids, or by its file if it has no line.
 pub spec fn owns_page(section: Section, number: Positive, grids: Grids, current: Book) -> Bool {
@@ -28,7 +30,7 @@ pub spec fn late_others(
   current: Book,
 ) -> [Portrait] {
   if sent_pages.has(:late) { return [] }
-  portraits_on(current, :late).filter(portrait => not owns_student(section, portrait, roster))
+  saved_portraits(current, :late).filter(portrait => not owns_student(section, portrait, roster))
 }
 
 // One of the section's students is on an open numbered page of another section.

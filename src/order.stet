@@ -2,7 +2,7 @@
 // terms for claims, and the code doesn't use them.
 import ./alphabet { are_in_order, is_alphabetical, sort_key }
 import ./inputs { Grids }
-import ./pages { Book, PageName, Portrait, Positive, Section, is_in, portraits_on, students_on }
+import ./pages { Book, PageName, Portrait, Positive, Section, is_in, saved_portraits, students_on }
 
 pub spec fn is_open(grids: Grids, sent_pages: Book, number: Positive) -> Bool {
   grids.has(:numbered(number)) and not sent_pages.has(:numbered(number))
@@ -27,7 +27,7 @@ pub spec fn is_too_early(portrait: Portrait, number: Positive, sent_pages: Book)
   any other: Positive {
     other < number
       and is_sent_in(portrait.section, other, sent_pages)
-      and any shown in portraits_on(sent_pages, :numbered(other)) {
+      and any shown in saved_portraits(sent_pages, :numbered(other)) {
         sort_key(portrait) < sort_key(shown)
       }
   }
@@ -39,7 +39,7 @@ pub spec fn is_too_late(portrait: Portrait, number: Positive, sent_pages: Book) 
   any other: Positive {
     number < other
       and is_sent_in(portrait.section, other, sent_pages)
-      and any shown in portraits_on(sent_pages, :numbered(other)) {
+      and any shown in saved_portraits(sent_pages, :numbered(other)) {
         sort_key(shown) < sort_key(portrait)
       }
   }

@@ -8,7 +8,8 @@ pub type Positive = Int where it >= 1
 // A part of the book with pages of its own, such as a grade. The unnamed section is empty.
 pub type Section = Text
 
-// The student's id says who a portrait is of. The rest may be corrected later.
+// The student's id says who a portrait is of. The rest may be corrected later. On a numbered page,
+// `section` is left blank, and `Page.student` puts it back.
 pub data Portrait {
   id: Text,
   last_name: Text,
@@ -117,18 +118,22 @@ pub fn PageName.of_file(file_name: Str) -> PageName? {
 
 pub type Book = Map<PageName, Page>
 
-pub fn portraits_on(book: Book, name: PageName) -> [Portrait] {
+// A page's portraits as its file has them, so on a numbered page their sections are blank. Use this
+// for ids, names and counts.
+pub fn saved_portraits(book: Book, name: PageName) -> [Portrait] {
   if book.get(name) is some(page) { page.portraits } else { [] }
 }
 
-// A portrait on this page as the roster would have it, with its section wherever that's recorded.
-pub fn Page.student(self, name: PageName, portrait: Portrait) -> Portrait {
-  if name is :numbered(_) { Portrait { ..portrait, section: @section } } else { portrait }
-}
-
+// The same portraits as the roster would have them, each with its section. Use this, or
+// `Page.student` in code, to ask a student's section or to compare them with the roster.
 pub spec fn students_on(book: Book, name: PageName) -> [Portrait] {
   page = book.get(name) else return []
   page.portraits.map(portrait => page.student(name, portrait))
+}
+
+// Turns one of this page's saved portraits into a student, by putting its section back.
+pub fn Page.student(self, name: PageName, portrait: Portrait) -> Portrait {
+  if name is :numbered(_) { Portrait { ..portrait, section: @section } } else { portrait }
 }
 
 pub spec fn has_id(portraits: [Portrait], id: Text) -> Bool {
@@ -157,10 +162,10 @@ pub fn in_book_order(names: [PageName]) -> List<PageName> {
   names.sorted_by(name => name.position())
 }
 
-// All the portraits in the book, in its order.
-pub fn portraits_in(book: Book) -> List<Portrait> {
+// Every page's saved portraits, in the order of the book.
+pub fn all_saved_portraits(book: Book) -> List<Portrait> {
   claim every portrait: Portrait {
-    result.has(portrait) == any name: PageName { portraits_on(book, name).has(portrait) }
+    result.has(portrait) == any name: PageName { saved_portraits(book, name).has(portrait) }
   }
 
   claim every id: Text { has_id(result, id) == is_in(book, id) }

@@ -62,7 +62,7 @@ pub fn list_removals(before: Book, after: Book) -> Text {
 // The text has a line which says that this student of the book is no longer in it.
 pub spec fn names_as_removed(text: [u8], book: Book, id: Text) -> Bool {
   any name: PageName {
-    any portrait in pages.portraits_on(book, name) {
+    any portrait in pages.saved_portraits(book, name) {
       portrait.id == id and text.contains(line(Notice { portrait, event: :removed }))
     }
   }

@@ -1,8 +1,8 @@
 // Decides the order in which pages are written, so that nobody is ever on no page.
 import graph { Graph }
 import ./pages {
-  Book, Grid, Page, PageName, Portrait, has_id, ids_in, ids_of, in_book_order, is_in, portraits_on,
-  shows,
+  Book, Grid, Page, PageName, Portrait, has_id, ids_in, ids_of, in_book_order, is_in,
+  saved_portraits, shows,
 }
 
 part proofs/ripple
@@ -46,7 +46,7 @@ pub fn plan(current: Book, target: Book) -> List<Step> {
   var steps = List<Step>()
   if not stranded.is_empty() {
     // Those already on the overflow page may be nowhere else, so they stay.
-    parked = portraits_on(current, :overflow) + stranded
+    parked = saved_portraits(current, :overflow) + stranded
     grid = Grid { rows: parked.size, columns: 1 }
     steps.push(Step { name: :overflow, page: Page { grid, portraits: parked } })
   }
@@ -84,7 +84,7 @@ fn safe_throughout(current: Book, target: Book) -> Set<Text> {
 
   var safe = Set<Text>()
   for name, page in current {
-    belonging = ids_of(portraits_on(target, name))
+    belonging = ids_of(saved_portraits(target, name))
     for portrait in page.portraits {
       if name == :overflow or belonging.has(portrait.id) { safe.add(portrait.id) }
     }
@@ -105,14 +105,14 @@ fn receivers_first(
 
   var receivers = Map<Text, Int>()
   for index, name in names {
-    for portrait in portraits_on(target, name) {
+    for portrait in saved_portraits(target, name) {
       if not safe.has(portrait.id) { receivers[portrait.id] = index }
     }
   }
 
   moves = Graph.of_lists(
     names.map(
-      name => portraits_on(current, name).filter_map(portrait => receivers.get(portrait.id))
+      name => saved_portraits(current, name).filter_map(portrait => receivers.get(portrait.id))
     )
   )
   moves.postorder(List.filled_by(names.size, index => index)).map(index => names[index])
@@ -143,8 +143,8 @@ fn stranded_by(order: [PageName], current: Book, target: Book, safe: Set<Text>) 
       }
     }
 
-    secured.add_all(ids_of(portraits_on(target, name)))
-    given = portraits_on(current, name)
+    secured.add_all(ids_of(saved_portraits(target, name)))
+    given = saved_portraits(current, name)
     spec earlier_stranded = stranded
     for index, portrait in given {
       invariant every id: Text {

@@ -132,15 +132,15 @@ spec fn is_greedy(
 spec fn are_landmarks(landmarks: [Landmark], sent_pages: Book) -> Bool {
   (every landmark in landmarks {
     is_sent_in(landmark.section, landmark.number, sent_pages)
-      and (any shown in portraits_on(sent_pages, :numbered(landmark.number)) {
+      and (any shown in saved_portraits(sent_pages, :numbered(landmark.number)) {
         sort_key(shown) == landmark.first
       })
-      and any shown in portraits_on(sent_pages, :numbered(landmark.number)) {
+      and any shown in saved_portraits(sent_pages, :numbered(landmark.number)) {
         sort_key(shown) == landmark.last
       }
   })
     and every number: Positive {
-      every shown in portraits_on(sent_pages, :numbered(number)) {
+      every shown in saved_portraits(sent_pages, :numbered(number)) {
         any landmark in landmarks {
           landmark.number == number and landmark.first <= sort_key(shown) <= landmark.last
         }
@@ -205,7 +205,7 @@ proof fn gap_is_bounded_by_sent_pages(
       any other: Positive {
         number < other
           and is_sent_in(gap.section, other, sent_pages)
-          and any shown in portraits_on(sent_pages, :numbered(other)) { sort_key(shown) == high }
+          and any shown in saved_portraits(sent_pages, :numbered(other)) { sort_key(shown) == high }
       }
     }
 

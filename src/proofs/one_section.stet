@@ -66,8 +66,8 @@ spec fn Run.is_valid(self) -> Bool {
     and not @book.has(:overflow)
     and (@sent_pages.has(:late)
       or is_permutation(
-        portraits_on(@book, :late),
-        portraits_on(@fresh, :late) + late_others(@section, @roster, @sent_pages, @current),
+        saved_portraits(@book, :late),
+        saved_portraits(@fresh, :late) + late_others(@section, @roster, @sent_pages, @current),
       ))
 }
 
@@ -132,7 +132,7 @@ pub proof fn has_its_students_once(
   require roster.portraits.has(student), student.section == section
   claim is_in(book, student.id)
   claim if shows(book.get(one), student.id) and not sent_pages.has(one) {
-    count_id(portraits_on(book, one), student.id) == 1
+    count_id(saved_portraits(book, one), student.id) == 1
       and (other == one or not shows(book.get(other), student.id))
   }
 
@@ -144,7 +144,7 @@ pub proof fn has_its_students_once(
     pages.two_pages_count(fresh, one, other, student.id)
     pages.is_in_if_counted(sent_pages, student.id)
     if shows(book.get(one), student.id) and not sent_pages.has(one) {
-      prove count_id(portraits_on(book, one), student.id) >= 1
+      prove count_id(saved_portraits(book, one), student.id) >= 1
       pages.counts_as_student(fresh, one, student.id)
       prove not is_in(sent_pages, student.id)
       prove count_id(roster.only(section).portraits, student.id) <= 1
@@ -157,8 +157,8 @@ proof fn adds_no_copy(run: Run, student: Portrait, name: PageName) {
   require run.is_valid(), run.roster.portraits.has(student), student.section == run.section
   require not is_any_held(run.section, run.roster, run.grids, run.sent_pages, run.current)
   claim run.sent_pages.has(name)
-    or count_id(portraits_on(run.book, name), student.id)
-      <= count_id(portraits_on(run.fresh, name), student.id)
+    or count_id(saved_portraits(run.book, name), student.id)
+      <= count_id(saved_portraits(run.fresh, name), student.id)
 
   prove count_id(late_others(run.section, run.roster, run.sent_pages, run.current), student.id) == 0
 }

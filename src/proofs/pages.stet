@@ -7,10 +7,10 @@ pub proof fn id_tells_who(students: [Portrait], one: Portrait, other: Portrait) 
 }
 
 pub proof fn two_pages_count(book: Book, one: PageName, other: PageName, id: Text) {
-  claim times_in(book, id) >= count_id(portraits_on(book, one), id)
+  claim times_in(book, id) >= count_id(saved_portraits(book, one), id)
   claim if one != other {
     times_in(book, id)
-      >= count_id(portraits_on(book, one), id) + count_id(portraits_on(book, other), id)
+      >= count_id(saved_portraits(book, one), id) + count_id(saved_portraits(book, other), id)
   }
 }
 
@@ -20,6 +20,6 @@ pub proof fn is_in_if_counted(book: Book, id: Text) {
 }
 
 pub proof fn counts_as_student(book: Book, name: PageName, id: Text) {
-  claim shows(book.get(name), id) == (count_id(portraits_on(book, name), id) > 0)
+  claim shows(book.get(name), id) == (count_id(saved_portraits(book, name), id) > 0)
   claim shows(book.get(name), id) == has_id(students_on(book, name), id)
 }

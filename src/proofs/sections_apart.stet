@@ -63,7 +63,7 @@ proof fn is_seated_once(
 
   pages.two_pages_count(book, name, name, student.id)
   pages.is_in_if_counted(sent_pages, student.id)
-  prove count_id(portraits_on(book, name), student.id) >= 1
+  prove count_id(saved_portraits(book, name), student.id) >= 1
 }
 
 proof fn is_seated(book: Book, students: [Portrait], sent_pages: Book, student: Portrait) {
