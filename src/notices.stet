@@ -9,8 +9,8 @@ pub type Event =
   | duplicate_removed
   | late
   | sent_but_left(PageName)
-  | sent_but_corrected(PageName)
-  | sent_but_renamed(name: PageName, now: Portrait)
+  // If the name differs, this may be a newcomer who was given the same id, and so is on no page.
+  | sent_but_corrected(name: PageName, new_caption: Text?)
   | sent_again(first: PageName, again: PageName)
 
 // A student who was sent twice is the one case in which a run can't leave everyone in once.
@@ -78,38 +78,45 @@ fn duplicates(before: Book, after: Book) -> List<Notice> {
   })
 }
 
-// The portraits that aren't where or how the roster alone would have them.
+// The students who aren't where or how the roster alone would have them, in the order of the book.
 fn misfits(roster: Roster, sent_list: Set<PageName>, book: Book) -> List<Notice> {
   entries = Map.of(roster.portraits, portrait => (portrait.id, portrait))
   var notices = List<Notice>()
   for id, places in appearances(book) {
     entry = entries.get(id)
-    if not sent_list.has(:late)
-        and places.first_where(place => place.name == :late and entry == place.portrait)
-          is some(late) {
-      notices.push(Notice { portrait: late.portrait, event: :late })
-    }
+    if not sent_list.has(:late) and lateness(entry, places) is some(notice) { notices.push(notice) }
+    notices.append(about_sent_pages(entry, places.filter(place => sent_list.has(place.name))))
+  }
 
-    // An open page may be out of date too, if it's waiting for its section's run.
-    sent_places = places.filter(place => sent_list.has(place.name))
-    for index, place in sent_places {
-      (name, portrait) = (place.name, place.portrait)
-      if entry is none {
-        notices.push(Notice { portrait, event: :sent_but_left(name) })
-      } else if entry is some(now) and not now.has_name_of(portrait) {
-        // This may be a newcomer who was given the same id, and so is on no page.
-        notices.push(Notice { portrait, event: :sent_but_renamed(name, now) })
-      } else if entry != portrait {
-        notices.push(Notice { portrait, event: :sent_but_corrected(name) })
-      }
+  notices
+}
 
-      if index > 0 {
-        notices.push(Notice { portrait, event: :sent_again(sent_places[0].name, name) })
-      }
+// A portrait that isn't as the roster has it is only waiting for its own section's run.
+fn lateness(entry: read Portrait?, places: [Appearance]) -> Notice? {
+  late = try places.first_where(place => place.name == :late and entry == place.portrait)
+  Notice { portrait: late.portrait, event: :late }
+}
+
+// What's wrong with each of one student's sent portraits. No run can mend these.
+fn about_sent_pages(entry: read Portrait?, places: [Appearance]) -> List<Notice> {
+  var notices = List<Notice>()
+  for index, place in places {
+    (name, portrait) = (place.name, place.portrait)
+    if change_since_sent(entry, place) is some(event) { notices.push(Notice { portrait, event }) }
+    if index > 0 {
+      notices.push(Notice { portrait, event: :sent_again(places[0].name, name) })
     }
   }
 
   notices
+}
+
+// `entry` is what the roster now has for the student.
+fn change_since_sent(entry: read Portrait?, place: Appearance) -> Event? {
+  now = entry else return :sent_but_left(place.name)
+  if now == place.portrait { return none }
+  new_caption = if now.has_name_of(place.portrait) { none } else { some(now.caption()) }
+  :sent_but_corrected(place.name, new_caption)
 }
 
 data Appearance { name: PageName, portrait: Portrait }

@@ -1,5 +1,6 @@
 import ./arrangement
 import ./pages { Grid, Page }
+import ./report
 import ./samples { book_of, grids_of, roster_header, roster_of }
 
 // With so few students, most books have someone about whom there are several things to say.
@@ -50,12 +51,15 @@ test "the report says all that's true of each student, and nothing else" (
     for name in sent_list {
       for shown in before[name].portraits.filter(portrait => portrait.id == id) {
         if entry is none { expected.push(:sent_but_left(name)) }
-        if entry is some(now) and now != shown { expected.push(:sent_but_corrected(name)) }
+        if entry is some(now) and now != shown { expected.push(:sent_but_corrected(name, none)) }
       }
     }
 
     own = notices.filter(notice => notice.portrait.id == id)
-    expect own.map(notice => "{notice.event}").sorted() == expected.map(event => "{event}").sorted()
+    expect own.size == expected.size
+      and expected.all(
+        event => own.count(notice => notice.event == event) == expected.count(same => same == event)
+      )
     expect own.any(notice => notice.is_fault()) == (is_on.size > 1)
   }
 }
@@ -64,9 +68,8 @@ test "the report says all that's true of each student, and nothing else" (
 fn said(letters: Str, sent_list: Str, before: Str, after: Str) -> Text {
   roster = roster_of(letters)
   all = gather(roster, inputs.parse_sent(sent_list), book_of(before), book_of(after))
-  (removals(book_of(before), book_of(after)) + for_section("X", all, roster, book_of(before)))
-    .map(notice => "{notice.portrait.id} {notice.event}")
-    .join(", ")
+  report.list_removals(book_of(before), book_of(after))
+    + report.list_notices(for_section("X", all, roster, book_of(before)))
 }
 
 test "a run of one section says nothing of the others' students" {
@@ -76,17 +79,20 @@ test "a run of one section says nothing of the others' students" {
 
 test "a run of one section names those whom it removed, and its own duplicates" {
   expect said("a/X", "", "1:ab/X 2:c/Y overflow:ad", "1:a/X 2:/X")
-    == "b removed, c removed, d removed, a duplicate_removed"
+    == "No longer in the book: b (b)\nNo longer in the book: c (c)\nNo longer in the book: d (d)\n"
+      + "Duplicate removed: a (a)\n"
 }
 
 test "someone who changed section after being sent is in both sections' reports" {
   book = "1:a/X 2:b/Y"
   expect said("a/Y b/X", "1\n2", book, book)
-    == "a sent_but_corrected(numbered(1)), b sent_but_corrected(numbered(2))"
+    == "Corrected, but already sent on page 1: a (a)\n"
+      + "Corrected, but already sent on page 2: b (b)\n"
 }
 
 test "an open page that's still to be arranged isn't taken for a sent one" {
   book = "1:ab/X 2:ab/Y late:a"
   expect said("a/Y", "1", book, book)
-    == "a sent_but_corrected(numbered(1)), b sent_but_left(numbered(1))"
+    == "Corrected, but already sent on page 1: a (a)\n"
+      + "Off the roster, but already sent on page 1: b (b)\n"
 }

@@ -78,9 +78,10 @@ fn sentence(notice: Notice) -> Text {
     :late if notice.portrait.section.is_empty() => "On the late page: {student}"
     :late => "On the late page, from {notice.portrait.section}: {student}"
     :sent_but_left(name) => "Off the roster, but already sent on {name.title()}: {student}"
-    :sent_but_corrected(name) => "Corrected, but already sent on {name.title()}: {student}"
-    :sent_but_renamed(name, now) =>
-      "Corrected, but already sent on {name.title()}: {student}, now {now.caption()} on the roster"
+    :sent_but_corrected(name, new_caption) => {
+      ending = if new_caption is some(caption) { ", now {caption} on the roster" } else { "" }
+      "Corrected, but already sent on {name.title()}: {student}{ending}"
+    }
     :sent_again(first, again) => "Sent twice, on {first.title()} and {again.title()}: {student}"
   }
 }
