@@ -168,8 +168,7 @@ fn arrange(path: Setting, is_dry_run: Bool, only: Section?) -> Outcome {
     ""
   }
 
-  var news = notices.gather(roster, sent_list, current, planned.book)
-  if only is some(section) { news = notices.for_section(section, news, roster, current) }
+  news = notices.gather(roster, sent_list, current, planned.book, only)
   Outcome {
     output: opening
       + report.list_steps(planned.steps)

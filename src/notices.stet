@@ -1,11 +1,11 @@
-// What the committee should know about particular students after a run.
+// What the committee should know about the students who are still in the book after a run. Those
+// who leave it are named before the run, by removals.stet.
 import ./inputs { Roster }
-import ./pages { Book, PageName, Portrait, Section, has_id, in_book_order, is_in, saved_portraits }
+import ./pages { Book, PageName, Portrait, Section, in_book_order }
 
 pub data Notice { portrait: Portrait, event: Event }
 
 pub type Event =
-  | removed
   | duplicate_removed
   | late
   | sent_but_left(PageName)
@@ -16,43 +16,20 @@ pub type Event =
 // A student who was sent twice is the one case in which a run can't leave everyone in once.
 pub fn Notice.is_fault(self) -> Bool { @event is :sent_again(_, _) }
 
-// Names each student whom a run takes out of the book, whatever their section.
-pub fn removals(before: Book, after: Book) -> List<Notice> {
-  claim every id: Text {
-    (any notice in result { notice.portrait.id == id })
-      == (is_in(before, id) and not is_in(after, id))
-  }
-
-  claim every notice in result {
-    notice.event is :removed
-      and any name: PageName { saved_portraits(before, name).has(notice.portrait) }
-  }
-
-  shown = pages.all_saved_portraits(before)
-  var settled = pages.ids_in(after), notices = List<Notice>()
-  for done, portrait in shown {
-    invariant every id: Text {
-      settled.has(id) == (is_in(after, id) or has_id(shown[..done], id))
-    }
-
-    invariant every id: Text {
-      (any notice in notices { notice.portrait.id == id })
-        == (settled.has(id) and not is_in(after, id))
-    }
-
-    if settled.add(portrait.id) { notices.push(Notice { portrait, event: :removed }) }
-  }
-
-  notices
+// The notices of a run of the whole book, or of only one section.
+pub fn gather(
+  roster: Roster,
+  sent_list: Set<PageName>,
+  before: Book,
+  after: Book,
+  only: Section? = none,
+) -> List<Notice> {
+  all = duplicates(before, after) + misfits(roster, sent_list, after)
+  if only is some(section) { for_section(section, all, roster, before) } else { all }
 }
 
-// All that there is to say of the students who are still in the book.
-pub fn gather(roster: Roster, sent_list: Set<PageName>, before: Book, after: Book) -> List<Notice> {
-  duplicates(before, after) + misfits(roster, sent_list, after)
-}
-
-// What a run of one section has to say.
-pub fn for_section(section: Section, all: [Notice], roster: Roster, before: Book) -> List<Notice> {
+// Keeps the section's own late students, and the rest about whoever is or was in the section.
+fn for_section(section: Section, all: [Notice], roster: Roster, before: Book) -> List<Notice> {
   var members = pages.ids_of(roster.only(section).portraits)
   for name, page in before {
     for shown in page.portraits {

@@ -1,5 +1,6 @@
 import ./arrangement
 import ./pages { Grid, Page }
+import ./removals
 import ./report
 import ./samples { book_of, grids_of, roster_header, roster_of }
 
@@ -38,13 +39,15 @@ test "the report says all that's true of each student, and nothing else" (
   rows = [0, 1, 2, 3].filter_map(id => "{id},{id},,{try retakes[id]}.jpg\n")
   roster = inputs.parse_roster(roster_header + rows.join(""))
   after = arrangement.arrange(roster, grids_of("1:1 2:1 3:1 late:4"), sent_list, before).book
-  notices = removals(before, after) + gather(roster, sent_list, before, after)
+  (removed, notices) = (removals.between(before, after), gather(roster, sent_list, before, after))
 
   for id in ["0", "1", "2", "3"] {
     entry = roster.portraits.first_where(portrait => portrait.id == id)
     (was_on, is_on) = (pages_showing(before, id), pages_showing(after, id))
+    has_left = is_on.is_empty() and not was_on.is_empty()
+    expect removed.count(portrait => portrait.id == id) == Int(has_left)
+
     var expected = List<Event>()
-    if is_on.is_empty() and not was_on.is_empty() { expected.push(:removed) }
     if 0 < is_on.size < was_on.size { expected.push(:duplicate_removed) }
     if is_on.has(:late) { expected.push(:late) }
     for at in 1..is_on.size { expected.push(:sent_again(is_on[0], is_on[at])) }
@@ -66,10 +69,9 @@ test "the report says all that's true of each student, and nothing else" (
 
 // What a run of section X says, if it takes the book from `before` to `after`.
 fn said(letters: Str, sent_list: Str, before: Str, after: Str) -> Text {
-  roster = roster_of(letters)
-  all = gather(roster, inputs.parse_sent(sent_list), book_of(before), book_of(after))
-  report.list_removals(book_of(before), book_of(after))
-    + report.list_notices(for_section("X", all, roster, book_of(before)))
+  (was, now) = (book_of(before), book_of(after))
+  notices = gather(roster_of(letters), inputs.parse_sent(sent_list), was, now, only: "X")
+  report.list_removals(was, now) + report.list_notices(notices)
 }
 
 test "a run of one section says nothing of the others' students" {

@@ -3,6 +3,7 @@ import printf
 import unicode
 import ./notices { Notice }
 import ./pages { Book, Page, PageName, Portrait, in_book_order, is_in }
+import ./removals
 import ./ripple { Step }
 
 // Draws each page as a grid of captions.
@@ -43,9 +44,9 @@ pub fn list_steps(steps: [Step]) -> Text {
 }
 
 pub fn list_notices(all: [Notice]) -> Text {
-  claim every notice in all { result.contains(line(notice)) }
+  claim every notice in all { result.contains(notice_line(notice)) }
 
-  all.map(notice => line(notice)).join("")
+  all.map(notice => notice_line(notice)).join("")
 }
 
 // Is empty if nobody leaves the book.
@@ -56,24 +57,32 @@ pub fn list_removals(before: Book, after: Book) -> Text {
     }
   }
 
-  list_notices(notices.removals(before, after))
+  removals.between(before, after).map(portrait => removal_line(portrait)).join("")
 }
 
 // The text has a line which says that this student of the book is no longer in it.
 pub spec fn names_as_removed(text: [u8], book: Book, id: Text) -> Bool {
   any name: PageName {
     any portrait in pages.saved_portraits(book, name) {
-      portrait.id == id and text.contains(line(Notice { portrait, event: :removed }))
+      portrait.id == id and text.contains(removal_line(portrait))
     }
   }
 }
 
-fn line(notice: Notice) -> Text { printf.replace_control_chars(sentence(notice)) + "\n" }
+fn removal_line(portrait: Portrait) -> Text {
+  safe_line("No longer in the book: {with_id(portrait)}")
+}
+
+fn notice_line(notice: Notice) -> Text { safe_line(sentence(notice)) }
+
+// A name mustn't be able to send commands to the terminal.
+fn safe_line(text: Str) -> Text { printf.replace_control_chars(text) + "\n" }
+
+fn with_id(portrait: Portrait) -> Text { "{portrait.caption()} ({portrait.id})" }
 
 fn sentence(notice: Notice) -> Text {
-  student = "{notice.portrait.caption()} ({notice.portrait.id})"
+  student = with_id(notice.portrait)
   match notice.event {
-    :removed => "No longer in the book: {student}"
     :duplicate_removed => "Duplicate removed: {student}"
     :late if notice.portrait.section.is_empty() => "On the late page: {student}"
     :late => "On the late page, from {notice.portrait.section}: {student}"
