@@ -7,12 +7,12 @@ import unicode
 import ./arrangement
 import ./inputs { is_listed }
 import ./notices
-import ./pages { Book, PageName, Section, in_book_order, is_in, is_label }
+import ./pages { Book, PageName, Section, in_book_order, is_in }
 import ./problem { Problem }
 import ./proofing { ProofRecord }
 import ./report
 import ./ripple { is_in_after }
-import ./sections
+import ./selection { SectionName, Selection, section_of }
 import ./storage { Storage }
 
 // Arranges a yearbook's portraits on its pages, without ever leaving a student out.
@@ -30,16 +30,8 @@ data ArrangeOptions {
   section: SectionName?,  // arrange only this section, and leave the others as they are
 }
 
-data Selection {
-  labels: List<Text>,     // page numbers, or the word late
-  section: SectionName?,  // all the numbered pages of this section, in place of PAGES
-} where labels.is_empty() != (section is none), "give either pages or --section, and not both"
-
-type SectionName = Text where not unicode.trim(it).is_empty(), "can't be blank"
-
 Command is cli.Cli
 ArrangeOptions is cli.Cli { dry_run as "-n --dry-run", section as "--section NAME" }
-Selection is cli.Cli { labels as "PAGES", section as "--section NAME" }
 
 // These are the only ways in which the program can read or change a file.
 claim never uses files except [
@@ -190,57 +182,8 @@ fn make_change(change: fn() fails Problem | io.Error) {
   }
 }
 
-fn find_page(book: Book, label: Str) -> PageName {
-  name = PageName.parse(label)
-    else fail Problem { message: "{label} isn't a page number or the word late" }
-  if not book.has(name) { fail Problem { message: "{name.title()} isn't in the book" } }
-  name
-}
-
-fn find_section(book: Book, section: Str) -> List<PageName> {
-  names = in_book_order(book.keys())
-    .filter(name => name is :numbered(_) and book[name].section == section)
-  if names.is_empty() { fail sections.unknown(section) }
-  names
-}
-
-spec fn is_labeled(labels: [Text], name: PageName) -> Bool {
-  any label in labels { is_label(label, name) }
-}
-
-// A section stands for every numbered page whose file has it, whether or not it has been sent.
-spec fn is_named(selection: Selection, book: Book, name: PageName) -> Bool {
-  if selection.section is some(section) {
-    name is :numbered(_) and book.get(name) is some(page) and page.section == unicode.trim(section)
-  } else {
-    is_labeled(selection.labels, name)
-  }
-}
-
-// Returns each page once.
-fn find_pages(book: Book, selection: Selection) -> List<PageName> {
-  claim if succeeds {
-    every name: PageName { result.has(name) == is_named(selection, book, name) }
-  }
-
-  claim if succeeds {
-    not result.is_empty() and every name in result { book.has(name) and name != :overflow }
-  }
-
-  if selection.section is some(section) { return find_section(book, unicode.trim(section)) }
-
-  labels = selection.labels
-  var named = Set<PageName>()
-  for done, label in labels {
-    invariant every name: PageName { named.has(name) == is_labeled(labels[..done], name) }
-    invariant every name in named { book.has(name) }
-
-    named.add(find_page(book, label))
-  }
-
-  named.keys()
-}
-
+// The named pages are marked, and no others. A sent page's proof is all that says what the printer
+// has, so it only changes if that page is given by its own label.
 spec fn marks_only(
   selection: Selection,
   book: Book,
@@ -249,7 +192,7 @@ spec fn marks_only(
   now: ProofRecord,
 ) -> Bool {
   every name: PageName {
-    if is_named(selection, book, name) and (selection.section is none or not sent_list.has(name)) {
+    if selection.is_named(book, name) and (selection.section is none or not sent_list.has(name)) {
       book.get(name) is some(page) and now.covers(name, page)
     } else {
       now.fingerprint_for(name) == was.fingerprint_for(name)
@@ -270,16 +213,6 @@ fn mark_proofed(path: Setting, selection: Selection) -> Text {
       and marks_only(selection, book, sent_list, was, saved)
   }
 
-  // A sent page's proof is all that says what the printer has, so it only changes if it's named.
-  claim before Storage.save_proof_record(_, saved) {
-    last Storage.read_sent returned sent_list
-      and last Storage.read_proof_record returned was
-      and every name in sent_list {
-        is_labeled(selection.labels, name)
-          or saved.fingerprint_for(name) == was.fingerprint_for(name)
-      }
-  }
-
   claim if succeeds { Storage.save_proof_record returned _ }
 
   storage = Storage.open_to_edit(path)
@@ -287,8 +220,7 @@ fn mark_proofed(path: Setting, selection: Selection) -> Text {
   (book, sent_list) = (storage.read_book(), storage.read_sent())
   var record = storage.read_proof_record()
   spec was = record
-  names =
-    find_pages(book, selection).filter(name => selection.section is none or not sent_list.has(name))
+  names = selection.pages_to_mark(book, sent_list)
   for done, name in names {
     invariant every marked in names[..done] { record.covers(marked, book[marked]) }
     invariant every other: PageName {
@@ -325,7 +257,7 @@ fn send(path: Setting, selection: Selection) -> Text {
   // It adds just the named pages that aren't listed yet, and each is as it was at its last proof.
   claim before Storage.list_as_sent(_, list, added) {
     last Storage.read_book returned book and every name: PageName {
-      added.has(name) == (is_named(selection, book, name) and not is_listed(list, name))
+      added.has(name) == (selection.is_named(book, name) and not is_listed(list, name))
     }
   }
 
@@ -348,8 +280,8 @@ fn send(path: Setting, selection: Selection) -> Text {
   (book, record) = (storage.read_book(), storage.read_proof_record())
   record.check_sent(book, sent_list)
 
-  names = in_book_order(find_pages(book, selection))
-  prove every name: PageName { names.has(name) == is_named(selection, book, name) }
+  names = in_book_order(selection.find_pages(book))
+  prove every name: PageName { names.has(name) == selection.is_named(book, name) }
   if not arrangement.arrange(roster, grids, sent_list, book).steps.is_empty() {
     fail Problem { message: "nothing was sent: the book isn't finished, so run arrange first" }
   }
@@ -414,11 +346,7 @@ fn main() -> u8 {
 
   command = cli.read<Command>("yearbook", reject_repeats: true) catch e { return cli.report(e) }
   outcome = match command {
-    :arrange(book, options) => arrange(
-      book.setting(),
-      options.dry_run,
-      options.section.map(name => Text(unicode.trim(name))),
-    )
+    :arrange(book, options) => arrange(book.setting(), options.dry_run, section_of(options.section))
     :proofed(book, selection) => Outcome { output: mark_proofed(book.setting(), selection) }
     :send(book, selection) => Outcome { output: send(book.setting(), selection) }
     :show(book) => Outcome { output: show(book.setting()) }
