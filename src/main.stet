@@ -13,7 +13,7 @@ import ./proofing { ProofRecord }
 import ./report
 import ./ripple { is_in_after }
 import ./selection { SectionName, Selection, section_of }
-import ./storage { Storage }
+import ./storage { Contents, Storage }
 
 // Arranges a yearbook's portraits on its pages, without ever leaving a student out.
 type Command =
@@ -87,8 +87,9 @@ fn arrange(path: Setting, is_dry_run: Bool, only: Section?) -> Outcome {
   }
 
   claim before arrangement.arrange(_, _, sent_list, _, _) {
-    last Storage.read_sent(from) returned found
+    last Storage.read_sent_text(from) returned text
       and from.path == path
+      and inputs.parse_sent(text) returns found
       and identical(found, sent_list)
   }
 
@@ -139,9 +140,7 @@ fn arrange(path: Setting, is_dry_run: Bool, only: Section?) -> Outcome {
 
   storage = if is_dry_run { Storage.open_to_read(path) } else { Storage.open_to_edit(path) }
   prove storage.path == path
-  (roster, grids, sent_list) = (storage.read_roster(), storage.read_grids(), storage.read_sent())
-  (current, record) = (storage.read_book(), storage.read_proof_record())
-  record.check_sent(current, sent_list)
+  Contents { roster, grids, sent_list, book: current, record, .. } = storage.read_for_plan()
   planned = arrangement.arrange(roster, grids, sent_list, current, only)
 
   // These are printed first, since no later run could name a student who has been taken out.
@@ -239,25 +238,25 @@ fn send(path: Setting, selection: Selection) -> Text {
   claim Storage.open_to_edit.calls.size <= 1 and Storage.open_to_read never called
 
   // Pages are only listed if arrange would accept the book as it was read, and leave it as it is.
-  claim before Storage.list_as_sent(to, list, _) {
+  claim before Storage.list_as_sent(to, sent_text, _) {
     Storage.open_to_edit(path) returned _
       and to.path == path
       and last Storage.read_roster returned roster_read
       and last Storage.read_grids returned grids_read
-      and last Storage.read_sent_text returned list_read
+      and last Storage.read_sent_text returned sent_text_read
       and last Storage.read_book returned book_read
       and last arrangement.arrange(roster, grids, sent_list, book, only) returned plan
       and only is none
       and identical((roster, grids, book), (roster_read, grids_read, book_read))
-      and list == list_read
-      and (every name: PageName { sent_list.has(name) == is_listed(list, name) })
+      and sent_text == sent_text_read
+      and (every name: PageName { sent_list.has(name) == is_listed(sent_text, name) })
       and every name: PageName { book.get(name) == plan.book.get(name) }
   }
 
   // It adds just the named pages that aren't listed yet, and each is as it was at its last proof.
-  claim before Storage.list_as_sent(_, list, added) {
+  claim before Storage.list_as_sent(_, sent_text, added) {
     last Storage.read_book returned book and every name: PageName {
-      added.has(name) == (selection.is_named(book, name) and not is_listed(list, name))
+      added.has(name) == (selection.is_named(book, name) and not is_listed(sent_text, name))
     }
   }
 
@@ -275,10 +274,7 @@ fn send(path: Setting, selection: Selection) -> Text {
 
   storage = Storage.open_to_edit(path)
   prove storage.path == path
-  (roster, grids, list) = (storage.read_roster(), storage.read_grids(), storage.read_sent_text())
-  sent_list = inputs.parse_sent(list)
-  (book, record) = (storage.read_book(), storage.read_proof_record())
-  record.check_sent(book, sent_list)
+  Contents { roster, grids, sent_text, sent_list, book, record } = storage.read_for_plan()
 
   names = in_book_order(selection.find_pages(book))
   prove every name: PageName { names.has(name) == selection.is_named(book, name) }
@@ -293,7 +289,7 @@ fn send(path: Setting, selection: Selection) -> Text {
   }
 
   unsent = names.filter(name => not sent_list.has(name))
-  make_change(() => storage.list_as_sent(list, unsent))
+  make_change(() => storage.list_as_sent(sent_text, unsent))
   report.list_sent(names, already_sent: sent_list)
 }
 

@@ -13,6 +13,16 @@ import ./ripple { Step }
 // that ends in /. can't have a slash added to it.
 pub type Storage { pub readonly path: Setting, lock: io.Lock }
 
+// All that a plan is made from. `sent_text` is sent.txt as it was typed.
+pub data Contents {
+  roster: Roster,
+  grids: Grids,
+  sent_text: Text,
+  sent_list: Set<PageName>,
+  book: Book,
+  record: ProofRecord,
+}
+
 // With the slash, a book that's missing is an error, and a lock doesn't create a file for it.
 fn folder_of(book: Setting) -> Path { "{book}/" }
 
@@ -76,6 +86,15 @@ fn check_ordinary(file: Path) {
 fn read_text(file: Path) -> Text {
   check_ordinary(file)
   io.read_text(file)
+}
+
+// Reads the whole folder, and fails if a sent page isn't as it was at its last proof.
+pub fn Storage.read_for_plan(self) -> Contents {
+  (roster, grids, sent_text) = (@read_roster(), @read_grids(), @read_sent_text())
+  sent_list = inputs.parse_sent(sent_text)
+  (book, record) = (@read_book(), @read_proof_record())
+  record.check_sent(book, sent_list)
+  Contents { roster, grids, sent_text, sent_list, book, record }
 }
 
 pub fn Storage.read_roster(self) -> Roster {
