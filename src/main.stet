@@ -6,12 +6,11 @@ import system { Setting }
 import unicode
 import ./arrangement
 import ./inputs { is_listed }
-import ./notices
 import ./pages { Book, PageName, Section, in_book_order, is_in }
 import ./problem { Problem }
 import ./proofing { ProofRecord }
-import ./report
-import ./ripple { is_in_after }
+import ./report { RunReport }
+import ./ripple { Step, is_in_after }
 import ./selection { SectionName, Selection, section_of }
 import ./storage { Contents, Storage }
 
@@ -138,35 +137,34 @@ fn arrange(path: Setting, is_dry_run: Bool, only: Section?) -> Outcome {
       and result.output.ends_with(report.list_proofs(record.stale_pages(plan.book, sent_list)))
   }
 
-  storage = if is_dry_run { Storage.open_to_read(path) } else { Storage.open_to_edit(path) }
+  if is_dry_run {
+    (_, told) = plan_run(Storage.open_to_read(path), only)
+    return Outcome { output: told.as_dry_run(), exit_code: exit_code_for(told) }
+  }
+
+  storage = Storage.open_to_edit(path)
   prove storage.path == path
-  Contents { roster, grids, sent_list, book: current, record, .. } = storage.read_for_plan()
-  planned = arrangement.arrange(roster, grids, sent_list, current, only)
+  (steps, told) = plan_run(storage, only)
+  print_removals(told.removals)
+  make_change(() => storage.carry_out(steps))
+  Outcome { output: told.rest, exit_code: exit_code_for(told) }
+}
 
-  // These are printed first, since no later run could name a student who has been taken out.
-  removals = report.list_removals(current, planned.book)
-  if not is_dry_run {
-    if not removals.is_empty() {
-      io.write_stdout(removals) catch cause { fail RemovalsUntold { cause } }
-    }
+// Returns the steps that a run would take, and what it would say.
+fn plan_run(storage: Storage, only: Section?) -> (List<Step>, RunReport) {
+  found = storage.read_for_plan()
+  planned = arrangement.arrange(found.roster, found.grids, found.sent_list, found.book, only)
+  told = report.of_run(found, planned, only)
+  (planned.steps, told)
+}
 
-    make_change(() => storage.carry_out(planned.steps))
-  }
+fn print_removals(lines: Str) {
+  if lines.is_empty() { return }
+  io.write_stdout(lines) catch cause { fail RemovalsUntold { cause } }
+}
 
-  opening = if is_dry_run {
-    "This is a dry run, and changed nothing. A real run would report:\n" + removals
-  } else {
-    ""
-  }
-
-  news = notices.gather(roster, sent_list, current, planned.book, only)
-  Outcome {
-    output: opening
-      + report.list_steps(planned.steps)
-      + report.list_notices(news)
-      + report.list_proofs(record.stale_pages(planned.book, sent_list)),
-    exit_code: if news.any(notice => notice.is_fault()) { 1 } else { 0 },
-  }
+fn exit_code_for(told: RunReport) -> u8 {
+  if told.has_fault { 1 } else { 0 }
 }
 
 // Once a change has begun, a failure is no longer a refusal.

@@ -1,10 +1,12 @@
 // The text that the committee reads.
 import printf
 import unicode
+import ./arrangement { Arrangement }
 import ./notices { Notice }
-import ./pages { Book, Page, PageName, Portrait, in_book_order, is_in }
+import ./pages { Book, Page, PageName, Portrait, Section, in_book_order, is_in }
 import ./removals
 import ./ripple { Step }
+import ./storage { Contents }
 
 // Draws each page as a grid of captions.
 pub fn draw(book: Book) -> Text {
@@ -36,7 +38,24 @@ fn caption_on(name: PageName, portrait: Portrait) -> Text {
   }
 }
 
-pub fn list_steps(steps: [Step]) -> Text {
+// What arrange says. It prints `removals` before its first step, and `rest` after its last.
+pub data RunReport { removals: Text, rest: Text, has_fault: Bool }
+
+pub fn of_run(found: Contents, planned: Arrangement, only: Section?) -> RunReport {
+  news = notices.gather(found.roster, found.sent_list, found.book, planned.book, only)
+  stale = found.record.stale_pages(planned.book, found.sent_list)
+  RunReport {
+    removals: list_removals(found.book, planned.book),
+    rest: list_steps(planned.steps) + list_notices(news) + list_proofs(stale),
+    has_fault: news.any(notice => notice.is_fault()),
+  }
+}
+
+pub fn RunReport.as_dry_run(self) -> Text {
+  "This is a dry run, and changed nothing. A real run would report:\n" + @removals + @rest
+}
+
+fn list_steps(steps: [Step]) -> Text {
   if steps.is_empty() { return "No page had to change.\n" }
   steps
     .map(step => "{if step.page is none { "Removed" } else { "Wrote" }} {step.name.title()}\n")

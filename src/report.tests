@@ -1,4 +1,3 @@
-import ./arrangement
 import ./inputs
 import ./samples { grids_of, roster_header }
 
