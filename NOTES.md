@@ -29,12 +29,12 @@ None.
 - A section's open pages fill in the order of their numbers. A page in grids.csv with nobody on it is written blank, and an open page that's taken out of grids.csv is removed once its students have moved.
 - The layout depends only on the roster, the grids and the sent pages. So when the pages before a sent one are full, whoever comes last goes on the late page, and that needn't be the newcomer. The late page has one order for all sections, and a student leaves it when a place opens for them.
 - A sent page keeps the grid and the section in its file, even if its line in grids.csv has another grid or is gone. It bounds that section's other pages by the names on it, and a student with the same name as its first or last may go beside it.
-- For `arrange --section`, a student on the late page is in the section that the roster gives them, or in the one on that page if they're off the roster.
+- For `arrange --section`, a numbered page is in the section of its line in grids.csv, or of its file if it has no line. A student on the late page is in the section that the roster gives them, or in the one on that page if they're off the roster. The late page gets its grid and this section's late students.
 
 ### The report
 
 - Removals are the ones that this run sets out to make, in the order of the book. So a run that stops may have named someone who is still on a page. They're printed while the book is locked, so if they fill a pipe that nobody is reading, as into a pager, other commands wait too.
-- A student on a sent page stays there even if they leave or their name, photo or section is corrected, and each run says so. If their last or first name differs at all, even in case or an accent, it gives the roster's name too.
+- A student on a sent page stays there even if they leave or their name, photo or section is corrected, and every run that covers their section says so. If their last or first name differs at all, even in case or an accent, it gives the roster's name too.
 - If a student is on two sent pages, rule 3 outranks rule 2. `arrange` names them and arranges the rest of the book, and `send` still exits with 0.
 - `arrange --section` names everyone whom it takes out of the book, and only the section's own late students. Its other lines cover whoever is in the section on the roster or was in it on a page, so someone who changed section after being sent is in both sections' reports.
 - A page needs a fresh proof just while its grid, section or portraits differ from those that `proofed` last marked. A late student's section counts, and so does a blank page's, but the spacing of the file doesn't.
@@ -45,12 +45,13 @@ None.
 - A run is refused if the `late` line of grids.csv names a section, or else if a sent page's line has a different section from its file, or else if a student's section has no numbered page, either in grids.csv or sent. That last refusal names the first such student on the roster, even one who is on a sent page. It covers the unnamed section too, once a student, a line or a sent numbered page has a named one.
 - A run is refused if the late page is needed, and is full or has been sent, and it says how many places are needed. With `--section`, it counts the section's late students and the others who are there already.
 - `send` is refused, even for pages that were already sent, if a label isn't a page in the book or `arrange` would be refused, or else if `arrange` would write or remove a page, or else if a named page that isn't sent yet needs a fresh proof.
-- `--section` is refused if its name is blank or no numbered page has it, and `proofed` and `send` need either pages or a section, and not both. `proofed` accepts a section whose pages have all been sent. `arrange` accepts one that the open late page still has a student of, since a run that drops a section can be killed at that point, and rule 5 outranks the refusal. Once nothing of it is left, any other run sees to the late page's grid and the overflow page.
+- `--section` is refused if it's given twice, or its name is blank, or no numbered page has it, and `proofed` and `send` need either pages or a section, and not both. `proofed` accepts a section whose pages have all been sent. `arrange` accepts one that the open late page still has a student of, since a run that drops a section can be killed at that point, and rule 5 outranks the refusal. Once nothing of it is left, any other run sees to the late page's grid and the overflow page.
 - `arrange --section` is refused, naming the student, if someone of the section is on another section's open numbered page, or else if someone on the roster would lose their last page.
 
 ### The files
 
 - A command that reads roster.csv, grids.csv, sent.txt or proofed.json is refused, naming it, unless it's an ordinary file or a link to one in the book's folder. A missing proofed.json means no proofs, but a damaged one is refused.
+- The refusal for a line break in a cell, even in the header or an ignored column, gives the line where that row begins.
 - A run is refused if a line of sent.txt isn't a page, or if a comment there holds a line break other than LF or CR LF, which could hide the pages after it.
 - A run is refused if a sent page's file is missing, or if any page's file is damaged or is a link. Deleting a damaged open page lets the next run rebuild it. A sent one has to be put back, since `proofed` can't mark it.
 - Edits made by hand to an open page are overwritten. Files in pages/ that aren't named exactly as pages are ignored.
