@@ -138,7 +138,9 @@ fn arrange(path: Setting, is_dry_run: Bool, only: Section?) -> Outcome {
   }
 
   if is_dry_run {
-    (_, told) = plan_run(Storage.open_to_read(path), only)
+    storage = Storage.open_to_read(path)
+    prove storage.path == path
+    (_, told) = plan_run(storage, only)
     return Outcome { output: told.as_dry_run(), exit_code: exit_code_for(told) }
   }
 
